@@ -1,0 +1,145 @@
+// The boxes that are on the belts, and how they keep out of each other's way.
+import ./grid { Heading, Spot }
+import ./parcel { Device, Parcel }
+import ./plan { Plan }
+
+// A box is a cube with edges of this many steps.
+pub const box_steps = 50
+
+// Each box keeps a square this wide to itself. That's more than the diagonal of a face, so a box
+// has room to roll or turn however tight the queue is.
+pub const clearance = 72
+
+claim 2 * box_steps * box_steps < clearance * clearance
+
+// A parcel on its way. `still_for` counts the ticks since it last moved.
+pub data Rider { parcel: Parcel, at: Spot, heading: Heading, still_for: Int = 0 }
+
+pub fn are_apart(a: Spot, b: Spot) -> Bool {
+  claim result == ((a.x - b.x).abs() >= 72 or (a.y - b.y).abs() >= 72)
+
+  max((a.x - b.x).abs(), (a.y - b.y).abs()) >= clearance
+}
+
+// A device acts on a box just as the box reaches the center of its tile.
+pub fn device_reached(plan: Plan, spot: Spot) -> Device? {
+  if spot.is_center() { plan.device_at(spot.cell()) } else { none }
+}
+
+// A box stays where it is once it's smashed, or has come to the end of its belt.
+pub fn Rider.is_parked(self, plan: Plan) -> Bool {
+  @parcel.is_smashed() or device_reached(plan, @at) is some(:bay(_))
+}
+
+// The box as it is one step further on.
+pub fn Rider.moved(self, plan: Plan) -> Rider {
+  claim result.at == @at.next(@heading)
+  claim result.parcel == match device_reached(plan, result.at) {
+    some(device) => @parcel.after(device, @heading)
+    none => @parcel
+  }
+
+  at = @at.next(@heading)
+  if at.is_center() and plan.tiles.get(at.cell()) is some(tile) {
+    return Rider { parcel: @parcel.after(tile.device, @heading), at, heading: tile.exit() }
+  }
+
+  Rider { ..self, at, still_for: 0 }
+}
+
+pub fn Rider.held(self) -> Rider { Rider { ..self, still_for: @still_for + 1 } }
+
+pub type Traffic { pub readonly riders: List<Rider> }
+  // No two boxes ever overlap.
+  claim every i in 0..@riders.size {
+    every j in 0..@riders.size { i == j or are_apart(@riders[i].at, @riders[j].at) }
+  }
+
+pub fn Traffic.new() -> Traffic { Traffic { riders: [] } }
+
+// Puts a box on the belts, unless another is in its place.
+pub fn Traffic.admit(edit self, rider: Rider) -> Bool {
+  claim result == every other in old @riders { are_apart(other.at, rider.at) }
+  claim @riders == if result { old @riders + [rider] } else { old @riders }
+
+  if @riders.any(other => not are_apart(other.at, rider.at)) { return false }
+  @riders.push(rider)
+  true
+}
+
+pub fn Traffic.remove(edit self, index: Int) {
+  require 0 <= index < @riders.size
+
+  _ = @riders.remove(index)
+}
+
+// Whether a box's next step would take it too close to another.
+pub fn is_blocked(riders: [Rider], index: Int) -> Bool {
+  require 0 <= index < riders.size
+  spec ahead = riders[index].at.next(riders[index].heading)
+  claim result == any j in 0..riders.size { j != index and not are_apart(ahead, riders[j].at) }
+
+  wanted = riders[index].at.next(riders[index].heading)
+  for other_index, other in riders {
+    if other_index != index and not are_apart(wanted, other.at) { return true }
+  }
+
+  false
+}
+
+// Moves one box a step, exactly if it isn't parked and has room.
+fn Traffic.nudge(edit self, index: Int, plan: Plan) {
+  require 0 <= index < @riders.size
+  spec before = old @riders
+  spec must_wait = before[index].is_parked(plan) or is_blocked(before, index)
+  claim @riders.size == before.size
+  claim @riders[index] == if must_wait { before[index].held() } else { before[index].moved(plan) }
+  claim every i in 0..before.size { i == index or @riders[i] == before[i] }
+
+  if @riders[index].is_parked(plan) or is_blocked(@riders, index) {
+    @riders[index] = @riders[index].held()
+  } else {
+    @riders[index] = @riders[index].moved(plan)
+  }
+}
+
+// Gives each box its turn to move. The oldest goes first, which settles a tie at a merge.
+pub fn Traffic.advance(edit self, plan: Plan) {
+  spec before = old @riders
+  claim @riders.size == before.size
+  claim every i in 0..before.size {
+    @riders[i] == before[i].moved(plan) or @riders[i] == before[i].held()
+  }
+
+  claim every i in 0..before.size { is_within_a_step(before[i].at, @riders[i].at) }
+
+  for index in 0..@riders.size {
+    invariant @riders.size == before.size
+    invariant every i in index..before.size { @riders[i] == before[i] }
+    invariant every i in 0..index {
+      @riders[i] == before[i].moved(plan) or @riders[i] == before[i].held()
+    }
+
+    invariant every i in 0..index { is_within_a_step(before[i].at, @riders[i].at) }
+
+    @nudge(index, plan)
+  }
+}
+
+pub spec fn is_within_a_step(a: Spot, b: Spot) -> Bool {
+  (a.x - b.x).abs() + (a.y - b.y).abs() <= 1
+}
+
+// No box passes through another. Of any two, one is clear to the west or the north of the other,
+// and a tick later it's still on that side, with a gap between them.
+pub proof fn boxes_never_pass_through(a: Spot, b: Spot, a_next: Spot, b_next: Spot) {
+  require are_apart(a, b) and is_within_a_step(a, a_next) and is_within_a_step(b, b_next)
+  claim stays_before(a.x, b.x, a_next.x, b_next.x)
+    or stays_before(b.x, a.x, b_next.x, a_next.x)
+    or stays_before(a.y, b.y, a_next.y, b_next.y)
+    or stays_before(b.y, a.y, b_next.y, a_next.y)
+}
+
+pub spec fn stays_before(a: Int, b: Int, a_next: Int, b_next: Int) -> Bool {
+  a + box_steps < b and a_next + box_steps < b_next
+}

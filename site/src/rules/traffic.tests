@@ -1,0 +1,56 @@
+import ./grid { Cell }
+import ./helpers { parcel_facing }
+import ./orientation { Side }
+
+fn rider_at(
+  column: Int,
+  row: Int,
+  heading: Heading,
+  label: Side = :up,
+  tolerance: Int? = none,
+) -> Rider {
+  Rider {
+    parcel: parcel_facing(label, tolerance: tolerance),
+    at: Cell { column, row }.center(),
+    heading,
+  }
+}
+
+fn after_ticks(sketch: Str, riders: [Rider], ticks: Int) -> List<Rider> {
+  plan = Plan(sketch)
+  var traffic = Traffic()
+  for rider in riders { expect traffic.admit(rider) }
+  for _ in 0..ticks { traffic.advance(plan) }
+  traffic.riders
+}
+
+test "a box is turned, rolled and then read as it passes each device" {
+  start = [rider_at(0, 0, :east, label: :north)]
+  expect after_ticks("IL/DSA", start, 79)[0].parcel.orientation.label == :north
+  expect after_ticks("IL/DSA", start, 80)[0].parcel.orientation.label == :west
+  expect after_ticks("IL/DSA", start, 240)[0].parcel.orientation.label == :up
+  expect not after_ticks("IL/DSA", start, 319)[0].parcel.is_scanned
+  expect after_ticks("IL/DSA", start, 320)[0].parcel.is_scanned
+}
+
+test "boxes queue behind one that waits in a bay" {
+  start = [rider_at(3, 0, :east), rider_at(1, 0, :east), rider_at(0, 0, :east)]
+  expect after_ticks("I>>>>A", start, 600).map(rider => rider.at.x) == [400, 328, 256]
+}
+
+test "a smashed box backs up the belt, and isn't tumbled again while it lies there" {
+  riders = after_ticks("I>/D>A", [rider_at(2, 0, :east, tolerance: 0), rider_at(0, 0, :east)], 600)
+  expect riders.map(rider => (rider.at.x, rider.parcel.tumbles)) == [(240, 1), (168, 0)]
+}
+
+test "of two boxes that reach a merge together, the older goes first and the other follows" {
+  sketch = "I1>>>>>A\n v ^\n >>^"
+  riders = after_ticks(sketch, [rider_at(3, 1, :north), rider_at(2, 0, :east)], 900)
+  expect riders.map(rider => (rider.at.x, rider.at.y)) == [(560, 0), (488, 0)]
+}
+
+test "a box isn't admitted on top of another" {
+  var traffic = Traffic()
+  expect traffic.admit(rider_at(0, 0, :east))
+  expect not traffic.admit(rider_at(0, 0, :east))
+}
