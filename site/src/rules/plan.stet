@@ -48,7 +48,7 @@ fn marks_in(sketch: Str) -> Map<Cell, u8> {
 
 fn read_tile(marks: Map<Cell, u8>, cell: Cell, heading: Heading) -> Tile {
   mark = marks.get(cell) else panic("a belt runs off the sketch")
-  onward = [heading, heading.turned(:left), heading.turned(:right)]
+  onward = [heading, heading.turned(:right), heading.turned(:left)]
   exits: List<Heading> = match mark {
     '^' => [:north]
     '>' => [:east]

@@ -15,14 +15,14 @@ test "a device sends a box on the way that it came" {
   expect plan.device_at(at(0, 0)) is none
 }
 
-test "a diverter starts straight on, and flips to the left, the right and back" {
+test "a diverter starts straight on, and flips to the right, the left and back" {
   var plan = Plan(fork), seen = List<Heading>()
   for _ in 0..4 {
     seen.push(plan.diverters()[0].exit)
     expect plan.flip(1)
   }
 
-  expect seen == [:east, :north, :south, :east]
+  expect seen == [:east, :south, :north, :east]
 }
 
 test "flipping a diverter that isn't there changes nothing" {

@@ -1,0 +1,63 @@
+// Makes up a shift's parcels.
+import random
+
+import ./orientation { Side, orientations }
+import ./parcel { Parcel, Truck }
+import ./shifts { Shift }
+
+// Each shift has only this many deals, so that the tests can play every one through.
+pub const deal_count = 12
+
+// A box is only addressed to a truck that stays this long after the box is due in.
+const seconds_allowed = 60
+
+// The first boxes come in their listed order, so that a shift opens by teaching its idea.
+const opening_boxes = 2
+
+const sturdy_goods: List<Text> = [
+  "400 rubber ducks", "an anvil", "one left boot", "a wheel of cheese", "bagpipes",
+  "a smaller box", "a bowling ball", "spare eyebrows", "a gorilla suit", "nine yo-yos",
+  "a fruitcake", "travel sickness pills", "an inflatable moat", "a spirit level", "a boomerang",
+  "loose marbles",
+]
+
+const fragile_goods: List<Text> = [
+  "a wedding cake", "a ship in a bottle", "Grandma's teapot", "a house of cards", "two dozen eggs",
+  "a chandelier", "a finished jigsaw",
+]
+
+pub fn deal(shift: Shift, seed: Int) -> List<Parcel> {
+  var rng = random.stream(seed, shift.number)
+  later = shift.labels[opening_boxes..]
+  labels = shift.labels[..opening_boxes] + rng.sample(later, later.size)
+  fragile_places = rng.sample(List.filled_by(labels.size, place => place), shift.fragile_count)
+  fragile = rng.sample(fragile_goods, shift.fragile_count)
+  sturdy = rng.sample(sturdy_goods, labels.size)
+
+  var parcels = List<Parcel>(), addressed = List<Truck>()
+  for place, label in labels {
+    truck = choose_truck(edit rng, shift, addressed)
+    addressed.push(truck)
+    facing = rng.choice(orientations.filter(it => it.label == label)) else panic("a side has four")
+    parcels.push(match fragile_places.find(place) {
+      some(nth) => Parcel(place + 1, fragile[nth], facing, truck, tolerance: tolerance_for(label))
+      none => Parcel(place + 1, sturdy[place], facing, truck)
+    })
+  }
+
+  parcels
+}
+
+// A label that's underneath takes two tumbles to bring up, and any other takes one at most.
+fn tolerance_for(label: Side) -> Int {
+  if label == :down { 2 } else { 1 }
+}
+
+// Picks a truck for the next box, keeping the loads roughly even.
+fn choose_truck(edit rng: random.Rng, shift: Shift, addressed: [Truck]) -> Truck {
+  due = addressed.size * shift.seconds_between_boxes
+  staying = shift.visits.filter(it => it.leaves >= due + seconds_allowed).map(it => it.truck)
+  lightest = staying.map(truck => addressed.count(it => it == truck)).min() else 0
+  choices = staying.filter(truck => addressed.count(it => it == truck) <= lightest + 1)
+  rng.choice(choices) else panic("no truck stays for the shift's last box")
+}

@@ -1,0 +1,158 @@
+// The six shifts. `Plan.new` has the key to their sketches.
+import ./orientation { Side }
+import ./parcel { Truck }
+
+// When a truck is in its bay, in seconds from the start of the shift.
+pub data Visit { key truck: Truck, arrives: Int = 0, leaves: Int }
+
+pub data Shift {
+  key number: Int,
+  name: Text,
+  briefing: Text,
+  sketch: Text,
+  visits: List<Visit>,
+  // Which way each box's label faces as it slides in.
+  labels: List<Side>,
+  fragile_count: Int = 0,
+  seconds_between_boxes: Int,
+}
+
+pub const shifts: List<Shift> = [
+  first_day,
+  the_post,
+  with_care,
+  running_late,
+  tumble_dryer,
+  peak_season,
+]
+
+const first_day = Shift {
+  number: 1,
+  name: "First day",
+  briefing: "A drop rolls a box forward, so a label at the back comes up on top. Get each box "
+    + "scanned, then send it to the truck. If the scanner misses, go around again.",
+  sketch: """
+        >/D>v
+        ^   v
+    I>>>1>>>>S>v
+      ^        v
+      ^        2>A
+      ^<<<<<<<<<
+    """,
+  visits: [Visit { truck: :a, leaves: 120 }],
+  labels: [:up, :west, :west, :up, :down, :west],
+  seconds_between_boxes: 10,
+}
+
+const the_post = Shift {
+  number: 2,
+  name: "The turning post",
+  briefing: "A label on the side just spins over a drop. Send it past the post first, to turn it "
+    + "to the back. There are two trucks now, and only the scan says which.",
+  sketch: """
+       >Lv >/Dv
+       ^ v ^  v
+    I>>1>>>2>>>Sv
+     ^          v
+     ^          3>A
+     ^          v
+     ^<<<<<<<<<<4>B
+    """,
+  visits: [Visit { truck: :a, leaves: 125 }, Visit { truck: :b, leaves: 145 }],
+  labels: [:north, :west, :north, :up, :north, :west, :east, :north],
+  seconds_between_boxes: 9,
+}
+
+const with_care = Shift {
+  number: 3,
+  name: "Handle with care",
+  briefing: "Pink boxes are fragile, and each heart is a tumble that one can still take. Here the "
+    + "drop is on the main line, and diverter 1 has three ways to choose from.",
+  sketch: """
+       >Lv  >>>v
+       ^ v  ^  v
+    I>>1>>>>2/D>Sv
+     ^ v  ^      v
+     ^ >R>^      3>A
+     ^           v
+     ^<<<<<<L<<<<4>B
+    """,
+  visits: [Visit { truck: :a, leaves: 150 }, Visit { truck: :b, leaves: 120 }],
+  labels: [:west, :south, :up, :north, :south, :up, :down, :west, :east, :north],
+  fragile_count: 5,
+  seconds_between_boxes: 8,
+}
+
+const running_late = Shift {
+  number: 4,
+  name: "Running late",
+  briefing: "Two drops roll boxes in two directions. Truck C is stuck in traffic, so its boxes will "
+    + "queue in the bay, and a long queue blocks everyone behind it.",
+  sketch: """
+      v<<<<L<<<<
+    I>v        5>A
+      v        ^
+    v<1        4>B
+    / v        ^
+    D v >/Dv   3>C
+    v v ^  v   ^
+    >>>>2>>>>S>^
+    """,
+  visits: [
+    Visit { truck: :a, leaves: 100 },
+    Visit { truck: :b, leaves: 130 },
+    Visit { truck: :c, arrives: 80, leaves: 150 },
+  ],
+  labels: [:north, :west, :up, :north, :west, :down, :north, :up, :west, :east, :north, :south],
+  fragile_count: 2,
+  seconds_between_boxes: 7,
+}
+
+const tumble_dryer = Shift {
+  number: 5,
+  name: "The tumble dryer",
+  briefing: "One little loop turns a box, and the other rolls it. Send each around as many times "
+    + "as it needs, and try to remember which ones you left in there.",
+  sketch: """
+           v<<<
+      v<L< /  ^
+      v  ^ D  ^
+    I>>>>1>>>>2Sv
+     ^          v
+     ^          3>A
+     ^          v
+     ^<<<<<<<<<<4>B
+    """,
+  visits: [Visit { truck: :a, leaves: 135 }, Visit { truck: :b, leaves: 165 }],
+  labels: [:down, :north, :east, :west, :south, :up, :down, :north, :west, :east, :up, :west],
+  fragile_count: 3,
+  seconds_between_boxes: 8,
+}
+
+const peak_season = Shift {
+  number: 6,
+  name: "Peak season",
+  briefing: "Sixteen boxes, three trucks and no time for tea. The shortcut through the middle has "
+    + "its own drop and scanner. You can flip diverters while you're paused.",
+  sketch: """
+    I>>>1/D>>2>S>v
+      ^ v  ^ /   v
+      ^ >R>^ D   4>A
+      ^      v   v
+      ^      S   5>B
+      ^<<L<<<3   v
+      ^      v   6>C
+      ^<<<<<<<<<<<
+    """,
+  visits: [
+    Visit { truck: :a, leaves: 105 },
+    Visit { truck: :b, arrives: 45, leaves: 165 },
+    Visit { truck: :c, leaves: 140 },
+  ],
+  labels: [
+    :west, :up, :south, :north, :down, :east, :west, :south,
+    :up, :north, :down, :south, :west, :east, :south, :up,
+  ],
+  fragile_count: 5,
+  seconds_between_boxes: 6,
+}

@@ -1,0 +1,33 @@
+import ./plan { Plan }
+
+test "every mark of a sketch is on a belt, and every truck has a bay" {
+  shift = shifts[each(0..6)]
+  plan = Plan(shift.sketch)
+  expect plan.tiles.size == shift.sketch.bytes.count(mark => not mark.is_space())
+  expect plan.tiles.count((_, tile) => tile.device is :bay(_)) == shift.visits.size
+  expect shift.visits.all(visit => plan.cell_of(:bay(visit.truck)) is not none)
+  for index, diverter in plan.diverters() { expect diverter.number == index + 1 }
+}
+
+// Two boxes that met head on would wait for each other forever.
+test "no belts merge head on" {
+  plan = Plan(shifts[each(0..6)].sketch)
+  for cell, _ in plan.tiles {
+    entries = plan.entries(cell)
+    expect entries.all(entry => not entries.has(entry.reversed()))
+  }
+}
+
+// The picture relies on these. A drop that faced away would land its boxes behind its own ramp.
+test "devices are on straight belts, and each drop follows a ramp and faces the viewer" {
+  plan = Plan(shifts[each(0..6)].sketch)
+  for cell, tile in plan.tiles {
+    if tile.device is :ramp | :drop | :post(_) | :scanner | :bay(_) {
+      expect plan.entries(cell) == [tile.exit()]
+    }
+
+    expect (tile.device == :ramp) == (plan.device_at(cell.next(tile.exit())) == some(:drop))
+    if tile.device == :drop { expect tile.exit() is :east | :south }
+    if tile.device is :bay(_) { expect tile.exit() == :east }
+  }
+}
