@@ -1,5 +1,8 @@
+import ./depot { Depot }
 import ./orientation { Side, orientations }
 import ./parcel { Parcel, Truck }
+import ./shifts { Shift, Visit }
+import ./timetable { ticks_per_second }
 
 pub fn parcel_facing(
   label: Side,
@@ -9,4 +12,23 @@ pub fn parcel_facing(
 ) -> Parcel {
   orientation = orientations.first_where(it => it.label == label) else panic("every side has some")
   Parcel(number, "socks", orientation, truck, tolerance: tolerance)
+}
+
+// A shift with a box every second, and one truck that leaves after 100 seconds.
+pub fn small_shift(sketch: Str, labels: [Side], arrives: Int = 0, fragile_count: Int = 0) -> Shift {
+  visits: List<Visit> = [Visit { truck: :a, arrives, leaves: 100 }]
+  Shift {
+    number: 1,
+    name: "Test",
+    briefing: "",
+    sketch,
+    visits,
+    labels,
+    fragile_count,
+    seconds_between_boxes: 1,
+  }
+}
+
+pub fn run_for(edit depot: Depot, seconds: Int) {
+  for _ in 0..seconds * ticks_per_second { depot.advance() }
 }

@@ -1,0 +1,99 @@
+// A shift in progress.
+import ./deal { deal }
+import ./journey { Journey }
+import ./parcel { Truck }
+import ./plan { Plan }
+import ./shifts { Shift, Visit }
+import ./timetable { Fate, fate_in_bay, presence, ticks_per_second }
+import ./traffic { Rider, Traffic, device_reached }
+
+// The intake waits while this many boxes are on the belts. That's too few to fill the smallest
+// loop, which would lock it solid.
+const most_on_belts = 6
+
+// How long a smashed box blocks its belt before it's swept up.
+pub const sweeping_ticks = 5 * ticks_per_second
+
+pub type Depot {
+  pub readonly shift: Shift,
+  pub readonly plan: Plan,
+  pub readonly traffic: Traffic,
+  // One for each of the shift's parcels, in order of their numbers.
+  pub readonly journeys: List<Journey>,
+  pub readonly tick: Int = 0,
+  pub readonly ended_at: Int? = none,
+  entered_count: Int = 0,
+  next_entry_at: Int = 0,
+}
+
+pub fn Depot.new(shift: Shift, seed: Int) -> Depot {
+  journeys = deal(shift, seed).map(parcel => Journey { parcel })
+  Depot { shift, plan: Plan(shift.sketch), traffic: Traffic(), journeys }
+}
+
+pub fn Depot.flip(edit self, number: Int) -> Bool { @ended_at is none and @plan.flip(number) }
+
+// Once the shift has ended only the clock goes on, so that the trucks can be seen to drive away.
+pub fn Depot.advance(edit self) {
+  @tick += 1
+  if @ended_at is not none { return }
+  @traffic.advance(@plan)
+  for rider in @traffic.riders {
+    @journeys[rider.parcel.number - 1].follow(rider, device_reached(@plan, rider.at), @tick)
+  }
+
+  @remove_finished_boxes()
+  @admit_next_box()
+  if @is_out_of_boxes() or @is_out_of_trucks() { @ended_at = @tick }
+}
+
+fn Depot.remove_finished_boxes(edit self) {
+  for index in reverse 0..@traffic.riders.size {
+    fate = @fate_of(@traffic.riders[index]) else continue
+    (number, at) = (@traffic.riders[index].parcel.number, @traffic.riders[index].at)
+    @journeys[number - 1].note(:ended(fate), at, @tick)
+    @traffic.remove(index)
+  }
+}
+
+fn Depot.fate_of(self, rider: Rider) -> Fate? {
+  // Nothing goes on a truck in pieces, unread, or from anywhere but that truck's own bay.
+  claim if result == :loaded {
+    not rider.parcel.is_smashed()
+      and rider.parcel.known_truck() is some(truck)
+      and device_reached(@plan, rider.at) == some(:bay(truck))
+  }
+
+  if rider.parcel.is_smashed() {
+    return if rider.still_for >= sweeping_ticks { :smashed } else { none }
+  }
+
+  some(:bay(truck)) = device_reached(@plan, rider.at) else return none
+  fate_in_bay(rider.parcel, @visit_of(truck), @tick)
+}
+
+// The next box comes early if the belts are empty, so that nobody waits with nothing to do.
+fn Depot.admit_next_box(edit self) {
+  is_due = @tick >= @next_entry_at or @traffic.riders.is_empty()
+  if not is_due or @boxes_to_come() == 0 or @traffic.riders.size >= most_on_belts { return }
+  at = (@plan.cell_of(:intake) else panic("the plan has no intake")).center()
+  if @traffic.admit(Rider { parcel: @journeys[@entered_count].parcel, at, heading: :east }) {
+    @journeys[@entered_count].note(:entered, at, @tick)
+    @entered_count += 1
+    @next_entry_at = @tick + @shift.seconds_between_boxes * ticks_per_second
+  }
+}
+
+fn Depot.is_out_of_boxes(self) -> Bool { @boxes_to_come() == 0 and @traffic.riders.is_empty() }
+
+fn Depot.is_out_of_trucks(self) -> Bool { @shift.visits.all(it => presence(it, @tick) == :gone) }
+
+pub fn Depot.boxes_to_come(self) -> Int { @journeys.size - @entered_count }
+
+pub fn Depot.visit_of(self, truck: Truck) -> Visit {
+  @shift.visits.first_where(it => it.truck == truck) else panic("a bay has no truck")
+}
+
+pub fn Depot.rider(self, number: Int) -> Rider? {
+  @traffic.riders.first_where(it => it.parcel.number == number)
+}

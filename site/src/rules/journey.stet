@@ -1,0 +1,51 @@
+// The record of all that happened to one parcel.
+import ./grid { Hand, Spot }
+import ./parcel { Device, Parcel, Truck }
+import ./timetable { Fate }
+import ./traffic { Rider }
+
+pub type Event = entered | tumbled | turned(Hand) | scanned(Truck) | unread | ended(Fate)
+
+pub data Milestone { tick: Int, at: Spot, event: Event }
+
+pub data Journey {
+  // The parcel as it is now, or as it was when it left the belts.
+  parcel: Parcel,
+  milestones: List<Milestone> = [],
+  steps: Int = 0,
+  ticks_queuing: Int = 0,
+}
+
+pub fn Journey.fate(self) -> Fate? {
+  if @milestones.last()?.event is some(:ended(fate)) { fate } else { none }
+}
+
+pub fn Journey.note(edit self, event: Event, at: Spot, tick: Int) {
+  @milestones.push(Milestone { tick, at, event })
+}
+
+// Records one tick of the ride. `device` is the one whose center the box is at, if any.
+pub fn Journey.follow(edit self, rider: Rider, device: Device?, tick: Int) {
+  if rider.still_for > 0 {
+    if not rider.parcel.is_smashed() { @ticks_queuing += 1 }
+    return
+  }
+
+  @steps += 1
+  if device is some(reached) and event_at(reached, @parcel, rider.parcel) is some(event) {
+    @note(event, rider.at, tick)
+    @parcel = rider.parcel
+  }
+}
+
+fn event_at(device: Device, before: Parcel, after: Parcel) -> Event? {
+  match device {
+    :drop => :tumbled
+    :post(hand) => :turned(hand)
+    :scanner if not before.is_scanned => match after.known_truck() {
+      some(truck) => :scanned(truck)
+      none => :unread
+    }
+    else => none
+  }
+}
