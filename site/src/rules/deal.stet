@@ -9,7 +9,7 @@ import ./shifts { Shift }
 pub const deal_count = 12
 
 // A box is only addressed to a truck that stays this long after the box is due in.
-const seconds_allowed = 60
+const seconds_allowed = 70
 
 // The first boxes come in their listed order, so that a shift opens by teaching its idea.
 const opening_boxes = 2

@@ -1,3 +1,6 @@
+import random
+
+import ./shifts { shifts }
 import ./helpers { run_for, small_shift }
 
 test "a box is rolled, read and loaded, and its journey records each" {
@@ -43,4 +46,40 @@ test "the shift ends when the last truck leaves, and then nothing moves or flips
   riders = copy depot.traffic.riders
   run_for(edit depot, 1)
   expect depot.traffic.riders == riders and not depot.flip(1)
+}
+
+fn expect_order(depot: Depot) {
+  riders = depot.traffic.riders
+  expect riders.all(it => depot.plan.tiles.has(it.at.cell()))
+  finished = depot.journeys.count(it => it.fate() is not none)
+  expect depot.boxes_to_come() + riders.size + finished == depot.shift.labels.size
+
+  // The belts only stand still behind a box that's smashed or is waiting for its truck.
+  expect riders.is_empty()
+    or riders.any(it => it.still_for == 0 or it.is_parked(depot.plan))
+    or depot.journeys.any(it => it.milestones.last()?.tick == depot.tick)
+}
+
+test "however diverters are flipped, no box is lost or derailed and the belts never lock" {
+  set_time_limit(5m)
+  shift = shifts[each(0..6)]
+  for seed in 0..6 {
+    var depot = Depot(shift, seed), rng = random.new(seed)
+    while depot.ended_at is none {
+      if rng.below(20 + 200 * seed) == 0 { _ = depot.flip(rng.between(1, 6)) }
+      depot.advance()
+      expect_order(depot)
+    }
+  }
+}
+
+test "a little loop keeps turning when it's given every box" {
+  var depot = Depot(shifts[4], 0)
+  expect depot.flip(each(1, 2))
+  while depot.ended_at is none {
+    depot.advance()
+    expect_order(depot)
+  }
+
+  expect depot.traffic.riders.size == 6
 }

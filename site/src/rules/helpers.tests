@@ -1,3 +1,4 @@
+import ./autopilot
 import ./depot { Depot }
 import ./orientation { Side, orientations }
 import ./parcel { Parcel, Truck }
@@ -31,4 +32,14 @@ pub fn small_shift(sketch: Str, labels: [Side], arrives: Int = 0, fragile_count:
 
 pub fn run_for(edit depot: Depot, seconds: Int) {
   for _ in 0..seconds * ticks_per_second { depot.advance() }
+}
+
+pub fn played_perfectly(shift: Shift, seed: Int) -> Depot {
+  var depot = Depot(shift, seed)
+  while depot.ended_at is none {
+    autopilot.steer(edit depot)
+    depot.advance()
+  }
+
+  depot
 }

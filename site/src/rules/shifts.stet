@@ -39,7 +39,7 @@ const first_day = Shift {
       ^        2>A
       ^<<<<<<<<<
     """,
-  visits: [Visit { truck: :a, leaves: 120 }],
+  visits: [Visit { truck: :a, leaves: 135 }],
   labels: [:up, :west, :west, :up, :down, :west],
   seconds_between_boxes: 10,
 }
@@ -99,11 +99,11 @@ const running_late = Shift {
     >>>>2>>>>S>^
     """,
   visits: [
-    Visit { truck: :a, leaves: 100 },
-    Visit { truck: :b, leaves: 130 },
-    Visit { truck: :c, arrives: 80, leaves: 150 },
+    Visit { truck: :a, leaves: 120 },
+    Visit { truck: :b, leaves: 140 },
+    Visit { truck: :c, arrives: 70, leaves: 160 },
   ],
-  labels: [:north, :west, :up, :north, :west, :down, :north, :up, :west, :east, :north, :south],
+  labels: [:north, :west, :up, :north, :west, :down, :north, :up, :west, :east, :north, :west],
   fragile_count: 2,
   seconds_between_boxes: 7,
 }
@@ -132,22 +132,22 @@ const tumble_dryer = Shift {
 const peak_season = Shift {
   number: 6,
   name: "Peak season",
-  briefing: "Sixteen boxes, three trucks and no time for tea. The shortcut through the middle has "
+  briefing: "Sixteen boxes, three trucks and no time for tea. The detour after diverter 2 has "
     + "its own drop and scanner. You can flip diverters while you're paused.",
   sketch: """
-    I>>>1/D>>2>S>v
-      ^ v  ^ /   v
-      ^ >R>^ D   4>A
-      ^      v   v
-      ^      S   5>B
-      ^<<L<<<3   v
-      ^      v   6>C
-      ^<<<<<<<<<<<
+    I>>1/D>>2>S>>v
+     ^ v  ^ /  ^ v
+     ^ >L>^ D  ^ 3>A
+     ^      >S>^ v
+     ^           4>B
+     ^<<R<<      v
+     ^    ^      5>C
+     ^<<<<6<<<<<<<
     """,
   visits: [
-    Visit { truck: :a, leaves: 105 },
-    Visit { truck: :b, arrives: 45, leaves: 165 },
-    Visit { truck: :c, leaves: 140 },
+    Visit { truck: :a, leaves: 115 },
+    Visit { truck: :b, arrives: 45, leaves: 175 },
+    Visit { truck: :c, leaves: 150 },
   ],
   labels: [
     :west, :up, :south, :north, :down, :east, :west, :south,

@@ -47,6 +47,13 @@ pub fn Rider.moved(self, plan: Plan) -> Rider {
   Rider { ..self, at, still_for: 0 }
 }
 
+// The box as it will be when it reaches the center of the next tile.
+pub fn Rider.at_next_tile(self, plan: Plan) -> Rider {
+  var at = @at
+  while not at.next(@heading).is_center() { at = at.next(@heading) }
+  Rider { ..self, at }.moved(plan)
+}
+
 pub fn Rider.held(self) -> Rider { Rider { ..self, still_for: @still_for + 1 } }
 
 pub type Traffic { pub readonly riders: List<Rider> }

@@ -1,0 +1,52 @@
+// Plays a shift by itself. It runs the demonstration, and shows that every deal can be won.
+import ./depot { Depot }
+import ./grid { Heading }
+import ./plan { Plan }
+import ./traffic { Rider, device_reached }
+
+// Sets each diverter that a box is about to reach. Call it before each tick.
+pub fn steer(edit depot: Depot) {
+  for index in 0..depot.traffic.riders.size {
+    ahead = depot.traffic.riders[index].at.next(depot.traffic.riders[index].heading)
+    some(:diverter(number)) = device_reached(depot.plan, ahead) else continue
+    exit = best_exit(depot.plan, depot.traffic.riders[index].moved(depot.plan)) else continue
+    while depot.plan.exit_at(ahead.cell()) != exit {
+      if not depot.flip(number) { return }
+    }
+  }
+}
+
+// The exit that begins the shortest way to a scan, or from a scan to the truck, in one piece.
+pub fn best_exit(plan: Plan, start: Rider) -> Heading? {
+  var frontier = choices(plan, start).map(rider => (rider.heading, rider))
+  var seen = Set<Rider>()
+  for _ in 0..longest_route {
+    var further = List<(Heading, Rider)>()
+    for (first_exit, rider) in frontier {
+      next = rider.at_next_tile(plan)
+      if is_progress(plan, start, next) { return first_exit }
+      if next.is_parked(plan) or seen.has(next) { continue }
+      seen.add(next)
+      for choice in choices(plan, next) { further.push((first_exit, choice)) }
+    }
+
+    frontier = further
+  }
+
+  none
+}
+
+// The search gives up after this many tiles, which is about four laps of the largest depot.
+const longest_route = 150
+
+fn choices(plan: Plan, rider: Rider) -> List<Rider> {
+  tile = plan.tiles.get(rider.at.cell()) else return []
+  tile.exits.map(heading => Rider { ..rider, heading })
+}
+
+fn is_progress(plan: Plan, start: Rider, end: Rider) -> Bool {
+  match start.parcel.known_truck() {
+    some(truck) => device_reached(plan, end.at) == some(:bay(truck))
+    none => end.parcel.is_scanned
+  }
+}
