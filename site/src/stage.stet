@@ -1,0 +1,47 @@
+// The canvas, and the loop that keeps it up to date.
+import browser
+import vectors { vec2 }
+
+import ./game
+import ./picture/belts { Arrows }
+import ./picture/building { landmarks }
+import ./picture/camera { Pixel, fitting }
+import ./picture/painter { Painter }
+import ./picture/scene { draw_scene }
+
+// A hidden tab gets no frames, so a longer gap than this counts as this many milliseconds.
+const longest_frame = 250.0
+
+var size: Pixel = vec2(1280.0, 640.0)
+
+live overview = fitting(landmarks(game.depot.plan), @size)
+
+fn animate(canvas: HTMLCanvasElement) {
+  pen = canvas.get_context("2d") else return
+  var arrows = Arrows()
+  var last_frame = await Window.next_frame()
+  loop {
+    now = await Window.next_frame()
+    seconds = min(now - last_frame, longest_frame) / 1000.0
+    last_frame = now
+    game.pass_time(seconds)
+    arrows.swing(game.depot.plan, seconds)
+    pixel_ratio = window.device_pixel_ratio
+    match_size(canvas, pixel_ratio)
+    draw_scene(Painter { pen, camera: @overview, pixel_ratio }, game.depot, arrows)
+  }
+}
+
+fn match_size(canvas: HTMLCanvasElement, pixel_ratio: F64) {
+  @size = vec2(F64(canvas.client_width), F64(canvas.client_height))
+  width = (@size.x * pixel_ratio).to_int_clamped()
+  height = (@size.y * pixel_ratio).to_int_clamped()
+  if canvas.width != width { canvas.width = width }
+  if canvas.height != height { canvas.height = height }
+}
+
+pub view Stage() {
+  <div class="stage">
+    <canvas role="img" aria-label="The depot" on.mount={await animate(element)}></canvas>
+  </div>
+}
