@@ -2,9 +2,15 @@
 import browser
 
 import ../rules/depot { Depot }
+import ../rules/plan { Plan }
+import ../rules/timetable { in_seconds }
+import ../rules/traffic { Rider }
 import ./belts { Arrows, draw_belts, draw_diverters }
+import ./boxes
 import ./building { draw_building }
+import ./camera { point_at }
 import ./painter { Painter }
+import ./pose { pose_of }
 
 pub fn draw_scene(painter: Painter, depot: Depot, arrows: Arrows) {
   painter.pen.reset_transform()
@@ -14,4 +20,23 @@ pub fn draw_scene(painter: Painter, depot: Depot, arrows: Arrows) {
   draw_building(painter, depot.plan)
   draw_belts(painter, depot.plan, depot.ended_at else depot.tick)
   draw_diverters(painter, depot.plan, arrows)
+  for rider in depot.traffic.riders.sorted_by(it => painter.camera.nearness(point_at(it.at))) {
+    draw_rider(painter, rider, depot.plan)
+  }
+
+  for rider in depot.traffic.riders {
+    if not rider.parcel.is_smashed() {
+      boxes.draw_tags(painter, rider.parcel, pose_of(rider, depot.plan))
+    }
+  }
+}
+
+fn draw_rider(painter: Painter, rider: Rider, plan: Plan) {
+  ground = point_at(rider.at)
+  if plan.device_at(rider.at.cell()) != some(:ramp) { boxes.draw_shadow(painter, ground) }
+  if rider.parcel.is_smashed() {
+    boxes.draw_wreck(painter, rider.parcel, ground, in_seconds(rider.still_for))
+  } else {
+    boxes.draw_box_with_arrow(painter, rider.parcel, pose_of(rider, plan))
+  }
 }
