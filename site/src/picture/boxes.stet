@@ -74,7 +74,7 @@ pub fn draw_box_with_arrow(painter: Painter, parcel: Parcel, pose: Pose) {
 }
 
 fn draw_arrow(painter: Painter, pose: Pose) {
-  root = pose.center + pose.label * (box_size / 2.0 + 0.1) + upward(0.08)
+  root = pose.center + pose.label * (box_size / 2.0 + 0.2)
   painter.on_plane(root, pose.label, pose.label.cross(upward(1.0)).normalize_or_zero())
   painter.shape(label_arrow, paper)
   painter.outline(ink, 0.035)

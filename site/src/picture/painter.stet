@@ -28,6 +28,13 @@ pub const red = "#ff4f5e"
 
 pub data Painter { pen: CanvasRenderingContext2D, camera: Camera, pixel_ratio: F64 }
 
+pub fn Painter.clear(self) {
+  @pen.reset_transform()
+  @pen.clear_rect(0, 0, @pen.canvas.width, @pen.canvas.height)
+  @pen.line_cap = :round
+  @pen.line_join = :round
+}
+
 // Until the next such call, the pen's x axis runs along `across` and its y axis along `down`.
 pub fn Painter.on_plane(self, origin: Point, across: Point, down: Point) {
   x = @camera.stretch(across) * @pixel_ratio

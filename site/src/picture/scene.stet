@@ -1,33 +1,89 @@
-// Puts the whole picture together.
+// Puts the whole picture together, from the back to the front.
 import browser
 
 import ../rules/depot { Depot }
+import ../rules/grid { Cell }
 import ../rules/plan { Plan }
 import ../rules/timetable { in_seconds }
 import ../rules/traffic { Rider }
 import ./belts { Arrows, draw_belts, draw_diverters }
 import ./boxes
 import ./building { draw_building }
-import ./camera { point_at }
-import ./painter { Painter }
+import ./camera { Point, middle_of, point, point_at }
+import ./machines
+import ./painter { Painter, green, red }
 import ./pose { pose_of }
+import ./trucks { draw_trucks }
 
 pub fn draw_scene(painter: Painter, depot: Depot, arrows: Arrows) {
-  painter.pen.reset_transform()
-  painter.pen.clear_rect(0, 0, painter.pen.canvas.width, painter.pen.canvas.height)
-  painter.pen.line_cap = :round
-  painter.pen.line_join = :round
+  painter.clear()
   draw_building(painter, depot.plan)
   draw_belts(painter, depot.plan, depot.ended_at else depot.tick)
+  draw_fixtures(painter, depot)
   draw_diverters(painter, depot.plan, arrows)
-  for rider in depot.traffic.riders.sorted_by(it => painter.camera.nearness(point_at(it.at))) {
-    draw_rider(painter, rider, depot.plan)
+  for (at, figure) in figures_in(depot).sorted_by(it => painter.camera.nearness(it.0)) {
+    draw_figure(painter, depot, figure, at)
   }
 
+  draw_trucks(painter, depot)
   for rider in depot.traffic.riders {
-    if not rider.parcel.is_smashed() {
-      boxes.draw_tags(painter, rider.parcel, pose_of(rider, depot.plan))
+    if rider.parcel.is_smashed() { continue }
+    boxes.draw_tags(painter, rider.parcel, pose_of(rider, depot.plan))
+  }
+}
+
+// Draws the parts of the machines that never hide a box.
+fn draw_fixtures(painter: Painter, depot: Depot) {
+  for cell, tile in depot.plan.tiles {
+    middle = middle_of(cell)
+    match tile.device {
+      :intake => machines.draw_intake_mouth(painter, middle)
+      :ramp => machines.draw_ramp(painter, middle, tile.exit())
+      :drop => machines.draw_name(painter, "DROP", middle, tile.exit())
+      :post(hand) => {
+        machines.draw_turning_mark(painter, middle, tile.exit(), hand)
+        machines.draw_name(painter, "POST", middle, tile.exit())
+      }
+      :scanner => {
+        machines.draw_scanner_pad(painter, middle, scanner_light(depot, cell))
+        machines.draw_name(painter, "SCAN", middle, tile.exit())
+      }
+      :belt | :diverter(_) | :bay(_) => {}
     }
+  }
+}
+
+// Something that stands up, and so can hide another or be hidden by it.
+type Figure = rider(index: Int) | hood(Cell) | post | scanner_pole(Cell) | scanner_head(Cell)
+
+// Each figure comes with the point by which it's sorted.
+fn figures_in(depot: Depot) -> List<(Point, Figure)> {
+  var figures = List<(Point, Figure)>()
+  for index, rider in depot.traffic.riders { figures.push((point_at(rider.at), :rider(index))) }
+  for cell, tile in depot.plan.tiles {
+    middle = middle_of(cell)
+    match tile.device {
+      :intake => figures.push((middle + point(0.75, 0.0, 0.0), :hood(cell)))
+      :post(hand) => figures.push((machines.post_foot(middle, tile.exit(), hand), :post))
+      :scanner => {
+        figures.push((middle - point(0.6, 0.6, 0.0), :scanner_pole(cell)))
+        figures.push((middle + point(0.3, 0.3, 0.0), :scanner_head(cell)))
+      }
+      else => {}
+    }
+  }
+
+  figures
+}
+
+fn draw_figure(painter: Painter, depot: Depot, figure: Figure, at: Point) {
+  match figure {
+    :rider(index) => draw_rider(painter, depot.traffic.riders[index], depot.plan)
+    :hood(cell) => machines.draw_intake_hood(painter, middle_of(cell))
+    :post => machines.draw_post(painter, at)
+    :scanner_pole(cell) => machines.draw_scanner_pole(painter, middle_of(cell))
+    :scanner_head(cell) =>
+      machines.draw_scanner_head(painter, middle_of(cell), scanner_light(depot, cell))
   }
 }
 
@@ -39,4 +95,16 @@ fn draw_rider(painter: Painter, rider: Rider, plan: Plan) {
   } else {
     boxes.draw_box_with_arrow(painter, rider.parcel, pose_of(rider, plan))
   }
+}
+
+// A scanner flashes green when it reads a label, and red when it can't.
+fn scanner_light(depot: Depot, cell: Cell) -> Literal {
+  for journey in depot.journeys {
+    latest = journey.milestones.last() else continue
+    if latest.at == cell.center() and in_seconds(depot.tick - latest.tick) < 0.5 {
+      return if latest.event == :unread { red } else { green }
+    }
+  }
+
+  "#8fd8ff"
 }

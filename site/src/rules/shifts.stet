@@ -89,14 +89,14 @@ const running_late = Shift {
   briefing: "Two drops roll boxes in two directions. Truck C is stuck in traffic, so its boxes will "
     + "queue in the bay, and a long queue blocks everyone behind it.",
   sketch: """
-      v<<<<L<<<<
-    I>v        5>A
-      v        ^
-    v<1        4>B
-    / v        ^
-    D v >/Dv   3>C
-    v v ^  v   ^
-    >>>>2>>>>S>^
+       v<<<<L<<<<
+    I>>v        5>A
+       v        ^
+     v<1        4>B
+     / v        ^
+     D v >/Dv   3>C
+     v v ^  v   ^
+     >>>>2>>>>S>^
     """,
   visits: [
     Visit { truck: :a, leaves: 120 },
