@@ -4,6 +4,7 @@
 
 :root {
   --font-sans: Helvetica, Arial, sans-serif;
+  --font-size: 15px;
   --ink: #1b2033;
   --panel: #161a2c;
   --raised: #252b47;
@@ -16,8 +17,33 @@
 
 .game {
   display: grid;
-  grid-template: "stage" 1fr / 1fr;
+  grid-template: "side top" auto "side stage" minmax(0, 1fr) "side bottom" auto / auto minmax(0, 1fr);
   height: 100dvh;
   background: var(--panel);
   color: var(--paper);
 }
+
+.game :where(h1, h2, p) { margin: 0 }
+
+.side-panel {
+  grid-area: side;
+  display: flex;
+  flex-direction: column;
+  gap: 1.1rem;
+  width: 24rem;
+  padding: 1.5rem;
+  overflow-y: auto;
+}
+
+.actions { display: flex; gap: 0.5rem }
+.actions button { min-height: 2.75rem }
+.actions .primary { flex: 1; font-size: 1rem }
+button.primary { border-color: transparent; background: var(--yellow); color: var(--ink); font-weight: 700 }
+button.primary:hover { background: #ffda66 }
+
+.figures { display: flex; gap: 1.75rem; margin: 0; line-height: 1.2; white-space: nowrap }
+.figures dt { color: var(--quiet); font-size: 0.75rem; font-weight: 400 }
+.figures dd { margin: 0; font-size: 1.25rem; font-weight: 700; font-variant-numeric: tabular-nums }
+
+.good { color: var(--green) }
+.bad { color: var(--red) }

@@ -1,11 +1,69 @@
-import test_tabs { css, open_tab, wait }
+import test_tabs { BrowserTab, css, open_tab, wait }
 
 with test_tabs
+
+const canvas = css("canvas")
+
+// Four frames a second is the fewest at which the game keeps up with the clock.
+fn open_game() -> BrowserTab {
+  tab = open_tab("/")
+  tab.set_frame_rate(4)
+  tab
+}
+
+fn start_shift(name: Str) -> BrowserTab {
+  tab = open_game()
+  tab.click(name)
+  tab.click("Start shift")
+  wait(500ms)
+  tab
+}
+
+fn figures(tab: BrowserTab) -> List<Text> { tab.texts(css(".figures dd")) }
+fn clocks(tab: BrowserTab) -> List<Text> { tab.texts(css(".departures span")) }
 
 test "the depot is drawn in the middle of the canvas" {
   tab = open_tab("/")
   wait(100ms)
-  canvas = tab.bounding_box(css("canvas"))
-  expect tab.color_at(css("canvas"), canvas.width / 2.0, canvas.height / 2.0).a == 255
-  expect tab.color_at(css("canvas"), 2.0, 2.0).a == 0
+  area = tab.bounding_box(canvas)
+  expect tab.color_at(canvas, area.width / 2.0, area.height / 2.0).a == 255
+  expect tab.color_at(canvas, 2.0, 2.0).a == 0
+}
+
+test "with the truck's diverter left open, a scanned box is loaded and an unread one is lost" {
+  tab = start_shift("First day")
+  expect figures(tab) == ["0 of 6", "0", "5", "0"]
+  tab.click("Diverter 2, pointing south")
+  expect tab.is_visible("Diverter 2, pointing east")
+  wait(11s)
+  expect figures(tab) == ["1 of 6", "0", "4", "100"]
+  wait(10s)
+  expect figures(tab) == ["1 of 6", "1", "3", "100"]
+}
+
+test "the board counts down to each truck's arrival or departure, at the chosen speed" {
+  tab = start_shift("Running late")
+  expect tab.texts(css(".departures small")) == ["Leaves in", "Leaves in", "Arrives in"]
+  expect clocks(tab) == ["2:00", "2:20", "1:10"]
+  tab.click("2×")
+  wait(3s)
+  expect clocks(tab) == ["1:54", "2:14", "1:04"]
+  tab.click("½×")
+  wait(4s)
+  expect clocks(tab) == ["1:52", "2:12", "1:02"]
+}
+
+test "a pause stops the clock but not the diverters, and a restart resets both" {
+  tab = start_shift("First day")
+  wait(2s)
+  tab.click("Pause")
+  tab.click("Diverter 1, pointing east")
+  wait(3s)
+  expect clocks(tab) == ["2:13"] and tab.is_visible("Diverter 1, pointing north")
+  tab.click("Restart")
+  wait(1500ms)
+  expect clocks(tab) == ["2:14"] and tab.is_visible("Diverter 1, pointing east")
+  tab.click("Pause")
+  tab.click("Quit")
+  expect tab.is_visible("Start shift") and not tab.is_visible("Diverter 1, pointing east")
 }

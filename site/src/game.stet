@@ -1,19 +1,71 @@
 // The state of the page, and the clock that drives it.
 import ./rules/autopilot
+import ./rules/deal { deal_count }
 import ./rules/depot { Depot }
-import ./rules/shifts { shifts }
+import ./rules/shifts { Shift, shifts }
 import ./rules/timetable { ticks_per_second }
 
-pub var depot = Depot(shifts[5], 0)
+pub type Phase = menu | playing
+
+pub table Speed | label: Str | factor: F64 {
+  slow          | "½×"       | 0.5
+  normal        | "1×"       | 1.0
+  fast          | "2×"       | 2.0
+}
+
+// The trucks get this long to drive off before the next screen.
+const farewell_ticks = 3 * ticks_per_second
+
+pub var phase = Phase.menu
+
+// The depot that's on the canvas. Behind the menu, the autopilot runs it.
+pub var depot = Depot(shifts[0], 0)
+
+pub var is_paused = false
+pub var speed = Speed.normal
 
 // The part of a tick that was left over from the last frame.
 var spare_ticks = 0.0
 
+pub fn show_menu(shift: Shift) { open(:menu, shift) }
+
+pub fn start(shift: Shift) { open(:playing, shift) }
+
+fn open(next: Phase, shift: Shift) {
+  @depot = Depot(shift, Random.below(deal_count))
+  @phase = next
+  @is_paused = false
+}
+
+pub fn flip(number: Int) {
+  if @phase == :playing { _ = @depot.flip(number) }
+}
+
+pub fn set_paused(wanted: Bool) { @is_paused = wanted }
+
+pub fn set_speed(wanted: Speed) { @speed = wanted }
+
+task pause_when_away {
+  run while @phase == :playing
+
+  loop {
+    await Window.wait_for(["blur"])
+    @is_paused = true
+  }
+}
+
 pub fn pass_time(seconds: F64) {
-  @spare_ticks += seconds * F64(ticks_per_second)
+  if @is_paused { return }
+  factor = if @phase == :playing { @speed.factor } else { 1.0 }
+  @spare_ticks += seconds * factor * F64(ticks_per_second)
   while @spare_ticks >= 1.0 {
     @spare_ticks -= 1.0
-    autopilot.steer(edit @depot)
-    @depot.advance()
+    tick()
   }
+}
+
+fn tick() {
+  if @phase == :menu { autopilot.steer(edit @depot) }
+  @depot.advance()
+  if @depot.ended_at == @depot.tick - farewell_ticks { show_menu(@depot.shift) }
 }

@@ -6,3 +6,36 @@
 }
 
 canvas { position: absolute; inset: 0; width: 100%; height: 100% }
+
+.corner-note { position: absolute; right: 1.25rem; bottom: 1rem; color: var(--quiet) }
+
+.diverter {
+  position: absolute;
+  aspect-ratio: 1;
+  translate: -50% -50%;
+  border-radius: 50%;
+  cursor: pointer;
+  touch-action: manipulation;
+}
+
+@media (hover: hover) {
+  .diverter:hover { background: #ffcb2e30 }
+}
+
+/* The number is drawn as a key, since that key flips the diverter too. */
+.diverter span {
+  position: absolute;
+  top: 76%;
+  left: 10%;
+  width: 1.6em;
+  translate: -50% -50%;
+  border: 2px solid var(--ink);
+  border-radius: 0.35em;
+  box-shadow: 0 2px var(--ink);
+  background: var(--yellow);
+  color: var(--ink);
+  font: 800 1rem / 1.3 var(--font-sans);
+  text-align: center;
+}
+
+.diverter:active span { margin-top: 2px; box-shadow: none }

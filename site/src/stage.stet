@@ -5,9 +5,10 @@ import vectors { vec2 }
 import ./game
 import ./picture/belts { Arrows }
 import ./picture/building { landmarks }
-import ./picture/camera { Pixel, fitting }
+import ./picture/camera { Pixel, fitting, middle_of }
 import ./picture/painter { Painter }
 import ./picture/scene { draw_scene }
+import ./rules/plan { Diverter }
 
 // A hidden tab gets no frames, so a longer gap than this counts as this many milliseconds.
 const longest_frame = 250.0
@@ -43,5 +44,28 @@ fn match_size(canvas: HTMLCanvasElement, pixel_ratio: F64) {
 pub view Stage() {
   <div class="stage">
     <canvas role="img" aria-label="The depot" on.mount={await animate(element)}></canvas>
+    match game.phase {
+      :menu => <p class="corner-note">"The autopilot is showing how it's done."</p>
+      :playing => for diverter in game.depot.plan.diverters() {
+        <DiverterButton diverter={diverter}/>
+      }
+    }
   </div>
+}
+
+// The canvas draws the diverter, and this clear button lies over it.
+view DiverterButton(diverter: Diverter) {
+  live middle = @overview.project(middle_of(diverter.cell))
+
+  <button
+    class="plain diverter"
+    id="diverter-{diverter.number}"
+    aria-label="Diverter {diverter.number}, pointing {diverter.exit.name}"
+    style.left="{@middle.x}px"
+    style.top="{@middle.y}px"
+    style.width="{@overview.scale * 1.5}px"
+    on.click={game.flip(diverter.number)}
+  >
+    <span>{diverter.number}</span>
+  </button>
 }

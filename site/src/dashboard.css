@@ -1,0 +1,60 @@
+header, footer { display: flex; align-items: center; gap: 0.5rem 2.5rem; padding: 0.6rem 1.25rem }
+header { grid-area: top }
+footer { grid-area: bottom }
+
+h1 { display: grid; font-size: 1.25rem; line-height: 1.2; white-space: nowrap }
+small { color: var(--quiet); font-size: 0.75rem; font-weight: 400; letter-spacing: 0 }
+
+.controls { display: flex; align-items: center; gap: 0.5rem; margin-left: auto }
+.pause { width: 6.5rem }
+
+.paused {
+  grid-area: stage;
+  place-self: start end;
+  z-index: 1;
+  display: flex;
+  align-items: center;
+  gap: 0.5rem;
+  margin: 0.6rem 1.25rem;
+  padding: 0.4rem 0.5rem 0.4rem 0.9rem;
+  border: 2px solid var(--yellow);
+  border-radius: 0.7rem;
+  background: var(--panel);
+}
+
+.departures { display: flex; gap: 0.5rem; margin: 0 0 0 auto; padding: 0; list-style: none }
+
+.departures li {
+  display: flex;
+  align-items: center;
+  gap: 0.6rem;
+  width: 7.3rem;
+  height: 3.2rem;
+  margin: 0;
+  padding: 0 0.5rem;
+  border-radius: 0.5rem;
+  background: var(--raised);
+  white-space: nowrap;
+}
+
+.departures b {
+  display: grid;
+  flex: none;
+  place-items: center;
+  width: 2rem;
+  height: 2rem;
+  border: 2px solid var(--truck);
+  border-radius: 50%;
+  color: var(--truck);
+  font-size: 1.15rem;
+}
+
+.departures .docked b { background: var(--truck); color: var(--ink) }
+.departures .gone { opacity: 0.6 }
+.departures div { display: grid; line-height: 1.15 }
+.departures span { font-size: 1.25rem; font-weight: 700; font-variant-numeric: tabular-nums }
+
+/* These match `color_of` in picture/boxes.stet. */
+.truck-a { --truck: hsl(203 92% 62%) }
+.truck-b { --truck: hsl(92 62% 56%) }
+.truck-c { --truck: hsl(266 88% 76%) }

@@ -1,0 +1,81 @@
+// The bars above and below the depot during a shift.
+import icons { Icon }
+
+import ./game { Speed }
+import ./rules/score { score_of }
+import ./rules/shifts { Visit }
+import ./rules/timetable { presence, seconds_until }
+import ./words
+
+pub view TopBar() {
+  live score = score_of(game.depot)
+
+  <header>
+    <h1><small>"Shift {game.depot.shift.number}"</small>{game.depot.shift.name}</h1>
+    <dl class="figures">
+      <div><dt>"Loaded"</dt><dd>"{@score.loaded} of {@score.total}"</dd></div>
+      <div><dt>"Lost"</dt><dd class.bad={@score.lost > 0}>{@score.lost}</dd></div>
+      <div><dt>"To come"</dt><dd>{game.depot.boxes_to_come()}</dd></div>
+      <div><dt>"Points"</dt><dd>{@score.points.with_commas()}</dd></div>
+    </dl>
+    <div class="controls">
+      <div class="segmented" role="group" aria-label="Speed">
+        for speed in Speed.all {
+          <button aria-pressed={game.speed == speed} on.click={game.set_speed(speed)}>
+            {speed.label}
+          </button>
+        }
+      </div>
+      <button
+        class="pause"
+        class.primary={game.is_paused}
+        autofocus
+        on.click={game.set_paused(not game.is_paused)}
+      >
+        if game.is_paused {
+          <Icon name={icons.play}/>"Resume"
+        } else {
+          <Icon name={icons.pause}/>"Pause"
+        }
+      </button>
+    </div>
+  </header>
+  if game.is_paused {
+    <div class="paused">
+      <p role="status"><b>"Paused."</b>" Diverters still flip."</p>
+      <button class="small" on.click={game.start(game.depot.shift)}>"Restart"</button>
+      <button class="small" on.click={game.show_menu(game.depot.shift)}>"Quit"</button>
+    </div>
+  }
+}
+
+pub view BottomBar() {
+  <footer>
+    <ul class="departures" aria-label="Trucks">
+      for visit in game.depot.shift.visits { <Departure visit={visit}/> }
+    </ul>
+  </footer>
+}
+
+view Departure(visit: Visit) {
+  live tick = game.depot.ended_at else game.depot.tick
+  live state = presence(visit, @tick)
+  live seconds_left = seconds_until(visit.leaves, @tick)
+
+  <li class="truck-{visit.truck.name} {@state.name}">
+    <b>{visit.truck.letter}</b>
+    <div>
+      match @state {
+        :expected => {
+          <small>"Arrives in"</small>
+          <span>{words.clock(seconds_until(visit.arrives, @tick))}</span>
+        }
+        :docked => {
+          <small>"Leaves in"</small>
+          <span class.bad={@seconds_left <= 20}>{words.clock(@seconds_left)}</span>
+        }
+        :gone => <span>"Gone"</span>
+      }
+    </div>
+  </li>
+}

@@ -1,0 +1,42 @@
+/* The title is dressed as a shipping label. */
+hgroup h1 {
+  display: flex;
+  align-items: center;
+  gap: 0.6rem;
+  margin-bottom: 1rem;
+  padding: 0.7rem 0.9rem 1.9rem;
+  border-radius: 0.4rem;
+  background:
+    repeating-linear-gradient(90deg, var(--ink) 0 3px, #0000 0 5px, var(--ink) 0 6px, #0000 0 10px,
+      var(--ink) 0 15px, #0000 0 17px, var(--ink) 0 19px, #0000 0 24px, var(--ink) 0 25px, #0000 0 27px)
+      0.9rem calc(100% - 0.6rem) / calc(100% - 1.8rem) 0.9rem no-repeat,
+    var(--paper);
+  color: var(--ink);
+  font-size: 2rem;
+  font-weight: 800;
+  letter-spacing: -0.03em;
+  rotate: -2deg;
+}
+
+h1 span { display: flex; color: #e23a4a }
+hgroup p { color: var(--quiet) }
+
+.shifts { display: grid; gap: 0.3rem }
+
+.shifts button {
+  display: flex;
+  align-items: center;
+  gap: 0.7rem;
+  padding: 0.55rem 0.8rem;
+  border: 2px solid transparent;
+  border-radius: 0.5rem;
+  background: var(--raised);
+}
+
+.shifts button:hover { border-color: #ffffff30 }
+.shifts button[aria-pressed="true"] { border-color: var(--yellow) }
+.shifts b { color: var(--yellow) }
+.shifts span { flex: 1; font-weight: 600; text-align: start }
+
+/* A fixed height keeps the start button still as the briefings change. */
+.briefing { min-height: 4lh }
