@@ -1,4 +1,10 @@
 import test_tabs { BrowserTab, css, open_tab, wait }
+import vectors { vec2 }
+
+import ./picture/building { landmarks }
+import ./picture/camera { Pixel, fitting, point }
+import ./rules/plan { Plan }
+import ./rules/shifts { shifts }
 
 with test_tabs
 
@@ -66,4 +72,45 @@ test "a pause stops the clock but not the diverters, and a restart resets both" 
   tab.click("Pause")
   tab.click("Quit")
   expect tab.is_visible("Start shift") and not tab.is_visible("Diverter 1, pointing east")
+}
+
+fn advice(tab: BrowserTab) -> List<Text> { tab.texts(css(".watched p")) }
+
+// Where the canvas shows a point of the first shift's depot.
+fn pixel_at(tab: BrowserTab, x: F64, y: F64, z: F64) -> Pixel {
+  area = tab.bounding_box(canvas)
+  fitting(landmarks(Plan(shifts[0].sketch)), vec2(area.width, area.height)).project(point(x, y, z))
+}
+
+fn has_green_dot(tab: BrowserTab, column: F64, row: F64) -> Bool {
+  wait(300ms)
+  at = pixel_at(tab, column, row, 0.0)
+  color = tab.color_at(canvas, at.x, at.y)
+  color.g > 200 and color.r < 100
+}
+
+test "the advice and the dotted route follow the diverters, and name the truck only after a scan" {
+  tab = start_shift("First day")
+  expect advice(tab) == ["Box 1. Label on top.", "On this route, the scanner will read it."]
+  expect has_green_dot(tab, 7.0, 2.0) and not has_green_dot(tab, 11.0, 3.0)
+  tab.click("Diverter 1, pointing east")
+  expect advice(tab)[1] == "On this route, the scanner won't see its label."
+  expect not has_green_dot(tab, 7.0, 2.0)
+  tab.click("Diverter 1, pointing north")
+  wait(5s)
+  expect advice(tab)
+    == ["Box 1. Needs truck A.", "It will go in circles until you flip a diverter."]
+  tab.click("Diverter 2, pointing south")
+  expect advice(tab)[1] == "It's on course for bay A." and has_green_dot(tab, 11.0, 3.0)
+}
+
+test "pointing at a box shows its route in place of the oldest's" {
+  tab = start_shift("First day")
+  wait(13500ms)
+  expect advice(tab)[0] == "Box 1. Needs truck A."
+
+  // Box 2 came in four seconds ago, so it's six tiles along.
+  at = pixel_at(tab, 6.0, 2.0, 0.3)
+  tab.point_at(canvas, at.x, at.y)
+  expect advice(tab)[0] == "Box 2. Label at the back."
 }

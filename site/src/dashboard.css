@@ -22,6 +22,8 @@ small { color: var(--quiet); font-size: 0.75rem; font-weight: 400; letter-spacin
   background: var(--panel);
 }
 
+.watched { font-size: 1.1rem; line-height: 1.35 }
+
 .departures { display: flex; gap: 0.5rem; margin: 0 0 0 auto; padding: 0; list-style: none }
 
 .departures li {

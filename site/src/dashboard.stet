@@ -51,10 +51,24 @@ pub view TopBar() {
 
 pub view BottomBar() {
   <footer>
+    <WatchedBox/>
     <ul class="departures" aria-label="Trucks">
       for visit in game.depot.shift.visits { <Departure visit={visit}/> }
     </ul>
   </footer>
+}
+
+view WatchedBox() {
+  <div class="watched">
+    if game.watched is some(rider) and game.outlook is some(outlook) {
+      <p><b>"Box {rider.parcel.number}."</b>" {words.about_box(rider)}"</p>
+      <p class.good={outlook.prospect.is_good()} class.bad={outlook.prospect.is_dire()}>
+        {words.about_prospect(rider, outlook.prospect)}
+      </p>
+    } else {
+      <p>"The belts are clear."</p>
+    }
+  </div>
 }
 
 view Departure(visit: Visit) {

@@ -2,6 +2,7 @@
 import ./rules/autopilot
 import ./rules/deal { deal_count }
 import ./rules/depot { Depot }
+import ./rules/forecast { forecast }
 import ./rules/shifts { Shift, shifts }
 import ./rules/timetable { ticks_per_second }
 
@@ -24,6 +25,14 @@ pub var depot = Depot(shifts[0], 0)
 pub var is_paused = false
 pub var speed = Speed.normal
 
+// The box whose route is shown is the one that the player picked, or else the oldest.
+var picked: Int? = none
+
+pub live watched = @depot.traffic.riders.first_where(it => it.parcel.number == @picked)
+  else @depot.traffic.riders.first()
+
+pub live outlook = @watched.map(rider => forecast(@depot.plan, rider, @depot.trucks_gone()))
+
 // The part of a tick that was left over from the last frame.
 var spare_ticks = 0.0
 
@@ -35,11 +44,14 @@ fn open(next: Phase, shift: Shift) {
   @depot = Depot(shift, Random.below(deal_count))
   @phase = next
   @is_paused = false
+  @picked = none
 }
 
 pub fn flip(number: Int) {
   if @phase == :playing { _ = @depot.flip(number) }
 }
+
+pub fn watch(number: Int) { @picked = number }
 
 pub fn set_paused(wanted: Bool) { @is_paused = wanted }
 

@@ -5,10 +5,11 @@ import vectors { vec2 }
 import ./game
 import ./picture/belts { Arrows }
 import ./picture/building { landmarks }
-import ./picture/camera { Pixel, fitting, middle_of }
+import ./picture/camera { Pixel, fitting, middle_of, point_at, upward }
 import ./picture/painter { Painter }
 import ./picture/scene { draw_scene }
 import ./rules/plan { Diverter }
+import ./rules/traffic { Rider }
 
 // A hidden tab gets no frames, so a longer gap than this counts as this many milliseconds.
 const longest_frame = 250.0
@@ -29,7 +30,7 @@ fn animate(canvas: HTMLCanvasElement) {
     arrows.swing(game.depot.plan, seconds)
     pixel_ratio = window.device_pixel_ratio
     match_size(canvas, pixel_ratio)
-    draw_scene(Painter { pen, camera: @overview, pixel_ratio }, game.depot, arrows)
+    draw_scene(Painter { pen, camera: @overview, pixel_ratio }, game.depot, arrows, game.outlook)
   }
 }
 
@@ -41,9 +42,26 @@ fn match_size(canvas: HTMLCanvasElement, pixel_ratio: F64) {
   if canvas.height != height { canvas.height = height }
 }
 
+fn watch_box_at(event: PointerEvent) {
+  if game.phase != :playing { return }
+  pointer = vec2(event.x, event.y)
+  nearest = game.depot.traffic.riders.min_by(it => tiles_between(pointer, it)) else return
+  if tiles_between(pointer, nearest) < 0.8 { game.watch(nearest.parcel.number) }
+}
+
+fn tiles_between(pointer: Pixel, rider: Rider) -> F64 {
+  (@overview.project(point_at(rider.at) + upward(0.3)) - pointer).length() / @overview.scale
+}
+
 pub view Stage() {
   <div class="stage">
-    <canvas role="img" aria-label="The depot" on.mount={await animate(element)}></canvas>
+    <canvas
+      role="img"
+      aria-label="The depot"
+      on.pointerdown={watch_box_at(event)}
+      on.pointermove={watch_box_at(event)}
+      on.mount={await animate(element)}
+    ></canvas>
     match game.phase {
       :menu => <p class="corner-note">"The autopilot is showing how it's done."</p>
       :playing => for diverter in game.depot.plan.diverters() {

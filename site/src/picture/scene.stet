@@ -2,6 +2,7 @@
 import browser
 
 import ../rules/depot { Depot }
+import ../rules/forecast { Forecast }
 import ../rules/grid { Cell }
 import ../rules/plan { Plan }
 import ../rules/timetable { in_seconds }
@@ -13,12 +14,14 @@ import ./camera { Point, middle_of, point, point_at }
 import ./machines
 import ./painter { Painter, green, red }
 import ./pose { pose_of }
+import ./routes { draw_forecast }
 import ./trucks { draw_trucks }
 
-pub fn draw_scene(painter: Painter, depot: Depot, arrows: Arrows) {
+pub fn draw_scene(painter: Painter, depot: Depot, arrows: Arrows, forecast: Forecast?) {
   painter.clear()
   draw_building(painter, depot.plan)
   draw_belts(painter, depot.plan, depot.ended_at else depot.tick)
+  if forecast is some(ahead) { draw_forecast(painter, ahead) }
   draw_fixtures(painter, depot)
   draw_diverters(painter, depot.plan, arrows)
   for (at, figure) in figures_in(depot).sorted_by(it => painter.camera.nearness(it.0)) {
@@ -89,7 +92,7 @@ fn draw_figure(painter: Painter, depot: Depot, figure: Figure, at: Point) {
 
 fn draw_rider(painter: Painter, rider: Rider, plan: Plan) {
   ground = point_at(rider.at)
-  if plan.device_at(rider.at.cell()) != some(:ramp) { boxes.draw_shadow(painter, ground) }
+  if plan.device_at(rider.at.cell()) is not some(:ramp) { boxes.draw_shadow(painter, ground) }
   if rider.parcel.is_smashed() {
     boxes.draw_wreck(painter, rider.parcel, ground, in_seconds(rider.still_for))
   } else {

@@ -86,7 +86,11 @@ fn Depot.admit_next_box(edit self) {
 
 fn Depot.is_out_of_boxes(self) -> Bool { @boxes_to_come() == 0 and @traffic.riders.is_empty() }
 
-fn Depot.is_out_of_trucks(self) -> Bool { @shift.visits.all(it => presence(it, @tick) == :gone) }
+fn Depot.is_out_of_trucks(self) -> Bool { @trucks_gone().size == @shift.visits.size }
+
+pub fn Depot.trucks_gone(self) -> List<Truck> {
+  @shift.visits.filter(it => presence(it, @tick) == :gone).map(it => it.truck)
+}
 
 pub fn Depot.boxes_to_come(self) -> Int { @journeys.size - @entered_count }
 
