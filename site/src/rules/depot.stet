@@ -14,8 +14,13 @@ const most_on_belts = 6
 // How long a smashed box blocks its belt before it's swept up.
 pub const sweeping_ticks = 5 * ticks_per_second
 
+pub data Flip { tick: Int, number: Int }
+
 pub type Depot {
+  // The shift, the seed and the flips decide everything else, which is how a replay works.
   pub readonly shift: Shift,
+  pub readonly seed: Int,
+  pub readonly flips: List<Flip> = [],
   pub readonly plan: Plan,
   pub readonly traffic: Traffic,
   // One for each of the shift's parcels, in order of their numbers.
@@ -28,10 +33,14 @@ pub type Depot {
 
 pub fn Depot.new(shift: Shift, seed: Int) -> Depot {
   journeys = deal(shift, seed).map(parcel => Journey { parcel })
-  Depot { shift, plan: Plan(shift.sketch), traffic: Traffic(), journeys }
+  Depot { shift, seed, plan: Plan(shift.sketch), traffic: Traffic(), journeys }
 }
 
-pub fn Depot.flip(edit self, number: Int) -> Bool { @ended_at is none and @plan.flip(number) }
+pub fn Depot.flip(edit self, number: Int) -> Bool {
+  if @ended_at is not none or not @plan.flip(number) { return false }
+  @flips.push(Flip { tick: @tick, number })
+  true
+}
 
 // Once the shift has ended only the clock goes on, so that the trucks can be seen to drive away.
 pub fn Depot.advance(edit self) {

@@ -1,5 +1,5 @@
 // The record of all that happened to one parcel.
-import ./grid { Hand, Spot }
+import ./grid { Hand, Spot, tile_steps }
 import ./parcel { Device, Parcel, Truck }
 import ./timetable { Fate }
 import ./traffic { Rider }
@@ -19,6 +19,9 @@ pub data Journey {
 pub fn Journey.fate(self) -> Fate? {
   if @milestones.last()?.event is some(:ended(fate)) { fate } else { none }
 }
+
+// A tile is a meter across.
+pub fn Journey.meters(self) -> Int { @steps / tile_steps }
 
 pub fn Journey.note(edit self, event: Event, at: Spot, tick: Int) {
   @milestones.push(Milestone { tick, at, event })
