@@ -13,6 +13,15 @@
   --yellow: #ffcb2e;
   --green: #35e08c;
   --red: #ff7b86;
+
+  /* The look's own surfaces take the same night blue. */
+  --background: var(--panel);
+  --card: var(--panel);
+  --popover: var(--panel);
+  --muted: var(--raised);
+  --secondary: var(--raised);
+  --accent: #323a5e;
+  --border: #323a5e;
 }
 
 .game {

@@ -1,7 +1,9 @@
 // Label Side Up, a game of routing parcels so that their labels face the scanner.
+import ./cinema { Cinema }
 import ./dashboard { BottomBar, TopBar }
 import ./game
 import ./menu { Menu }
+import ./report { Report }
 import ./stage { Stage }
 
 view Page() {
@@ -9,6 +11,10 @@ view Page() {
     match game.phase {
       :menu => <Menu/>
       :playing => <TopBar/>
+      :report => if game.finished is some(finished) and game.replay is some(replay) {
+        <Report finished={finished}/>
+        <Cinema finished={finished} replay={replay}/>
+      }
     }
     <Stage/>
     if game.phase == :playing { <BottomBar/> }

@@ -1,6 +1,7 @@
 import test_tabs { BrowserTab, css, open_tab, wait }
 import vectors { vec2 }
 
+import ./helpers { canvas, figures, start_shift }
 import ./picture/building { landmarks }
 import ./picture/camera { Pixel, fitting, point }
 import ./rules/plan { Plan }
@@ -8,24 +9,6 @@ import ./rules/shifts { shifts }
 
 with test_tabs
 
-const canvas = css("canvas")
-
-// Four frames a second is the fewest at which the game keeps up with the clock.
-fn open_game() -> BrowserTab {
-  tab = open_tab("/")
-  tab.set_frame_rate(4)
-  tab
-}
-
-fn start_shift(name: Str) -> BrowserTab {
-  tab = open_game()
-  tab.click(name)
-  tab.click("Start shift")
-  wait(500ms)
-  tab
-}
-
-fn figures(tab: BrowserTab) -> List<Text> { tab.texts(css(".figures dd")) }
 fn clocks(tab: BrowserTab) -> List<Text> { tab.texts(css(".departures span")) }
 
 test "the depot is drawn in the middle of the canvas" {

@@ -1,12 +1,14 @@
 // The state of the page, and the clock that drives it.
+import ./rules/absurdity { most_absurd }
 import ./rules/autopilot
 import ./rules/deal { deal_count }
 import ./rules/depot { Depot }
 import ./rules/forecast { forecast }
+import ./rules/replay { Replay, replay_of }
 import ./rules/shifts { Shift, shifts }
 import ./rules/timetable { ticks_per_second }
 
-pub type Phase = menu | playing
+pub type Phase = menu | playing | report
 
 pub table Speed | label: Str | factor: F64 {
   slow          | "½×"       | 0.5
@@ -19,8 +21,13 @@ const farewell_ticks = 3 * ticks_per_second
 
 pub var phase = Phase.menu
 
-// The depot that's on the canvas. Behind the menu, the autopilot runs it.
+// The depot that's on the canvas. The autopilot runs it beside the menu, and a replay runs it
+// beside the report.
 pub var depot = Depot(shifts[0], 0)
+
+// The shift that the report is about, and the journey from it that's being shown.
+pub var finished: Depot? = none
+pub var replay: Replay? = none
 
 pub var is_paused = false
 pub var speed = Speed.normal
@@ -45,6 +52,21 @@ fn open(next: Phase, shift: Shift) {
   @phase = next
   @is_paused = false
   @picked = none
+  @finished = none
+  @replay = none
+}
+
+fn show_report() {
+  @phase = :report
+  @finished = @depot
+  replay_box(most_absurd(@depot.journeys) + 1)
+}
+
+pub fn replay_box(number: Int) {
+  if @finished is some(finished) and replay_of(finished, number) is some(chosen) {
+    @depot = chosen.opening
+    @replay = chosen
+  }
 }
 
 pub fn flip(number: Int) {
@@ -68,16 +90,34 @@ task pause_when_away {
 
 pub fn pass_time(seconds: F64) {
   if @is_paused { return }
-  factor = if @phase == :playing { @speed.factor } else { 1.0 }
-  @spare_ticks += seconds * factor * F64(ticks_per_second)
+  @spare_ticks += seconds * pace() * F64(ticks_per_second)
   while @spare_ticks >= 1.0 {
     @spare_ticks -= 1.0
-    tick()
+    match @phase {
+      :menu => tick_demonstration()
+      :playing => tick_shift()
+      :report => tick_replay()
+    }
   }
 }
 
-fn tick() {
-  if @phase == :menu { autopilot.steer(edit @depot) }
+fn pace() -> F64 {
+  if @phase == :playing { @speed.factor } else { @replay?.speed_at(@depot.tick) else 1.0 }
+}
+
+fn have_trucks_left() -> Bool { @depot.ended_at == @depot.tick - farewell_ticks }
+
+fn tick_demonstration() {
+  autopilot.steer(edit @depot)
   @depot.advance()
-  if @depot.ended_at == @depot.tick - farewell_ticks { show_menu(@depot.shift) }
+  if have_trucks_left() { show_menu(@depot.shift) }
+}
+
+fn tick_shift() {
+  @depot.advance()
+  if have_trucks_left() { show_report() }
+}
+
+fn tick_replay() {
+  if @replay is some(replay) and @depot.tick < replay.last_tick { replay.advance(edit @depot) }
 }

@@ -5,7 +5,8 @@ import vectors { vec2 }
 import ./game
 import ./picture/belts { Arrows }
 import ./picture/building { landmarks }
-import ./picture/camera { Pixel, fitting, middle_of, point_at, upward }
+import ./picture/camera { Camera, Pixel, Point, fitting, looking_at, middle_of, point_at, upward }
+import ./picture/effects { draw_spotlight }
 import ./picture/painter { Painter }
 import ./picture/scene { draw_scene }
 import ./rules/plan { Diverter }
@@ -15,6 +16,7 @@ import ./rules/traffic { Rider }
 const longest_frame = 250.0
 
 var size: Pixel = vec2(1280.0, 640.0)
+var focus = upward(0.0)
 
 live overview = fitting(landmarks(game.depot.plan), @size)
 
@@ -30,8 +32,28 @@ fn animate(canvas: HTMLCanvasElement) {
     arrows.swing(game.depot.plan, seconds)
     pixel_ratio = window.device_pixel_ratio
     match_size(canvas, pixel_ratio)
-    draw_scene(Painter { pen, camera: @overview, pixel_ratio }, game.depot, arrows, game.outlook)
+    paint(Painter { pen, camera: aim_camera(seconds), pixel_ratio }, arrows)
   }
+}
+
+fn paint(painter: Painter, arrows: Arrows) {
+  draw_scene(painter, game.depot, arrows, if game.phase == :report { none } else { game.outlook })
+  if replayed_place() is some(place) { draw_spotlight(painter, place) }
+}
+
+// Where the box that's being replayed is, or where it left the belts.
+fn replayed_place() -> Point? {
+  number = try game.replay?.journey.parcel.number
+  if game.depot.rider(number) is some(rider) { return point_at(rider.at) }
+  point_at(try game.depot.journeys[number - 1].milestones.last()?.at)
+}
+
+// In a replay, the camera moves in close and glides after the box.
+fn aim_camera(seconds: F64) -> Camera {
+  place = replayed_place() else return @overview
+  if Window.matches_media("(prefers-reduced-motion: reduce)") { return @overview }
+  @focus = place.mix(@focus, (-7.0 * seconds).exp())
+  looking_at(@focus + upward(0.4), 26.0, min(@size.x / 7.5, @size.y / 5.0), @size / 2.0)
 }
 
 fn match_size(canvas: HTMLCanvasElement, pixel_ratio: F64) {
@@ -63,6 +85,7 @@ pub view Stage() {
       on.mount={await animate(element)}
     ></canvas>
     match game.phase {
+      :report => {}
       :menu => <p class="corner-note">"The autopilot is showing how it's done."</p>
       :playing => for diverter in game.depot.plan.diverters() {
         <DiverterButton diverter={diverter}/>

@@ -1,7 +1,7 @@
 // Plays part of a finished shift again, by making the same flips in a fresh copy of its depot.
 import ./depot { Depot, Flip }
 import ./journey { Journey }
-import ./timetable { ticks_per_second }
+import ./timetable { in_seconds, ticks_per_second }
 
 pub type Replay {
   pub readonly journey: Journey,
@@ -30,6 +30,13 @@ pub fn replay_of(finished: Depot, number: Int) -> Replay? {
 }
 
 pub fn Replay.advance(self, edit depot: Depot) { repeat_tick(edit depot, @flips) }
+
+// A replay slows to life speed around each event, and hurries through the stretches between.
+pub fn Replay.speed_at(self, tick: Int) -> F64 {
+  nearest = @journey.milestones.map(it => (it.tick - tick).abs()).min() else 0
+  to_the_end = max(0, @last_tick - closing_ticks - tick)
+  (in_seconds(min(nearest, to_the_end)) * 1.2).clamp(1.0, 5.0)
+}
 
 fn repeat_tick(edit depot: Depot, flips: [Flip]) {
   for flip in flips[flips.partition_point(it => it.tick < depot.tick)..] {

@@ -1,0 +1,28 @@
+import test_tabs { BrowserTab, becomes_true, css, open_tab, wait }
+
+pub const canvas = css("canvas")
+
+// Four frames a second is the fewest at which the game keeps up with the clock.
+pub fn open_game() -> BrowserTab {
+  tab = open_tab("/")
+  tab.set_frame_rate(4)
+  tab
+}
+
+pub fn start_shift(name: Str) -> BrowserTab {
+  tab = open_game()
+  tab.click(name)
+  tab.click("Start shift")
+  wait(500ms)
+  tab
+}
+
+pub fn figures(tab: BrowserTab) -> List<Text> { tab.texts(css(".figures dd")) }
+
+// Opens the way to the truck and does nothing else, so just the two boxes that come label side up
+// are loaded.
+pub fn finish_lazily(tab: BrowserTab) {
+  tab.click("2×")
+  tab.click("Diverter 2, pointing south")
+  expect becomes_true(40s, () => tab.is_visible("Try again"))
+}

@@ -1,0 +1,6 @@
+.side-panel.report { width: 30rem; outline: none }
+hgroup p { color: var(--quiet) }
+h1 { display: flex; align-items: center; justify-content: space-between; font-size: 1.6rem }
+.manifest { flex: none }
+.manifest :global(tr:has([aria-pressed="true"])) { --row-background: var(--raised) }
+.link { color: var(--yellow); text-align: start }

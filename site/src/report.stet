@@ -1,0 +1,74 @@
+// The report that ends a shift.
+import fields
+import extra/data_table
+
+import ./commentary
+import ./game
+import ./rules/depot { Depot }
+import ./rules/journey { Journey }
+import ./rules/score { score_of }
+import ./rules/shifts { shifts }
+import ./stars { Stars }
+
+pub view Report(finished: Depot) {
+  live score = score_of(finished)
+  live next = shifts.get(finished.shift.number)
+
+  <section class="side-panel report" aria-label="Shift report" tabindex="-1" autofocus>
+    <hgroup>
+      <p>"Shift report · {finished.shift.name}"</p>
+      <h1>{commentary.verdict(@score.stars)}<Stars count={@score.stars}/></h1>
+    </hgroup>
+    <dl class="figures">
+      <div><dt>"Loaded"</dt><dd>"{@score.loaded} of {@score.total}"</dd></div>
+      <div><dt>"Time bonus"</dt><dd>{@score.bonus}</dd></div>
+      <div><dt>"Points"</dt><dd>{@score.points.with_commas()}</dd></div>
+    </dl>
+    <div class="actions">
+      if @next is some(next) {
+        <button class="primary" on.click={game.show_menu(next)}>"Next shift"</button>
+      }
+      <button on.click={game.start(finished.shift)}>"Try again"</button>
+      <button on.click={game.show_menu(finished.shift)}>"Menu"</button>
+    </div>
+    <Manifest journeys={finished.journeys}/>
+  </section>
+}
+
+data Line { number: Int, contents: Text, tumbles: Int, outcome: Text, came_in: Bool }
+Line is fields.Fields
+
+fn line_for(journey: Journey) -> Line {
+  Line {
+    number: journey.parcel.number,
+    contents: journey.parcel.contents,
+    tumbles: journey.parcel.tumbles,
+    outcome: commentary.outcome(journey),
+    came_in: not journey.milestones.is_empty(),
+  }
+}
+
+view Manifest(journeys: List<Journey>) {
+  live columns = [
+    data_table.column("contents", "Replay a box"),
+    data_table.column("tumbles", "Tumbles", numeric: true),
+    data_table.column("outcome", "Outcome"),
+  ]
+  live table = data_table.table(journeys.map(line_for), line => "{line.number}", @columns)
+
+  <data_table.Table table={@table} label="Boxes" cards={false} class="manifest">
+    view cell(line, field) {
+      if field == "contents" and line.came_in {
+        <button
+          class="link"
+          aria-pressed={game.replay?.journey.parcel.number == line.number}
+          on.click={game.replay_box(line.number)}
+        >
+          {line.contents}
+        </button>
+      } else {
+        "{@table.cell_text(line, field)}"
+      }
+    }
+  </data_table.Table>
+}

@@ -1,0 +1,43 @@
+import test_tabs { becomes_true, css, wait }
+
+import ./helpers { figures, finish_lazily, start_shift }
+
+with test_tabs
+
+test "the report lists every box, replays the most absurd, and can replay another" {
+  set_time_limit(3m)
+  tab = start_shift("First day")
+  finish_lazily(tab)
+  expect figures(tab) == ["2 of 6", "0", "200"] and tab.name_of(css(".stars")) == "0 of 3 stars"
+  expect tab.count(css("td", text: "Loaded")) == 2
+    and tab.count(css("td", text: "Never scanned")) == 4
+
+  contents = tab.texts(css("td button"))
+  expect tab.texts(css(".billing > *"))
+    == ["The most absurd journey", "Box 2: {contents[1]}", "15 meters · 1 failed scan"]
+  expect tab.is_visible("It slides in, full of hope.")
+  expect becomes_true(6s, () => tab.is_visible("The scanner takes a long look at some cardboard."))
+
+  tab.click(contents[0])
+  expect tab.texts(css(".billing > *")) == ["Another journey", "Box 1: {contents[0]}", "15 meters"]
+  wait(10s)
+  expect tab.is_visible("Loaded. The customer need never know.")
+  tab.click("Watch again")
+  expect tab.is_visible("It slides in, full of hope.") and figures(tab) == ["2 of 6", "0", "200"]
+
+  tab.click("Next shift")
+  expect tab.attribute("The turning post", "aria-pressed") == "true"
+}
+
+test "a shift that's left alone ends with the last truck, with boxes that never came in" {
+  set_time_limit(3m)
+  tab = start_shift("The turning post")
+  tab.click("2×")
+  wait(75s)
+  expect figures(tab) == ["0 of 8", "0", "0"]
+  expect tab.count(css("td", text: "Left behind")) == 6 and tab.count(css("td button")) == 6
+  expect tab.count(css("td", text: "Never came in")) == 2
+  tab.click("Try again")
+  wait(500ms)
+  expect figures(tab) == ["0 of 8", "0", "7", "0"]
+}
