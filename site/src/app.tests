@@ -97,3 +97,12 @@ test "pointing at a box shows its route in place of the oldest's" {
   tab.point_at(canvas, at.x, at.y)
   expect advice(tab)[0] == "Box 2. Label at the back."
 }
+
+test "muting lasts through a reload" {
+  tab = start_shift("First day")
+  expect tab.attribute("Mute", "aria-pressed") == "false"
+  tab.click("Mute")
+  tab.reload()
+  tab.click("Start shift")
+  expect tab.attribute("Mute", "aria-pressed") == "true"
+}

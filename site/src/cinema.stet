@@ -4,6 +4,7 @@ import ./game
 import ./rules/absurdity { most_absurd }
 import ./rules/depot { Depot }
 import ./rules/replay { Replay }
+import ./sounds { MuteButton }
 
 pub view Cinema(finished: Depot, replay: Replay) {
   live number = replay.journey.parcel.number
@@ -25,6 +26,7 @@ pub view Cinema(finished: Depot, replay: Replay) {
     <p role="status">
       {commentary.remark(game.depot.journeys[@number - 1], game.depot.ended_at is not none)}
     </p>
+    <MuteButton/>
     <button on.click={game.replay_box(@number)}>"Watch again"</button>
   </footer>
 }

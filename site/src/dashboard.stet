@@ -5,6 +5,7 @@ import ./game { Speed }
 import ./rules/score { score_of }
 import ./rules/shifts { Visit }
 import ./rules/timetable { presence, seconds_until }
+import ./sounds { MuteButton }
 import ./words
 
 pub view TopBar() {
@@ -19,6 +20,7 @@ pub view TopBar() {
       <div><dt>"Points"</dt><dd>{@score.points.with_commas()}</dd></div>
     </dl>
     <div class="controls">
+      <MuteButton/>
       <div class="segmented" role="group" aria-label="Speed">
         for speed in Speed.all {
           <button aria-pressed={game.speed == speed} on.click={game.set_speed(speed)}>

@@ -4,9 +4,11 @@ import ./rules/autopilot
 import ./rules/deal { deal_count }
 import ./rules/depot { Depot }
 import ./rules/forecast { forecast }
+import ./rules/journey { Journey }
 import ./rules/replay { Replay, replay_of }
 import ./rules/shifts { Shift, shifts }
 import ./rules/timetable { ticks_per_second }
+import ./sounds
 
 pub type Phase = menu | playing | report
 
@@ -70,7 +72,7 @@ pub fn replay_box(number: Int) {
 }
 
 pub fn flip(number: Int) {
-  if @phase == :playing { _ = @depot.flip(number) }
+  if @phase == :playing and @depot.flip(number) { sounds.play_flip() }
 }
 
 pub fn watch(number: Int) { @picked = number }
@@ -115,9 +117,25 @@ fn tick_demonstration() {
 
 fn tick_shift() {
   @depot.advance()
+  for journey in @depot.journeys { sound_out(journey) }
+  if @depot.shift.visits.any(it => it.leaves * ticks_per_second == @depot.tick) {
+    sounds.play_horn()
+  }
+
   if have_trucks_left() { show_report() }
 }
 
 fn tick_replay() {
-  if @replay is some(replay) and @depot.tick < replay.last_tick { replay.advance(edit @depot) }
+  if @replay is some(replay) and @depot.tick < replay.last_tick {
+    replay.advance(edit @depot)
+    sound_out(@depot.journeys[replay.journey.parcel.number - 1])
+  }
+}
+
+// Plays the sound of whatever happened to a box in this tick.
+fn sound_out(journey: Journey) {
+  latest = journey.milestones.last() else return
+  if latest.tick != @depot.tick { return }
+  sounds.play_event(latest.event)
+  if latest.event is :tumbled and journey.parcel.is_smashed() { sounds.play_smash() }
 }

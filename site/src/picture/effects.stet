@@ -1,8 +1,44 @@
 // What's drawn over the depot to catch the eye.
 import browser
 
-import ./camera { Point, upward }
-import ./painter { Painter }
+import ../rules/journey { Event, Journey }
+import ../rules/score { points_for }
+import ../rules/timetable { in_seconds }
+import ./boxes { draw_box }
+import ./camera { Point, point_at, upward }
+import ./painter { Painter, green, ink, paper, red }
+import ./pose { eased, resting }
+
+// A word or two floats up from the latest thing that happened to a box, and then fades.
+pub fn draw_notice(painter: Painter, journey: Journey, tick: Int) {
+  latest = journey.milestones.last() else return
+  age = in_seconds(tick - latest.tick)
+  if age > 1.6 { return }
+  (words, color) = notice_for(journey, latest.event) else return
+  if latest.event is :ended(:wrong_truck | :unscanned | :missed) {
+    painter.pen.global_alpha = 1.0 - eased(age * 3.0)
+    draw_box(painter, journey.parcel, resting(journey.parcel.orientation, point_at(latest.at)))
+  }
+
+  width = 0.35 + 0.17 * F64(words.size)
+  painter.pen.global_alpha = 1.0 - eased((age - 1.2) / 0.4)
+  painter.on_sign(point_at(latest.at) + upward(1.7 + 0.7 * age.sqrt()))
+  painter.rectangle(-width / 2.0, -0.22, width, 0.44, color, radius: 0.1)
+  painter.outline(ink, 0.035)
+  painter.write(words, 0.0, 0.0, 0.29, ink)
+  painter.pen.global_alpha = 1
+}
+
+fn notice_for(journey: Journey, event: Event) -> (Text, Text)? {
+  match event {
+    :tumbled if journey.parcel.is_smashed() => ("Crunch!", red)
+    :scanned(truck) => ("Truck {truck.letter}", green)
+    :unread => ("No label", paper)
+    :ended(:loaded) => ("+{points_for(journey)}", green)
+    :ended(fate) if fate != :smashed => (fate.text, red)
+    else => none
+  }
+}
 
 // Dims everything but one place.
 pub fn draw_spotlight(painter: Painter, place: Point) {

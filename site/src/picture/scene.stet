@@ -11,6 +11,7 @@ import ./belts { Arrows, draw_belts, draw_diverters }
 import ./boxes
 import ./building { draw_building }
 import ./camera { Point, middle_of, point, point_at }
+import ./effects { draw_notice }
 import ./machines
 import ./painter { Painter, green, red }
 import ./pose { pose_of }
@@ -33,6 +34,8 @@ pub fn draw_scene(painter: Painter, depot: Depot, arrows: Arrows, forecast: Fore
     if rider.parcel.is_smashed() { continue }
     boxes.draw_tags(painter, rider.parcel, pose_of(rider, depot.plan))
   }
+
+  for journey in depot.journeys { draw_notice(painter, journey, depot.tick) }
 }
 
 // Draws the parts of the machines that never hide a box.

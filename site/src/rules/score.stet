@@ -8,7 +8,7 @@ pub data Score { total: Int, loaded: Int, lost: Int, bonus: Int, points: Int, st
 pub fn score_of(depot: Depot) -> Score {
   total = depot.journeys.size
   loaded = depot.journeys.count(it => it.fate() == :loaded)
-  lost = depot.journeys.count(it => it.fate() is not none) - loaded
+  lost = depot.journeys.count(it => it.fate() is not none or it.parcel.is_smashed()) - loaded
   bonus = if loaded == total { 5 * seconds_to_spare(depot) } else { 0 }
   points = depot.journeys.sum(points_for) + bonus
   Score { total, loaded, lost, bonus, points, stars: stars_for(loaded, total) }

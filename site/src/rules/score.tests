@@ -16,3 +16,9 @@ test "a lost box earns nothing, and forfeits the bonus" {
   run_for(edit depot, 10)
   expect score_of(depot) == Score { total: 2, loaded: 1, lost: 1, bonus: 0, points: 100, stars: 1 }
 }
+
+test "a box counts as lost as soon as it's smashed" {
+  var depot = Depot(small_shift("I/D/DSA", [:up, :up], fragile_count: 2), 0)
+  run_for(edit depot, 3)
+  expect score_of(depot).lost == 1
+}
