@@ -1,11 +1,15 @@
 // The state of the page, and the clock that drives it.
+import storage
+
 import ./rules/absurdity { most_absurd }
 import ./rules/autopilot
 import ./rules/deal { deal_count }
 import ./rules/depot { Depot }
 import ./rules/forecast { forecast }
 import ./rules/journey { Journey }
+import ./rules/records { Best, Records }
 import ./rules/replay { Replay, replay_of }
+import ./rules/score { score_of }
 import ./rules/shifts { Shift, shifts }
 import ./rules/timetable { ticks_per_second }
 import ./sounds
@@ -30,6 +34,9 @@ pub var depot = Depot(shifts[0], 0)
 // The shift that the report is about, and the journey from it that's being shown.
 pub var finished: Depot? = none
 pub var replay: Replay? = none
+
+live saved = storage.slot("records", Records {})
+pub live records = @saved.value
 
 pub var is_paused = false
 pub var speed = Speed.normal
@@ -56,6 +63,12 @@ fn open(next: Phase, shift: Shift) {
   @picked = none
   @finished = none
   @replay = none
+}
+
+fn save_result() {
+  score = score_of(@depot)
+  best = Best { shift: @depot.shift.number, stars: score.stars, points: score.points }
+  @saved.change(it => it.enter(best))
 }
 
 fn show_report() {
@@ -122,6 +135,7 @@ fn tick_shift() {
     sounds.play_horn()
   }
 
+  if @depot.ended_at == @depot.tick { save_result() }
   if have_trucks_left() { show_report() }
 }
 

@@ -3,6 +3,7 @@ import icons { Icon }
 
 import ./game
 import ./rules/shifts { shifts }
+import ./stars { Stars }
 
 pub view Menu() {
   <section class="side-panel" aria-label="Menu">
@@ -24,6 +25,9 @@ pub view Menu() {
         >
           <b>{shift.number}</b>
           <span>{shift.name}</span>
+          best = game.records.best_in(shift.number)
+          <small>{best?.points.with_commas() else ""}</small>
+          <Stars count={best?.stars else 0}/>
         </button>
       }
     </div>

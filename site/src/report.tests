@@ -1,4 +1,4 @@
-import test_tabs { becomes_true, css, wait }
+import test_tabs { BrowserTab, becomes_true, css, wait }
 
 import ./helpers { figures, finish_lazily, start_shift }
 
@@ -40,4 +40,37 @@ test "a shift that's left alone ends with the last truck, with boxes that never 
   tab.click("Try again")
   wait(500ms)
   expect figures(tab) == ["0 of 8", "0", "7", "0"]
+}
+
+// Does what the advice under the depot says to do for the oldest box.
+fn follow_advice(tab: BrowserTab) {
+  advice = tab.texts(css(".watched p")).join(" ")
+  is_going_straight = tab.is_visible("Diverter 1, pointing east")
+  needs_two_drops = advice.contains("underneath")
+  if advice.contains("won't see") and (is_going_straight or not needs_two_drops) {
+    tab.click(css("#diverter-1"))
+  }
+
+  if advice.contains("circles") or advice.contains("will be lost") { tab.click(css("#diverter-2")) }
+}
+
+test "following the advice earns three stars and a bonus, which the menu shows after a reload" {
+  set_time_limit(5m)
+  tab = start_shift("First day")
+  tab.click("2×")
+  while figures(tab)[0] != "6 of 6" {
+    expect figures(tab)[1] == "0" and not tab.is_visible("Try again")
+    follow_advice(tab)
+    wait(250ms)
+  }
+
+  (minutes, seconds) = tab.texts(css(".departures span"))[0].cut(':')
+  bonus = 5 * (60 * (minutes.to_int() else 0) + (seconds?.to_int() else 0))
+  wait(2s)
+  expect bonus > 0 and figures(tab) == ["6 of 6", "{bonus}", "{600 + bonus}"]
+  expect tab.name_of(css(".stars")) == "3 of 3 stars"
+
+  tab.reload()
+  expect tab.texts(css(".shifts button"))[0].ends_with("{600 + bonus}")
+  expect tab.count(css(".shifts .earned")) == 3
 }
