@@ -2,12 +2,14 @@
 import ./cinema { Cinema }
 import ./dashboard { BottomBar, TopBar }
 import ./game
+import ./help { Help }
+import ./keys
 import ./menu { Menu }
 import ./report { Report }
 import ./stage { Stage }
 
 view Page() {
-  <main class="game dark">
+  <main class="game dark" on.keydown={keys.press(event)}>
     match game.phase {
       :menu => <Menu/>
       :playing => <TopBar/>
@@ -18,5 +20,6 @@ view Page() {
     }
     <Stage/>
     if game.phase == :playing { <BottomBar/> }
+    <Help/>
   </main>
 }

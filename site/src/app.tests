@@ -1,7 +1,7 @@
 import test_tabs { BrowserTab, css, open_tab, wait }
 import vectors { vec2 }
 
-import ./helpers { canvas, figures, start_shift }
+import ./helpers { advice, canvas, clocks, figures, start_shift }
 import ./picture/building { landmarks }
 import ./picture/camera { Pixel, fitting, point }
 import ./rules/plan { Plan }
@@ -9,7 +9,6 @@ import ./rules/shifts { shifts }
 
 with test_tabs
 
-fn clocks(tab: BrowserTab) -> List<Text> { tab.texts(css(".departures span")) }
 
 test "the depot is drawn in the middle of the canvas" {
   tab = open_tab("/")
@@ -57,7 +56,6 @@ test "a pause stops the clock but not the diverters, and a restart resets both" 
   expect tab.is_visible("Start shift") and not tab.is_visible("Diverter 1, pointing east")
 }
 
-fn advice(tab: BrowserTab) -> List<Text> { tab.texts(css(".watched p")) }
 
 // Where the canvas shows a point of the first shift's depot.
 fn pixel_at(tab: BrowserTab, x: F64, y: F64, z: F64) -> Pixel {

@@ -2,6 +2,7 @@
 import icons { Icon }
 
 import ./game { Speed }
+import ./help
 import ./rules/score { score_of }
 import ./rules/shifts { Visit }
 import ./rules/timetable { presence, seconds_until }
@@ -20,6 +21,7 @@ pub view TopBar() {
       <div><dt>"Points"</dt><dd>{@score.points.with_commas()}</dd></div>
     </dl>
     <div class="controls">
+      <button class="ghost icon" aria-label="How to play" on.click={help.open()}><Icon name={icons.circle_help}/></button>
       <MuteButton/>
       <div class="segmented" role="group" aria-label="Speed">
         for speed in Speed.all {

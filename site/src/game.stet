@@ -90,6 +90,11 @@ pub fn flip(number: Int) {
 
 pub fn watch(number: Int) { @picked = number }
 
+pub fn watch_next() {
+  current = @watched?.parcel.number else return
+  @picked = @depot.traffic.riders.first_where(it => it.parcel.number > current)?.parcel.number
+}
+
 pub fn set_paused(wanted: Bool) { @is_paused = wanted }
 
 pub fn set_speed(wanted: Speed) { @speed = wanted }

@@ -17,6 +17,8 @@ pub fn start_shift(name: Str) -> BrowserTab {
   tab
 }
 
+pub fn advice(tab: BrowserTab) -> List<Text> { tab.texts(css(".watched p")) }
+pub fn clocks(tab: BrowserTab) -> List<Text> { tab.texts(css(".departures span")) }
 pub fn figures(tab: BrowserTab) -> List<Text> { tab.texts(css(".figures dd")) }
 
 // Opens the way to the truck and does nothing else, so just the two boxes that come label side up

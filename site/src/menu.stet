@@ -2,6 +2,7 @@
 import icons { Icon }
 
 import ./game
+import ./help
 import ./rules/shifts { shifts }
 import ./stars { Stars }
 
@@ -36,6 +37,8 @@ pub view Menu() {
       <button class="primary" autofocus on.click={game.start(game.depot.shift)}>
         "Start shift"
       </button>
+      <button on.click={help.open()}>"How to play"</button>
     </div>
+    <p class="muted">"Click a yellow diverter to flip it, or press its number. A white arrow sticks out of the side that a box's label is on."</p>
   </section>
 }

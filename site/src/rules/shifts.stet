@@ -66,7 +66,7 @@ const the_post = Shift {
 const with_care = Shift {
   number: 3,
   name: "Handle with care",
-  briefing: "Pink boxes are fragile, and each heart is a tumble that one can still take. Here the "
+  briefing: "Pink boxes are fragile, and the heart counts the tumbles that one can take. Here the "
     + "drop is on the main line, and diverter 1 has three ways to choose from.",
   sketch: """
        >Lv  >>>v

@@ -1,0 +1,43 @@
+// The instructions.
+import widgets/dialog
+import widgets/shortcuts
+
+import ./game
+import ./keys
+
+var is_open = false
+
+pub fn open() {
+  if game.phase == :playing { game.set_paused(true) }
+  @is_open = true
+}
+
+pub view Help() {
+  if not @is_open { return }
+
+  <dialog.Dialog aria-label="How to play" class="help" on.close={@is_open = false}>
+    <h2>"How to play"</h2>
+    <dl class="guide">
+      <dt>"Diverters"</dt>
+      <dd>"Click a yellow arrow, or press its number. They flip while you're paused, too."</dd>
+      <dt>"Labels"</dt>
+      <dd>"A white arrow sticks out of the side that a box's label is on. Corners don't turn a box."</dd>
+      <dt>"Drops"</dt>
+      <dd>"A box rolls forward: back to top, top to front, front to bottom, bottom to back."</dd>
+      <dt>"Posts"</dt>
+      <dd>"A box makes a quarter turn, the way that the curved arrow goes."</dd>
+      <dt>"Scanners"</dt>
+      <dd>"They read a label only when it's on top, and then the box shows its truck."</dd>
+      <dt>"Pink boxes"</dt>
+      <dd>"The heart counts the tumbles that they can still take. One more, and they smash and jam the belt."</dd>
+      <dt>"Trucks"</dt>
+      <dd>"A box is lost if it reaches a bay unscanned, at the wrong truck, or too late."</dd>
+      <dt>"The dots"</dt>
+      <dd>"Point at a box to see where it's going. Green is good, and red is trouble."</dd>
+      <dt>"Stars"</dt>
+      <dd>"Load half of the boxes for one, three quarters for two, and all for three."</dd>
+    </dl>
+    <shortcuts.Sheet commands={keys.general} class="wide-only"/>
+    <footer><button class="primary" on.click={@is_open = false}>"Got it"</button></footer>
+  </dialog.Dialog>
+}
