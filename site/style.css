@@ -13,8 +13,10 @@
   --yellow: #ffcb2e;
   --green: #35e08c;
   --red: #ff7b86;
+}
 
-  /* The look's own surfaces take the same night blue. */
+/* The look's own surfaces take the same night blue. */
+.game.dark {
   --background: var(--panel);
   --card: var(--panel);
   --popover: var(--panel);
@@ -39,7 +41,7 @@
   display: flex;
   flex-direction: column;
   gap: 1.1rem;
-  width: 24rem;
+  width: min(var(--panel-width, 24rem), 46vw);
   padding: 1.5rem;
   overflow-y: auto;
 }
@@ -56,3 +58,14 @@ button.primary:hover { background: #ffda66 }
 
 .good { color: var(--green) }
 .bad { color: var(--red) }
+
+/* On a tall, narrow screen the panel goes below the depot, and the page scrolls. */
+@media (max-width: 56rem) and (orientation: portrait) {
+  .game:has(.side-panel) {
+    grid-template: "top" auto "stage" 62vw "bottom" auto "side" 1fr / minmax(0, 1fr);
+    height: auto;
+    min-height: 100dvh;
+  }
+
+  .game .side-panel { width: auto; padding: 1.25rem 1rem }
+}

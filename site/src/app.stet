@@ -14,8 +14,8 @@ view Page() {
       :menu => <Menu/>
       :playing => <TopBar/>
       :report => if game.finished is some(finished) and game.replay is some(replay) {
-        <Report finished={finished}/>
         <Cinema finished={finished} replay={replay}/>
+        <Report finished={finished}/>
       }
     }
     <Stage/>

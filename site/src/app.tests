@@ -1,14 +1,13 @@
 import test_tabs { BrowserTab, css, open_tab, wait }
 import vectors { vec2 }
 
-import ./helpers { advice, canvas, clocks, figures, start_shift }
+import ./helpers { advice, canvas, clocks, figures, finish_lazily, open_game, start_shift }
 import ./picture/building { landmarks }
 import ./picture/camera { Pixel, fitting, point }
 import ./rules/plan { Plan }
 import ./rules/shifts { shifts }
 
 with test_tabs
-
 
 test "the depot is drawn in the middle of the canvas" {
   tab = open_tab("/")
@@ -56,7 +55,6 @@ test "a pause stops the clock but not the diverters, and a restart resets both" 
   expect tab.is_visible("Start shift") and not tab.is_visible("Diverter 1, pointing east")
 }
 
-
 // Where the canvas shows a point of the first shift's depot.
 fn pixel_at(tab: BrowserTab, x: F64, y: F64, z: F64) -> Pixel {
   area = tab.bounding_box(canvas)
@@ -103,4 +101,23 @@ test "muting lasts through a reload" {
   tab.reload()
   tab.click("Start shift")
   expect tab.attribute("Mute", "aria-pressed") == "true"
+}
+
+test "every screen fits a phone, where a tap flips a diverter" {
+  set_time_limit(3m)
+  tab = open_game()
+  tab.resize(375, 740)
+  expect not tab.overflows_horizontally(css("html"))
+  tab.tap("Start shift")
+  wait(500ms)
+  tab.tap("Diverter 1, pointing east")
+  tab.tap("Diverter 1, pointing north")
+  expect not tab.overflows_horizontally(css("html"))
+  finish_lazily(tab)
+  expect not tab.overflows_horizontally(css("html"))
+}
+
+test "random clicks and keys don't break the page" {
+  set_time_limit(3m)
+  open_game().run_random_steps(60)
 }

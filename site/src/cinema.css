@@ -1,6 +1,6 @@
 .billing, .subtitles { padding: 1rem 1.5rem; background: #0d1020 }
 
-.billing { grid-area: top; color: var(--quiet) }
+.billing { grid-area: top; color: var(--quiet); outline: none }
 .billing h2 { color: var(--paper); font-size: 1.6rem }
 .billing p:first-child { color: var(--yellow); font-weight: 700 }
 

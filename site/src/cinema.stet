@@ -10,7 +10,7 @@ pub view Cinema(finished: Depot, replay: Replay) {
   live number = replay.journey.parcel.number
   live is_winner = most_absurd(finished.journeys) == @number - 1
 
-  <header class="billing">
+  <header class="billing" id="billing" tabindex="-1" autofocus>
     <p>
       if @is_winner { "The most absurd journey" } else { "Another journey" }
     </p>

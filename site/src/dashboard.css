@@ -60,3 +60,21 @@ small { color: var(--quiet); font-size: 0.75rem; font-weight: 400; letter-spacin
 .truck-a { --truck: hsl(203 92% 62%) }
 .truck-b { --truck: hsl(92 62% 56%) }
 .truck-c { --truck: hsl(266 88% 76%) }
+
+@media (max-width: 56rem), (max-height: 30rem) {
+  header, footer { gap: 0.4rem 1rem; padding: 0.35rem 0.75rem }
+  h1, .figures dd, .departures span { font-size: 1rem }
+  .figures { gap: 0.8rem }
+  .watched { font-size: 0.9rem }
+  .departures li { width: 6.8rem; height: 2.5rem; gap: 0.4rem }
+}
+
+@media (max-width: 42rem) {
+  header, footer { flex-wrap: wrap; justify-content: space-between }
+  .controls, .departures { width: 100% }
+  .pause { margin-left: auto }
+  .paused { margin: 0.25rem; font-size: 0.85rem }
+
+  /* A fixed height keeps the depot from resizing when a sentence wraps. */
+  .watched { width: 100%; height: 3lh; align-content: center }
+}

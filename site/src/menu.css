@@ -1,9 +1,10 @@
+hgroup { display: grid; gap: 1.1rem }
+
 /* The title is dressed as a shipping label. */
-hgroup h1 {
+h1 {
   display: flex;
   align-items: center;
   gap: 0.6rem;
-  margin-bottom: 1rem;
   padding: 0.7rem 0.9rem 1.9rem;
   border-radius: 0.4rem;
   background:
@@ -40,3 +41,6 @@ hgroup p { color: var(--quiet) }
 
 /* A fixed height keeps the start button still as the briefings change. */
 .briefing { min-height: 4lh }
+
+/* The start button stays in reach on a short screen. */
+.actions { position: sticky; bottom: 0.5rem; box-shadow: 0 0 0 0.5rem var(--panel); background: var(--panel) }

@@ -1,4 +1,4 @@
-.side-panel.report { width: 30rem; outline: none }
+.report { --panel-width: 30rem }
 hgroup p { color: var(--quiet) }
 h1 { display: flex; align-items: center; justify-content: space-between; font-size: 1.6rem }
 .manifest { flex: none }

@@ -14,7 +14,7 @@ pub view Report(finished: Depot) {
   live score = score_of(finished)
   live next = shifts.get(finished.shift.number)
 
-  <section class="side-panel report" aria-label="Shift report" tabindex="-1" autofocus>
+  <section class="side-panel report" aria-label="Shift report">
     <hgroup>
       <p>"Shift report · {finished.shift.name}"</p>
       <h1>{commentary.verdict(@score.stars)}<Stars count={@score.stars}/></h1>
@@ -48,6 +48,12 @@ fn line_for(journey: Journey) -> Line {
   }
 }
 
+// On a phone the replay is above the list, and may have been scrolled away.
+fn watch(number: Int) {
+  game.replay_box(number)
+  Window.scroll_into_view("billing")
+}
+
 view Manifest(journeys: List<Journey>) {
   live columns = [
     data_table.column("contents", "Replay a box"),
@@ -62,7 +68,7 @@ view Manifest(journeys: List<Journey>) {
         <button
           class="link"
           aria-pressed={game.replay?.journey.parcel.number == line.number}
-          on.click={game.replay_box(line.number)}
+          on.click={watch(line.number)}
         >
           {line.contents}
         </button>

@@ -25,8 +25,8 @@ canvas { position: absolute; inset: 0; width: 100%; height: 100% }
 /* The number is drawn as a key, since that key flips the diverter too. */
 .diverter span {
   position: absolute;
-  top: 76%;
-  left: 10%;
+  top: 80%;
+  left: 4%;
   width: 1.6em;
   translate: -50% -50%;
   border: 2px solid var(--ink);
@@ -34,8 +34,12 @@ canvas { position: absolute; inset: 0; width: 100%; height: 100% }
   box-shadow: 0 2px var(--ink);
   background: var(--yellow);
   color: var(--ink);
-  font: 800 1rem / 1.3 var(--font-sans);
+  font: 800 1em / 1.3 var(--font-sans);
   text-align: center;
 }
 
 .diverter:active span { margin-top: 2px; box-shadow: none }
+
+@media (max-width: 56rem), (max-height: 30rem) {
+  .corner-note { right: auto; bottom: 0.4rem; left: 1rem; font-size: 0.75rem }
+}

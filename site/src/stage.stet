@@ -105,6 +105,7 @@ view DiverterButton(diverter: Diverter) {
     style.left="{@middle.x}px"
     style.top="{@middle.y}px"
     style.width="{@overview.scale * 1.5}px"
+    style.font-size="{max(11.0, @overview.scale * 0.27)}px"
     on.click={game.flip(diverter.number)}
   >
     <span>{diverter.number}</span>

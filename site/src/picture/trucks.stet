@@ -41,7 +41,7 @@ fn draw_parking_space(painter: Painter, truck: Truck, bay: Point) {
   painter.on_level(bay + point(0.5, 0.0, yard_level))
   painter.rectangle(0.1, -0.88, 3.2, 1.76, "#ffffff0d", radius: 0.1)
   painter.outline("#ffffff38", 0.04)
-  painter.write("{truck.letter} · {truck.town}", 1.7, 0.0, 0.5, color_of(truck).css(light: 0.85))
+  painter.write("{truck.letter} · {truck.town}", 1.4, -0.3, 0.5, color_of(truck).css(light: 0.85))
 }
 
 fn draw_bed(painter: Painter, truck: Truck, tail: Point) {
