@@ -19,10 +19,12 @@ pub data Forecast { route: List<Spot>, prospect: Prospect }
 // `gone` has the trucks that have already left.
 pub fn forecast(plan: Plan, start: Rider, gone: [Truck]) -> Forecast {
   var rider = start, route: List<Spot> = [start.at]
+
+  // A lap that costs a fragile box a tumble doesn't bring it back to the same state.
+  var seen = Set<(Spot, Int?)>()
   loop {
     if stop_of(plan, rider, gone) is some(prospect) { return Forecast { route, prospect } }
     rider = rider.at_next_tile(plan)
-    has_been_here = route[1..].has(rider.at)
     route.push(rider.at)
 
     // Keep this a pattern. In a page, Stet 56 makes `== some(:scanner)` true of every device.
@@ -30,9 +32,9 @@ pub fn forecast(plan: Plan, start: Rider, gone: [Truck]) -> Forecast {
       return Forecast { route, prospect: if rider.parcel.is_scanned { :scanned } else { :unread } }
     }
 
-    if has_been_here {
-      return Forecast { route, prospect: stop_of(plan, rider, gone) else :circling }
-    }
+    state = (rider.at, rider.parcel.tumbles_to_spare())
+    if seen.has(state) { return Forecast { route, prospect: :circling } }
+    seen.add(state)
   }
 }
 

@@ -24,3 +24,8 @@ test "a forecast doesn't give away an unscanned box's truck" {
   expect forecast_from_intake(sketch, parcel_facing(:up, truck: :a))
     == forecast_from_intake(sketch, parcel_facing(:up, truck: :b))
 }
+
+test "a fragile box on a loop with a drop isn't said to circle forever" {
+  parcel = parcel_facing(:up, tolerance: 2).after(:scanner, :east)
+  expect forecast_from_intake("I>/Dv\n ^<<<", parcel).prospect == :smashed
+}
