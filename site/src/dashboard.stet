@@ -21,7 +21,9 @@ pub view TopBar() {
       <div><dt>"Points"</dt><dd>{@score.points.with_commas()}</dd></div>
     </dl>
     <div class="controls">
-      <button class="ghost icon" aria-label="How to play" on.click={help.open()}><Icon name={icons.circle_help}/></button>
+      <button class="ghost icon" aria-label="How to play" on.click={help.open()}>
+        <Icon name={icons.circle_help}/>
+      </button>
       <MuteButton/>
       <div class="segmented" role="group" aria-label="Speed">
         for speed in Speed.all {

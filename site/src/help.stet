@@ -21,7 +21,9 @@ pub view Help() {
       <dt>"Diverters"</dt>
       <dd>"Click a yellow arrow, or press its number. They flip while you're paused, too."</dd>
       <dt>"Labels"</dt>
-      <dd>"A white arrow sticks out of the side that a box's label is on. Corners don't turn a box."</dd>
+      <dd>
+        "A white arrow sticks out of the side that a box's label is on. Corners don't turn a box."
+      </dd>
       <dt>"Drops"</dt>
       <dd>"A box rolls forward: back to top, top to front, front to bottom, bottom to back."</dd>
       <dt>"Posts"</dt>
@@ -29,7 +31,9 @@ pub view Help() {
       <dt>"Scanners"</dt>
       <dd>"They read a label only when it's on top, and then the box shows its truck."</dd>
       <dt>"Pink boxes"</dt>
-      <dd>"The heart counts the tumbles that they can still take. One more, and they smash and jam the belt."</dd>
+      <dd>
+        "The heart counts the tumbles that they can still take. One more, and they smash and jam the belt."
+      </dd>
       <dt>"Trucks"</dt>
       <dd>"A box is lost if it reaches a bay unscanned, at the wrong truck, or too late."</dd>
       <dt>"The dots"</dt>

@@ -39,6 +39,8 @@ pub view Menu() {
       </button>
       <button on.click={help.open()}>"How to play"</button>
     </div>
-    <p class="muted">"Click a yellow diverter to flip it, or press its number. A white arrow sticks out of the side that a box's label is on."</p>
+    <p class="muted">
+      "Click a yellow diverter to flip it, or press its number. A white arrow sticks out of the side that a box's label is on."
+    </p>
   </section>
 }

@@ -123,8 +123,8 @@ pub fn draw_tags(painter: Painter, parcel: Parcel, pose: Pose) {
   }
 
   if parcel.tumbles_to_spare() is some(spare) {
-    draw_heart(painter, 0.42, 0.34, if spare > 0 { "#d81b4a" } else { ink })
-    painter.write("{spare}", 0.42, 0.32, 0.25, paper)
+    draw_heart(painter, 0.38, 0.5, if spare > 0 { "#d81b4a" } else { ink })
+    painter.write("{spare}", 0.38, 0.48, 0.25, paper)
   }
 }
 

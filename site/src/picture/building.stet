@@ -29,7 +29,7 @@ pub fn landmarks(plan: Plan) -> List<Point> {
     corner + upward(wall_height + 0.4),
     corner + point(size.x + 3.5, 1.0, 0.0),
     corner + point(size.x, -0.3, 0.0),
-    corner + size + point(3.3, -0.5, yard_level),
+    corner + size + point(3.3, 0.0, yard_level),
   ]
 }
 

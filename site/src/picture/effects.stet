@@ -33,7 +33,7 @@ fn notice_for(journey: Journey, event: Event) -> (Text, Text)? {
   match event {
     :tumbled if journey.parcel.is_smashed() => ("Crunch!", red)
     :scanned(truck) => ("Truck {truck.letter}", green)
-    :unread => ("No label", paper)
+    :unread => ("Can't read", paper)
     :ended(:loaded) => ("+{points_for(journey)}", green)
     :ended(fate) if fate != :smashed => (fate.text, red)
     else => none

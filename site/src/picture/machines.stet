@@ -49,12 +49,12 @@ pub fn draw_ramp(painter: Painter, middle: Point, heading: Heading) {
 }
 
 pub fn post_foot(middle: Point, heading: Heading, hand: Hand) -> Point {
-  middle + along(heading.turned(hand)) * 0.52 - along(heading) * 0.2
+  middle + along(heading.turned(hand)) * 0.52 - along(heading) * 0.32
 }
 
 // A curved arrow on the belt shows which way the post turns a box.
 pub fn draw_turning_mark(painter: Painter, middle: Point, heading: Heading, hand: Hand) {
-  painter.on_plane(middle - along(heading) * 0.2, along(heading), along(heading.turned(hand)))
+  painter.on_plane(middle + along(heading) * 0.05, along(heading), along(heading.turned(hand)))
   painter.disc(0.0, 0.0, 0.42, "#17454f")
   painter.pen.begin_path()
   painter.pen.arc(0, 0, 0.24, -1.35 * pi, 0)

@@ -11,6 +11,7 @@ import ./belts { Arrows, draw_belts, draw_diverters }
 import ./boxes
 import ./building { draw_building }
 import ./camera { Point, middle_of, point, point_at }
+import ./cat { draw_cat }
 import ./effects { draw_notice }
 import ./machines
 import ./painter { Painter, green, red }
@@ -21,6 +22,7 @@ import ./trucks { draw_trucks }
 pub fn draw_scene(painter: Painter, depot: Depot, arrows: Arrows, forecast: Forecast?) {
   painter.clear()
   draw_building(painter, depot.plan)
+  draw_cat(painter, depot.shift.cat_bed, in_seconds(depot.tick))
   draw_belts(painter, depot.plan, depot.ended_at else depot.tick)
   if forecast is some(ahead) { draw_forecast(painter, ahead) }
   draw_fixtures(painter, depot)

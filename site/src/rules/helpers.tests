@@ -1,5 +1,6 @@
 import ./autopilot
 import ./depot { Depot }
+import ./grid { Cell }
 import ./orientation { Side, orientations }
 import ./parcel { Parcel, Truck }
 import ./shifts { Shift, Visit }
@@ -23,6 +24,7 @@ pub fn small_shift(sketch: Str, labels: [Side], arrives: Int = 0, fragile_count:
     name: "Test",
     briefing: "",
     sketch,
+    cat_bed: Cell { column: 0, row: 5 },
     visits,
     labels,
     fragile_count,

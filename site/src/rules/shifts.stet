@@ -1,4 +1,5 @@
 // The six shifts. `Plan.new` has the key to their sketches.
+import ./grid { Cell }
 import ./orientation { Side }
 import ./parcel { Truck }
 
@@ -10,6 +11,7 @@ pub data Shift {
   name: Text,
   briefing: Text,
   sketch: Text,
+  cat_bed: Cell,
   visits: List<Visit>,
   // Which way each box's label faces as it slides in.
   labels: List<Side>,
@@ -39,6 +41,7 @@ const first_day = Shift {
       ^        2>A
       ^<<<<<<<<<
     """,
+  cat_bed: Cell { column: 12, row: 0 },
   visits: [Visit { truck: :a, leaves: 135 }],
   labels: [:up, :west, :west, :up, :down, :west],
   seconds_between_boxes: 10,
@@ -58,6 +61,7 @@ const the_post = Shift {
      ^          v
      ^<<<<<<<<<<4>B
     """,
+  cat_bed: Cell { column: 5, row: 4 },
   visits: [Visit { truck: :a, leaves: 125 }, Visit { truck: :b, leaves: 145 }],
   labels: [:north, :west, :north, :up, :north, :west, :east, :north],
   seconds_between_boxes: 9,
@@ -77,6 +81,7 @@ const with_care = Shift {
      ^           v
      ^<<<<<<L<<<<4>B
     """,
+  cat_bed: Cell { column: 9, row: 4 },
   visits: [Visit { truck: :a, leaves: 150 }, Visit { truck: :b, leaves: 120 }],
   labels: [:west, :south, :up, :north, :south, :up, :down, :west, :east, :north],
   fragile_count: 5,
@@ -98,6 +103,7 @@ const running_late = Shift {
      v v ^  v   ^
      >>>>2>>>>S>^
     """,
+  cat_bed: Cell { column: 7, row: 2 },
   visits: [
     Visit { truck: :a, leaves: 120 },
     Visit { truck: :b, leaves: 140 },
@@ -123,6 +129,7 @@ const tumble_dryer = Shift {
      ^          v
      ^<<<<<<<<<<4>B
     """,
+  cat_bed: Cell { column: 6, row: 5 },
   visits: [Visit { truck: :a, leaves: 135 }, Visit { truck: :b, leaves: 165 }],
   labels: [:down, :north, :east, :west, :south, :up, :down, :north, :west, :east, :up, :west],
   fragile_count: 3,
@@ -144,6 +151,7 @@ const peak_season = Shift {
      ^    ^      5>C
      ^<<<<6<<<<<<<
     """,
+  cat_bed: Cell { column: 7, row: 5 },
   visits: [
     Visit { truck: :a, leaves: 115 },
     Visit { truck: :b, arrives: 45, leaves: 175 },
