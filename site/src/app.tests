@@ -1,4 +1,4 @@
-import test_tabs { BrowserTab, css, open_tab, wait }
+import test_tabs { BrowserTab, becomes_true, css, open_tab, wait }
 import vectors { vec2 }
 
 import ./helpers { advice, canvas, clocks, figures, finish_lazily, open_game, start_shift }
@@ -120,4 +120,19 @@ test "every screen fits a phone, where a tap flips a diverter" {
 test "random clicks and keys don't break the page" {
   set_time_limit(3m)
   open_game().run_random_steps(60)
+}
+
+test "a smash is counted, and the advice moves on to a box that can still be saved" {
+  set_time_limit(3m)
+  tab = start_shift("Handle with care")
+  tab.click("2×")
+  expect becomes_true(40s, () => figures(tab)[1] == "1")
+  expect not advice(tab)[0].ends_with("Smashed.")
+  var said = List<Text>()
+  for _ in 0..6 {
+    tab.press("n")
+    said.push(advice(tab)[1])
+  }
+
+  expect said.has("It blocks the belt until it's swept up.")
 }

@@ -41,10 +41,12 @@ pub live records = @saved.value
 pub var is_paused = false
 pub var speed = Speed.normal
 
-// The box whose route is shown is the one that the player picked, or else the oldest.
+// The box whose route is shown is the one that the player picked, or else the oldest that can
+// still be steered.
 var picked: Int? = none
 
 pub live watched = @depot.traffic.riders.first_where(it => it.parcel.number == @picked)
+  else @depot.traffic.riders.first_where(it => not it.is_parked(@depot.plan))
   else @depot.traffic.riders.first()
 
 pub live outlook = @watched.map(rider => forecast(@depot.plan, rider, @depot.trucks_gone()))
@@ -92,7 +94,8 @@ pub fn watch(number: Int) { @picked = number }
 
 pub fn watch_next() {
   current = @watched?.parcel.number else return
-  @picked = @depot.traffic.riders.first_where(it => it.parcel.number > current)?.parcel.number
+  numbers = @depot.traffic.riders.map(it => it.parcel.number)
+  @picked = numbers.first_where(it => it > current) else numbers.first()
 }
 
 pub fn set_paused(wanted: Bool) { @is_paused = wanted }
