@@ -5,6 +5,7 @@ import ./helpers { advice, clocks, open_game, start_shift }
 with test_tabs
 
 test "a number flips its diverter once, however long it's held" {
+  set_time_limit(3m)
   tab = start_shift("First day")
   tab.key_down("1")
   tab.key_repeat("1")
@@ -15,6 +16,7 @@ test "a number flips its diverter once, however long it's held" {
 }
 
 test "Space starts a shift and then pauses it, without flipping the diverter that was just clicked" {
+  set_time_limit(3m)
   tab = open_game()
   tab.press("space")
   tab.press("space")
@@ -25,6 +27,7 @@ test "Space starts a shift and then pauses it, without flipping the diverter tha
 }
 
 test "N goes through the boxes and back to the first" {
+  set_time_limit(3m)
   tab = start_shift("Peak season")
   wait(7s)
   tab.press("n")
@@ -34,6 +37,7 @@ test "N goes through the boxes and back to the first" {
 }
 
 test "the instructions pause the shift, and keep its keys from it" {
+  set_time_limit(3m)
   tab = start_shift("First day")
   tab.press("?")
   tab.press("1")
@@ -44,6 +48,7 @@ test "the instructions pause the shift, and keep its keys from it" {
 }
 
 test "a shift waits while its tab is hidden" {
+  set_time_limit(3m)
   tab = start_shift("First day")
   tab.hide()
   wait(1m)

@@ -1,6 +1,6 @@
 import test_tabs { BrowserTab, becomes_true, css, wait }
 
-import ./helpers { figures, finish_lazily, start_shift }
+import ./helpers { advice, clocks, figures, finish_lazily, start_shift }
 
 with test_tabs
 
@@ -44,14 +44,14 @@ test "a shift that's left alone ends with the last truck, with boxes that never 
 
 // Does what the advice under the depot says to do for the oldest box.
 fn follow_advice(tab: BrowserTab) {
-  advice = tab.texts(css(".watched p")).join(" ")
+  said = advice(tab).join(" ")
   is_going_straight = tab.is_visible("Diverter 1, pointing east")
-  needs_two_drops = advice.contains("underneath")
-  if advice.contains("won't see") and (is_going_straight or not needs_two_drops) {
+  needs_two_drops = said.contains("underneath")
+  if said.contains("won't see") and (is_going_straight or not needs_two_drops) {
     tab.click(css("#diverter-1"))
   }
 
-  if advice.contains("circles") or advice.contains("will be lost") { tab.click(css("#diverter-2")) }
+  if said.contains("circles") or said.contains("will be lost") { tab.click(css("#diverter-2")) }
 }
 
 test "following the advice earns three stars and a bonus, which the menu shows after a reload" {
@@ -64,7 +64,7 @@ test "following the advice earns three stars and a bonus, which the menu shows a
     wait(250ms)
   }
 
-  (minutes, seconds) = tab.texts(css(".departures span"))[0].cut(':')
+  (minutes, seconds) = clocks(tab)[0].cut(':')
   bonus = 5 * (60 * (minutes.to_int() else 0) + (seconds?.to_int() else 0))
   wait(2s)
   expect bonus > 0 and figures(tab) == ["6 of 6", "{bonus}", "{600 + bonus}"]

@@ -1,0 +1,86 @@
+import test_tabs { BrowserTab, TestColor, open_tab, wait }
+import vectors { vec2 }
+
+import ./helpers { advice, canvas, start_shift }
+import ./picture/building { landmarks }
+import ./picture/camera { Pixel, fitting, point }
+import ./rules/plan { Plan }
+import ./rules/shifts { shifts }
+
+with test_tabs
+
+test "the depot is drawn in the middle of the canvas" {
+  set_time_limit(3m)
+  tab = open_tab("/")
+  wait(100ms)
+  area = tab.bounding_box(canvas)
+  expect tab.color_at(canvas, area.width / 2.0, area.height / 2.0).a == 255
+  expect tab.color_at(canvas, 2.0, 2.0).a == 0
+}
+
+// Where the canvas shows a point of the first shift's depot.
+fn pixel_at(tab: BrowserTab, x: F64, y: F64, z: F64) -> Pixel {
+  area = tab.bounding_box(canvas)
+  fitting(landmarks(Plan(shifts[0].sketch)), vec2(area.width, area.height)).project(point(x, y, z))
+}
+
+fn color_at(tab: BrowserTab, x: F64, y: F64, z: F64) -> TestColor {
+  at = pixel_at(tab, x, y, z)
+  tab.color_at(canvas, at.x, at.y)
+}
+
+fn has_green_dot(tab: BrowserTab, column: F64, row: F64) -> Bool {
+  wait(300ms)
+  color = color_at(tab, column, row, 0.0)
+  color.g > 200 and color.r < 100
+}
+
+test "the advice and the dotted route follow the diverters, and name the truck only after a scan" {
+  set_time_limit(3m)
+  tab = start_shift("First day")
+  expect advice(tab) == ["Box 1. Label on top.", "On this route, the scanner will read it."]
+  expect has_green_dot(tab, 7.0, 2.0) and not has_green_dot(tab, 11.0, 3.0)
+  tab.click("Diverter 1, pointing east")
+  expect advice(tab)[1] == "On this route, the scanner won't see its label."
+  expect not has_green_dot(tab, 7.0, 2.0)
+  tab.click("Diverter 1, pointing north")
+  wait(5s)
+  expect advice(tab)
+    == ["Box 1. Needs truck A.", "It will go in circles until you flip a diverter."]
+  tab.click("Diverter 2, pointing south")
+  expect advice(tab)[1] == "It's on course for bay A." and has_green_dot(tab, 11.0, 3.0)
+}
+
+test "pointing at a box shows its route in place of the oldest's" {
+  set_time_limit(3m)
+  tab = start_shift("First day")
+  wait(13500ms)
+  expect advice(tab)[0] == "Box 1. Needs truck A."
+
+  // Box 2 came in four seconds ago, so it's six tiles along.
+  at = pixel_at(tab, 6.0, 2.0, 0.3)
+  tab.point_at(canvas, at.x, at.y)
+  expect advice(tab)[0] == "Box 2. Label at the back."
+}
+
+// The belt's treads are dark, cardboard is orange, and only labels and their arrows are white.
+fn has_white_near(tab: BrowserTab, x: F64, y: F64, z: F64) -> Bool {
+  [-0.21, -0.1, 0.0, 0.1, 0.21].any(offset => color_at(tab, x + offset, y, z).b > 230)
+}
+
+test "a label is drawn on top, or has an arrow behind the box, until a drop brings it up" {
+  set_time_limit(3m)
+  tab = start_shift("First day")
+  tab.click("Diverter 2, pointing south")
+  wait(3500ms)
+  expect has_white_near(tab, 6.0, 2.0, 0.625) and not has_white_near(tab, 5.2, 2.0, 0.31)
+  expect not has_white_near(tab, 15.32, 3.66, 0.625)
+
+  // Ten seconds in, box 1 is on its way to the front of the truck, and box 2 comes in backward.
+  tab.click("Diverter 1, pointing east")
+  wait(8s)
+  expect has_white_near(tab, 15.32, 3.66, 0.625)
+  expect not has_white_near(tab, 3.0, 2.0, 0.625) and has_white_near(tab, 2.2, 2.0, 0.31)
+  wait(4s)
+  expect has_white_near(tab, 7.0, 0.0, 0.625)
+}
