@@ -121,7 +121,6 @@ pub fn Traffic.advance(edit self, plan: Plan) {
   claim every i in 0..before.size { is_within_a_step(before[i].at, @riders[i].at) }
 
   for index in 0..@riders.size {
-    invariant @riders.size == before.size
     invariant every i in index..before.size { @riders[i] == before[i] }
     invariant every i in 0..index {
       @riders[i] == before[i].moved(plan) or @riders[i] == before[i].held()
