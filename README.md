@@ -48,7 +48,7 @@ These cover calls that return. It isn't proved that the code never panics.
 
 ## What's only tested
 
-- Reading the floor plans, flipping diverters, dealing the boxes, recording journeys, the forecast, the score and the saved bests.
+- Reading the floor plans, looking up which device is on a tile, flipping diverters, dealing the boxes, recording journeys, the forecast, the score and the saved bests.
 - Every deal can be won. Each shift has twelve, and an autopilot loads every box of all 72.
 - Under random flips, no box leaves the belts or goes uncounted, and the belts never lock.
 - A replay repeats its journey exactly.

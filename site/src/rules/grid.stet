@@ -38,14 +38,22 @@ pub fn Cell.center(self) -> Spot { Spot { x: @column * tile_steps, y: @row * til
 
 pub fn Spot.next(self, heading: Heading) -> Spot {
   claim (result.x - @x).abs() + (result.y - @y).abs() == 1
+  claim result.x - @x == heading.dx and result.y - @y == heading.dy
 
   Spot { x: @x + heading.dx, y: @y + heading.dy }
 }
 
 // The tile that this spot is on.
 pub fn Spot.cell(self) -> Cell {
+  claim 2 * (result.column * tile_steps - @x).abs() <= tile_steps
+  claim 2 * (result.row * tile_steps - @y).abs() <= tile_steps
+
   half = tile_steps / 2
   Cell { column: (@x + half).floor_div(tile_steps), row: (@y + half).floor_div(tile_steps) }
 }
 
-pub fn Spot.is_center(self) -> Bool { @cell().center() == self }
+pub fn Spot.is_center(self) -> Bool {
+  claim result == (@x % tile_steps == 0 and @y % tile_steps == 0)
+
+  @cell().center() == self
+}

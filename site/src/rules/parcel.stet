@@ -44,6 +44,7 @@ pub fn Parcel.new(
 
 pub fn Parcel.known_truck(self) -> Truck? {
   claim (result is none) == not @is_scanned
+  claim result is none or result == @truck
 
   if @is_scanned { @truck } else { none }
 }

@@ -54,7 +54,12 @@ pub fn Rider.at_next_tile(self, plan: Plan) -> Rider {
   Rider { ..self, at }.moved(plan)
 }
 
-pub fn Rider.held(self) -> Rider { Rider { ..self, still_for: @still_for + 1 } }
+pub fn Rider.held(self) -> Rider {
+  // A box that's stuck on a device isn't rolled or turned again.
+  claim result.at == @at and result.parcel == @parcel
+
+  Rider { ..self, still_for: @still_for + 1 }
+}
 
 pub type Traffic { pub readonly riders: List<Rider> }
   // No two boxes ever overlap.
