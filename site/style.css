@@ -67,5 +67,5 @@ button.primary:hover { background: #ffda66 }
     min-height: 100dvh;
   }
 
-  .game .side-panel { width: auto; padding: 1.25rem 1rem }
+  .game .side-panel { width: auto; padding: 1.25rem 1rem; overflow: visible }
 }

@@ -60,6 +60,8 @@ test "every screen fits a phone, where a tap flips a diverter" {
   tab = open_game()
   tab.resize(375, 740)
   expect not tab.overflows_horizontally(css("html"))
+  start_button = tab.bounding_box("Start shift")
+  expect start_button.y + start_button.height <= 740.0
   tab.tap("Start shift")
   wait(500ms)
   tab.tap("Diverter 1, pointing east")
