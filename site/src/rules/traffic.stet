@@ -1,6 +1,6 @@
 // The boxes that are on the belts, and how they keep out of each other's way.
 import ./grid { Heading, Spot }
-import ./parcel { Device, Parcel }
+import ./parcel { Device, Parcel, Truck }
 import ./plan { Plan }
 
 // A box is a cube with edges of this many steps.
@@ -23,12 +23,21 @@ pub fn are_apart(a: Spot, b: Spot) -> Bool {
 
 // A device acts on a box just as the box reaches the center of its tile.
 pub fn device_reached(plan: Plan, spot: Spot) -> Device? {
+  claim if not spot.is_center() { result is none }
+  claim if spot.is_center() { result == plan.tiles.get(spot.cell())?.device }
+
   if spot.is_center() { plan.device_at(spot.cell()) } else { none }
 }
 
 // A box stays where it is once it's smashed, or has come to the end of its belt.
 pub fn Rider.is_parked(self, plan: Plan) -> Bool {
+  claim result == (@parcel.is_smashed() or any truck: Truck { @is_in_bay(truck, plan) })
+
   @parcel.is_smashed() or device_reached(plan, @at) is some(:bay(_))
+}
+
+pub spec fn Rider.is_in_bay(self, truck: Truck, plan: Plan) -> Bool {
+  device_reached(plan, @at) == some(:bay(truck))
 }
 
 // The box as it is one step further on.
@@ -38,6 +47,14 @@ pub fn Rider.moved(self, plan: Plan) -> Rider {
     some(device) => @parcel.after(device, @heading)
     none => @parcel
   }
+
+  // It changes course only at a tile's center, where it takes the exit that the tile is set to.
+  claim result.heading == match plan.tiles.get(result.at.cell()) {
+    some(tile) if result.at.is_center() => tile.exits[0]
+    else => @heading
+  }
+
+  claim result.still_for == 0
 
   at = @at.next(@heading)
   if at.is_center() and plan.tiles.get(at.cell()) is some(tile) {
@@ -57,6 +74,9 @@ pub fn Rider.at_next_tile(self, plan: Plan) -> Rider {
 pub fn Rider.held(self) -> Rider {
   // A box that's stuck on a device isn't rolled or turned again.
   claim result.at == @at and result.parcel == @parcel
+
+  // However long it waits, it goes on the way that it was going.
+  claim result.heading == @heading and result.still_for == @still_for + 1
 
   Rider { ..self, still_for: @still_for + 1 }
 }

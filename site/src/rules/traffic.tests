@@ -54,3 +54,29 @@ test "a box isn't admitted on top of another" {
   expect traffic.admit(rider_at(0, 0, :east))
   expect not traffic.admit(rider_at(0, 0, :east))
 }
+
+test "a box goes on the same way after two minutes in a queue" {
+  plan = Plan("I>>>>A")
+  var traffic = Traffic()
+  expect traffic.admit(rider_at(5, 0, :east)) and traffic.admit(rider_at(4, 0, :east))
+  for _ in 0..14_400 {
+    traffic.advance(plan)
+    expect traffic.riders.all(rider => rider.heading == :east)
+  }
+
+  traffic.remove(0)
+  traffic.advance(plan)
+  expect traffic.riders.map(rider => rider.at.x) == [329]
+}
+
+test "a flip diverts a box that's a step short of the diverter's center, but not one that's on it" {
+  (steps_before_flip, end) = each((79, Spot { x: 80, y: 20 }), (80, Spot { x: 100, y: 0 }))
+  var plan = Plan("I1>A\n >>B"), traffic = Traffic()
+  expect traffic.admit(rider_at(0, 0, :east, label: :north))
+  for step in 0..100 {
+    if step == steps_before_flip { expect plan.flip(1) }
+    traffic.advance(plan)
+  }
+
+  expect traffic.riders[0].at == end and traffic.riders[0].parcel == parcel_facing(:north)
+}
