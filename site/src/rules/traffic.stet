@@ -101,15 +101,22 @@ pub fn Traffic.admit(edit self, rider: Rider) -> Bool {
 
 pub fn Traffic.remove(edit self, index: Int) {
   require 0 <= index < @riders.size
+  claim @riders == (old @riders).without(index)
 
   _ = @riders.remove(index)
+}
+
+pub spec fn is_in_the_way(other: Rider, rider: Rider) -> Bool {
+  opaque
+
+  (rider.at.x + rider.heading.dx - other.at.x).abs() < 72
+    and (rider.at.y + rider.heading.dy - other.at.y).abs() < 72
 }
 
 // Whether a box's next step would take it too close to another.
 pub fn is_blocked(riders: [Rider], index: Int) -> Bool {
   require 0 <= index < riders.size
-  spec ahead = riders[index].at.next(riders[index].heading)
-  claim result == any j in 0..riders.size { j != index and not are_apart(ahead, riders[j].at) }
+  claim result == any j in 0..riders.size { j != index and is_in_the_way(riders[j], riders[index]) }
 
   wanted = riders[index].at.next(riders[index].heading)
   for other_index, other in riders {
@@ -139,22 +146,46 @@ fn Traffic.nudge(edit self, index: Int, plan: Plan) {
 pub fn Traffic.advance(edit self, plan: Plan) {
   spec before = old @riders
   claim @riders.size == before.size
-  claim every i in 0..before.size {
-    @riders[i] == before[i].moved(plan) or @riders[i] == before[i].held()
-  }
-
+  claim every i in 0..before.size { took_its_turn(before, @riders, i, plan) }
   claim every i in 0..before.size { is_within_a_step(before[i].at, @riders[i].at) }
 
   for index in 0..@riders.size {
     invariant every i in index..before.size { @riders[i] == before[i] }
-    invariant every i in 0..index {
-      @riders[i] == before[i].moved(plan) or @riders[i] == before[i].held()
-    }
-
+    invariant every i in 0..index { took_its_turn(before, @riders, i, plan) }
     invariant every i in 0..index { is_within_a_step(before[i].at, @riders[i].at) }
 
+    spec waiting = @riders
     @nudge(index, plan)
+    prove every i in 0..index { took_its_turn(before, @riders, i, plan) } by {
+      prove took_its_turn(before, waiting, i, plan)
+      prove had_room(before, @riders, i) == had_room(before, waiting, i)
+    }
+
+    prove if not before[index].is_parked(plan) {
+      had_room(before, @riders, index) == not is_blocked(waiting, index)
+    }
+
+    prove took_its_turn(before, @riders, index, plan)
   }
+}
+
+// A box moves exactly if it isn't parked and has room, and is otherwise held.
+pub spec fn took_its_turn(before: [Rider], after: [Rider], index: Int, plan: Plan) -> Bool {
+  require 0 <= index < before.size and after.size == before.size
+
+  rider = before[index]
+  must_wait = rider.is_parked(plan) or not had_room(before, after, index)
+  after[index] == if must_wait { rider.held() } else { rider.moved(plan) }
+}
+
+// By a box's turn the older ones are in their new places, and the younger are still in their old.
+pub spec fn had_room(before: [Rider], after: [Rider], index: Int) -> Bool {
+  require 0 <= index < before.size and after.size == before.size
+
+  (every older in 0..index { not is_in_the_way(after[older], before[index]) })
+    and (every younger in index + 1..before.size {
+      not is_in_the_way(before[younger], before[index])
+    })
 }
 
 pub spec fn is_within_a_step(a: Spot, b: Spot) -> Bool {

@@ -80,3 +80,10 @@ test "a flip diverts a box that's a step short of the diverter's center, but not
 
   expect traffic.riders[0].at == end and traffic.riders[0].parcel == parcel_facing(:north)
 }
+
+test "a box can step into the room that an older one has just left, but not a younger one" {
+  leader = Rider { ..rider_at(0, 0, :east), at: Spot { x: 72, y: 0 } }
+  follower = rider_at(0, 0, :east)
+  expect after_ticks("I>>A", [leader, follower], 1).map(rider => rider.at.x) == [73, 1]
+  expect after_ticks("I>>A", [follower, leader], 1).map(rider => rider.at.x) == [0, 73]
+}
