@@ -37,6 +37,15 @@ pub fn Depot.new(shift: Shift, seed: Int) -> Depot {
 }
 
 pub fn Depot.flip(edit self, number: Int) -> Bool {
+  spec before = old self
+  claim result == (before.ended_at is none and before.plan.cell_of(:diverter(number)) is not none)
+  claim if result { @plan.is_flip_of(before.plan, number) } else { identical(self, before) }
+  claim if result { @flips == before.flips + [Flip { tick: @tick, number }] }
+
+  // It leaves every box, journey and device as it was, and the clock too.
+  claim identical(self, Depot { ..before, plan: @plan, flips: @flips })
+  claim @plan.has_same_layout(before.plan)
+
   if @ended_at is not none or not @plan.flip(number) { return false }
   @flips.push(Flip { tick: @tick, number })
   true

@@ -32,3 +32,9 @@ test "flipping a diverter that isn't there changes nothing" {
 }
 
 test "a merge has two entries" { expect Plan(fork).entries(at(5, 3)) == [:east, :south] }
+
+test "a flip leaves the other diverters alone" {
+  var plan = Plan("I1>2>A\n v v\n B C")
+  expect plan.flip(2)
+  expect plan.diverters().map(it => it.exit) == [:east, :south]
+}
