@@ -8,6 +8,29 @@ pub data Tile { device: Device, exits: List<Heading> } where exits.size > 0
 pub fn Tile.exit(self) -> Heading { @exits[0] }
 
 pub type Plan { pub readonly tiles: Map<Cell, Tile> }
+  // No belt stops short of a bay, however the diverters are set.
+  claim belts_lead_to(@tiles, [])
+  // A box comes in heading east.
+  claim every _, tile in @tiles { tile.device != :intake or tile.exits == [:east] }
+
+// Each exit leads to another tile, or to one that's still to be read.
+pub spec fn belts_lead_to(tiles: Map<Cell, Tile>, unvisited: [(Cell, Heading)]) -> Bool {
+  every from, tile in tiles {
+    every to: Cell {
+      if tile.feeds(from, to) {
+        tiles.has(to) or any entry in unvisited { entry.0 == to }
+      }
+    }
+  }
+}
+
+pub spec fn Tile.feeds(self, from: Cell, to: Cell) -> Bool {
+  opaque
+
+  @device is not :bay(_) and any exit in @exits {
+    to.column == from.column + exit.dx and to.row == from.row + exit.dy
+  }
+}
 
 // Reads a plan from a sketch, by following the belts east from the intake.
 //
@@ -23,10 +46,20 @@ pub fn Plan.new(sketch: Str) -> Plan {
   }
 
   while unvisited.pop() is some((cell, heading)) {
+    invariant belts_lead_to(tiles, unvisited)
+
     if tiles.has(cell) { continue }
     tile = read_tile(marks, cell, heading)
+    spec rest = unvisited
     if tile.device is not :bay(_) {
       for exit in tile.exits { unvisited.push((cell.next(exit), exit)) }
+    }
+
+    prove rest.is_prefix_of(unvisited)
+    prove every to: Cell {
+      if tile.feeds(cell, to) {
+        any entry in unvisited { entry.0 == to }
+      }
     }
 
     tiles[cell] = tile
@@ -51,7 +84,7 @@ fn read_tile(marks: Map<Cell, u8>, cell: Cell, heading: Heading) -> Tile {
   onward = [heading, heading.turned(:right), heading.turned(:left)]
   exits: List<Heading> = match mark {
     '^' => [:north]
-    '>' => [:east]
+    'I' | '>' => [:east]
     'v' => [:south]
     '<' => [:west]
     '1'..='9' => onward.filter(exit => marks.has(cell.next(exit)))
@@ -147,5 +180,9 @@ pub fn Plan.flip(edit self, number: Int) -> Bool {
 
   cell = @cell_of(:diverter(number)) else return false
   if edit @tiles.get(cell) is some(tile) { tile.exits = tile.exits[1..] + [tile.exit()] }
+  prove every to: Cell {
+    if @tiles[cell].feeds(cell, to) { before.tiles[cell].feeds(cell, to) }
+  }
+
   true
 }

@@ -18,6 +18,13 @@ test "no belts merge head on" {
   }
 }
 
+test "no tile sends a box back the way that it came, however the diverters are set" {
+  plan = Plan(shifts[each(0..6)].sketch)
+  for cell, tile in plan.tiles {
+    expect plan.entries(cell).all(entry => not tile.exits.has(entry.reversed()))
+  }
+}
+
 // The picture relies on these. A drop that faced away would land its boxes behind its own ramp.
 test "devices are on straight belts, and each drop follows a ramp and faces the viewer" {
   plan = Plan(shifts[each(0..6)].sketch)

@@ -1,5 +1,5 @@
 // The boxes that are on the belts, and how they keep out of each other's way.
-import ./grid { Heading, Spot }
+import ./grid { Cell, Heading, Spot, tile_steps }
 import ./parcel { Device, Parcel, Truck }
 import ./plan { Plan }
 
@@ -40,6 +40,29 @@ pub spec fn Rider.is_in_bay(self, truck: Truck, plan: Plan) -> Bool {
   device_reached(plan, @at) == some(:bay(truck))
 }
 
+// The box is on the line from a tile's center to the next, and heads along one of that tile's
+// exits. It's never past the center of a bay.
+pub spec fn Rider.is_on_a_belt(self, plan: Plan) -> Bool {
+  opaque
+
+  any cell: Cell { @is_leaving(cell, plan) }
+}
+
+pub spec fn Rider.is_leaving(self, cell: Cell, plan: Plan) -> Bool {
+  (east, south) = (@at.x - cell.column * tile_steps, @at.y - cell.row * tile_steps)
+  (along, across) = match @heading {
+    :north => (-south, east)
+    :east => (east, south)
+    :south => (south, east)
+    :west => (-east, south)
+  }
+
+  plan.has_exit(cell, @heading)
+    and across == 0
+    and 0 <= along < tile_steps
+    and (along == 0 or plan.device_at(cell) is not some(:bay(_)))
+}
+
 // The box as it is one step further on.
 pub fn Rider.moved(self, plan: Plan) -> Rider {
   claim result.at == @at.next(@heading)
@@ -55,6 +78,7 @@ pub fn Rider.moved(self, plan: Plan) -> Rider {
   }
 
   claim result.still_for == 0
+  claim if @is_on_a_belt(plan) and not @is_parked(plan) { result.is_on_a_belt(plan) }
 
   at = @at.next(@heading)
   if at.is_center() and plan.tiles.get(at.cell()) is some(tile) {
@@ -148,11 +172,17 @@ pub fn Traffic.advance(edit self, plan: Plan) {
   claim @riders.size == before.size
   claim every i in 0..before.size { took_its_turn(before, @riders, i, plan) }
   claim every i in 0..before.size { is_within_a_step(before[i].at, @riders[i].at) }
+  claim every i in 0..before.size {
+    if before[i].is_on_a_belt(plan) { @riders[i].is_on_a_belt(plan) }
+  }
 
   for index in 0..@riders.size {
     invariant every i in index..before.size { @riders[i] == before[i] }
     invariant every i in 0..index { took_its_turn(before, @riders, i, plan) }
     invariant every i in 0..index { is_within_a_step(before[i].at, @riders[i].at) }
+    invariant every i in 0..index {
+      if before[i].is_on_a_belt(plan) { @riders[i].is_on_a_belt(plan) }
+    }
 
     spec waiting = @riders
     @nudge(index, plan)
