@@ -27,6 +27,9 @@ const fragile_goods: List<Text> = [
 ]
 
 pub fn deal(shift: Shift, seed: Int) -> List<Parcel> {
+  claim result.size == shift.labels.size
+  claim every place, parcel in result { is_fresh(parcel, place + 1) }
+
   var rng = random.stream(seed, shift.number)
   later = shift.labels[opening_boxes..]
   labels = shift.labels[..opening_boxes] + rng.sample(later, later.size)
@@ -36,6 +39,8 @@ pub fn deal(shift: Shift, seed: Int) -> List<Parcel> {
 
   var parcels = List<Parcel>(), addressed = List<Truck>()
   for place, label in labels {
+    invariant parcels.size == place and every i, parcel in parcels { is_fresh(parcel, i + 1) }
+
     truck = choose_truck(edit rng, shift, addressed)
     addressed.push(truck)
     facing = rng.choice(orientations.filter(it => it.label == label)) else panic("a side has four")
@@ -46,6 +51,17 @@ pub fn deal(shift: Shift, seed: Int) -> List<Parcel> {
   }
 
   parcels
+}
+
+// A box comes unread and in one piece. If it's fragile it survives one tumble, or two if its label
+// is underneath.
+pub spec fn is_fresh(parcel: Parcel, number: Int) -> Bool {
+  survives = if parcel.orientation.label.z < 0 { 2 } else { 1 }
+  parcel.number == number
+    and not parcel.is_scanned
+    and not parcel.is_smashed()
+    and parcel.tumbles == 0
+    and (parcel.tolerance is none or parcel.tolerance == survives)
 }
 
 // A label that's underneath takes two tumbles to bring up, and any other takes one at most.

@@ -1,3 +1,4 @@
+import ./helpers { small_shift }
 import ./shifts { shifts }
 
 test "a deal has the shift's labels and fragile boxes, and gives no truck away" (seed: u8) {
@@ -6,6 +7,7 @@ test "a deal has the shift's labels and fragile boxes, and gives no truck away" 
     expect parcels.map(it => it.number) == List.filled_by(shift.labels.size, i => i + 1)
     expect parcels.count(it => it.tolerance is not none) == shift.fragile_count
     expect parcels.all(it => it.known_truck() is none)
+    expect parcels[..2].map(it => it.orientation.label) == shift.labels[..2]
     for side in Side.all {
       expect parcels.count(it => it.orientation.label == side)
         == shift.labels.count(it => it == side)
@@ -15,3 +17,13 @@ test "a deal has the shift's labels and fragile boxes, and gives no truck away" 
 
 expect deal(shifts[5], 3) == deal(shifts[5], 3)
 expect deal(shifts[5], 3) != deal(shifts[5], 4)
+
+test "a dealt fragile box survives one tumble, or two with its label underneath" {
+  labels: List<Side> = [:up, :down, :north, :east, :south, :west]
+  for parcel in deal(small_shift("ISA", labels, fragile_count: 6), 0) {
+    once = parcel.after(:drop, :east)
+    twice = once.after(:drop, :east)
+    expect not once.is_smashed() and twice.after(:drop, :east).is_smashed()
+    expect twice.is_smashed() == (parcel.orientation.label != :down)
+  }
+}

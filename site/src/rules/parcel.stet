@@ -38,6 +38,8 @@ pub fn Parcel.new(
   tolerance: Int? = none,
 ) -> Parcel {
   claim result.known_truck() is none and result.tumbles == 0
+  claim result.number == number and result.orientation == orientation
+  claim result.truck == truck and result.tolerance == tolerance
 
   Parcel { number, contents, orientation, tolerance, truck }
 }
@@ -49,7 +51,11 @@ pub fn Parcel.known_truck(self) -> Truck? {
   if @is_scanned { @truck } else { none }
 }
 
-pub fn Parcel.tumbles_to_spare(self) -> Int? { @tolerance.map(limit => limit - @tumbles) }
+pub fn Parcel.tumbles_to_spare(self) -> Int? {
+  claim if @tolerance is some(limit) { result == limit - @tumbles } else { result is none }
+
+  @tolerance.map(limit => limit - @tumbles)
+}
 
 pub fn Parcel.is_smashed(self) -> Bool { @tolerance is some(limit) and @tumbles > limit }
 
@@ -68,6 +74,9 @@ pub fn Parcel.after(self, device: Device, heading: Heading) -> Parcel {
   // No device readdresses a parcel or changes what it can stand, and only a drop can smash it.
   claim result.number == @number and result.truck == @truck and result.tolerance == @tolerance
   claim if result.is_smashed() and not @is_smashed() { device == :drop and @tolerance == @tumbles }
+
+  // One tumble more than it can stand always does, and nothing mends it.
+  claim if @is_smashed() or (device == :drop and @tolerance == @tumbles) { result.is_smashed() }
 
   match device {
     :drop => Parcel { ..self, orientation: @orientation.rolled(heading), tumbles: @tumbles + 1 }
