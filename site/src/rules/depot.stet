@@ -74,7 +74,25 @@ fn Depot.remove_finished_boxes(edit self) {
   }
 }
 
+// What becomes of a box at this tick. It's none if the box stays on the belts.
+pub spec fn ruling(rider: Rider, plan: Plan, visits: [Visit], tick: Int) -> Fate? {
+  opaque
+
+  if rider.parcel.is_smashed() {
+    return if rider.still_for < 5 * ticks_per_second { none } else { :smashed }
+  }
+
+  some(:bay(truck)) = device_reached(plan, rider.at) else return none
+  visit = try visits.first_where(it => it.truck == truck)
+  if not rider.parcel.is_scanned { return :unscanned }
+  if rider.parcel.known_truck() != truck { return :wrong_truck }
+  if tick >= visit.leaves * ticks_per_second { return :missed }
+  if tick < visit.arrives * ticks_per_second { none } else { :loaded }
+}
+
 fn Depot.fate_of(self, rider: Rider) -> Fate? {
+  claim result == ruling(rider, @plan, @shift.visits, @tick)
+
   // Nothing goes on a truck in pieces, unread, or from anywhere but that truck's own bay.
   claim if result == :loaded {
     not rider.parcel.is_smashed()

@@ -15,6 +15,10 @@ pub table Fate | text: Str {
 }
 
 pub fn presence(visit: Visit, tick: Int) -> Presence {
+  claim (result == :gone) == (tick >= visit.leaves * ticks_per_second)
+  claim (result == :docked)
+    == (visit.arrives * ticks_per_second <= tick < visit.leaves * ticks_per_second)
+
   if tick >= visit.leaves * ticks_per_second { return :gone }
   if tick >= visit.arrives * ticks_per_second { :docked } else { :expected }
 }
@@ -27,6 +31,12 @@ pub fn fate_in_bay(parcel: Parcel, visit: Visit, tick: Int) -> Fate? {
 
   // No box blocks a bay while it waits for a truck that would refuse it or has already gone.
   claim if result is none { is_its_truck and tick < visit.leaves * ticks_per_second }
+
+  // It's lost for just three reasons. An unscanned box's doesn't depend on its truck.
+  claim (result == :unscanned) == not parcel.is_scanned
+  claim (result == :wrong_truck) == (parcel.is_scanned and not is_its_truck)
+  claim (result == :missed) == (is_its_truck and tick >= visit.leaves * ticks_per_second)
+  claim result != :smashed
 
   truck = parcel.known_truck() else return :unscanned
   if truck != visit.truck { return :wrong_truck }
