@@ -1,5 +1,5 @@
 // A shift in progress.
-import ./deal { deal }
+import ./deal { deal, is_fresh }
 import ./journey { Journey }
 import ./parcel { Truck }
 import ./plan { Plan }
@@ -30,6 +30,32 @@ pub type Depot {
   entered_count: Int = 0,
   next_entry_at: Int = 0,
 }
+  // Each of the shift's boxes has a journey, and they come in by their numbers, as they were dealt.
+  claim @journeys.size == @shift.labels.size and 0 <= @entered_count <= @journeys.size
+  claim every i, journey in @journeys { journey.parcel.number == i + 1 }
+  claim every i, journey in @journeys { journey.milestones.is_empty() == (i >= @entered_count) }
+  claim every i in @entered_count..@journeys.size { is_fresh(@journeys[i].parcel, i + 1) }
+  // A box is on the belts exactly while its journey is under way, so none vanishes or comes back.
+  claim every rider in @traffic.riders {
+    1 <= rider.parcel.number <= @entered_count
+      and @journeys[rider.parcel.number - 1].is_under_way()
+      and @journeys[rider.parcel.number - 1].parcel == rider.parcel
+  }
+  claim every i, journey in @journeys {
+    if journey.is_under_way() {
+      any rider in @traffic.riders { rider.parcel.number == i + 1 }
+    }
+  }
+  // None is there twice, and the oldest is first.
+  claim are_in_order(@traffic.riders)
+  claim every rider in @traffic.riders { rider.is_on_a_belt(@plan) }
+  claim @traffic.riders.size <= 6
+
+pub spec fn are_in_order(riders: [Rider]) -> Bool {
+  every j in 0..riders.size {
+    every i in 0..j { riders[i].parcel.number < riders[j].parcel.number }
+  }
+}
 
 pub fn Depot.new(shift: Shift, seed: Int) -> Depot {
   journeys = deal(shift, seed).map(parcel => Journey { parcel })
@@ -55,23 +81,67 @@ pub fn Depot.flip(edit self, number: Int) -> Bool {
 pub fn Depot.advance(edit self) {
   @tick += 1
   if @ended_at is not none { return }
-  @traffic.advance(@plan)
-  for rider in @traffic.riders {
-    @journeys[rider.parcel.number - 1].follow(rider, device_reached(@plan, rider.at), @tick)
-  }
-
+  @move_boxes()
   @remove_finished_boxes()
   @admit_next_box()
   if @is_out_of_boxes() or @is_out_of_trucks() { @ended_at = @tick }
 }
 
+fn Depot.move_boxes(edit self) {
+  spec before = old self
+  claim @traffic.riders.size == before.traffic.riders.size
+
+  @traffic.advance(@plan)
+  follow_all(edit @journeys, @traffic.riders, @plan, @tick)
+}
+
+fn follow_all(edit journeys: List<Journey>, riders: [Rider], plan: Plan, tick: Int) {
+  proved require are_in_order(riders)
+  proved require every rider in riders {
+    1 <= rider.parcel.number <= journeys.size
+      and journeys[rider.parcel.number - 1].is_under_way()
+      and rider.carries(journeys[rider.parcel.number - 1].parcel, device_reached(plan, rider.at))
+  }
+
+  spec before = old journeys
+  claim journeys.size == before.size
+  claim every i, was in before {
+    if was.is_under_way() { journeys[i].is_under_way() } else { journeys[i] == was }
+  }
+
+  claim every rider in riders { journeys[rider.parcel.number - 1].parcel == rider.parcel }
+
+  for index, rider in riders {
+    invariant journeys.size == before.size
+    invariant every i, was in before {
+      if was.is_under_way() { journeys[i].is_under_way() } else { journeys[i] == was }
+    }
+
+    invariant every i in 0..index {
+      journeys[riders[i].parcel.number - 1].parcel == riders[i].parcel
+    }
+
+    invariant every i in index..riders.size {
+      journeys[riders[i].parcel.number - 1] == before[riders[i].parcel.number - 1]
+    }
+
+    journeys[rider.parcel.number - 1].follow(rider, device_reached(plan, rider.at), tick)
+  }
+}
+
 fn Depot.remove_finished_boxes(edit self) {
   for index in reverse 0..@traffic.riders.size {
-    fate = @fate_of(@traffic.riders[index]) else continue
-    (number, at) = (@traffic.riders[index].parcel.number, @traffic.riders[index].at)
-    @journeys[number - 1].note(:ended(fate), at, @tick)
-    @traffic.remove(index)
+    if @fate_of(@traffic.riders[index]) is some(fate) { @remove_box(index, fate) }
   }
+}
+
+fn Depot.remove_box(edit self, index: Int, fate: Fate) {
+  require 0 <= index < @traffic.riders.size
+  claim @traffic.riders == (old @traffic.riders).without(index)
+
+  (number, at) = (@traffic.riders[index].parcel.number, @traffic.riders[index].at)
+  @journeys[number - 1].note(:ended(fate), at, @tick)
+  @traffic.remove(index)
 }
 
 // What becomes of a box at this tick. It's none if the box stays on the belts.

@@ -20,6 +20,9 @@ pub fn Journey.fate(self) -> Fate? {
   if @milestones.last()?.event is some(:ended(fate)) { fate } else { none }
 }
 
+// The box has come in, and hasn't yet met its fate.
+pub spec fn Journey.is_under_way(self) -> Bool { not @milestones.is_empty() and @fate() is none }
+
 // A tile is a meter across.
 pub fn Journey.meters(self) -> Int { @steps / tile_steps }
 
@@ -29,6 +32,13 @@ pub fn Journey.note(edit self, event: Event, at: Spot, tick: Int) {
 
 // Records one tick of the ride. `device` is the one whose center the box is at, if any.
 pub fn Journey.follow(edit self, rider: Rider, device: Device?, tick: Int) {
+  spec before = old self
+  claim before.milestones.is_prefix_of(@milestones)
+  claim if before.is_under_way() { @is_under_way() }
+
+  // The record keeps up with whatever a device has done to the parcel.
+  claim if rider.carries(before.parcel, device) { @parcel == rider.parcel }
+
   if rider.still_for > 0 {
     if not rider.parcel.is_smashed() { @ticks_queuing += 1 }
     return

@@ -73,6 +73,7 @@ pub fn Parcel.after(self, device: Device, heading: Heading) -> Parcel {
 
   // No device readdresses a parcel or changes what it can stand, and only a drop can smash it.
   claim result.number == @number and result.truck == @truck and result.tolerance == @tolerance
+  claim result.contents == @contents
   claim if result.is_smashed() and not @is_smashed() { device == :drop and @tolerance == @tumbles }
 
   // One tumble more than it can stand always does, and nothing mends it.

@@ -13,7 +13,7 @@ pub const clearance = 72
 claim 2 * box_steps * box_steps < clearance * clearance
 
 // A parcel on its way. `still_for` counts the ticks since it last moved.
-pub data Rider { parcel: Parcel, at: Spot, heading: Heading, still_for: Int = 0 }
+pub data Rider { parcel: Parcel, at: Spot, heading: Heading, still_for: Size = 0 }
 
 pub fn are_apart(a: Spot, b: Spot) -> Bool {
   claim result == ((a.x - b.x).abs() >= 72 or (a.y - b.y).abs() >= 72)
@@ -61,6 +61,17 @@ pub spec fn Rider.is_leaving(self, cell: Cell, plan: Plan) -> Bool {
     and across == 0
     and 0 <= along < tile_steps
     and (along == 0 or plan.device_at(cell) is not some(:bay(_)))
+}
+
+// The box holds this parcel, changed only by a device that it has just reached.
+pub spec fn Rider.carries(self, parcel: Parcel, device: Device?) -> Bool {
+  opaque
+
+  if @still_for == 0 and device is some(reached) {
+    any heading: Heading { @parcel == parcel.after(reached, heading) }
+  } else {
+    @parcel == parcel
+  }
 }
 
 // The box as it is one step further on.
@@ -157,6 +168,7 @@ fn Traffic.nudge(edit self, index: Int, plan: Plan) {
   spec must_wait = before[index].is_parked(plan) or is_blocked(before, index)
   claim @riders.size == before.size
   claim @riders[index] == if must_wait { before[index].held() } else { before[index].moved(plan) }
+  claim @riders[index].follows_from(before[index], plan)
   claim every i in 0..before.size { i == index or @riders[i] == before[i] }
 
   if @riders[index].is_parked(plan) or is_blocked(@riders, index) {
@@ -172,17 +184,13 @@ pub fn Traffic.advance(edit self, plan: Plan) {
   claim @riders.size == before.size
   claim every i in 0..before.size { took_its_turn(before, @riders, i, plan) }
   claim every i in 0..before.size { is_within_a_step(before[i].at, @riders[i].at) }
-  claim every i in 0..before.size {
-    if before[i].is_on_a_belt(plan) { @riders[i].is_on_a_belt(plan) }
-  }
+  claim every i in 0..before.size { @riders[i].follows_from(before[i], plan) }
 
   for index in 0..@riders.size {
     invariant every i in index..before.size { @riders[i] == before[i] }
     invariant every i in 0..index { took_its_turn(before, @riders, i, plan) }
     invariant every i in 0..index { is_within_a_step(before[i].at, @riders[i].at) }
-    invariant every i in 0..index {
-      if before[i].is_on_a_belt(plan) { @riders[i].is_on_a_belt(plan) }
-    }
+    invariant every i in 0..index { @riders[i].follows_from(before[i], plan) }
 
     spec waiting = @riders
     @nudge(index, plan)
@@ -216,6 +224,13 @@ pub spec fn had_room(before: [Rider], after: [Rider], index: Int) -> Bool {
     and (every younger in index + 1..before.size {
       not is_in_the_way(before[younger], before[index])
     })
+}
+
+// It's the same box a tick later, and it hasn't left the belts.
+pub spec fn Rider.follows_from(self, before: Rider, plan: Plan) -> Bool {
+  @parcel.number == before.parcel.number
+    and @carries(before.parcel, device_reached(plan, @at))
+    and if before.is_on_a_belt(plan) { @is_on_a_belt(plan) }
 }
 
 pub spec fn is_within_a_step(a: Spot, b: Spot) -> Bool {
