@@ -5,7 +5,7 @@ import ./parcel { Truck }
 import ./plan { Plan }
 import ./shifts { Shift, Visit }
 import ./timetable { Fate, fate_in_bay, presence, ticks_per_second }
-import ./traffic { Rider, Traffic, device_reached }
+import ./traffic { Rider, Traffic, are_apart, device_reached }
 
 // The intake waits while this many boxes are on the belts. That's too few to fill the smallest
 // loop, which would lock it solid.
@@ -178,8 +178,31 @@ fn Depot.fate_of(self, rider: Rider) -> Fate? {
   fate_in_bay(rider.parcel, @visit_of(truck), @tick)
 }
 
+// Whether a box comes in at this tick, while these others are on the belts.
+pub spec fn Depot.intake_sends(self, others: [Rider], tick: Int) -> Bool {
+  @entered_count < @shift.labels.size
+    and (others.size == 0 or (others.size < 6 and tick >= @next_entry_at))
+    and @plan.cell_of(:intake) is some(intake)
+    and every other in others { are_apart(other.at, intake.center()) }
+}
+
+// The next box that was dealt has joined the others, and the wait for the one after it has begun.
+pub spec fn Depot.has_admitted(self, before: Depot, others: [Rider]) -> Bool {
+  before.journeys.get(before.entered_count) is some(next)
+    and @plan.cell_of(:intake) is some(intake)
+    and @traffic.riders
+      == others + [Rider { parcel: next.parcel, at: intake.center(), heading: :east }]
+    and @entered_count == before.entered_count + 1
+    and @next_entry_at == @tick + @shift.seconds_between_boxes * ticks_per_second
+}
+
 // The next box comes early if the belts are empty, so that nobody waits with nothing to do.
 fn Depot.admit_next_box(edit self) {
+  spec before = old self
+  spec admits = before.intake_sends(before.traffic.riders, before.tick)
+  claim if not admits { identical(self, before) }
+  claim if admits { @has_admitted(before, before.traffic.riders) }
+
   is_due = @tick >= @next_entry_at or @traffic.riders.is_empty()
   if not is_due or @boxes_to_come() == 0 or @traffic.riders.size >= most_on_belts { return }
   at = (@plan.cell_of(:intake) else panic("the plan has no intake")).center()

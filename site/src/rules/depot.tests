@@ -2,6 +2,7 @@ import random
 
 import ./shifts { shifts }
 import ./helpers { run_for, small_shift }
+import ./orientation { Side }
 
 test "a box is rolled, read and loaded, and its journey records each" {
   var depot = Depot(small_shift("I/DSA", [:west, :west]), 0)
@@ -28,6 +29,25 @@ test "a queue for a late truck backs up to the intake, and clears when the truck
   run_for(edit depot, 10)
   expect depot.journeys.all(it => it.fate() == :loaded)
   expect depot.journeys[0].ticks_queuing == 2400 - 161
+}
+
+fn entry_ticks(depot: Depot) -> List<Int> {
+  depot.journeys.filter_map(it => it.milestones.first()?.tick)
+}
+
+test "the next box comes early when the belts are empty, and its own wait starts then" {
+  shift = Shift { ..small_shift("ISA", [:down, :up, :up], arrives: 50), seconds_between_boxes: 10 }
+  var depot = Depot(shift, 0)
+  run_for(edit depot, 20)
+
+  // The first is turned away at tick 161, and the second waits in the bay.
+  expect entry_ticks(depot) == [1, 161, 161 + 1200]
+}
+
+test "the intake waits while six boxes are on the belts, though there's room for more" {
+  var depot = Depot(small_shift("IS>>>>>>>>A", List.filled(7, Side.up), arrives: 20), 0)
+  run_for(edit depot, 30)
+  expect entry_ticks(depot) == [1, 121, 241, 361, 481, 601, 2400]
 }
 
 test "a smashed box blocks the belt for five seconds, and is then swept up" {
