@@ -5,7 +5,7 @@ import ./parcel { Truck }
 import ./plan { Plan }
 import ./shifts { Shift, Visit }
 import ./timetable { Fate, fate_in_bay, presence, ticks_per_second }
-import ./traffic { Rider, Traffic, are_apart, device_reached }
+import ./traffic { Rider, Traffic, are_apart, device_centered_on, device_reached }
 
 // The intake waits while this many boxes are on the belts. That's too few to fill the smallest
 // loop, which would lock it solid.
@@ -79,6 +79,31 @@ pub fn Depot.flip(edit self, number: Int) -> Bool {
 
 // Once the shift has ended only the clock goes on, so that the trucks can be seen to drive away.
 pub fn Depot.advance(edit self) {
+  spec before = old self
+  spec is_running = before.ended_at is none
+  spec moved = before.traffic.advanced(before.plan).riders
+  claim @tick == before.tick + 1 and @has_setup_of(before)
+  claim if not is_running { identical(self, Depot { ..before, tick: @tick }) }
+
+  // Each box is moved or held once, and is then given its fate, if it has met one.
+  claim if is_running {
+    every rider in moved { @has_ruled_on(rider) }
+  }
+
+  // The rest stay on the belts as they are, and at most one joins them.
+  claim if is_running {
+    @has_run_intake(before, staying(moved, @plan, @shift.visits, @tick))
+  }
+
+  // Nothing happens to a box that has had its fate, or to one that's still to come.
+  claim every i, was in before.journeys {
+    if was.fate() is not none or i >= @entered_count { @journeys[i] == was }
+  }
+
+  claim if is_running {
+    @ended_at == if @is_over() { @tick } else { none }
+  }
+
   @tick += 1
   if @ended_at is not none { return }
   @move_boxes()
@@ -87,9 +112,38 @@ pub fn Depot.advance(edit self) {
   if @is_out_of_boxes() or @is_out_of_trucks() { @ended_at = @tick }
 }
 
+pub spec fn Depot.has_setup_of(self, before: Depot) -> Bool {
+  @shift == before.shift
+    and @seed == before.seed
+    and @flips == before.flips
+    and identical(@plan, before.plan)
+}
+
+// Nothing has changed but the boxes that were on the belts, and their journeys.
+spec fn Depot.only_riders_differ(self, before: Depot) -> Bool {
+  @has_setup_of(before)
+    and (@tick, @ended_at) == (before.tick, before.ended_at)
+    and (@entered_count, @next_entry_at) == (before.entered_count, before.next_entry_at)
+    and every i, was in before.journeys { was.is_under_way() or @journeys[i] == was }
+}
+
+pub spec fn Depot.has_ruled_on(self, rider: Rider) -> Bool {
+  @journeys.get(rider.parcel.number - 1) is some(journey)
+    and journey.parcel == rider.parcel
+    and journey.fate() == ruling(rider, @plan, @shift.visits, @tick)
+}
+
+pub spec fn staying(riders: [Rider], plan: Plan, visits: [Visit], tick: Int) -> [Rider] {
+  riders.filter(rider => ruling(rider, plan, visits, tick) is none)
+}
+
+pub spec fn Depot.is_over(self) -> Bool {
+  (every journey in @journeys { journey.fate() is not none })
+    or (every visit in @shift.visits { @tick >= visit.leaves * ticks_per_second })
+}
+
 fn Depot.move_boxes(edit self) {
-  spec before = old self
-  claim @traffic.riders.size == before.traffic.riders.size
+  claim @traffic == (old @traffic).advanced(old @plan) and @only_riders_differ(old self)
 
   @traffic.advance(@plan)
   follow_all(edit @journeys, @traffic.riders, @plan, @tick)
@@ -130,14 +184,31 @@ fn follow_all(edit journeys: List<Journey>, riders: [Rider], plan: Plan, tick: I
 }
 
 fn Depot.remove_finished_boxes(edit self) {
+  spec before = old self
+  spec riders = before.traffic.riders
+  claim @traffic.riders == staying(riders, before.plan, before.shift.visits, before.tick)
+  claim every rider in riders { @has_ruled_on(rider) }
+  claim @only_riders_differ(before)
+
   for index in reverse 0..@traffic.riders.size {
+    invariant @only_riders_differ(before)
+    invariant @traffic.riders
+      == riders[..index] + staying(riders[index..], before.plan, before.shift.visits, before.tick)
+    invariant every i in index..riders.size { @has_ruled_on(riders[i]) }
+
+    prove @traffic.riders[index] == riders[index]
+    prove riders[index..] == [riders[index]] + riders[index + 1..]
     if @fate_of(@traffic.riders[index]) is some(fate) { @remove_box(index, fate) }
   }
 }
 
 fn Depot.remove_box(edit self, index: Int, fate: Fate) {
   require 0 <= index < @traffic.riders.size
-  claim @traffic.riders == (old @traffic.riders).without(index)
+  spec before = old self
+  spec place = before.traffic.riders[index].parcel.number - 1
+  claim @traffic.riders == before.traffic.riders.without(index) and @only_riders_differ(before)
+  claim @journeys[place].fate() == fate and @journeys[place].parcel == before.journeys[place].parcel
+  claim every i, was in before.journeys { i == place or @journeys[i] == was }
 
   (number, at) = (@traffic.riders[index].parcel.number, @traffic.riders[index].at)
   @journeys[number - 1].note(:ended(fate), at, @tick)
@@ -152,7 +223,7 @@ pub spec fn ruling(rider: Rider, plan: Plan, visits: [Visit], tick: Int) -> Fate
     return if rider.still_for < 5 * ticks_per_second { none } else { :smashed }
   }
 
-  some(:bay(truck)) = device_reached(plan, rider.at) else return none
+  some(:bay(truck)) = device_centered_on(plan, rider.at) else return none
   visit = try visits.first_where(it => it.truck == truck)
   if not rider.parcel.is_scanned { return :unscanned }
   if rider.parcel.known_truck() != truck { return :wrong_truck }
@@ -186,8 +257,14 @@ pub spec fn Depot.intake_sends(self, others: [Rider], tick: Int) -> Bool {
     and every other in others { are_apart(other.at, intake.center()) }
 }
 
-// The next box that was dealt has joined the others, and the wait for the one after it has begun.
-pub spec fn Depot.has_admitted(self, before: Depot, others: [Rider]) -> Bool {
+// If the intake sends one, the next box that was dealt has joined the others, and the wait for the
+// one after it has begun.
+pub spec fn Depot.has_run_intake(self, before: Depot, others: [Rider]) -> Bool {
+  if not before.intake_sends(others, @tick) {
+    return @traffic.riders == others
+      and (@entered_count, @next_entry_at) == (before.entered_count, before.next_entry_at)
+  }
+
   before.journeys.get(before.entered_count) is some(next)
     and @plan.cell_of(:intake) is some(intake)
     and @traffic.riders
@@ -199,9 +276,11 @@ pub spec fn Depot.has_admitted(self, before: Depot, others: [Rider]) -> Bool {
 // The next box comes early if the belts are empty, so that nobody waits with nothing to do.
 fn Depot.admit_next_box(edit self) {
   spec before = old self
-  spec admits = before.intake_sends(before.traffic.riders, before.tick)
-  claim if not admits { identical(self, before) }
-  claim if admits { @has_admitted(before, before.traffic.riders) }
+  claim @has_run_intake(before, before.traffic.riders)
+  claim @has_setup_of(before) and (@tick, @ended_at) == (before.tick, before.ended_at)
+  claim every i, was in before.journeys {
+    if i < before.entered_count or i >= @entered_count { @journeys[i] == was }
+  }
 
   is_due = @tick >= @next_entry_at or @traffic.riders.is_empty()
   if not is_due or @boxes_to_come() == 0 or @traffic.riders.size >= most_on_belts { return }
@@ -213,9 +292,22 @@ fn Depot.admit_next_box(edit self) {
   }
 }
 
-fn Depot.is_out_of_boxes(self) -> Bool { @boxes_to_come() == 0 and @traffic.riders.is_empty() }
+fn Depot.is_out_of_boxes(self) -> Bool {
+  claim result == every journey in @journeys { journey.fate() is not none }
 
-fn Depot.is_out_of_trucks(self) -> Bool { @trucks_gone().size == @shift.visits.size }
+  prove if @entered_count < @journeys.size { @journeys[@entered_count].fate() is none }
+  prove if @traffic.riders.size > 0 {
+    @journeys[@traffic.riders[0].parcel.number - 1].fate() is none
+  }
+
+  @boxes_to_come() == 0 and @traffic.riders.is_empty()
+}
+
+fn Depot.is_out_of_trucks(self) -> Bool {
+  claim result == every visit in @shift.visits { @tick >= visit.leaves * ticks_per_second }
+
+  @trucks_gone().size == @shift.visits.size
+}
 
 pub fn Depot.trucks_gone(self) -> List<Truck> {
   @shift.visits.filter(it => presence(it, @tick) == :gone).map(it => it.truck)

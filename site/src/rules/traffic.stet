@@ -25,8 +25,14 @@ pub fn are_apart(a: Spot, b: Spot) -> Bool {
 pub fn device_reached(plan: Plan, spot: Spot) -> Device? {
   claim if not spot.is_center() { result is none }
   claim if spot.is_center() { result == plan.tiles.get(spot.cell())?.device }
+  claim result == device_centered_on(plan, spot)
 
   if spot.is_center() { plan.device_at(spot.cell()) } else { none }
+}
+
+pub spec fn device_centered_on(plan: Plan, spot: Spot) -> Device? {
+  if spot.x % tile_steps != 0 or spot.y % tile_steps != 0 { return none }
+  plan.tiles.get(Cell { column: spot.x / tile_steps, row: spot.y / tile_steps })?.device
 }
 
 // A box stays where it is once it's smashed, or has come to the end of its belt.
@@ -205,6 +211,13 @@ pub fn Traffic.advance(edit self, plan: Plan) {
 
     prove took_its_turn(before, @riders, index, plan)
   }
+}
+
+// A claim can't call `advance`, since that edits, so it calls this.
+pub fn Traffic.advanced(self, plan: Plan) -> Traffic {
+  var next = copy self
+  next.advance(plan)
+  next
 }
 
 // A box moves exactly if it isn't parked and has room, and is otherwise held.
