@@ -50,6 +50,12 @@ pub type Depot {
   claim are_in_order(@traffic.riders)
   claim every rider in @traffic.riders { rider.is_on_a_belt(@plan) }
   claim @traffic.riders.size <= 6
+  // No truck ever holds a box that's unread or in pieces.
+  claim every journey in @journeys {
+    if journey.fate() == :loaded {
+      journey.parcel.is_scanned and not journey.parcel.is_smashed()
+    }
+  }
 
 pub spec fn are_in_order(riders: [Rider]) -> Bool {
   every j in 0..riders.size {
@@ -204,6 +210,7 @@ fn Depot.remove_finished_boxes(edit self) {
 
 fn Depot.remove_box(edit self, index: Int, fate: Fate) {
   require 0 <= index < @traffic.riders.size
+  proved require fate == ruling(@traffic.riders[index], @plan, @shift.visits, @tick)
   spec before = old self
   spec place = before.traffic.riders[index].parcel.number - 1
   claim @traffic.riders == before.traffic.riders.without(index) and @only_riders_differ(before)

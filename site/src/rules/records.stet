@@ -9,13 +9,25 @@ pub Records is Json
 
 pub fn Records.best_in(self, shift: Int) -> Best? { @bests.first_where(it => it.shift == shift) }
 
-pub fn Records.enter(edit self, result: Best) {
+pub fn Records.enter(edit self, latest: Best) {
+  spec before = old self
+  spec was = before.best_in(latest.shift) else latest
+  claim @best_in(latest.shift) == Best {
+    shift: latest.shift,
+    stars: max(was.stars, latest.stars),
+    points: max(was.points, latest.points),
+  }
+
+  claim every shift: Int {
+    shift == latest.shift or @best_in(shift) == before.best_in(shift)
+  }
+
   for edit best in @bests {
-    if best.shift != result.shift { continue }
-    best.stars = max(best.stars, result.stars)
-    best.points = max(best.points, result.points)
+    if best.shift != latest.shift { continue }
+    best.stars = max(best.stars, latest.stars)
+    best.points = max(best.points, latest.points)
     return
   }
 
-  @bests.push(result)
+  @bests.push(latest)
 }

@@ -6,6 +6,21 @@ import ./timetable { seconds_until }
 pub data Score { total: Int, loaded: Int, lost: Int, bonus: Int, points: Int, stars: Int }
 
 pub fn score_of(depot: Depot) -> Score {
+  spec sturdy = depot.journeys.count(it => it.fate() == :loaded and it.parcel.tolerance is none)
+  spec fragile =
+    depot.journeys.count(it => it.fate() == :loaded and it.parcel.tolerance is not none)
+  claim result.total == depot.shift.labels.size and result.loaded == sturdy + fragile
+  claim result.points == 100 * sturdy + 150 * fragile + result.bonus
+  claim (result.stars >= 1) == (2 * result.loaded >= result.total)
+  claim (result.stars >= 2) == (4 * result.loaded >= 3 * result.total)
+  claim (result.stars == 3) == (result.loaded == result.total) and 0 <= result.stars <= 3
+  claim result.bonus == if result.stars == 3 { 5 * seconds_to_spare(depot) } else { 0 }
+
+  // No box is counted as both loaded and lost.
+  claim result.lost == depot.journeys.count(
+    it => it.fate() != :loaded and (it.fate() is not none or it.parcel.is_smashed())
+  )
+
   total = depot.journeys.size
   loaded = depot.journeys.count(it => it.fate() == :loaded)
   lost = depot.journeys.count(it => it.fate() is not none or it.parcel.is_smashed()) - loaded
@@ -20,6 +35,15 @@ pub fn points_for(journey: Journey) -> Int {
 }
 
 fn seconds_to_spare(depot: Depot) -> Int {
+  // It's what the last truck's clock showed when the shift ended.
+  claim if depot.ended_at is some(tick) {
+    every visit in depot.shift.visits { result >= seconds_until(visit.leaves, tick) }
+  }
+
+  claim result == 0
+    or (depot.ended_at is some(tick)
+      and any visit in depot.shift.visits { result == seconds_until(visit.leaves, tick) })
+
   end = depot.ended_at else return 0
   depot.shift.visits.map(visit => seconds_until(visit.leaves, end)).max() else 0
 }
