@@ -11,7 +11,7 @@ test "a device sends a box on the way that it came" {
   plan = Plan(fork)
   expect plan.tiles.size == 15
   expect plan.device_at(at(3, 1)) == some(:post(:left)) and plan.exit_at(at(3, 1)) == :east
-  expect plan.device_at(at(5, 2)) == some(:scanner) and plan.exit_at(at(5, 2)) == :south
+  expect plan.device_at(at(5, 2)) is some(:scanner) and plan.exit_at(at(5, 2)) == :south
   expect plan.device_at(at(0, 0)) is none
 }
 

@@ -33,7 +33,7 @@ test "devices are on straight belts, and each drop follows a ramp and faces the 
       expect plan.entries(cell) == [tile.exit()]
     }
 
-    expect (tile.device == :ramp) == (plan.device_at(cell.next(tile.exit())) == some(:drop))
+    expect (tile.device == :ramp) == (plan.device_at(cell.next(tile.exit())) is some(:drop))
     if tile.device == :drop { expect tile.exit() is :east | :south }
     if tile.device is :bay(_) { expect tile.exit() == :east }
   }
