@@ -78,6 +78,24 @@ fn expect_order(depot: Depot) {
   expect riders.is_empty()
     or riders.any(it => it.still_for == 0 or it.is_parked(depot.plan))
     or depot.journeys.any(it => it.milestones.last()?.tick == depot.tick)
+
+  expect not has_a_lock(riders)
+}
+
+// Whether some boxes are all waiting for each other, even if the rest are still moving.
+fn has_a_lock(riders: [Rider]) -> Bool {
+  blocked = riders.filter(
+    rider => riders.any(
+      other => other.at != rider.at and not are_apart(rider.at.next(rider.heading), other.at)
+    )
+  )
+  not blocked.is_empty() and (blocked.size == riders.size or has_a_lock(blocked))
+}
+
+test "a loop that's too small for six boxes is seen to lock" {
+  var depot = Depot(small_shift("I>>v\n ^<<", List.filled(6, Side.up)), 0)
+  run_for(edit depot, 30)
+  expect has_a_lock(depot.traffic.riders)
 }
 
 test "however diverters are flipped, no box is lost or derailed and the belts never lock" {
@@ -90,7 +108,26 @@ test "however diverters are flipped, no box is lost or derailed and the belts ne
       depot.advance()
       expect_order(depot)
     }
+
+    for journey in depot.journeys { expect_full_record(journey, depot.tick) }
   }
+}
+
+// Every tumble and the one scan are noted, and each tick until a smash is a step or a wait.
+fn expect_full_record(journey: Journey, last_tick: Int) {
+  entry = journey.milestones.first() else return
+  tumbles = journey.milestones.filter(it => it.event is :tumbled)
+  expect tumbles.size == journey.parcel.tumbles
+  expect journey.milestones.count(it => it.event is :scanned(_))
+    == (if journey.parcel.is_scanned { 1 } else { 0 })
+
+  stop = if journey.parcel.is_smashed() {
+    tumbles.last()
+  } else {
+    journey.milestones.first_where(it => it.event is :ended(_))
+  }
+
+  expect journey.steps + journey.ticks_queuing == (stop?.tick else last_tick) - entry.tick
 }
 
 test "a little loop keeps turning when it's given every box" {
