@@ -1,5 +1,10 @@
+import random
+
 import ./helpers { parcel_facing }
+import ./orientation { Side }
 import ./parcel { Parcel }
+import ./shifts { shifts }
+import ./traffic { Traffic }
 
 fn forecast_from_intake(sketch: Str, parcel: Parcel, gone: [Truck] = []) -> Forecast {
   forecast(Plan(sketch), Rider { parcel, at: Spot { x: 10, y: 0 }, heading: :east }, gone)
@@ -28,4 +33,48 @@ test "a forecast doesn't give away an unscanned box's truck" {
 test "a fragile box on a loop with a drop isn't said to circle forever" {
   parcel = parcel_facing(:up, tolerance: 2).after(:scanner, :east)
   expect forecast_from_intake("I>/Dv\n ^<<<", parcel).prospect == :smashed
+}
+
+// Sends a lone box along the belts as far as its forecast goes, and returns it.
+fn ride_forecast(plan: Plan, start: Rider) -> Rider {
+  ahead = forecast(plan, start, [])
+  var traffic = Traffic()
+  expect traffic.admit(start)
+  for spot in ahead.route[1..] {
+    for _ in 0..80 { traffic.advance(plan) }
+    expect traffic.riders[0].at == spot
+  }
+
+  // Forty tiles is more than any lap.
+  if ahead.prospect is :circling {
+    for _ in 0..3 * 40 * 80 { traffic.advance(plan) }
+  }
+
+  end = traffic.riders[0]
+  device = device_reached(plan, end.at)
+  expect match ahead.prospect {
+    :scanned => device is some(:scanner) and end.parcel.is_scanned
+    :unread => device is some(:scanner) and not end.parcel.is_scanned
+    :smashed => end.parcel.is_smashed()
+    :own_bay(truck) =>
+      device is some(:bay(bay)) and bay == truck and end.parcel.known_truck() == truck
+    :wrong_bay(truck) =>
+      device is some(:bay(bay)) and bay == truck and end.parcel.known_truck() != truck
+    :empty_bay(_) => false
+    :circling => not end.is_parked(plan)
+  }
+
+  end
+}
+
+test "a forecast comes true in every shift, before a scan and after it" {
+  var plan = Plan(shifts[each(0..6)].sketch), rng = random.new(1)
+  at = (plan.cell_of(:intake) else panic("every shift has an intake")).center()
+  for _ in 0..30 {
+    for _ in 0..5 { _ = plan.flip(rng.between(1, 6)) }
+    for side in Side.all {
+      parcel = parcel_facing(side, tolerance: if rng.below(2) == 0 { none } else { 1 })
+      _ = ride_forecast(plan, ride_forecast(plan, Rider { parcel, at, heading: :east }))
+    }
+  }
 }
