@@ -172,7 +172,6 @@ fn follow_all(edit journeys: List<Journey>, riders: [Rider], plan: Plan, tick: I
   claim every rider in riders { journeys[rider.parcel.number - 1].parcel == rider.parcel }
 
   for index, rider in riders {
-    invariant journeys.size == before.size
     invariant every i, was in before {
       if was.is_under_way() { journeys[i].is_under_way() } else { journeys[i] == was }
     }
@@ -197,13 +196,12 @@ fn Depot.remove_finished_boxes(edit self) {
   claim @only_riders_differ(before)
 
   for index in reverse 0..@traffic.riders.size {
-    invariant @only_riders_differ(before)
+    // The boxes from `index` on have had their rulings, and those before it are untouched.
+    invariant every i in index..riders.size { @has_ruled_on(riders[i]) }
     invariant @traffic.riders
       == riders[..index] + staying(riders[index..], before.plan, before.shift.visits, before.tick)
-    invariant every i in index..riders.size { @has_ruled_on(riders[i]) }
 
     prove @traffic.riders[index] == riders[index]
-    prove riders[index..] == [riders[index]] + riders[index + 1..]
     if @fate_of(@traffic.riders[index]) is some(fate) { @remove_box(index, fate) }
   }
 }
@@ -301,11 +299,6 @@ fn Depot.admit_next_box(edit self) {
 
 fn Depot.is_out_of_boxes(self) -> Bool {
   claim result == every journey in @journeys { journey.fate() is not none }
-
-  prove if @entered_count < @journeys.size { @journeys[@entered_count].fate() is none }
-  prove if @traffic.riders.size > 0 {
-    @journeys[@traffic.riders[0].parcel.number - 1].fate() is none
-  }
 
   @boxes_to_come() == 0 and @traffic.riders.is_empty()
 }

@@ -180,9 +180,5 @@ pub fn Plan.flip(edit self, number: Int) -> Bool {
 
   cell = @cell_of(:diverter(number)) else return false
   if edit @tiles.get(cell) is some(tile) { tile.exits = tile.exits[1..] + [tile.exit()] }
-  prove every to: Cell {
-    if @tiles[cell].feeds(cell, to) { before.tiles[cell].feeds(cell, to) }
-  }
-
   true
 }
