@@ -64,6 +64,9 @@ pub spec fn are_in_order(riders: [Rider]) -> Bool {
 }
 
 pub fn Depot.new(shift: Shift, seed: Int) -> Depot {
+  claim result.shift == shift and result.seed == seed and result.flips.is_empty()
+  claim result.tick == 0 and result.ended_at is none and result.entered_count == 0
+
   journeys = deal(shift, seed).map(parcel => Journey { parcel })
   Depot { shift, seed, plan: Plan(shift.sketch), traffic: Traffic(), journeys }
 }
@@ -133,6 +136,7 @@ spec fn Depot.only_riders_differ(self, before: Depot) -> Bool {
     and every i, was in before.journeys { was.is_under_way() or @journeys[i] == was }
 }
 
+// The box's journey has its parcel as it is now, and the fate that it's due, if any.
 pub spec fn Depot.has_ruled_on(self, rider: Rider) -> Bool {
   @journeys.get(rider.parcel.number - 1) is some(journey)
     and journey.parcel == rider.parcel
@@ -155,6 +159,7 @@ fn Depot.move_boxes(edit self) {
   follow_all(edit @journeys, @traffic.riders, @plan, @tick)
 }
 
+// This isn't a method, since a depot's claims don't hold until the journeys have caught up.
 fn follow_all(edit journeys: List<Journey>, riders: [Rider], plan: Plan, tick: Int) {
   proved require are_in_order(riders)
   proved require every rider in riders {
