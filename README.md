@@ -5,6 +5,7 @@ A game about a parcel depot whose scanners only look down. Boxes slide in with t
     stet run --watch    # serves it at http://127.0.0.1:8080
     stet prove          # proves the claims
     stet test           # runs the tests, which need Node 22.15 or later and Chromium
+    stet test --scripts # also runs the rules' tests as JavaScript
     stet release        # writes the site to site/dist
 
 It's written in Stet, whose pages are experimental. It has only been tried in Chromium.
@@ -35,33 +36,66 @@ Where the brief was silent:
 
 ## What's proved
 
+A parcel:
+
 - There are exactly twenty-four orientations, and a roll and a turn are true quarter rotations.
-- A drop rolls a parcel forward, a post turns it, and no other device moves its label. Only a drop can smash it, and only when it has no tumbles to spare.
+- A drop rolls a parcel forward, a post turns it, and no other device moves its label. It's smashed exactly when it meets a drop with no tumbles to spare, and then stays smashed.
+- Each box is dealt unread and whole. A fragile one survives one tumble, or two if its label is underneath.
 - A device marks a parcel as scanned exactly if it's a scanner and the label faces up. A parcel doesn't tell its truck until then, and no device changes which truck that is.
-- No two boxes on the belts ever overlap. Each has a square to itself that's wider than the diagonal of a face.
-- When the belts advance, each box stays put or goes one step forward, and a device acts on it exactly when that step reaches the device's center. So no box passes through another.
-- When a box has its turn, it moves unless it's smashed, is in a bay or would come too close to another.
-- The ruling at a bay is "loaded" exactly when the box is scanned, it's that box's truck, and the truck is there. A smashed box is never ruled loaded.
+
+A depot, after any ticks and flips:
+
+- No two boxes on the belts overlap. Each has a square to itself that's wider than the diagonal of a face.
+- Each of the shift's boxes is still to come, is on the belts once, or has had its fate. At most six are on the belts.
+- Each of those is on a belt's center line, heading the way that the belt runs.
+- No box that's been loaded is unread or smashed.
+
+A tick, which is `Depot.advance`:
+
+- Each box goes one step forward, unless it's smashed, is in a bay or would come too close to another. Then it stays put, and keeps its heading. So no box passes through another.
+- When a step reaches a tile's center, that tile's device acts on the box, and the box takes the exit that the tile is set to. At no other time does its parcel or its heading change.
+- A box in a bay is loaded exactly when it's scanned, it's that box's truck, and the truck is there. It waits if only the truck's arrival is missing, and is otherwise lost. A smashed box is swept up after five seconds. No box leaves the belts in any other way, and a fate never changes.
+- The next box comes in exactly when the belts are empty, or when it's due, fewer than six are on them and the intake is clear.
+- The shift ends exactly when every box has had its fate or the last truck has left. After that, only the clock moves.
+
+The rest:
+
+- A flip moves one diverter on to its next exit, and is recorded. It changes no box, journey or device. It's refused only if there's no such diverter or the shift has ended.
+- The points, the stars and the counts of loaded and lost boxes follow the rules above. Only a perfect shift earns the bonus. Rounding its seconds is only tested.
+- Entering a result keeps that shift's most stars and most points, and leaves the other shifts' alone. Keeping them in the browser is only tested.
 - The journey that's picked as the most absurd scores at least as much as any other. The scoring itself is only tested.
 
-These cover calls that return. It isn't proved that the code never panics.
+Where the proofs stop:
+
+- They cover calls that return. It isn't proved that the code never panics, or that a queue ever clears.
+- They count time in ticks. That the page runs 120 of them a second, and shows what the rules say, is only tested.
+- They hold for any floor plan, and don't say that a plan matches its sketch.
+- They're about the source, and not the JavaScript that's made from it. Stet 56 is known to get one kind of comparison wrong there (see rules/forecast.stet).
+
+## What's checked as it runs
+
+The code panics if a sketch has an unknown mark, no intake or a belt that runs off it, if a box reaches a bay that has no truck in the timetable, or if no truck stays long enough for a box that's being dealt. The tests play every deal of the six shifts without meeting one of these.
 
 ## What's only tested
 
-- Reading the floor plans, looking up which device is on a tile, flipping diverters, dealing the boxes, recording journeys, the forecast, the score and the saved bests.
+- Reading the floor plans. In the six shifts, no belts meet head on and no tile sends a box straight back.
+- Which labels a deal has, and how many of its boxes are fragile.
 - Every deal can be won. Each shift has twelve, and an autopilot loads every box of all 72.
-- Under random flips, no box leaves the belts or goes uncounted, and the belts never lock.
+- Under random flips, no boxes end up all waiting for each other, and each journey's tumbles, scan, steps and waiting add up.
+- A forecast comes true if nothing is flipped, and doesn't give away an unscanned box's truck.
 - A replay repeats its journey exactly.
 - A box is drawn rotating into the orientation that the rules give it, and inside its own square.
 - The page: its controls, keys, figures, advice and report, its fit on a phone, and some of the canvas's pixels.
+- The page plays one deal of Peak season as native code does, once perfectly and once so that every fate is met. The figures, clocks and advice are compared after each frame, and each box's record in the report.
+- The tests that don't open the page pass as JavaScript too.
 
 No test listens to the sounds. The rest of the picture has only been looked at, including the toss of a box onto its truck, which comes after the box has left the belts.
 
 ## The code
 
-It's all in site/src.
+It's all in site/src, apart from one script in test/.
 
-- rules/ is the game itself, with no vars or views. orientation, parcel and traffic have the brief's rules, and shifts has the levels, as sketches in text.
+- rules/ is the game itself, with no vars or views. orientation, parcel and traffic have the brief's rules, depot puts them together into a tick, and shifts has the levels, as sketches in text.
 - picture/ draws a depot on a 2D canvas.
 - game.stet has the state and the clock, and the files beside it have the views, the words and the sounds.
 
