@@ -55,10 +55,18 @@ pub const orientations: List<Orientation> = Side.all.flat_map(
 )
 
 pub fn Orientation.rolled(self, heading: Heading) -> Orientation {
+  claim result.label.is_roll_of(@label, heading)
+  claim result.print_top.is_roll_of(@print_top, heading)
+  claim never panics
+
   Orientation { label: @label.rolled(heading), print_top: @print_top.rolled(heading) }
 }
 
 pub fn Orientation.turned(self, hand: Hand) -> Orientation {
+  claim result.label.is_turn_of(@label, hand)
+  claim result.print_top.is_turn_of(@print_top, hand)
+  claim never panics
+
   Orientation { label: @label.turned(hand), print_top: @print_top.turned(hand) }
 }
 
@@ -72,17 +80,16 @@ pub proof fn there_are_twenty_four(orientation: Orientation) {
 
 // A roll is a true quarter rotation. What pointed up points ahead, what pointed ahead points down,
 // and what pointed across the belt still does.
-pub proof fn a_roll_is_a_quarter_rotation(side: Side, heading: Heading) {
-  spec after = side.rolled(heading)
-  claim after.x * heading.dx + after.y * heading.dy == side.z
-  claim after.z == -(side.x * heading.dx + side.y * heading.dy)
-  claim after.x * heading.dy - after.y * heading.dx == side.x * heading.dy - side.y * heading.dx
+pub spec fn Side.is_roll_of(self, before: Side, heading: Heading) -> Bool {
+  @x * heading.dx + @y * heading.dy == before.z
+    and @z == -(before.x * heading.dx + before.y * heading.dy)
+    and @x * heading.dy - @y * heading.dx == before.x * heading.dy - before.y * heading.dx
 }
 
 // A turn is a true quarter rotation about the vertical.
-pub proof fn a_turn_is_a_quarter_rotation(side: Side) {
-  spec left = side.turned(:left)
-  spec right = side.turned(:right)
-  claim left.x == side.y and left.y == -side.x and left.z == side.z
-  claim right.x == -side.y and right.y == side.x and right.z == side.z
+pub spec fn Side.is_turn_of(self, before: Side, hand: Hand) -> Bool {
+  match hand {
+    :left => @x == before.y and @y == -before.x and @z == before.z
+    :right => @x == -before.y and @y == before.x and @z == before.z
+  }
 }
