@@ -48,6 +48,13 @@ pub fn fate_in_bay(parcel: Parcel, visit: Visit, tick: Int) -> Fate? {
 }
 
 // The whole seconds that are left until a time in the timetable, rounded up.
-pub fn seconds_until(second: Int, tick: Int) -> Int { max(0, second - tick / ticks_per_second) }
+pub fn seconds_until(second: Int, tick: Int) -> Int {
+  spec ticks_left = max(0, second * ticks_per_second - tick)
+  claim if tick >= 0 {
+    (result - 1) * ticks_per_second < ticks_left <= result * ticks_per_second
+  }
+
+  max(0, second - tick / ticks_per_second)
+}
 
 pub fn in_seconds(ticks: Int) -> F64 { F64(ticks) / F64(ticks_per_second) }
