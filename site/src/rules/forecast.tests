@@ -1,6 +1,7 @@
 import random
 
-import ./helpers { parcel_facing }
+import ./depot { Depot }
+import ./helpers { parcel_facing, run_for, small_shift }
 import ./orientation { Side }
 import ./parcel { Parcel }
 import ./shifts { shifts }
@@ -77,4 +78,14 @@ test "a forecast comes true in every shift, before a scan and after it" {
       _ = ride_forecast(plan, ride_forecast(plan, Rider { parcel, at, heading: :east }))
     }
   }
+}
+
+test "a box that's too far from its truck to catch it isn't said to be on course" {
+  var depot = Depot(small_shift("IS>>v\n ^  1>>A\n ^<<<", [:up, :up]), 0)
+  run_for(edit depot, 99)
+  expect depot.flip(1)
+  prospect = forecast(depot.plan, depot.traffic.riders[0], depot.trucks_gone()).prospect
+  run_for(edit depot, 10)
+  expect depot.journeys[0].fate() != :loaded
+  expect prospect.is_dire()
 }
