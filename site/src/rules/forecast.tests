@@ -89,3 +89,31 @@ test "a box that's too far from its truck to catch it isn't said to be on course
   expect depot.journeys[0].fate() != :loaded
   expect prospect.is_dire()
 }
+
+// Plays on for longer than any route takes, with no flips, to see what becomes of each box.
+fn expect_true_colors(depot: Depot) {
+  var later = copy depot
+  run_for(edit later, 40)
+  for rider in depot.traffic.riders {
+    prospect = forecast(depot.plan, rider, depot.trucks_gone()).prospect
+    (before, after) =
+      (depot.journeys[rider.parcel.number - 1], later.journeys[rider.parcel.number - 1])
+    if prospect.is_dire() { expect after.fate() != :loaded }
+    if prospect is :own_bay(_) and after.ticks_queuing == before.ticks_queuing {
+      expect after.fate() == :loaded
+    }
+  }
+}
+
+test "at any time in a shift, a red route loses its box, and a green one that's clear loads it" {
+  set_time_limit(5m)
+
+  // This depot is left alone, so that its boxes are still going round as each truck leaves.
+  var depot = Depot(shifts[each(0..6)], 0), rng = random.new(2)
+  while depot.ended_at is none {
+    var rerouted = copy depot
+    for _ in 0..rng.between(4, 7) { _ = rerouted.flip(rng.between(1, 6)) }
+    expect_true_colors(rerouted)
+    run_for(edit depot, 2)
+  }
+}
