@@ -14,7 +14,7 @@ It's written in Stet, whose pages are experimental. It has only been tried in Ch
 
 - Click a yellow diverter, or press its number, to flip it. Space pauses, and diverters still flip during a pause.
 - A white arrow sticks out of the side that a label is on, and a tag says "under" if it's underneath.
-- Point at a box, or press N, to see where it's going.
+- Point at a box, or press N, to see where it's going. The route is red if the box will be smashed, turned away or too late for its truck.
 - Pink boxes are fragile. The heart counts the tumbles that one can still take.
 
 ## Its rules
@@ -82,7 +82,7 @@ The code panics if a sketch has an unknown mark, no intake or a belt that runs o
 - Which labels a deal has, and how many of its boxes are fragile.
 - Every deal can be won. Each shift has twelve, and an autopilot loads every box of all 72.
 - Under random flips, no boxes end up all waiting for each other, and each journey's tumbles, scan, steps and waiting add up.
-- A forecast comes true if nothing is flipped, and doesn't give away an unscanned box's truck.
+- A forecast comes true if nothing is flipped, and doesn't give away an unscanned box's truck. It doesn't foresee queues, so a box that's held up can go from green to red.
 - A replay repeats its journey exactly.
 - A box is drawn rotating into the orientation that the rules give it, and inside its own square.
 - The page: its controls, keys, figures, advice and report, its fit on a phone, and some of the canvas's pixels.

@@ -49,7 +49,7 @@ pub live watched = @depot.traffic.riders.first_where(it => it.parcel.number == @
   else @depot.traffic.riders.first_where(it => not it.is_parked(@depot.plan))
   else @depot.traffic.riders.first()
 
-pub live outlook = @watched.map(rider => forecast(@depot.plan, rider, @depot.trucks_gone()))
+pub live outlook = @watched.map(rider => forecast(@depot, rider))
 
 // The part of a tick that was left over from the last frame.
 var spare_ticks = 0.0

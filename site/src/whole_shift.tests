@@ -114,7 +114,7 @@ fn advice_for(depot: Depot) -> List<Text> {
   rider = riders.first_where(it => not it.is_parked(depot.plan))
     else riders.first()
     else return ["The belts are clear."]
-  prospect = forecast(depot.plan, rider, depot.trucks_gone()).prospect
+  prospect = forecast(depot, rider).prospect
   ["Box {rider.parcel.number}. {words.about_box(rider)}", words.about_prospect(rider, prospect)]
 }
 

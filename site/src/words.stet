@@ -40,7 +40,7 @@ pub fn about_prospect(rider: Rider, prospect: Prospect) -> Text {
     :smashed if rider.parcel.is_smashed() => "It blocks the belt until it's swept up."
     :smashed => "On this route, it will be smashed!"
     :own_bay(truck) => "It's on course for bay {truck.letter}."
-    :empty_bay(truck) => "It's heading for bay {truck.letter}, but that truck has gone."
+    :empty_bay(truck) => "On this route, it will miss truck {truck.letter}!"
     :wrong_bay(truck) => "On this route, it will be lost at bay {truck.letter}!"
     :circling => "It will go in circles until you flip a diverter."
   }

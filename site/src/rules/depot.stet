@@ -311,11 +311,7 @@ fn Depot.is_out_of_boxes(self) -> Bool {
 fn Depot.is_out_of_trucks(self) -> Bool {
   claim result == every visit in @shift.visits { @tick >= visit.leaves * ticks_per_second }
 
-  @trucks_gone().size == @shift.visits.size
-}
-
-pub fn Depot.trucks_gone(self) -> List<Truck> {
-  @shift.visits.filter(it => presence(it, @tick) == :gone).map(it => it.truck)
+  @shift.visits.all(it => presence(it, @tick) == :gone)
 }
 
 pub fn Depot.boxes_to_come(self) -> Int { @journeys.size - @entered_count }

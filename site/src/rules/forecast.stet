@@ -1,7 +1,8 @@
 // Where a box will go if no diverter is flipped.
+import ./depot { Depot }
 import ./grid { Spot }
 import ./parcel { Truck }
-import ./plan { Plan }
+import ./timetable { fate_in_bay }
 import ./traffic { Rider, device_reached }
 
 pub type Prospect =
@@ -16,19 +17,21 @@ pub type Prospect =
 pub data Forecast { route: List<Spot>, prospect: Prospect }
 
 // An unscanned box's forecast ends at the next scanner, so that it can't give the truck away.
-// `gone` has the trucks that have already left.
-pub fn forecast(plan: Plan, start: Rider, gone: [Truck]) -> Forecast {
-  var rider = start, route: List<Spot> = [start.at]
+// It doesn't foresee a queue, so the box may get to a bay later than it says, but never sooner.
+pub fn forecast(depot: Depot, start: Rider) -> Forecast {
+  var rider = start, route: List<Spot> = [start.at], tick = depot.tick
 
   // A lap that costs a fragile box a tumble doesn't bring it back to the same state.
   var seen = Set<(Spot, Int?)>()
   loop {
-    if stop_of(plan, rider, gone) is some(prospect) { return Forecast { route, prospect } }
-    rider = rider.at_next_tile(plan)
+    if stop_of(depot, rider, tick) is some(prospect) { return Forecast { route, prospect } }
+    next = rider.at_next_tile(depot.plan)
+    tick += (next.at.x - rider.at.x).abs() + (next.at.y - rider.at.y).abs()
+    rider = next
     route.push(rider.at)
 
     // Keep this a pattern. In a page, Stet 56 makes `== some(:scanner)` true of every device.
-    if not start.parcel.is_scanned and device_reached(plan, rider.at) is some(:scanner) {
+    if not start.parcel.is_scanned and device_reached(depot.plan, rider.at) is some(:scanner) {
       return Forecast { route, prospect: if rider.parcel.is_scanned { :scanned } else { :unread } }
     }
 
@@ -38,11 +41,14 @@ pub fn forecast(plan: Plan, start: Rider, gone: [Truck]) -> Forecast {
   }
 }
 
-fn stop_of(plan: Plan, rider: Rider, gone: [Truck]) -> Prospect? {
+fn stop_of(depot: Depot, rider: Rider, tick: Int) -> Prospect? {
   if rider.parcel.is_smashed() { return :smashed }
-  some(:bay(truck)) = device_reached(plan, rider.at) else return none
-  if gone.has(truck) { return :empty_bay(truck) }
-  if rider.parcel.known_truck() == truck { :own_bay(truck) } else { :wrong_bay(truck) }
+  some(:bay(truck)) = device_reached(depot.plan, rider.at) else return none
+  match fate_in_bay(rider.parcel, depot.visit_of(truck), tick) {
+    none | some(:loaded) => :own_bay(truck)
+    some(:missed) => :empty_bay(truck)
+    else => :wrong_bay(truck)
+  }
 }
 
 pub fn Prospect.is_good(self) -> Bool { self is :scanned | :own_bay(_) }

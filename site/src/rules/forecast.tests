@@ -1,14 +1,15 @@
 import random
 
-import ./depot { Depot }
 import ./helpers { parcel_facing, run_for, small_shift }
 import ./orientation { Side }
 import ./parcel { Parcel }
 import ./shifts { shifts }
 import ./traffic { Traffic }
 
-fn forecast_from_intake(sketch: Str, parcel: Parcel, gone: [Truck] = []) -> Forecast {
-  forecast(Plan(sketch), Rider { parcel, at: Spot { x: 10, y: 0 }, heading: :east }, gone)
+fn forecast_from_intake(sketch: Str, parcel: Parcel, tick: Int = 0) -> Forecast {
+  var depot = Depot(small_shift(sketch, [:up, :up]), 0)
+  for _ in 0..tick { depot.advance() }
+  forecast(depot, Rider { parcel, at: Spot { x: 10, y: 0 }, heading: :east })
 }
 
 fn scanned_for(truck: Truck) -> Parcel { parcel_facing(:up, truck: truck).after(:scanner, :east) }
@@ -22,13 +23,17 @@ expect forecast_from_intake("I/D/DSA", parcel_facing(:down, tolerance: 1)).prosp
 expect forecast_from_intake("I>A", parcel_facing(:up)).prospect == :wrong_bay(:a)
 expect forecast_from_intake("ISA", scanned_for(:a)).prospect == :own_bay(:a)
 expect forecast_from_intake("ISA", scanned_for(:b)).prospect == :wrong_bay(:a)
-expect forecast_from_intake("ISA", scanned_for(:a), gone: [:a]).prospect == :empty_bay(:a)
 expect forecast_from_intake("I>v\n ^<", scanned_for(:a)).prospect == :circling
 
+// The bay is 150 steps away, and the truck leaves at tick 12,000.
+expect forecast_from_intake("ISA", scanned_for(:a), tick: 11_849).prospect == :own_bay(:a)
+expect forecast_from_intake("ISA", scanned_for(:a), tick: 11_850).prospect == :empty_bay(:a)
+expect forecast_from_intake("ISA", scanned_for(:a), tick: 12_000).prospect == :empty_bay(:a)
+
 test "a forecast doesn't give away an unscanned box's truck" {
-  sketch = each("ISA", "I>A")
-  expect forecast_from_intake(sketch, parcel_facing(:up, truck: :a))
-    == forecast_from_intake(sketch, parcel_facing(:up, truck: :b))
+  (sketch, tick) = (each("ISA", "I>A"), each(0, 12_000))
+  expect forecast_from_intake(sketch, parcel_facing(:up, truck: :a), tick: tick)
+    == forecast_from_intake(sketch, parcel_facing(:up, truck: :b), tick: tick)
 }
 
 test "a fragile box on a loop with a drop isn't said to circle forever" {
@@ -37,8 +42,8 @@ test "a fragile box on a loop with a drop isn't said to circle forever" {
 }
 
 // Sends a lone box along the belts as far as its forecast goes, and returns it.
-fn ride_forecast(plan: Plan, start: Rider) -> Rider {
-  ahead = forecast(plan, start, [])
+fn ride_forecast(depot: Depot, start: Rider) -> Rider {
+  (plan, ahead) = (depot.plan, forecast(depot, start))
   var traffic = Traffic()
   expect traffic.admit(start)
   for spot in ahead.route[1..] {
@@ -69,13 +74,13 @@ fn ride_forecast(plan: Plan, start: Rider) -> Rider {
 }
 
 test "a forecast comes true in every shift, before a scan and after it" {
-  var plan = Plan(shifts[each(0..6)].sketch), rng = random.new(1)
-  at = (plan.cell_of(:intake) else panic("every shift has an intake")).center()
+  var depot = Depot(shifts[each(0..6)], 0), rng = random.new(1)
+  at = (depot.plan.cell_of(:intake) else panic("every shift has an intake")).center()
   for _ in 0..30 {
-    for _ in 0..5 { _ = plan.flip(rng.between(1, 6)) }
+    for _ in 0..5 { _ = depot.flip(rng.between(1, 6)) }
     for side in Side.all {
       parcel = parcel_facing(side, tolerance: if rng.below(2) == 0 { none } else { 1 })
-      _ = ride_forecast(plan, ride_forecast(plan, Rider { parcel, at, heading: :east }))
+      _ = ride_forecast(depot, ride_forecast(depot, Rider { parcel, at, heading: :east }))
     }
   }
 }
@@ -84,7 +89,7 @@ test "a box that's too far from its truck to catch it isn't said to be on course
   var depot = Depot(small_shift("IS>>v\n ^  1>>A\n ^<<<", [:up, :up]), 0)
   run_for(edit depot, 99)
   expect depot.flip(1)
-  prospect = forecast(depot.plan, depot.traffic.riders[0], depot.trucks_gone()).prospect
+  prospect = forecast(depot, depot.traffic.riders[0]).prospect
   run_for(edit depot, 10)
   expect depot.journeys[0].fate() != :loaded
   expect prospect.is_dire()
@@ -95,7 +100,7 @@ fn expect_true_colors(depot: Depot) {
   var later = copy depot
   run_for(edit later, 40)
   for rider in depot.traffic.riders {
-    prospect = forecast(depot.plan, rider, depot.trucks_gone()).prospect
+    prospect = forecast(depot, rider).prospect
     (before, after) =
       (depot.journeys[rider.parcel.number - 1], later.journeys[rider.parcel.number - 1])
     if prospect.is_dire() { expect after.fate() != :loaded }
