@@ -7,3 +7,12 @@ test "being unreadable and then turned away is more absurd than being delivered"
   expect depot.journeys.map(absurdity) == [5 + 5 + 10, 5 + 5 + 10 + 15 + 30]
   expect most_absurd(depot.journeys) == 1
 }
+
+test "a smash counts though the shift ends before it's swept up" {
+  sketch = "I{">".repeat(140)}/D/DSA"
+  var depot = Depot(small_shift(sketch, [:up, :up], fragile_count: 1), 2)
+  run_for(edit depot, 100)
+  expect depot.ended_at is not none and depot.journeys[0].fate() == :unscanned
+  expect depot.journeys[1].parcel.is_smashed() and depot.journeys[1].fate() is none
+  expect most_absurd(depot.journeys) == 1
+}
