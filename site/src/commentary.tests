@@ -1,5 +1,10 @@
+import random
+
+import ./rules/absurdity { absurdity }
 import ./rules/depot { Depot }
 import ./rules/helpers { run_for, small_shift }
+import ./rules/score { points_for }
+import ./rules/shifts { shifts }
 
 test "the summary counts each thing that happened, and the remarks keep up with it" {
   var depot = Depot(small_shift("ISLSLS/DSA", [:east, :east], arrives: 11), 0)
@@ -16,4 +21,30 @@ test "a smash is announced as it happens, and not when it's swept up" {
   run_for(edit depot, 3)
   expect remark(depot.journeys[0], false).starts_with("Smashed.")
   expect outcome(depot.journeys[0]) == "Smashed"
+}
+
+fn all_reported_of(journey: Journey) -> (Text, Text, Text, Int, Int) {
+  (
+    outcome(journey),
+    summary(journey),
+    remark(journey, true),
+    absurdity(journey),
+    points_for(journey),
+  )
+}
+
+// A shift can end at any tick while a wreck lies on the belt.
+test "all that the report says of a wreck is settled from the moment that it's smashed" {
+  var depot = Depot(shifts[each(2..6)], 0), rng = random.new(3)
+  var wrecks = Map<Int, Journey>()
+  while depot.ended_at is none {
+    if rng.below(200) == 0 { _ = depot.flip(rng.between(1, 2)) }
+    depot.advance()
+    for index, journey in depot.journeys {
+      if not journey.parcel.is_smashed() { continue }
+      expect all_reported_of(journey) == all_reported_of(wrecks.get_or_insert(index, journey))
+    }
+  }
+
+  expect wrecks.keys().any(index => depot.journeys[index].fate() == :smashed)
 }
