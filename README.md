@@ -33,6 +33,7 @@ Where the brief was silent:
 - The intake waits while six boxes are on the belts, and sends the next one early when there are none.
 - A shift ends when no boxes are left, or the last truck leaves.
 - A loaded box earns 100 points, or 150 if it's fragile. Half of the boxes earn one star, and three quarters earn two. All of them earn three, and 5 points for each second to spare. The browser keeps each shift's best.
+- A journey's absurdity is 1 for each meter and each second in a queue, 5 for a turn, 10 for a tumble, 15 for a failed scan, 30 for being lost at a bay and 60 for a smash. The earlier box wins a tie.
 
 ## What's proved
 

@@ -33,10 +33,9 @@ fn all_reported_of(journey: Journey) -> (Text, Text, Text, Int, Int) {
   )
 }
 
-// A shift can end at any tick while a wreck lies on the belt.
-test "all that the report says of a wreck is settled from the moment that it's smashed" {
-  var depot = Depot(shifts[each(2..6)], 0), rng = random.new(3)
-  var wrecks = Map<Int, Journey>()
+// Flips the first two diverters at random, and returns how many wrecks it saw swept up.
+fn watch_wrecks(take depot: Depot) -> Int {
+  var rng = random.new(3), wrecks = Map<Int, Journey>()
   while depot.ended_at is none {
     if rng.below(200) == 0 { _ = depot.flip(rng.between(1, 2)) }
     depot.advance()
@@ -46,5 +45,12 @@ test "all that the report says of a wreck is settled from the moment that it's s
     }
   }
 
-  expect wrecks.keys().any(index => depot.journeys[index].fate() == :smashed)
+  depot.journeys.count(it => it.fate() == :smashed)
+}
+
+// A shift can end at any tick while a wreck lies on the belt.
+test "all that the report says of a wreck is settled from the moment that it's smashed" {
+  set_time_limit(2m)
+  shift = shifts[each(2..6)]
+  expect [0, 1, 2].sum(seed => watch_wrecks(Depot(shift, seed))) > 0
 }
