@@ -15,8 +15,8 @@ pub fn draw_notice(painter: Painter, journey: Journey, tick: Int) {
   age = in_seconds(tick - latest.tick)
   if age > 1.6 { return }
   (words, color) = notice_for(journey, latest.event) else return
-  if latest.event is :ended(:wrong_truck | :unscanned | :missed) {
-    painter.pen.global_alpha = 1.0 - eased(age * 3.0)
+  if fading_opacity(journey, tick) is some(opacity) {
+    painter.pen.global_alpha = opacity
     draw_box(painter, journey.parcel, resting(journey.parcel.orientation, point_at(latest.at)))
   }
 
@@ -27,6 +27,14 @@ pub fn draw_notice(painter: Painter, journey: Journey, tick: Int) {
   painter.outline(ink, 0.035)
   painter.write(words, 0.0, 0.0, 0.29, ink)
   painter.pen.global_alpha = 1
+}
+
+// A box that's been lost at a bay fades away. This is none for any other, or once it has gone.
+pub fn fading_opacity(journey: Journey, tick: Int) -> F64? {
+  end = try journey.milestones.last()
+  if end.event is not :ended(:wrong_truck | :unscanned | :missed) { return none }
+  faded = in_seconds(tick - end.tick) * 3.0
+  if faded < 1.0 { 1.0 - eased(faded) } else { none }
 }
 
 fn notice_for(journey: Journey, event: Event) -> (Text, Text)? {

@@ -14,13 +14,16 @@ import ./pose { box_size, eased, resting }
 const half_width = 0.72
 const bed_length = 2.15
 
+// How far a docked truck's tail is from the middle of its bay.
+pub const tail_gap = 0.56
+
 pub fn draw_trucks(painter: Painter, depot: Depot) {
   for visit in depot.shift.visits {
     bay = middle_of(depot.plan.cell_of(:bay(visit.truck)) else continue)
     draw_parking_space(painter, visit.truck, bay)
     away = distance_away(depot, visit)
     if away >= 8.0 { continue }
-    tail = bay + point(0.56 + away, 0.0, 0.0)
+    tail = bay + point(tail_gap + away, 0.0, 0.0)
     painter.pen.global_alpha = 1.0 - eased(away / 4.0 - 1.0)
     draw_bed(painter, visit.truck, tail)
     draw_load(painter, depot, visit.truck, tail)
@@ -94,17 +97,23 @@ fn place_in_load(index: Int) -> Point {
   point(1.76 - F64(index % 6 / 2) * 0.69, F64(index % 2) * 0.68 - 0.34, F64(index / 6) * box_size)
 }
 
-fn draw_load(painter: Painter, depot: Depot, truck: Truck, tail: Point) {
+// Where each of a truck's boxes is, from the middle of its tail.
+pub fn placed_load(depot: Depot, truck: Truck) -> List<(Point, Parcel)> {
   var placed = List<(Point, Parcel)>()
   for index, (tick, parcel) in load_of(depot, truck) {
     // Each box is tossed from the bay to its place, over any that are in between.
     part = min(1.0, in_seconds(depot.tick - tick) * 2.0)
     place = place_in_load(index)
     hop = upward((1.2 + 5.0 * place.z) * part * (1.0 - part))
-    placed.push((tail + point(-0.56, 0.0, 0.0).mix(place, eased(part)) + hop, parcel))
+    placed.push((point(-tail_gap, 0.0, 0.0).mix(place, eased(part)) + hop, parcel))
   }
 
+  placed
+}
+
+fn draw_load(painter: Painter, depot: Depot, truck: Truck, tail: Point) {
+  placed = placed_load(depot, truck)
   for (ground, parcel) in placed.sorted_by(it => (it.0.z, painter.camera.nearness(it.0))) {
-    draw_box(painter, parcel, resting(parcel.orientation, ground))
+    draw_box(painter, parcel, resting(parcel.orientation, tail + ground))
   }
 }
