@@ -1,7 +1,9 @@
 import ../rules/helpers { run_for, small_shift }
+import ../rules/orientation { Side }
+import ../rules/timetable { ticks_per_second }
 import ./effects { fading_opacity }
 import ./pose { box_size }
-import ./trucks { placed_load }
+import ./trucks { placed_load, tail_gap }
 
 // Off the belts, a box is drawn square to the floor.
 fn do_overlap(a: Point, b: Point) -> Bool {
@@ -29,4 +31,30 @@ test "a lost box has faded away before the next in its queue reaches it" {
 
     depot.advance()
   }
+}
+
+// The ground under each box that the picture shows, while truck A is in its bay.
+fn boxes_drawn(depot: Depot) -> List<Point> {
+  tail =
+    middle_of(depot.plan.cell_of(:bay(:a)) else panic("it has a bay")) + point(tail_gap, 0.0, 0.0)
+  fading = depot.journeys.filter(it => fading_opacity(it, depot.tick) is not none)
+  depot.traffic.riders.map(it => point_at(it.at))
+    + fading.filter_map(it => it.milestones.last()?.at).map(point_at)
+    + placed_load(depot, :a).map(it => tail + it.0)
+}
+
+// The truck is late, so the boxes reach it nose to tail. No shift has more than sixteen.
+test "no box is drawn through another, in a bay or on a truck, however full it gets" {
+  lost_every = each(2, 3, 17)
+  labels = List.filled_by(16, i => if (i + 1) % lost_every == 0 { Side.down } else { Side.up })
+  var depot = Depot(small_shift("IS>>>A", labels, arrives: 8), 0)
+  for _ in 0..30 * ticks_per_second {
+    depot.advance()
+    drawn = boxes_drawn(depot)
+    for index, place in drawn {
+      expect not drawn[..index].any(other => do_overlap(place, other))
+    }
+  }
+
+  expect placed_load(depot, :a).size == labels.count(it => it == :up)
 }
