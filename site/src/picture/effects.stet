@@ -4,6 +4,7 @@ import browser
 import ../rules/journey { Event, Journey }
 import ../rules/score { points_for }
 import ../rules/timetable { in_seconds }
+import ../rules/traffic { box_steps, clearance }
 import ./boxes { draw_box }
 import ./camera { Point, point_at, upward }
 import ./painter { Painter, green, ink, paper, red }
@@ -29,11 +30,14 @@ pub fn draw_notice(painter: Painter, journey: Journey, tick: Int) {
   painter.pen.global_alpha = 1
 }
 
+// The next box in a queue takes this long to close the gap.
+const fading_ticks = clearance - box_steps
+
 // A box that's been lost at a bay fades away. This is none for any other, or once it has gone.
 pub fn fading_opacity(journey: Journey, tick: Int) -> F64? {
   end = try journey.milestones.last()
   if end.event is not :ended(:wrong_truck | :unscanned | :missed) { return none }
-  faded = in_seconds(tick - end.tick) * 3.0
+  faded = F64(tick - end.tick) / F64(fading_ticks)
   if faded < 1.0 { 1.0 - eased(faded) } else { none }
 }
 

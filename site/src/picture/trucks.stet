@@ -101,11 +101,13 @@ fn place_in_load(index: Int) -> Point {
 pub fn placed_load(depot: Depot, truck: Truck) -> List<(Point, Parcel)> {
   var placed = List<(Point, Parcel)>()
   for index, (tick, parcel) in load_of(depot, truck) {
-    // Each box is tossed from the bay to its place, over any that are in between.
+    // Each box is tossed from the bay to its place, over any that are in between. It lines up with
+    // its own side of the truck first, to miss the box that will be beside it.
     part = min(1.0, in_seconds(depot.tick - tick) * 2.0)
     place = place_in_load(index)
     hop = upward((1.2 + 5.0 * place.z) * part * (1.0 - part))
-    placed.push((point(-tail_gap, 0.0, 0.0).mix(place, eased(part)) + hop, parcel))
+    straight = point(-tail_gap, 0.0, 0.0).mix(place, eased(part))
+    placed.push((point(straight.x, place.y * eased(part * 3.0), straight.z) + hop, parcel))
   }
 
   placed
