@@ -63,6 +63,15 @@ test "pointing at a box shows its route in place of the oldest's" {
   expect advice(tab)[0] == "Box 2. Label at the back."
 }
 
+test "a box can be pointed at while it's on a diverter" {
+  set_time_limit(3m)
+  tab = start_shift("First day")
+  wait(12250ms)
+  expect advice(tab)[0].starts_with("Box 1.")
+  tab.hover("Diverter 1, pointing east")
+  expect advice(tab)[0].starts_with("Box 2.")
+}
+
 // The belt's treads are dark, cardboard is orange, and only labels and their arrows are white.
 fn has_white_near(tab: BrowserTab, x: F64, y: F64, z: F64) -> Bool {
   [-0.21, -0.1, 0.0, 0.1, 0.21].any(offset => color_at(tab, x + offset, y, z).b > 230)
