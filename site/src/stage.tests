@@ -1,11 +1,13 @@
-import test_tabs { BrowserTab, TestColor, open_tab, wait }
+import test_tabs { BrowserTab, TestColor, css, open_tab, wait }
 import vectors { vec2 }
 
 import ./helpers { advice, canvas, start_shift }
 import ./picture/building { landmarks }
-import ./picture/camera { Pixel, fitting, point }
+import ./picture/camera { Pixel, fitting, point, point_at }
+import ./rules/depot { Depot }
 import ./rules/plan { Plan }
 import ./rules/shifts { shifts }
+import ./rules/timetable { ticks_per_second }
 
 with test_tabs
 
@@ -70,6 +72,25 @@ test "a box can be pointed at while it's on a diverter" {
   expect advice(tab)[0].starts_with("Box 1.")
   tab.hover("Diverter 1, pointing east")
   expect advice(tab)[0].starts_with("Box 2.")
+}
+
+test "a box can be pointed at all the way round the depot" {
+  set_time_limit(5m)
+  tab = start_shift("First day")
+  wait(9500ms)
+
+  // With no flips, every deal's boxes go the same way.
+  var depot = Depot(shifts[0], 0)
+  for _ in 0..10 * ticks_per_second { depot.advance() }
+  for _ in 0..36 {
+    wait(500ms)
+    for _ in 0..ticks_per_second / 2 { depot.advance() }
+    while advice(tab)[0].starts_with("Box 2.") { tab.press("n") }
+    place = point_at((depot.rider(2) else panic("it's going round")).at)
+    at = pixel_at(tab, place.x, place.y, 0.3)
+    tab.point_at(css(".stage"), at.x, at.y)
+    expect advice(tab)[0].starts_with("Box 2.")
+  }
 }
 
 // The belt's treads are dark, cardboard is orange, and only labels and their arrows are white.
