@@ -76,12 +76,12 @@ fn tiles_between(pointer: Pixel, rider: Rider) -> F64 {
 }
 
 pub view Stage() {
-  <div class="stage">
+  // The stage hears the pointer move over the diverters' buttons too, which the canvas doesn't.
+  <div class="stage" on.pointermove={watch_box_at(event)}>
     <canvas
       role="img"
       aria-label="The depot"
       on.pointerdown={watch_box_at(event)}
-      on.pointermove={watch_box_at(event)}
       on.mount={await animate(element)}
     ></canvas>
     match game.phase {
