@@ -1,7 +1,8 @@
 // Whether the page can be used on screens of many sizes.
-import test_tabs { BrowserTab, css, wait }
+import test_tabs { BoundingBox, BrowserTab, css, wait }
 
 import ./helpers { start_shift }
+import ./rules/shifts { shifts }
 
 with test_tabs
 
@@ -29,4 +30,36 @@ test "a press on the foot of a diverter's number doesn't flip the diverter below
   tab.pointer_up()
   expect tab.is_visible("Diverter 4, pointing south")
     and tab.is_visible("Diverter 3, pointing east")
+}
+
+// Phones upright and on their sides, a tablet, a small window and a laptop.
+const screens = [
+  (320, 568), (375, 667), (568, 320), (667, 331), (844, 340), (700, 900), (900, 500), (1280, 800),
+]
+
+// `point_at` fails if anything else would get a press there. A number may hide part of another,
+// since the player can see that.
+fn expect_numbers_in_reach(tab: BrowserTab) {
+  keys = tab.bounding_boxes(css(".diverter span"))
+  for index, key in keys {
+    for (across, down) in [(0.2, 0.2), (0.8, 0.2), (0.2, 0.85), (0.8, 0.85)] {
+      (x, y) = (key.width * across, key.height * down)
+      spot = BoundingBox { x: key.x + x - 1.0, y: key.y + y - 1.0, width: 2.0, height: 2.0 }
+      if keys.count(it => it.overlaps(spot)) == 1 {
+        tab.point_at(css("#diverter-{index + 1} span"), x, y)
+      }
+    }
+  }
+}
+
+test "nothing covers a diverter or its number during a pause, in any shift on any screen" {
+  set_time_limit(5m)
+  tab = start_shift(shifts[each(0..6)].name)
+  tab.click("Pause")
+  for (width, height) in screens {
+    resize(tab, width, height)
+    notice = tab.bounding_box(css(".paused"))
+    expect not tab.bounding_boxes(css(".diverter, header button")).any(it => it.overlaps(notice))
+    expect_numbers_in_reach(tab)
+  }
 }
