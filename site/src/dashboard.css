@@ -67,13 +67,16 @@ small { color: var(--quiet); font-size: 0.75rem; font-weight: 400; letter-spacin
   .figures { gap: 0.8rem }
   .watched { font-size: 0.9rem }
   .departures li { width: 6.8rem; height: 2.5rem; gap: 0.4rem }
+
+  /* The depot fills a small screen, so the notice takes the place of the title and the figures. */
+  .paused { grid-area: top; place-self: start; margin: 0.25rem; padding: 0.15rem 0.3rem 0.15rem 0.5rem; font-size: 0.85rem }
+  header:has(+ .paused) :is(h1, .figures) { opacity: 0 }
 }
 
 @media (max-width: 42rem) {
   header, footer { flex-wrap: wrap; justify-content: space-between }
   .controls, .departures { width: 100% }
   .pause { margin-left: auto }
-  .paused { margin: 0.25rem; font-size: 0.85rem }
 
   /* A fixed height keeps the depot from resizing when a sentence wraps. */
   .watched { width: 100%; height: 3lh; align-content: center }

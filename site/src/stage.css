@@ -9,10 +9,10 @@ canvas { position: absolute; inset: 0; width: 100%; height: 100% }
 
 .corner-note { position: absolute; right: 1.25rem; bottom: 1rem; color: var(--quiet) }
 
+/* A transform here would trap its number under the next diverter's button. */
 .diverter {
   position: absolute;
   aspect-ratio: 1;
-  translate: -50% -50%;
   border-radius: 50%;
   cursor: pointer;
   touch-action: manipulation;
@@ -25,6 +25,7 @@ canvas { position: absolute; inset: 0; width: 100%; height: 100% }
 /* The number is drawn as a key, since that key flips the diverter too. */
 .diverter span {
   position: absolute;
+  z-index: 1;
   top: 80%;
   left: 4%;
   width: 1.6em;

@@ -97,14 +97,15 @@ pub view Stage() {
 // The canvas draws the diverter, and this clear button lies over it.
 view DiverterButton(diverter: Diverter) {
   live middle = @overview.project(middle_of(diverter.cell))
+  live radius = @overview.scale * 0.75
 
   <button
     class="plain diverter"
     id="diverter-{diverter.number}"
     aria-label="Diverter {diverter.number}, pointing {diverter.exit.name}"
-    style.left="{@middle.x}px"
-    style.top="{@middle.y}px"
-    style.width="{@overview.scale * 1.5}px"
+    style.left="{@middle.x - @radius}px"
+    style.top="{@middle.y - @radius}px"
+    style.width="{@radius * 2.0}px"
     style.font-size="{max(11.0, @overview.scale * 0.27)}px"
     on.click={game.flip(diverter.number)}
   >
