@@ -1,7 +1,7 @@
 // Whether the page can be used on screens of many sizes.
 import test_tabs { BoundingBox, BrowserTab, css, wait }
 
-import ./helpers { start_shift }
+import ./helpers { finish_lazily, start_shift }
 import ./rules/shifts { shifts }
 
 with test_tabs
@@ -62,4 +62,28 @@ test "nothing covers a diverter or its number during a pause, in any shift on an
     expect not tab.bounding_boxes(css(".diverter, header button")).any(it => it.overlaps(notice))
     expect_numbers_in_reach(tab)
   }
+}
+
+test "the pause button and the third truck's clock fit a narrow phone" {
+  set_time_limit(3m)
+  tab = start_shift("Running late")
+  resize(tab, 320, 568)
+  expect not tab.overflows_horizontally(css("html"))
+}
+
+test "the report's outcomes fit a phone" {
+  set_time_limit(3m)
+  tab = start_shift("First day")
+  finish_lazily(tab)
+  resize(tab, 360, 640)
+  expect not tab.overflows_horizontally(css(".manifest, .manifest div"))
+}
+
+test "on a short screen, the instructions open at their top" {
+  set_time_limit(3m)
+  tab = start_shift("First day")
+  resize(tab, 667, 331)
+  tab.click("How to play")
+  wait(500ms)
+  expect tab.bounding_box(css("dialog h2")).y > tab.bounding_box(css("dialog")).y
 }
