@@ -1,7 +1,7 @@
 // Whether the page can be used on screens of many sizes.
 import test_tabs { BoundingBox, BrowserTab, css, wait }
 
-import ./helpers { finish_lazily, start_shift }
+import ./helpers { finish_lazily, open_game, start_shift }
 import ./rules/shifts { shifts }
 
 with test_tabs
@@ -86,4 +86,41 @@ test "on a short screen, the instructions open at their top" {
   tab.click("How to play")
   wait(500ms)
   expect tab.bounding_box(css("dialog h2")).y > tab.bounding_box(css("dialog")).y
+}
+
+// `parts` are looked into as well as the page, since one that scrolls hides what it cuts off.
+fn expect_to_fit_every_screen(tab: BrowserTab, parts: Str) {
+  for (width, height) in screens {
+    resize(tab, width, height)
+    expect not tab.overflows_horizontally(css("html, {parts}"))
+  }
+}
+
+test "the menu, a shift and its report fit the width of every screen" {
+  set_time_limit(5m)
+  tab = open_game()
+  expect_to_fit_every_screen(tab, ".side-panel")
+  tab.click("Running late")
+  tab.click("Start shift")
+  expect_to_fit_every_screen(tab, "header, footer, .departures li")
+  tab.click("Pause")
+  expect_to_fit_every_screen(tab, "header, .pause, .paused")
+  tab.click("Quit")
+  tab.click("First day")
+  tab.click("Start shift")
+  finish_lazily(tab)
+  expect_to_fit_every_screen(tab, ".side-panel, .subtitles, .manifest, .manifest div")
+}
+
+test "the instructions open at their top, and fit, on every screen" {
+  set_time_limit(3m)
+  tab = open_game()
+  for (width, height) in screens {
+    resize(tab, width, height)
+    tab.press("?")
+    wait(500ms)
+    expect tab.bounding_box(css("dialog h2")).y > tab.bounding_box(css("dialog")).y
+    expect not tab.overflows_horizontally(css("dialog"))
+    tab.press("escape")
+  }
 }
