@@ -86,7 +86,8 @@ The code panics if a sketch has an unknown mark, no intake or a belt that runs o
 - A forecast comes true if nothing is flipped, and doesn't give away an unscanned box's truck. It doesn't foresee queues, so a box that's held up can go from green to red.
 - A replay repeats its journey exactly.
 - A box is drawn rotating into the orientation that the rules give it, and inside its own square. None is drawn through another as it's tossed onto a docked truck, or as it fades from a bay.
-- The page: its controls, keys, figures, advice and report, its fit on a phone, and some of the canvas's pixels.
+- The page: its controls, keys, figures, advice and report, and some of the canvas's pixels.
+- On eight screens, from 320 pixels wide, the page fits across and nothing covers a diverter during a pause.
 - The page plays one deal of Peak season as native code does, once perfectly and once so that every fate is met. The figures, clocks and advice are compared after each frame, and each box's record in the report.
 - The tests that don't open the page pass as JavaScript too.
 

@@ -81,3 +81,11 @@ small { color: var(--quiet); font-size: 0.75rem; font-weight: 400; letter-spacin
   /* A fixed height keeps the depot from resizing when a sentence wraps. */
   .watched { width: 100%; height: 3lh; align-content: center }
 }
+
+@media (max-width: 24rem) {
+  .controls { gap: 0.2rem }
+  .pause { width: 5.5rem; padding-inline: 0 }
+  .departures { gap: 0.25rem }
+  .departures li { flex: 0 1 6.8rem; min-width: 0; gap: 0.3rem; padding: 0 0.3rem }
+  .departures b { width: 1.5rem; height: 1.5rem; font-size: 0.9rem }
+}

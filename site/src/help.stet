@@ -16,7 +16,8 @@ pub view Help() {
   if not @is_open { return }
 
   <dialog.Dialog aria-label="How to play" class="help" on.close={@is_open = false}>
-    <h2>"How to play"</h2>
+    // Otherwise the focus starts on the button, which scrolls a short screen to the end.
+    <h2 tabindex="-1" autofocus>"How to play"</h2>
     <dl class="guide">
       <dt>"Diverters"</dt>
       <dd>"Click a yellow arrow, or press its number. They flip while you're paused, too."</dd>

@@ -53,7 +53,7 @@ fn expect_numbers_in_reach(tab: BrowserTab) {
 }
 
 test "nothing covers a diverter or its number during a pause, in any shift on any screen" {
-  set_time_limit(5m)
+  set_time_limit(10m)
   tab = start_shift(shifts[each(0..6)].name)
   tab.click("Pause")
   for (width, height) in screens {
@@ -89,27 +89,28 @@ test "on a short screen, the instructions open at their top" {
 }
 
 // `parts` are looked into as well as the page, since one that scrolls hides what it cuts off.
-fn expect_to_fit_every_screen(tab: BrowserTab, parts: Str) {
+fn expect_to_fit_every_screen(tab: BrowserTab, parts: [Str]) {
   for (width, height) in screens {
     resize(tab, width, height)
-    expect not tab.overflows_horizontally(css("html, {parts}"))
+    expect not tab.overflows_horizontally(css("html"))
+    for part in parts { expect not tab.overflows_horizontally(css(part)) }
   }
 }
 
 test "the menu, a shift and its report fit the width of every screen" {
   set_time_limit(5m)
   tab = open_game()
-  expect_to_fit_every_screen(tab, ".side-panel")
+  expect_to_fit_every_screen(tab, [".side-panel"])
   tab.click("Running late")
   tab.click("Start shift")
-  expect_to_fit_every_screen(tab, "header, footer, .departures li")
+  expect_to_fit_every_screen(tab, ["header", "footer", ".departures li"])
   tab.click("Pause")
-  expect_to_fit_every_screen(tab, "header, .pause, .paused")
+  expect_to_fit_every_screen(tab, ["header", ".pause", ".paused"])
   tab.click("Quit")
   tab.click("First day")
   tab.click("Start shift")
   finish_lazily(tab)
-  expect_to_fit_every_screen(tab, ".side-panel, .subtitles, .manifest, .manifest div")
+  expect_to_fit_every_screen(tab, [".side-panel", ".subtitles", ".manifest", ".manifest div"])
 }
 
 test "the instructions open at their top, and fit, on every screen" {

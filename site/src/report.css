@@ -6,3 +6,12 @@ h1 { display: flex; align-items: center; justify-content: space-between; font-si
 .manifest :global(thead th) { background: var(--panel) }
 .manifest :global(tr:has([aria-pressed="true"])) { --row-background: var(--raised) }
 .link { color: var(--yellow); text-align: start }
+
+/* In a narrow panel the words wrap, so that no outcome has to be scrolled to. */
+@media (max-width: 65rem) {
+  .actions { flex-wrap: wrap }
+  .report { padding-inline: 1rem }
+  .manifest :global(:is(th, td)) { padding-inline: 0.25rem }
+  .link { overflow-wrap: anywhere }
+  .manifest :global(:is(th, th *, td)) { font-size: 0.85rem; white-space: normal }
+}
