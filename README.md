@@ -82,7 +82,8 @@ The code panics if a sketch has an unknown mark, no intake or a belt that runs o
 - Reading the floor plans. In the six shifts, no belts meet head on and no tile sends a box straight back.
 - Which labels a deal has, and how many of its boxes are fragile.
 - Every deal can be won. Each shift has twelve, and an autopilot loads every box of all 72.
-- Under random flips, no boxes end up all waiting for each other, and each journey's tumbles, scan, steps and waiting add up.
+- The belts can't lock. Every spot on the six floor plans is tried, and no six boxes or fewer can be placed so that they all wait for each other.
+- Under random flips, no boxes end up waiting like that, and each journey's tumbles, scan, steps and waiting add up.
 - A forecast comes true if nothing is flipped, and doesn't give away an unscanned box's truck. It doesn't foresee queues, so a box that's held up can go from green to red.
 - A replay repeats its journey exactly.
 - A box is drawn rotating into the orientation that the rules give it, and inside its own square. None is drawn through another as it's tossed onto a docked truck, or as it fades from a bay.

@@ -1,6 +1,7 @@
 import random
 
 import ./shifts { shifts }
+import ./grid { Heading, Spot, tile_steps }
 import ./helpers { run_for, small_shift }
 import ./orientation { Side }
 
@@ -96,6 +97,60 @@ test "a loop that's too small for six boxes is seen to lock" {
   var depot = Depot(small_shift("I>>v\n ^<<", List.filled(6, Side.up)), 0)
   run_for(edit depot, 30)
   expect has_a_lock(depot.traffic.riders)
+}
+
+// For each spot that a box can be at, the spots from which another box would hold it up.
+fn waits_in(plan: Plan) -> Map<Spot, List<Spot>> {
+  var headings = Map<Spot, List<Heading>>()
+  for cell, tile in plan.tiles {
+    if tile.device is :bay(_) { continue }
+    for exit in tile.exits {
+      var at = cell.center()
+      for _ in 0..tile_steps {
+        headings.get_or_insert(at, []).push(exit)
+        at = at.next(exit)
+      }
+    }
+  }
+
+  spots = headings.keys()
+  var waits = Map<Spot, List<Spot>>()
+  for at, ways in headings {
+    waits[at] = ways.flat_map(way => {
+      wanted = at.next(way)
+      spots.filter(other => not are_apart(wanted, other) and are_apart(at, other))
+    })
+  }
+
+  waits
+}
+
+// Whether this many boxes, or fewer, could be placed in a ring with each waiting for the next.
+fn can_lock(plan: Plan, boxes: Int) -> Bool {
+  waits = waits_in(plan)
+  for start, _ in waits {
+    var reached = Set.of([start])
+    for _ in 0..boxes {
+      var further = Set<Spot>()
+      for at in reached {
+        for other in waits.get(at) else panic("it's on a belt") { further.add(other) }
+      }
+
+      if further.has(start) { return true }
+      reached = further
+    }
+  }
+
+  false
+}
+
+// A small loop can lock, and so can belts that meet head on.
+expect can_lock(Plan("I>>v\n ^<<"), most_on_belts)
+expect can_lock(Plan("I1>v\n v >A\n >>^"), 2)
+
+test "wherever the boxes are, and whichever way they went, they can't all be waiting for each other" {
+  set_time_limit(5m)
+  expect not can_lock(Plan(shifts[each(0..6)].sketch), most_on_belts)
 }
 
 test "however diverters are flipped, no box is lost or derailed and the belts never lock" {
