@@ -75,7 +75,7 @@ Where the proofs stop:
 
 ## What's checked as it runs
 
-The code panics if a sketch has an unknown mark, no intake or a belt that runs off it, if a box reaches a bay that has no truck in the timetable, or if no truck stays long enough for a box that's being dealt. The tests play every deal of the six shifts without meeting one of these.
+The code panics if a sketch has an unknown mark, no intake or a belt that runs off it, if a bay has no truck in the timetable or a truck has no bay, if no truck stays long enough for a box that's being dealt, or if a replay is asked of a box that never came in. The tests play every deal of the six shifts by the rules, and open each shift in the page, without meeting one of these.
 
 ## What's only tested
 

@@ -80,10 +80,10 @@ fn show_report() {
 }
 
 pub fn replay_box(number: Int) {
-  if @finished is some(finished) and replay_of(finished, number) is some(chosen) {
-    @depot = chosen.opening
-    @replay = chosen
-  }
+  played = @finished else panic("only a finished shift is replayed")
+  chosen = replay_of(played, number) else panic("only a box that came in is replayed")
+  @depot = chosen.opening
+  @replay = chosen
 }
 
 pub fn flip(number: Int) {

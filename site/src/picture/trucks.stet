@@ -19,7 +19,7 @@ pub const tail_gap = 0.56
 
 pub fn draw_trucks(painter: Painter, depot: Depot) {
   for visit in depot.shift.visits {
-    bay = middle_of(depot.plan.cell_of(:bay(visit.truck)) else continue)
+    bay = middle_of(depot.plan.cell_of(:bay(visit.truck)) else panic("a truck has no bay"))
     draw_parking_space(painter, visit.truck, bay)
     away = distance_away(depot, visit)
     if away >= 8.0 { continue }

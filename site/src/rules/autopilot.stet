@@ -40,7 +40,7 @@ pub fn best_exit(plan: Plan, start: Rider) -> Heading? {
 const longest_route = 150
 
 fn choices(plan: Plan, rider: Rider) -> List<Rider> {
-  tile = plan.tiles.get(rider.at.cell()) else return []
+  tile = plan.tiles.get(rider.at.cell()) else panic("a box is off the belts")
   tile.exits.map(heading => Rider { ..rider, heading })
 }
 

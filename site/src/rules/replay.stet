@@ -33,7 +33,7 @@ pub fn Replay.advance(self, edit depot: Depot) { repeat_tick(edit depot, @flips)
 
 // A replay slows to life speed around each event, and hurries through the stretches between.
 pub fn Replay.speed_at(self, tick: Int) -> F64 {
-  nearest = @journey.milestones.map(it => (it.tick - tick).abs()).min() else 0
+  nearest = @journey.milestones.map(it => (it.tick - tick).abs()).min() else panic("it came in")
   to_the_end = max(0, @last_tick - closing_ticks - tick)
   (in_seconds(min(nearest, to_the_end)) * 1.2).clamp(1.0, 5.0)
 }
