@@ -10,6 +10,16 @@ A game about a parcel depot whose scanners only look down. Boxes slide in with t
 
 It's written in Stet, whose pages are experimental. It has only been tried in Chromium.
 
+## Questions for the owner
+
+The brief doesn't settle these. Each says what the game does today.
+
+- Should a shift in progress be protected? Restart, Quit and a reload all drop it without asking. A finished shift's best is saved at once, though a browser that's killed can lose its last minute of saves.
+- Should a route allow for queues? It's green if the box would catch its truck on a clear belt, so one that's about to be held up can be green and then turn red. The alternative is to run the whole depot ahead for each frame.
+- Should a box that's left behind by the last truck count as lost? It isn't in the "Lost" figure, and doesn't get the 30 for absurdity that a box gets for missing its truck at the bay.
+- Are twelve deals a shift enough? They let the tests win every one, but a player who repeats a shift can remember a box's truck without a scan.
+- Does it have to play well on a small phone that's on its side? The controls work there, but the depot is only about 130 pixels tall. The alternative is a layout with the bars at the sides.
+
 ## Playing
 
 - Click a yellow diverter, or press its number, to flip it. Space pauses, and diverters still flip during a pause.
@@ -39,7 +49,7 @@ Where the brief was silent:
 
 A parcel:
 
-- There are exactly twenty-four orientations, and a roll and a turn are true quarter rotations.
+- There are exactly twenty-four orientations. A roll and a turn are true quarter rotations of the whole box, and always lead to one of them.
 - A drop rolls a parcel forward, a post turns it, and no other device moves its label. It's smashed exactly when it meets a drop with no tumbles to spare, and then stays smashed.
 - Each box is dealt unread and whole. A fragile one survives one tumble, or two if its label is underneath.
 - A device marks a parcel as scanned exactly if it's a scanner and the label faces up. A parcel doesn't tell its truck until then, and no device changes which truck that is.
@@ -62,7 +72,7 @@ A tick, which is `Depot.advance`:
 The rest:
 
 - A flip moves one diverter on to its next exit, and is recorded. It changes no box, journey or device. It's refused only if there's no such diverter or the shift has ended.
-- The points, the stars and the counts of loaded and lost boxes follow the rules above. Only a perfect shift earns the bonus. Rounding its seconds is only tested.
+- The points, the stars and the counts of loaded and lost boxes follow the rules above. Only a perfect shift earns the bonus, and its seconds are rounded up.
 - Entering a result keeps that shift's most stars and most points, and leaves the other shifts' alone. Keeping them in the browser is only tested.
 - The journey that's picked as the most absurd scores at least as much as any other. The scoring itself is only tested.
 
@@ -70,6 +80,7 @@ Where the proofs stop:
 
 - They cover calls that return. It isn't proved that the code never panics, or that a queue ever clears.
 - They count time in ticks. That the page runs 120 of them a second, and shows what the rules say, is only tested.
+- Code can still learn a truck by passing a copy of a parcel under a scanner, as a forecast does. That the advice doesn't give it away is only tested.
 - They hold for any floor plan, and don't say that a plan matches its sketch.
 - They're about the source, and not the JavaScript that's made from it. Stet 56 is known to get one kind of comparison wrong there (see rules/forecast.stet).
 
