@@ -10,16 +10,6 @@ A game about a parcel depot whose scanners only look down. Boxes slide in with t
 
 It's written in Stet, whose pages are experimental. It has only been tried in Chromium.
 
-## Questions for the owner
-
-The brief doesn't settle these. Each says what the game does today.
-
-- Should a shift in progress be protected? Restart, Quit and a reload all drop it without asking. A finished shift's best is saved at once, though a browser that's killed can lose its last minute of saves.
-- Should a route allow for queues? It's green if the box would catch its truck on a clear belt, so one that's about to be held up can be green and then turn red. The alternative is to run the whole depot ahead for each frame.
-- Should a box that's left behind by the last truck count as lost? It isn't in the "Lost" figure, and doesn't get the 30 for absurdity that a box gets for missing its truck at the bay.
-- Are twelve deals a shift enough? They let the tests win every one, but a player who repeats a shift can remember a box's truck without a scan.
-- Does it have to play well on a small phone that's on its side? The controls work there, but the depot is only about 130 pixels tall. The alternative is a layout with the bars at the sides.
-
 ## Playing
 
 - Click a yellow diverter, or press its number, to flip it. Space pauses, and diverters still flip during a pause.
@@ -44,6 +34,17 @@ Where the brief was silent:
 - A shift ends when no boxes are left, or the last truck leaves.
 - A loaded box earns 100 points, or 150 if it's fragile. Half of the boxes earn one star, and three quarters earn two. All of them earn three, and 5 points for each second to spare. The browser keeps each shift's best.
 - A journey's absurdity is 1 for each meter and each second in a queue, 5 for a turn, 10 for a tumble, 15 for a failed scan, 30 for being lost at a bay and 60 for a smash. The earlier box wins a tie.
+
+Settled by the owner:
+
+- Restart, Quit and a reload drop a shift without asking. A finished shift's best is saved at once, though a browser that's killed can lose its last minute of saves.
+- A route doesn't allow for queues. It's green if the box would catch its truck on a clear belt.
+- A box that's left behind by the last truck isn't counted as lost, and scores no absurdity for that.
+- Each shift has twelve deals.
+- It has to be playable on a phone that's on its side. Peak season, with its trucks, is at least 430 pixels wide at 667 by 331, and 360 at 568 by 320, with the controls, figures, advice and clocks all in view.
+- During a shift, no box can hide which way a diverter points. The box that the advice is about shows its number, and so does each row of the report.
+- No word on the floor is upside down.
+- At any moment of a replay, the depot and the subtitle are the same however you got there. Moving through it plays no sounds, and keeps it paused or playing. Nothing that's done with it changes the report or the bests.
 
 ## What's proved
 
