@@ -1,4 +1,10 @@
 import test_tabs { BrowserTab, becomes_true, css, open_tab, wait }
+import vectors { vec2 }
+
+import ./picture/building { landmarks }
+import ./picture/camera { Camera, fitting }
+import ./rules/plan { Plan }
+import ./rules/shifts { Shift }
 
 pub const canvas = css("canvas")
 
@@ -15,6 +21,17 @@ pub fn start_shift(name: Str) -> BrowserTab {
   tab.click("Start shift")
   wait(500ms)
   tab
+}
+
+pub fn resize(tab: BrowserTab, width: Int, height: Int) {
+  tab.resize(width, height)
+  wait(500ms)
+}
+
+// The camera by which the canvas shows this shift.
+pub fn overview_of(tab: BrowserTab, shift: Shift) -> Camera {
+  area = tab.bounding_box(canvas)
+  fitting(landmarks(Plan(shift.sketch)), vec2(area.width, area.height))
 }
 
 pub fn advice(tab: BrowserTab) -> List<Text> { tab.texts(css(".watched p")) }

@@ -1,14 +1,38 @@
 // Whether the page can be used on screens of many sizes.
 import test_tabs { BoundingBox, BrowserTab, css, wait }
 
-import ./helpers { finish_lazily, open_game, start_shift }
+import ./helpers { canvas, finish_lazily, open_game, overview_of, resize, start_shift }
+import ./picture/camera { point }
 import ./rules/shifts { shifts }
 
 with test_tabs
 
-fn resize(tab: BrowserTab, width: Int, height: Int) {
-  tab.resize(width, height)
-  wait(500ms)
+// From the southwest corner of the floor to the nose of truck A, both of which have to be painted.
+fn width_of_peak_season(tab: BrowserTab) -> F64 {
+  camera = overview_of(tab, shifts[5])
+  (west, east) = (camera.project(point(-0.5, 8.0, -0.3)), camera.project(point(18.45, 1.5, 0.3)))
+  for end in [west, east] { expect tab.color_at(canvas, end.x, end.y).a > 128 }
+  east.x - west.x
+}
+
+test "on a phone that's on its side, the depot has the room, and a tap flips one diverter" {
+  set_time_limit(3m)
+  (width, height, least) = each((667, 331, 430.0), (568, 320, 360.0))
+  tab = start_shift("Peak season")
+  resize(tab, width, height)
+  expect width_of_peak_season(tab) >= least
+  tab.tap("Pause")
+  for number in 1..=6 {
+    before = diverter_names(tab)
+    tab.tap(css("#diverter-{number}"))
+    for index, name in diverter_names(tab) {
+      expect (name != before[index]) == (index + 1 == number)
+    }
+  }
+}
+
+fn diverter_names(tab: BrowserTab) -> List<Text> {
+  List.filled_by(6, index => tab.name_of(css("#diverter-{index + 1}")))
 }
 
 test "on a phone that's on its side, a diverter can be flipped during a pause" {

@@ -1,11 +1,8 @@
 import test_tabs { BrowserTab, TestColor, css, open_tab, wait }
-import vectors { vec2 }
 
-import ./helpers { advice, canvas, start_shift }
-import ./picture/building { landmarks }
-import ./picture/camera { Pixel, fitting, point, point_at }
+import ./helpers { advice, canvas, overview_of, start_shift }
+import ./picture/camera { Pixel, point, point_at }
 import ./rules/depot { Depot }
-import ./rules/plan { Plan }
 import ./rules/shifts { shifts }
 import ./rules/timetable { ticks_per_second }
 
@@ -22,8 +19,7 @@ test "the depot is drawn in the middle of the canvas" {
 
 // Where the canvas shows a point of the first shift's depot.
 fn pixel_at(tab: BrowserTab, x: F64, y: F64, z: F64) -> Pixel {
-  area = tab.bounding_box(canvas)
-  fitting(landmarks(Plan(shifts[0].sketch)), vec2(area.width, area.height)).project(point(x, y, z))
+  overview_of(tab, shifts[0]).project(point(x, y, z))
 }
 
 fn color_at(tab: BrowserTab, x: F64, y: F64, z: F64) -> TestColor {
