@@ -1,8 +1,11 @@
 // Whether the page can be used on screens of many sizes.
 import test_tabs { BoundingBox, BrowserTab, css, wait }
+import vectors { vec2 }
 
 import ./helpers { canvas, finish_lazily, open_game, overview_of, resize, start_shift }
-import ./picture/camera { point }
+import ./picture/building { landmarks }
+import ./picture/camera { fitting, point }
+import ./rules/plan { Plan }
 import ./rules/shifts { shifts }
 
 with test_tabs
@@ -147,5 +150,67 @@ test "the instructions open at their top, and fit, on every screen" {
     expect tab.bounding_box(css("dialog h2")).y > tab.bounding_box(css("dialog")).y
     expect not tab.overflows_horizontally(css("dialog"))
     tab.press("escape")
+  }
+}
+
+// The height that the bars take when they're above and below the depot. The depot is never to be
+// smaller than it would be between them.
+fn height_of_bars(width: Int, height: Int) -> F64 {
+  if width <= 320 { return 239.0 }
+  if width <= 672 { return 199.0 }
+  if width <= 896 or height <= 480 { 96.0 } else { 128.0 }
+}
+
+// Phones on their sides, with and without the browser's own bars.
+const sideways_phones = [
+  (568, 260), (568, 320), (640, 360), (667, 331), (667, 375), (740, 360), (844, 340), (932, 430),
+]
+
+// Windows on each side of the shapes at which the layout changes.
+const borderline_windows = [
+  (479, 319), (480, 320), (672, 448), (672, 449), (673, 358), (673, 359), (700, 480), (900, 480),
+  (900, 481),
+]
+
+test "no shift's depot is smaller than it would be between two bars, on any screen" {
+  set_time_limit(3m)
+  tab = start_shift("Peak season")
+  for (width, height) in screens[..] + sideways_phones + borderline_windows {
+    resize(tab, width, height)
+    between_bars = vec2(F64(width), F64(height) - height_of_bars(width, height))
+    for shift in shifts {
+      least = fitting(landmarks(Plan(shift.sketch)), between_bars).scale
+      expect overview_of(tab, shift).scale >= least
+    }
+  }
+}
+
+const dashboard_parts =
+  ".figures div, .controls button, .watched p, .departures li, .stage, .paused"
+
+fn expect_all_in_view(tab: BrowserTab, width: Int, height: Int) {
+  parts = tab.bounding_boxes(css(dashboard_parts))
+  expect parts.size >= 4 + 6 + 2 + 2 + 1
+  for index, part in parts {
+    expect part.x >= 0.0 and part.x + part.width <= F64(width)
+    expect part.y >= 0.0 and part.y + part.height <= F64(height) + 0.1
+    expect not parts[..index].any(it => it.overlaps(part))
+  }
+
+  expect not tab.overflows_horizontally(css("header, footer, .figures, .paused, .departures li"))
+}
+
+// These two have the longest name, and the most boxes and trucks.
+test "any phone on its side gives the depot most of its height, and keeps the rest in view" {
+  set_time_limit(5m)
+  shift = shifts[each(4, 5)]
+  tab = start_shift(shift.name)
+  for (width, height) in sideways_phones {
+    resize(tab, width, height)
+    expect tab.bounding_box(canvas).height >= 0.75 * F64(height)
+    for _ in 0..2 {
+      expect_all_in_view(tab, width, height)
+      tab.click(css(".pause"))
+    }
   }
 }
