@@ -89,3 +89,40 @@ small { color: var(--quiet); font-size: 0.75rem; font-weight: 400; letter-spacin
   .departures li { flex: 0 1 6.8rem; min-width: 0; gap: 0.3rem; padding: 0 0.3rem }
   .departures b { width: 1.5rem; height: 1.5rem; font-size: 0.9rem }
 }
+
+/* On a phone that's on its side, the top bar becomes a column, with the clocks at its foot. These
+   are the shapes at which that gives every shift a larger depot. */
+@media (30rem <= width <= 42rem) and (min-aspect-ratio: 3 / 2),
+  (width > 42rem) and (max-height: 30rem) and (min-aspect-ratio: 15 / 8) {
+  :global(.game):has(.controls) {
+    grid-template: "stage top" minmax(0, 1fr) "bottom bottom" auto / minmax(0, 1fr) 11.5rem;
+  }
+
+  header { flex-flow: column nowrap; align-items: stretch; justify-content: space-between; padding: 0.25rem 0.4rem }
+  h1 { height: 3.7rem; align-content: center }
+  .figures { justify-content: space-between; gap: 0 }
+  .figures dd { font-size: 0.9rem }
+  .controls { flex-wrap: wrap; gap: 0.3rem 0; width: auto; margin: 0 }
+  .controls .icon { width: 2rem; min-width: 0 }
+  .segmented { flex: 1 }
+  .segmented button { flex: 1; padding-inline: 0 }
+  .pause { width: 100% }
+
+  /* The notice takes the place of the title alone. */
+  .paused { flex-wrap: wrap; justify-self: stretch; gap: 0.15rem 0.3rem; padding: 0.15rem 0.3rem; font-size: 0.75rem }
+  .paused p { width: 100% }
+  .paused button { flex: 1; height: 1.9rem; min-height: 0 }
+  header:has(+ .paused) .figures { opacity: 1 }
+
+  footer { flex-wrap: nowrap; gap: 0.5rem; padding: 0.2rem 0.4rem 0.2rem 0.75rem }
+  .watched { flex: 1; height: 3lh; align-content: center; font-size: 0.85rem }
+  .departures { gap: 0.15rem; width: 10.7rem }
+  .departures li { flex: 1; flex-direction: column; justify-content: center; gap: 0; height: 3.4rem; padding: 0; text-align: center }
+  .departures b { width: 1.25rem; height: 1.25rem; font-size: 0.8rem; line-height: 1 }
+  .departures small { font-size: 0.7rem }
+
+  @media (min-height: 19rem) {
+    .figures { display: grid; grid-template-columns: 1fr 1fr; gap: 0.2rem }
+    .figures dd { font-size: 1rem }
+  }
+}

@@ -1,4 +1,4 @@
-import test_tabs { BrowserTab, becomes_true, css, open_tab, wait }
+import test_tabs { BrowserTab, becomes_true, css, open_blank_tab, wait }
 import vectors { vec2 }
 
 import ./picture/building { landmarks }
@@ -9,14 +9,16 @@ import ./rules/shifts { Shift }
 pub const canvas = css("canvas")
 
 // Four frames a second is the fewest at which the game keeps up with the clock.
-pub fn open_game() -> BrowserTab {
-  tab = open_tab("/")
+pub fn open_game(has_touch_screen: Bool = false) -> BrowserTab {
+  tab = open_blank_tab()
+  if has_touch_screen { tab.add_touch_screen() }
+  tab.visit("/")
   tab.set_frame_rate(4)
   tab
 }
 
-pub fn start_shift(name: Str) -> BrowserTab {
-  tab = open_game()
+pub fn start_shift(name: Str, has_touch_screen: Bool = false) -> BrowserTab {
+  tab = open_game(has_touch_screen: has_touch_screen)
   tab.click(name)
   tab.click("Start shift")
   wait(500ms)

@@ -200,11 +200,10 @@ fn expect_all_in_view(tab: BrowserTab, width: Int, height: Int) {
   expect not tab.overflows_horizontally(css("header, footer, .figures, .paused, .departures li"))
 }
 
-// These two have the longest name, and the most boxes and trucks.
+// These shifts have the longest name, and the most trucks. A touch screen gets larger buttons.
 test "any phone on its side gives the depot most of its height, and keeps the rest in view" {
   set_time_limit(5m)
-  shift = shifts[each(4, 5)]
-  tab = start_shift(shift.name)
+  tab = start_shift(each("The tumble dryer", "Peak season"), has_touch_screen: each(false, true))
   for (width, height) in sideways_phones {
     resize(tab, width, height)
     expect tab.bounding_box(canvas).height >= 0.75 * F64(height)
