@@ -1,6 +1,7 @@
 import test_tabs { BrowserTab, TestColor, css, open_tab, wait }
 
-import ./helpers { advice, canvas, overview_of, start_shift }
+import ./helpers { advice, canvas, overview_of, resize, start_shift }
+import ./picture/building { floor_level }
 import ./picture/camera { Pixel, point, point_at }
 import ./rules/depot { Depot }
 import ./rules/shifts { shifts }
@@ -109,4 +110,28 @@ test "a label is drawn on top, or has an arrow behind the box, until a drop brin
   expect not has_white_near(tab, 3.0, 2.0, 0.625) and has_white_near(tab, 2.2, 2.0, 0.31)
   wait(4s)
   expect has_white_near(tab, 7.0, 0.0, 0.625)
+}
+
+fn is_floor_paint(color: TestColor) -> Bool { color.r < 150 and color.r > color.b + 15 }
+
+// A P is open below its bowl, so an upright DROP reaches further right at its top than at its foot.
+// The screen has a phone's shape, and is large enough for a letter's strokes to fill whole pixels.
+test "on an upright phone, the DROP by Peak season's second drop is the right way up" {
+  set_time_limit(3m)
+  tab = start_shift("Peak season")
+  resize(tab, 1125, 2001)
+  camera = overview_of(tab, shifts[5])
+
+  // The screen's rows run north, and each is further east than the one above.
+  var right_ends = List<Int>()
+  for row in 0..16 {
+    samples = List.filled_by(40, step => {
+      camera.project(point(6.85 + F64(row) * 0.03, 2.7 - F64(step) * 0.035, floor_level))
+    })
+
+    end = samples.find_last_where(at => is_floor_paint(tab.color_at(canvas, at.x, at.y)))
+    if end is some(step) { right_ends.push(step) }
+  }
+
+  expect right_ends.size >= 6 and right_ends[1] >= right_ends[right_ends.size - 2] + 3
 }
