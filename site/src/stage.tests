@@ -135,3 +135,15 @@ test "on an upright phone, the DROP by Peak season's second drop is the right wa
 
   expect right_ends.size >= 6 and right_ends[1] >= right_ends[right_ends.size - 2] + 3
 }
+
+// The painter panics at such a word, which fails the test.
+test "no word is upside down in any shift, whichever way the depot is turned" {
+  set_time_limit(3m)
+  shift = shifts[each(0..6)]
+  tab = start_shift(shift.name)
+  for (width, height) in [(375, 667), (667, 375)] {
+    resize(tab, width, height)
+    at = overview_of(tab, shift).project(point(3.0, 2.0, 0.0))
+    expect tab.color_at(canvas, at.x, at.y).a == 255
+  }
+}

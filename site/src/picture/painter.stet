@@ -90,6 +90,8 @@ pub fn Painter.outline(self, color: Str, width: F64) {
 
 // Browsers round tiny font sizes, so this sets the words large and scales them down.
 pub fn Painter.write(self, words: Str, x: F64, y: F64, height: F64, color: Str) {
+  // Words may run sideways, but once they run toward the left they're upside down.
+  if @pen.get_transform().a < 0.0 { panic("a word is upside down") }
   @pen.save()
   @pen.translate(x, y)
   @pen.scale(height / 40.0, height / 40.0)
