@@ -101,9 +101,18 @@ pub fn draw_scanner_pad(painter: Painter, middle: Point, light: Str) {
   painter.outline(light, 0.05)
 }
 
-// Paints a device's name on the floor beside it.
+// Paints a device's name on the floor beside it. The camera is always to the southeast, so a word
+// that runs east or north is never upside down.
 pub fn draw_name(painter: Painter, name: Str, middle: Point, heading: Heading) {
-  reading: Heading = if heading.dx == 0 { :south } else { :east }
-  painter.on_level(middle + upward(floor_level), forward: along(reading))
-  painter.write(name, -0.1, 0.86, 0.32, "#6b5f4c")
+  reading: Heading = if heading.dx == 0 { :north } else { :east }
+  painter.on_level(place_of_name(middle, heading), forward: along(reading))
+  painter.write(name, 0.0, 0.0, 0.32, "#6b5f4c")
+}
+
+fn place_of_name(middle: Point, heading: Heading) -> Point {
+  middle + if heading.dx == 0 {
+    point(-0.98, 0.1, floor_level)
+  } else {
+    point(-0.1, 0.86, floor_level)
+  }
 }
