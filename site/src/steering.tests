@@ -1,0 +1,50 @@
+// Whether a player can see what they're steering.
+import test_tabs { BoundingBox, BrowserTab, css, wait }
+
+import ./helpers { canvas, overview_of, resize, start_shift }
+import ./picture/camera { Camera, Pixel, Point, point, point_at, upward }
+import ./picture/pose { box_size }
+import ./rules/depot { Depot }
+import ./rules/helpers as rules { run_for }
+import ./rules/shifts { shifts }
+
+with test_tabs
+
+const peak_season = shifts[5]
+
+// Where these elements are on the canvas.
+fn areas_of(tab: BrowserTab, selector: Str) -> List<BoundingBox> {
+  stage = tab.bounding_box(canvas)
+  tab.bounding_boxes(css(selector))
+    .map(it => BoundingBox { ..it, x: it.x - stage.x, y: it.y - stage.y })
+}
+
+fn is_inside(at: Pixel, area: BoundingBox) -> Bool {
+  area.x < at.x < area.x + area.width and area.y < at.y < area.y + area.height
+}
+
+// The middle of each of a box's faces, any of which could have its label.
+fn face_middles(camera: Camera, ground: Point) -> List<Pixel> {
+  [point(1.0, 0.0, 0.0), point(0.0, 1.0, 0.0), upward(1.0)].flat_map(axis => {
+    [-1.0, 1.0].map(sign => camera.project(ground + (upward(1.0) + axis * sign) * box_size / 2.0))
+  })
+}
+
+test "on a phone that's on its side, the numbers 3, 4 and 5 don't cover the boxes beside them" {
+  set_time_limit(3m)
+  tab = start_shift("Peak season")
+  resize(tab, 667, 331)
+  (camera, keys) = (overview_of(tab, peak_season), areas_of(tab, ".diverter span"))
+
+  // With no flips, box 1 passes those diverters in these seconds.
+  var depot = Depot(peak_season, 0)
+  run_for(edit depot, 9)
+  for _ in 0..5 {
+    run_for(edit depot, 1)
+    for rider in depot.traffic.riders {
+      for at in face_middles(camera, point_at(rider.at)) {
+        expect not keys[2..5].any(key => is_inside(at, key))
+      }
+    }
+  }
+}
