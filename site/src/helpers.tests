@@ -8,6 +8,11 @@ import ./rules/shifts { Shift }
 
 pub const canvas = css("canvas")
 
+// Phones upright and on their sides, a tablet, a small window and a laptop.
+pub const screens = [
+  (320, 568), (375, 667), (568, 320), (667, 331), (844, 340), (700, 900), (900, 500), (1280, 800),
+]
+
 // Four frames a second is the fewest at which the game keeps up with the clock.
 pub fn open_game(has_touch_screen: Bool = false) -> BrowserTab {
   tab = open_blank_tab()

@@ -2,7 +2,7 @@
 import test_tabs { BoundingBox, BrowserTab, css, wait }
 import vectors { vec2 }
 
-import ./helpers { canvas, finish_lazily, open_game, overview_of, resize, start_shift }
+import ./helpers { canvas, finish_lazily, open_game, overview_of, resize, screens, start_shift }
 import ./picture/building { landmarks }
 import ./picture/camera { fitting, point }
 import ./rules/plan { Plan }
@@ -58,11 +58,6 @@ test "a press on the foot of a diverter's number doesn't flip the diverter below
   expect tab.is_visible("Diverter 4, pointing south")
     and tab.is_visible("Diverter 3, pointing east")
 }
-
-// Phones upright and on their sides, a tablet, a small window and a laptop.
-const screens = [
-  (320, 568), (375, 667), (568, 320), (667, 331), (844, 340), (700, 900), (900, 500), (1280, 800),
-]
 
 // `point_at` fails if anything else would get a press there. A number may hide part of another,
 // since the player can see that.

@@ -1,11 +1,13 @@
 // Whether a player can see what they're steering.
 import test_tabs { BoundingBox, BrowserTab, css, wait }
+import vectors { vec2 }
 
-import ./helpers { canvas, overview_of, resize, start_shift }
-import ./picture/camera { Camera, Pixel, Point, point, point_at, upward }
+import ./helpers { canvas, overview_of, resize, screens, start_shift }
+import ./picture/camera { Camera, Pixel, Point, along, middle_of, point, point_at, upward }
 import ./picture/pose { box_size }
 import ./rules/depot { Depot }
 import ./rules/helpers as rules { run_for }
+import ./rules/plan { Plan }
 import ./rules/shifts { shifts }
 
 with test_tabs
@@ -45,6 +47,43 @@ test "on a phone that's on its side, the numbers 3, 4 and 5 don't cover the boxe
       for at in face_middles(camera, point_at(rider.at)) {
         expect not keys[2..5].any(key => is_inside(at, key))
       }
+    }
+  }
+}
+
+// Places along every belt, ten to a tile.
+fn places_on_belts(plan: Plan) -> List<Point> {
+  var places = List<Point>()
+  for cell, tile in plan.tiles {
+    if tile.device is :bay(_) { continue }
+    for exit in tile.exits {
+      for tenth in 1..=10 {
+        places.push(middle_of(cell) + along(exit) * F64(tenth) / 10.0)
+      }
+    }
+  }
+
+  places
+}
+
+test "each diverter's key is in view and nearest to it, and covers no other key and no box's face" {
+  set_time_limit(5m)
+  shift = shifts[each(0..6)]
+  (tab, plan) = (start_shift(shift.name), Plan(shift.sketch))
+  for (width, height) in screens {
+    resize(tab, width, height)
+    (camera, stage) = (overview_of(tab, shift), tab.bounding_box(canvas))
+    faces = places_on_belts(plan).flat_map(it => face_middles(camera, it))
+    keys = areas_of(tab, ".diverter span")
+    for index, key in keys {
+      expect not faces.any(at => is_inside(at, key))
+      expect not keys[..index].any(other => other.overlaps(key))
+      expect key.x >= 0.0 and key.x + key.width <= stage.width
+      expect key.y >= 0.0 and key.y + key.height <= stage.height
+      middle = vec2(key.x + key.width / 2.0, key.y + key.height / 2.0)
+      nearest =
+        plan.diverters().min_by(it => (camera.project(middle_of(it.cell)) - middle).length())
+      expect nearest?.number == index + 1
     }
   }
 }

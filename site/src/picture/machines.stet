@@ -110,9 +110,6 @@ pub fn draw_name(painter: Painter, name: Str, middle: Point, heading: Heading) {
 }
 
 fn place_of_name(middle: Point, heading: Heading) -> Point {
-  middle + if heading.dx == 0 {
-    point(-0.98, 0.1, floor_level)
-  } else {
-    point(-0.1, 0.86, floor_level)
-  }
+  middle
+    + if heading.dx == 0 { point(-0.98, 0.1, floor_level) } else { point(-0.1, 0.86, floor_level) }
 }
