@@ -26,17 +26,15 @@ canvas { position: absolute; inset: 0; width: 100%; height: 100% }
 .diverter span {
   position: absolute;
   z-index: 1;
-  top: 80%;
-  left: 4%;
-  width: 1.6em;
-  translate: -50% -50%;
-  border: 2px solid var(--ink);
+  display: flex;
+  align-items: center;
+  justify-content: center;
+  border: 0.1em solid var(--ink);
   border-radius: 0.35em;
-  box-shadow: 0 2px var(--ink);
+  box-shadow: 0 0.1em var(--ink);
   background: var(--yellow);
   color: var(--ink);
-  font: 800 1em / 1.3 var(--font-sans);
-  text-align: center;
+  font: 800 1em / 1 var(--font-sans);
 }
 
 .diverter:active span { margin-top: 2px; box-shadow: none }

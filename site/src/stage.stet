@@ -9,7 +9,8 @@ import ./picture/camera { Camera, Pixel, Point, fitting, looking_at, middle_of, 
 import ./picture/effects { draw_spotlight }
 import ./picture/painter { Painter }
 import ./picture/scene { draw_scene }
-import ./rules/plan { Diverter }
+import ./picture/signs { Frame, font_size, key_frames }
+import ./rules/plan { Diverter, Plan }
 import ./rules/traffic { Rider }
 
 // A hidden tab gets no frames, so a longer gap than this counts as this many milliseconds.
@@ -19,6 +20,11 @@ var size: Pixel = vec2(1280.0, 640.0)
 var focus = upward(0.0)
 
 live overview = fitting(landmarks(game.depot.plan), @size)
+
+// Placing the keys is slow, so it reads only live values that stay the same from frame to frame.
+live sketch = game.depot.shift.sketch
+live bounds = Frame { middle: @size / 2.0, size: @size }
+live keys = key_frames(Plan(@sketch), @overview, @bounds)
 
 fn animate(canvas: HTMLCanvasElement) {
   pen = canvas.get_context("2d") else return
@@ -72,7 +78,7 @@ fn watch_box_at(event: PointerEvent) {
 }
 
 fn tiles_between(pointer: Pixel, rider: Rider) -> F64 {
-  (@overview.project(point_at(rider.at) + upward(0.3)) - pointer).length() / @overview.scale
+  @overview.tiles_between(pointer, point_at(rider.at) + upward(0.3))
 }
 
 pub view Stage() {
@@ -87,15 +93,15 @@ pub view Stage() {
     match game.phase {
       :report => {}
       :menu => <p class="corner-note">"The autopilot is showing how it's done."</p>
-      :playing => for diverter in game.depot.plan.diverters() {
-        <DiverterButton diverter={diverter}/>
+      :playing => for index, diverter in game.depot.plan.diverters() {
+        <DiverterButton diverter={diverter} frame={@keys[index]}/>
       }
     }
   </div>
 }
 
 // The canvas draws the diverter, and this clear button lies over it.
-view DiverterButton(diverter: Diverter) {
+view DiverterButton(diverter: Diverter, frame: Frame) {
   live middle = @overview.project(middle_of(diverter.cell))
   live radius = @overview.scale * 0.75
 
@@ -106,9 +112,16 @@ view DiverterButton(diverter: Diverter) {
     style.left="{@middle.x - @radius}px"
     style.top="{@middle.y - @radius}px"
     style.width="{@radius * 2.0}px"
-    style.font-size="{max(11.0, @overview.scale * 0.27)}px"
+    style.font-size="{font_size(@overview)}px"
     on.click={game.flip(diverter.number)}
   >
-    <span>{diverter.number}</span>
+    <span
+      style.left="{frame.corner().x - @middle.x + @radius}px"
+      style.top="{frame.corner().y - @middle.y + @radius}px"
+      style.width="{frame.size.x}px"
+      style.height="{frame.size.y}px"
+    >
+      {diverter.number}
+    </span>
   </button>
 }

@@ -47,6 +47,11 @@ pub fn Camera.stretch(self, movement: Point) -> Pixel {
   vec2(@right.dot(movement), @down.dot(movement)) * @scale
 }
 
+// How far a pixel is from where a point is shown.
+pub fn Camera.tiles_between(self, pixel: Pixel, at: Point) -> F64 {
+  (@project(at) - pixel).length() / @scale
+}
+
 // This is greater for things that stand nearer, which have to be drawn later.
 pub fn Camera.nearness(self, at: Point) -> F64 { at.x * @down.x + at.y * @down.y }
 

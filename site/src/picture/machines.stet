@@ -109,7 +109,7 @@ pub fn draw_name(painter: Painter, name: Str, middle: Point, heading: Heading) {
   painter.write(name, 0.0, 0.0, 0.32, "#6b5f4c")
 }
 
-fn place_of_name(middle: Point, heading: Heading) -> Point {
+pub fn place_of_name(middle: Point, heading: Heading) -> Point {
   middle
     + if heading.dx == 0 { point(-0.98, 0.1, floor_level) } else { point(-0.1, 0.86, floor_level) }
 }

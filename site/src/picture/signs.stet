@@ -1,0 +1,99 @@
+// Finds room for the signs that the page lays over the canvas. They have to stay large enough to
+// read on a phone, where each is bigger than a box, so no one place suits every screen.
+import math { tau }
+import vectors { vec2 }
+
+import ../rules/plan { Plan }
+import ./camera { Camera, Pixel, Point, along, middle_of, upward }
+import ./machines { place_of_name }
+import ./pose { box_size }
+
+// A rectangle on the canvas.
+pub data Frame { middle: Pixel, size: Pixel }
+
+pub fn Frame.corner(self) -> Pixel { @middle - @size / 2.0 }
+
+// The part of another frame that this one covers, from 0 to 1.
+fn Frame.covers(self, other: Frame) -> F64 {
+  both = (@corner() + @size).min(other.corner() + other.size) - @corner().max(other.corner())
+  max(0.0, both.x) * max(0.0, both.y) / (other.size.x * other.size.y)
+}
+
+fn Frame.covers_most(self, others: [Frame]) -> F64 { others.map(it => @covers(it)).max() else 0.0 }
+
+pub fn font_size(camera: Camera) -> F64 { max(11.0, camera.scale * 0.27) }
+
+// A frame that's measured in tiles, from where the camera shows a point.
+fn frame_at(camera: Camera, at: Point, width: F64, height: F64, down: F64 = 0.0) -> Frame {
+  middle = camera.project(at) + vec2(0.0, down * camera.scale)
+  Frame { middle, size: vec2(width, height) * camera.scale }
+}
+
+fn box_frame(camera: Camera, center: Point) -> Frame { frame_at(camera, center, 0.76, 0.96) }
+
+// Where a box's truck letter or its "under" goes.
+fn tag_frame(camera: Camera, center: Point) -> Frame {
+  frame_at(camera, center, 1.0, 0.6, down: -0.72)
+}
+
+// The places for a sign all around a point, which leave each of these gaps, in tiles.
+fn places_around(camera: Camera, at: Point, size: Pixel, gaps: [F64]) -> List<Frame> {
+  gaps.flat_map(gap => List.filled_by(24, step => {
+    (x, y) = ((tau * F64(step) / 24.0).cos(), (tau * F64(step) / 24.0).sin())
+    reach = size / 2.0 + vec2(gap, gap) * camera.scale
+    Frame { middle: camera.project(at) + reach * vec2(x, y) / max(x.abs(), y.abs()), size }
+  }))
+}
+
+const key_size = vec2(1.6, 1.4)
+const key_gaps = [0.3, 0.45, 0.6, 0.75, 0.9, 1.05]
+
+// Each diverter's key goes close to it, where it hides the least of the boxes that go by.
+pub fn key_frames(plan: Plan, camera: Camera, canvas: Frame) -> List<Frame> {
+  boxes = box_centers(plan).map(it => box_frame(camera, it))
+  tags = box_centers(plan).map(it => tag_frame(camera, it))
+  names = name_frames(plan, camera)
+  turntables = plan.diverters().map(it => middle_of(it.cell))
+  var keys = List<Frame>()
+  for turntable in turntables {
+    places = places_around(camera, turntable, key_size * font_size(camera), key_gaps)
+    best = places.min_by(place => {
+      distance = camera.tiles_between(place.middle, turntable)
+      rivals = turntables.count(it => camera.tiles_between(place.middle, it) < distance * 1.2)
+      100.0 * (place.covers_most(keys) + 1.0 - canvas.covers(place))
+        + 6.0 * place.covers_most(boxes)
+        + 2.0 * place.covers_most(names)
+        + place.covers_most(tags)
+        + F64(rivals)
+        + 0.5 * distance
+    })
+
+    keys.push(best else panic("there are places all around"))
+  }
+
+  keys
+}
+
+// Where a box can be, at every quarter of a tile.
+fn box_centers(plan: Plan) -> List<Point> {
+  var centers = List<Point>()
+  for cell, tile in plan.tiles {
+    if tile.device is :bay(_) { continue }
+    start = middle_of(cell) + upward(box_size / 2.0)
+    for exit in tile.exits {
+      for quarter in 1..=4 { centers.push(start + along(exit) * F64(quarter) / 4.0) }
+    }
+  }
+
+  centers
+}
+
+fn name_frames(plan: Plan, camera: Camera) -> List<Frame> {
+  var names = List<Frame>()
+  for cell, tile in plan.tiles {
+    if tile.device is not (:drop | :post(_) | :scanner) { continue }
+    names.push(frame_at(camera, place_of_name(middle_of(cell), tile.exit()), 0.8, 0.7))
+  }
+
+  names
+}
