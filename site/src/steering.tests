@@ -6,6 +6,7 @@ import ./helpers { canvas, overview_of, resize, screens, start_shift }
 import ./picture/camera { Camera, Pixel, Point, along, middle_of, point, point_at, upward }
 import ./picture/pose { box_size }
 import ./rules/depot { Depot }
+import ./rules/grid { Cell }
 import ./rules/helpers as rules { run_for }
 import ./rules/plan { Plan }
 import ./rules/shifts { shifts }
@@ -80,10 +81,42 @@ test "each diverter's key is in view and nearest to it, and covers no other key 
       expect not keys[..index].any(other => other.overlaps(key))
       expect key.x >= 0.0 and key.x + key.width <= stage.width
       expect key.y >= 0.0 and key.y + key.height <= stage.height
-      middle = vec2(key.x + key.width / 2.0, key.y + key.height / 2.0)
+      middle = middle_of_area(key)
       nearest =
         plan.diverters().min_by(it => (camera.project(middle_of(it.cell)) - middle).length())
       expect nearest?.number == index + 1
     }
   }
+}
+
+fn middle_of_area(area: BoundingBox) -> Pixel {
+  vec2(area.x + area.width / 2.0, area.y + area.height / 2.0)
+}
+
+// Whether a diverter shows an arrow that points at this tile. The page lies over the canvas, so no
+// box can hide an element, and `hover` fails if another element does.
+fn points_at(tab: BrowserTab, camera: Camera, number: Int, tile: Cell) -> Bool {
+  arrow = css("#diverter-{number} svg")
+  tab.hover(arrow)
+  angle = tab.attribute(arrow, "style")?.strip_prefix("rotate: ")?.strip_suffix("rad;")?.to_float()
+    else panic("an arrow points right until it's rotated")
+  way = camera.project(middle_of(tile)) - middle_of_area(areas_of(tab, "#diverter-{number}")[0])
+  (vec2(angle.cos(), angle.sin()) - way.normalize_or_zero()).length() < 0.02
+}
+
+test "with a box on diverter 3, it's seen to point at diverter 4, and after a flip at bay A" {
+  set_time_limit(3m)
+  (width, height) = each((1280, 800), (375, 667))
+  tab = start_shift("Peak season")
+  wait(9500ms)
+  tab.click("Pause")
+  resize(tab, width, height)
+  camera = overview_of(tab, peak_season)
+
+  // The top of box 1 hides the dark turntable.
+  at = camera.project(point(13.18, 2.18, box_size))
+  expect tab.color_at(canvas, at.x, at.y).r > 200
+  expect points_at(tab, camera, 3, Cell { column: 13, row: 4 })
+  tab.press("3")
+  expect points_at(tab, camera, 3, Cell { column: 15, row: 2 })
 }
