@@ -120,3 +120,24 @@ test "with a box on diverter 3, it's seen to point at diverter 4, and after a fl
   tab.press("3")
   expect points_at(tab, camera, 3, Cell { column: 15, row: 2 })
 }
+
+test "every diverter shows an arrow along the belt that it's set to, however the depot is turned" {
+  set_time_limit(5m)
+  shift = shifts[each(0..6)]
+  tab = start_shift(shift.name)
+  tab.click("Pause")
+  var plan = Plan(shift.sketch)
+  for (width, height) in [(568, 320), (320, 568)] {
+    resize(tab, width, height)
+    camera = overview_of(tab, shift)
+
+    // No diverter has more than three exits.
+    for _ in 0..3 {
+      for diverter in plan.diverters() {
+        expect points_at(tab, camera, diverter.number, diverter.cell.next(diverter.exit))
+        tab.press("{diverter.number}")
+        expect plan.flip(diverter.number)
+      }
+    }
+  }
+}
