@@ -29,6 +29,7 @@ canvas { position: absolute; inset: 0; width: 100%; height: 100% }
   display: flex;
   align-items: center;
   justify-content: center;
+  gap: 0.1em;
   border: 0.1em solid var(--ink);
   border-radius: 0.35em;
   box-shadow: 0 0.1em var(--ink);
@@ -37,6 +38,7 @@ canvas { position: absolute; inset: 0; width: 100%; height: 100% }
   font: 800 1em / 1 var(--font-sans);
 }
 
+.diverter svg { flex: none; width: 1.1em; height: 1.1em; fill: currentColor }
 .diverter:active span { margin-top: 2px; box-shadow: none }
 
 @media (max-width: 56rem), (max-height: 30rem) {

@@ -5,7 +5,7 @@ import vectors { vec2 }
 import ./game
 import ./picture/belts { Arrows }
 import ./picture/building { landmarks }
-import ./picture/camera { Camera, Pixel, Point, fitting, looking_at, middle_of, point_at, upward }
+import ./picture/camera { Camera, Pixel, Point, along, fitting, looking_at, middle_of, point_at, upward }
 import ./picture/effects { draw_spotlight }
 import ./picture/painter { Painter }
 import ./picture/scene { draw_scene }
@@ -100,10 +100,12 @@ pub view Stage() {
   </div>
 }
 
-// The canvas draws the diverter, and this clear button lies over it.
+// The canvas draws the diverter, and this clear button lies over it. Its key repeats the arrow,
+// where no box can hide it.
 view DiverterButton(diverter: Diverter, frame: Frame) {
   live middle = @overview.project(middle_of(diverter.cell))
   live radius = @overview.scale * 0.75
+  live onward = @overview.stretch(along(diverter.exit))
 
   <button
     class="plain diverter"
@@ -122,6 +124,9 @@ view DiverterButton(diverter: Diverter, frame: Frame) {
       style.height="{frame.size.y}px"
     >
       {diverter.number}
+      <svg viewBox="-6 -6 12 12" style.rotate="{@onward.y.atan2(@onward.x)}rad">
+        <polygon points="-6,-1.2 -0.5,-1.2 -0.5,-4 6,0 -0.5,4 -0.5,1.2 -6,1.2"/>
+      </svg>
     </span>
   </button>
 }

@@ -80,7 +80,7 @@ const diverter_arrow = [
   (-0.28, -0.11), (0.5, -0.11), (0.5, -0.3), (0.95, 0.0), (0.5, 0.3), (0.5, 0.11), (-0.28, 0.11),
 ]
 
-// The arrow reaches onto the next tile, so that it still shows when a box is on the turntable.
+// Boxes can hide these arrows, so during a shift each has a copy on its diverter's key.
 pub fn draw_diverters(painter: Painter, plan: Plan, arrows: Arrows) {
   for diverter in plan.diverters() {
     angle = arrows.angle(diverter)

@@ -45,7 +45,7 @@ fn places_around(camera: Camera, at: Point, size: Pixel, gaps: [F64]) -> List<Fr
   }))
 }
 
-const key_size = vec2(1.6, 1.4)
+const key_size = vec2(2.2, 1.4)
 const key_gaps = [0.3, 0.45, 0.6, 0.75, 0.9, 1.05]
 
 // Each diverter's key goes close to it, where it hides the least of the boxes that go by.
