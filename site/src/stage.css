@@ -41,6 +41,23 @@ canvas { position: absolute; inset: 0; width: 100%; height: 100% }
 .diverter svg { flex: none; width: 1.1em; height: 1.1em; fill: currentColor }
 .diverter:active span { margin-top: 2px; box-shadow: none }
 
+/* It's lifted over the pause notice, which a box can be next to. */
+.box-number {
+  position: absolute;
+  z-index: 2;
+  top: 0;
+  left: 0;
+  display: grid;
+  place-content: center;
+  border: 0.1em solid var(--paper);
+  border-radius: 1em;
+  background: var(--ink);
+  font-weight: 700;
+  line-height: 1;
+  white-space: nowrap;
+  pointer-events: none;
+}
+
 @media (max-width: 56rem), (max-height: 30rem) {
   .corner-note { right: auto; bottom: 0.4rem; left: 1rem; font-size: 0.75rem }
 }

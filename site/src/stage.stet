@@ -5,11 +5,13 @@ import vectors { vec2 }
 import ./game
 import ./picture/belts { Arrows }
 import ./picture/building { landmarks }
-import ./picture/camera { Camera, Pixel, Point, along, fitting, looking_at, middle_of, point_at, upward }
+import ./picture/camera {
+  Camera, Pixel, Point, along, fitting, looking_at, middle_of, point_at, upward,
+}
 import ./picture/effects { draw_spotlight }
 import ./picture/painter { Painter }
 import ./picture/scene { draw_scene }
-import ./picture/signs { Frame, font_size, key_frames }
+import ./picture/signs { Frame, font_size, key_frames, number_frame }
 import ./rules/plan { Diverter, Plan }
 import ./rules/traffic { Rider }
 
@@ -93,8 +95,11 @@ pub view Stage() {
     match game.phase {
       :report => {}
       :menu => <p class="corner-note">"The autopilot is showing how it's done."</p>
-      :playing => for index, diverter in game.depot.plan.diverters() {
-        <DiverterButton diverter={diverter} frame={@keys[index]}/>
+      :playing => {
+        for index, diverter in game.depot.plan.diverters() {
+          <DiverterButton diverter={diverter} frame={@keys[index]}/>
+        }
+        <BoxNumber/>
       }
     }
   </div>
@@ -129,4 +134,21 @@ view DiverterButton(diverter: Diverter, frame: Frame) {
       </svg>
     </span>
   </button>
+}
+
+// Marks the box that the advice is about.
+view BoxNumber() {
+  rider = game.watched else return
+  frame = number_frame(rider, game.depot, @overview, @bounds, @keys)
+
+  <p
+    class="box-number"
+    aria-hidden="true"
+    style.translate="{frame.corner().x}px {frame.corner().y}px"
+    style.width="{frame.size.x}px"
+    style.height="{frame.size.y}px"
+    style.font-size="{font_size(@overview)}px"
+  >
+    "Box {rider.parcel.number}"
+  </p>
 }

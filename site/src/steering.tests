@@ -2,7 +2,7 @@
 import test_tabs { BoundingBox, BrowserTab, css, wait }
 import vectors { vec2 }
 
-import ./helpers { canvas, overview_of, resize, screens, start_shift }
+import ./helpers { advice, canvas, overview_of, resize, screens, start_shift }
 import ./picture/camera { Camera, Pixel, Point, along, middle_of, point, point_at, upward }
 import ./picture/pose { box_size }
 import ./rules/depot { Depot }
@@ -140,4 +140,23 @@ test "every diverter shows an arrow along the belt that it's set to, however the
       }
     }
   }
+}
+
+test "the box that the advice is about shows its number, and N moves that on" {
+  set_time_limit(3m)
+  tab = start_shift("First day")
+  wait(13500ms)
+  tab.click("Pause")
+  camera = overview_of(tab, shifts[0])
+
+  // Box 1 is 21 tiles along, on the belt that goes back, and box 2 is six.
+  for (name, ground) in [("Box 1", point(4.0, 5.0, 0.0)), ("Box 2", point(6.0, 2.0, 0.0))] {
+    expect advice(tab)[0].starts_with("{name}.") and tab.texts(css(".box-number")) == [name]
+    expect camera.tiles_between(middle_of_area(areas_of(tab, ".box-number")[0]), ground) < 1.5
+    expect not tab.overflows_horizontally(css(".box-number"))
+    tab.press("n")
+  }
+
+  tab.click("Quit")
+  expect tab.count(css(".box-number")) == 0
 }

@@ -65,8 +65,12 @@ const label_arrow = [
 ]
 
 // Half of a box's faces are hidden, so until it's scanned an arrow sticks out of its label.
+pub fn shows_arrow(parcel: Parcel, pose: Pose) -> Bool {
+  not parcel.is_scanned and pose.label.z.abs() < 0.7
+}
+
 pub fn draw_box_with_arrow(painter: Painter, parcel: Parcel, pose: Pose) {
-  has_arrow = not parcel.is_scanned and pose.label.z.abs() < 0.7
+  has_arrow = shows_arrow(parcel, pose)
   is_in_front = painter.camera.sees(pose.label)
   if has_arrow and not is_in_front { draw_arrow(painter, pose) }
   draw_box(painter, parcel, pose)

@@ -3,10 +3,13 @@
 import math { tau }
 import vectors { vec2 }
 
+import ../rules/depot { Depot }
 import ../rules/plan { Plan }
+import ../rules/traffic { Rider }
+import ./boxes { shows_arrow }
 import ./camera { Camera, Pixel, Point, along, middle_of, upward }
 import ./machines { place_of_name }
-import ./pose { box_size }
+import ./pose { box_size, pose_of }
 
 // A rectangle on the canvas.
 pub data Frame { middle: Pixel, size: Pixel }
@@ -20,6 +23,8 @@ fn Frame.covers(self, other: Frame) -> F64 {
 }
 
 fn Frame.covers_most(self, others: [Frame]) -> F64 { others.map(it => @covers(it)).max() else 0.0 }
+
+fn Frame.gap_to(self, at: Pixel) -> F64 { (at - at.max(@corner()).min(@corner() + @size)).length() }
 
 pub fn font_size(camera: Camera) -> F64 { max(11.0, camera.scale * 0.27) }
 
@@ -50,7 +55,7 @@ const key_gaps = [0.3, 0.45, 0.6, 0.75, 0.9, 1.05]
 
 // Each diverter's key goes close to it, where it hides the least of the boxes that go by.
 pub fn key_frames(plan: Plan, camera: Camera, canvas: Frame) -> List<Frame> {
-  boxes = box_centers(plan).map(it => box_frame(camera, it))
+  bodies = box_centers(plan).map(it => box_frame(camera, it))
   tags = box_centers(plan).map(it => tag_frame(camera, it))
   names = name_frames(plan, camera)
   turntables = plan.diverters().map(it => middle_of(it.cell))
@@ -61,7 +66,7 @@ pub fn key_frames(plan: Plan, camera: Camera, canvas: Frame) -> List<Frame> {
       distance = camera.tiles_between(place.middle, turntable)
       rivals = turntables.count(it => camera.tiles_between(place.middle, it) < distance * 1.2)
       100.0 * (place.covers_most(keys) + 1.0 - canvas.covers(place))
-        + 6.0 * place.covers_most(boxes)
+        + 6.0 * place.covers_most(bodies)
         + 2.0 * place.covers_most(names)
         + place.covers_most(tags)
         + F64(rivals)
@@ -96,4 +101,51 @@ fn name_frames(plan: Plan, camera: Camera) -> List<Frame> {
   }
 
   names
+}
+
+// A box, and its tag, heart and label arrow, as boxes.stet draws them.
+fn rider_frames(camera: Camera, plan: Plan, rider: Rider) -> List<Frame> {
+  pose = pose_of(rider, plan)
+  var frames: List<Frame> = [box_frame(camera, pose.center), tag_frame(camera, pose.center)]
+  if rider.parcel.tolerance is not none {
+    frames.push(frame_at(camera, pose.center + camera.right * 0.38, 0.56, 0.56, down: 0.5))
+  }
+
+  if shows_arrow(rider.parcel, pose) {
+    for reach in [0.65, 0.92] {
+      frames.push(frame_at(camera, pose.center + pose.label * reach, 0.5, 0.5))
+    }
+  }
+
+  frames
+}
+
+const number_gaps = [0.5, 0.8, 1.2, 1.6]
+
+// A box's number goes close to it, clear of the keys and of all that the box shows. Where there's a
+// choice, it also keeps away from the other boxes, and from the notices that float up from this
+// one.
+pub fn number_frame(
+  rider: Rider,
+  depot: Depot,
+  camera: Camera,
+  canvas: Frame,
+  keys: [Frame],
+) -> Frame {
+  center = pose_of(rider, depot.plan).center
+  needed = rider_frames(camera, depot.plan, rider) + keys
+  others = depot.traffic.riders.filter(it => it.parcel.number != rider.parcel.number)
+  neighbors = others.map(it => pose_of(it, depot.plan).center)
+  wanted = others.flat_map(it => rider_frames(camera, depot.plan, it))
+    + [frame_at(camera, center, 1.0, 1.0, down: -1.3)]
+  size = vec2(if rider.parcel.number < 10 { 3.4 } else { 4.0 }, 1.4) * font_size(camera)
+  best = places_around(camera, center, size, number_gaps).min_by(place => {
+    is_ruled_out = place.covers_most(needed) > 0.0 or canvas.covers(place) < 0.999
+    gap = place.gap_to(camera.project(center))
+    rivals = neighbors.count(it => place.gap_to(camera.project(it)) < gap * 1.5)
+    distance = camera.tiles_between(place.middle, center)
+    (is_ruled_out, F64(rivals) + 2.0 * place.covers_most(wanted) + distance)
+  })
+
+  best else panic("there are places all around")
 }
