@@ -56,6 +56,7 @@ fn watch(number: Int) {
 
 view Manifest(journeys: List<Journey>) {
   live columns = [
+    data_table.column("number", "Box", sortable: false),
     data_table.column("contents", "Replay a box"),
     data_table.column("tumbles", "Tumbles", numeric: true),
     data_table.column("outcome", "Outcome"),

@@ -1,6 +1,6 @@
 import test_tabs { BrowserTab, becomes_true, css, wait }
 
-import ./helpers { advice, clocks, figures, finish_lazily, start_shift }
+import ./helpers { advice, clocks, figures, finish_lazily, resize, screens, start_shift }
 
 with test_tabs
 
@@ -40,6 +40,24 @@ test "a shift that's left alone ends with the last truck, with boxes that never 
   tab.click("Try again")
   wait(500ms)
   expect figures(tab) == ["0 of 8", "0", "7", "0"]
+}
+
+test "each row starts with its box's number, and the marked one's is in the replay's title" {
+  set_time_limit(5m)
+  tab = start_shift("Peak season")
+  resize(tab, 568, 320)
+  tab.click("2×")
+  wait(90s)
+  expect tab.texts(css("td:first-child")) == List.filled_by(16, index => "{index + 1}")
+  expect tab.count(css("td", text: "Never came in")) == 8
+  expect tab.texts(css("tr:has([aria-pressed=true]) td:first-child")) == ["2"]
+  expect tab.texts(css(".billing h2"))[0].starts_with("Box 2: ")
+
+  // This report has the longest words and numbers.
+  for (width, height) in screens {
+    resize(tab, width, height)
+    expect not tab.overflows_horizontally(css(".side-panel, .manifest, .manifest div"))
+  }
 }
 
 // Does what the advice under the depot says to do for the oldest box.

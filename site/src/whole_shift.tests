@@ -125,6 +125,7 @@ fn expect_same_report(tab: BrowserTab, depot: Depot) {
     == ["{score.loaded} of {score.total}", "{score.bonus}", score.points.with_commas()]
   expect tab.name_of(css(".stars")) == "{score.stars} of 3 stars"
   expect tab.texts(css("td")) == depot.journeys.flat_map(it => [
+    "{it.parcel.number}",
     it.parcel.contents,
     "{it.parcel.tumbles}",
     commentary.outcome(it),
