@@ -13,13 +13,16 @@ import ./picture/painter { Painter }
 import ./picture/scene { draw_scene }
 import ./picture/signs { Frame, font_size, key_frames, number_frame }
 import ./rules/plan { Diverter, Plan }
+import ./rules/replay { Replay }
 import ./rules/traffic { Rider }
 
 // A hidden tab gets no frames, so a longer gap than this counts as this many milliseconds.
 const longest_frame = 250.0
 
+// At life speed, the replay's camera takes this long to round a corner.
+const gliding_ticks = 34.0
+
 var size: Pixel = vec2(1280.0, 640.0)
-var focus = upward(0.0)
 
 live overview = fitting(landmarks(game.depot.plan), @size)
 
@@ -40,28 +43,33 @@ fn animate(canvas: HTMLCanvasElement) {
     arrows.swing(game.depot.plan, seconds)
     pixel_ratio = window.device_pixel_ratio
     match_size(canvas, pixel_ratio)
-    paint(Painter { pen, camera: aim_camera(seconds), pixel_ratio }, arrows)
+    paint(Painter { pen, camera: aim_camera(), pixel_ratio }, arrows)
   }
 }
 
+// A moment of a replay has to look the same however it was reached, so its picture depends on
+// nothing from earlier frames. That's why its arrows don't swing.
 fn paint(painter: Painter, arrows: Arrows) {
-  draw_scene(painter, game.depot, arrows, if game.phase == :report { none } else { game.outlook })
-  if replayed_place() is some(place) { draw_spotlight(painter, place) }
+  replay = game.replay else return draw_scene(painter, game.depot, arrows, game.outlook)
+  draw_scene(painter, game.depot, Arrows(), none)
+  draw_spotlight(painter, recent_place(replay, 1))
 }
 
-// Where the box that's being replayed is, or where it left the belts.
-fn replayed_place() -> Point? {
-  number = try game.replay?.journey.parcel.number
-  if game.depot.rider(number) is some(rider) { return point_at(rider.at) }
-  point_at(try game.depot.journeys[number - 1].milestones.last()?.at)
+// The replayed box's average place over its last few ticks.
+fn recent_place(replay: Replay, ticks: Int) -> Point {
+  trail = replay.trail_until(game.depot.tick)
+  recent = trail[max(0, trail.size - ticks)..]
+  var total = upward(0.0)
+  for spot in recent { total += point_at(spot) }
+  total / F64(recent.size)
 }
 
 // In a replay, the camera moves in close and glides after the box.
-fn aim_camera(seconds: F64) -> Camera {
-  place = replayed_place() else return @overview
+fn aim_camera() -> Camera {
+  replay = game.replay else return @overview
   if Window.matches_media("(prefers-reduced-motion: reduce)") { return @overview }
-  @focus = place.mix(@focus, (-7.0 * seconds).exp())
-  looking_at(@focus + upward(0.4), 26.0, min(@size.x / 7.5, @size.y / 5.0), @size / 2.0)
+  focus = recent_place(replay, (gliding_ticks * replay.speed_at(game.depot.tick)).to_int_clamped())
+  looking_at(focus + upward(0.4), 26.0, min(@size.x / 7.5, @size.y / 5.0), @size / 2.0)
 }
 
 fn match_size(canvas: HTMLCanvasElement, pixel_ratio: F64) {

@@ -1,5 +1,6 @@
 // Plays part of a finished shift again, by making the same flips in a fresh copy of its depot.
 import ./depot { Depot, Flip }
+import ./grid { Spot }
 import ./journey { Journey }
 import ./timetable { in_seconds, ticks_per_second }
 
@@ -9,7 +10,13 @@ pub type Replay {
   pub readonly opening: Depot,
   pub readonly last_tick: Int,
   flips: List<Flip>,
+  // The depot at regular times from the opening on, so that no moment takes long to get to.
+  stills: List<Depot>,
+  // Where the box is at each tick from the opening on, or where it left the belts.
+  trail: List<Spot>,
 }
+
+const ticks_between_stills = 5 * ticks_per_second
 
 // A replay lingers this long on how the journey ended.
 const closing_ticks = 2 * ticks_per_second
@@ -26,8 +33,33 @@ pub fn replay_of(finished: Depot, number: Int) -> Replay? {
 
   var opening = Depot(finished.shift, finished.seed)
   while opening.tick < entry.tick { repeat_tick(edit opening, finished.flips) }
-  Replay { journey, opening, last_tick: end + closing_ticks, flips: finished.flips }
+  last_tick = end + closing_ticks
+  var depot = copy opening, stills = List<Depot>(), trail = List<Spot>()
+  for elapsed in 0..=last_tick - opening.tick {
+    if elapsed % ticks_between_stills == 0 { stills.push(depot) }
+    trail.push(spot_of(depot, number))
+    repeat_tick(edit depot, finished.flips)
+  }
+
+  Replay { journey, opening, last_tick, flips: finished.flips, stills, trail }
 }
+
+fn spot_of(depot: Depot, number: Int) -> Spot {
+  if depot.rider(number) is some(rider) { return rider.at }
+  depot.journeys[number - 1].milestones.last()?.at else panic("it came in")
+}
+
+// The depot that watching from the opening comes to at this tick. A tick that's beyond either end
+// of the replay gets that end.
+pub fn Replay.depot_at(self, tick: Int) -> Depot {
+  elapsed = tick.clamp(@opening.tick, @last_tick) - @opening.tick
+  var depot = copy @stills[elapsed / ticks_between_stills]
+  for _ in 0..elapsed % ticks_between_stills { @advance(edit depot) }
+  depot
+}
+
+// Where the box has been at each tick, up to and including this one.
+pub fn Replay.trail_until(self, tick: Int) -> [Spot] { @trail[..=tick - @opening.tick] }
 
 pub fn Replay.advance(self, edit depot: Depot) { repeat_tick(edit depot, @flips) }
 
