@@ -15,3 +15,12 @@
 
 .subtitles p { flex: 1; font: italic clamp(1rem, 2vw, 1.4rem) / 1.2 Georgia, serif }
 .subtitles progress { position: absolute; inset: 0 0 auto; width: 100%; height: 4px; border-radius: 0 }
+.buttons { display: flex; gap: 0.5rem }
+
+/* With no room beside the buttons, the subtitle goes over them, in the same height. */
+@media (max-width: 32rem), (max-width: 56rem) and (orientation: landscape) {
+  .subtitles { flex-direction: column; align-items: stretch; gap: 0; padding: 0.65rem 0.75rem 0.25rem }
+  .subtitles p { align-content: center; font-size: 0.9rem }
+  .buttons { justify-content: end }
+  .buttons :global(button) { height: 2.25rem; min-height: 0 }
+}

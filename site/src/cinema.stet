@@ -1,4 +1,6 @@
 // The title and the subtitles that frame a replay.
+import icons { Icon }
+
 import ./commentary
 import ./game
 import ./rules/absurdity { most_absurd }
@@ -26,7 +28,16 @@ pub view Cinema(finished: Depot, replay: Replay) {
     <p role="status">
       {commentary.remark(game.depot.journeys[@number - 1], game.depot.ended_at is not none)}
     </p>
-    <MuteButton/>
-    <button on.click={game.replay_box(@number)}>"Watch again"</button>
+    <div class="buttons">
+      <MuteButton/>
+      <button
+        class="icon"
+        aria-label={if game.is_paused { "Resume" } else { "Pause" }}
+        on.click={game.set_paused(not game.is_paused)}
+      >
+        <Icon name={if game.is_paused { icons.play } else { icons.pause }}/>
+      </button>
+      <button on.click={game.replay_box(@number)}>"Watch again"</button>
+    </div>
   </footer>
 }

@@ -79,11 +79,15 @@ fn show_report() {
   replay_box(most_absurd(@depot.journeys) + 1)
 }
 
+// Plays a box's journey from the start.
 pub fn replay_box(number: Int) {
-  played = @finished else panic("only a finished shift is replayed")
-  chosen = replay_of(played, number) else panic("only a box that came in is replayed")
-  @depot = chosen.opening
-  @replay = chosen
+  if @replay?.journey.parcel.number != number {
+    played = @finished else panic("only a finished shift is replayed")
+    @replay = replay_of(played, number)
+  }
+
+  @depot = @replay?.opening else panic("only a box that came in is replayed")
+  @is_paused = false
 }
 
 pub fn flip(number: Int) {
