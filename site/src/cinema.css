@@ -14,7 +14,21 @@
 }
 
 .subtitles p { flex: 1; font: italic clamp(1rem, 2vw, 1.4rem) / 1.2 Georgia, serif }
-.subtitles progress { position: absolute; inset: 0 0 auto; width: 100%; height: 4px; border-radius: 0 }
+
+/* The bar lies along the picture's edge, so that it takes no height from it. */
+.subtitles input {
+  position: absolute;
+  z-index: 1;
+  top: 0;
+  left: 0.75rem;
+  width: calc(100% - 1.5rem);
+  height: 1.75rem;
+  margin: 0;
+  translate: 0 -50%;
+  cursor: pointer;
+  touch-action: none;
+}
+
 .buttons { display: flex; gap: 0.5rem }
 
 /* With no room beside the buttons, the subtitle goes over them, in the same height. */

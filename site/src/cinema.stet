@@ -1,4 +1,4 @@
-// The title and the subtitles that frame a replay.
+// The title, the subtitles and the controls that frame a replay.
 import icons { Icon }
 
 import ./commentary
@@ -6,7 +6,9 @@ import ./game
 import ./rules/absurdity { most_absurd }
 import ./rules/depot { Depot }
 import ./rules/replay { Replay }
+import ./rules/timetable { ticks_per_second }
 import ./sounds { MuteButton }
+import ./words
 
 pub view Cinema(finished: Depot, replay: Replay) {
   live number = replay.journey.parcel.number
@@ -20,11 +22,7 @@ pub view Cinema(finished: Depot, replay: Replay) {
     <p>{commentary.summary(replay.journey)}</p>
   </header>
   <footer class="subtitles">
-    <progress
-      aria-label="Replay"
-      value={game.depot.tick - replay.opening.tick}
-      max={replay.last_tick - replay.opening.tick}
-    ></progress>
+    <ProgressBar replay={replay}/>
     <p role="status">
       {commentary.remark(game.depot.journeys[@number - 1], game.depot.ended_at is not none)}
     </p>
@@ -40,4 +38,37 @@ pub view Cinema(finished: Depot, replay: Replay) {
       <button on.click={game.replay_box(@number)}>"Watch again"</button>
     </div>
   </footer>
+}
+
+const ticks_per_arrow = 5 * ticks_per_second
+
+view ProgressBar(replay: Replay) {
+  live elapsed = game.depot.tick - replay.opening.tick
+  live length = replay.last_tick - replay.opening.tick
+
+  // Left to itself, the slider would move a single tick for an arrow key.
+  fn press(event: KeyEvent) {
+    if event.alt or event.ctrl or event.meta { return }
+    match event.key {
+      "ArrowLeft" | "ArrowDown" => game.seek(game.depot.tick - ticks_per_arrow)
+      "ArrowRight" | "ArrowUp" => game.seek(game.depot.tick + ticks_per_arrow)
+      "Home" => game.seek(replay.opening.tick)
+      "End" => game.seek(replay.last_tick)
+      else => return
+    }
+
+    event.prevent_default()
+  }
+
+  <input
+    type="range"
+    aria-label="Replay"
+    aria-valuetext="{words.clock(@elapsed / ticks_per_second)} of {words.clock(@length / ticks_per_second)}"
+    min="0"
+    max={@length}
+    value={@elapsed}
+    on.input={game.seek(replay.opening.tick + value)}
+    on.pointerdown={if event.button == 0 { game.hold_replay() }}
+    on.keydown={press(event)}
+  />
 }

@@ -1,15 +1,22 @@
-import test_tabs { BrowserTab, TestColor, css, wait }
+import test_tabs { BrowserTab, TestColor, becomes_true, css, wait }
 
-import ./helpers { canvas, finish_lazily, resize, start_shift }
+import ./helpers { canvas, figures, finish_lazily, resize, screens, start_shift }
 
 with test_tabs
 
-const bar = css("[aria-label=Replay]")
+const bar = "Replay"
 
 // The canvas's colors on a coarse grid, the subtitle, and how far along the bar is.
-data Sight { picture: List<TestColor>, subtitle: Text, progress: Text }
+data Sight { picture: List<TestColor>, subtitle: Text, progress: Int }
 
 fn subtitle(tab: BrowserTab) -> Text { tab.texts(css(".subtitles p"))[0] }
+
+// The ticks since the box came in.
+fn progress(tab: BrowserTab) -> Int { tab.value(bar).to_int() else panic("a slider has a number") }
+
+fn length(tab: BrowserTab) -> Int {
+  tab.attribute(bar, "max")?.to_int() else panic("the slider has an end")
+}
 
 // A frame has to pass for the canvas to catch up.
 fn sight_of(tab: BrowserTab) -> Sight {
@@ -23,7 +30,7 @@ fn sight_of(tab: BrowserTab) -> Sight {
     )
   })
 
-  Sight { picture, subtitle: subtitle(tab), progress: tab.attribute(bar, "value") else "" }
+  Sight { picture, subtitle: subtitle(tab), progress: progress(tab) }
 }
 
 // Box 2 fails its scan, and is lost at the bay ten seconds after it came in.
@@ -63,4 +70,129 @@ test "after a pause, Watch again or a box plays from the start, and so does the 
   tab.click("Pause")
   tab.click("Try again")
   expect tab.is_visible("Pause") and not tab.is_visible("Resume")
+}
+
+test "End shows what watching it through ends on, and a moment looks the same from either side" {
+  set_time_limit(3m)
+  tab = lazy_report()
+  wait(3s)
+  tab.click("Pause")
+  (tick, watched) = (progress(tab), sight_of(tab))
+  tab.click("Resume")
+  wait(15s)
+  ending = sight_of(tab)
+  expect ending.progress == length(tab) and ending.subtitle.starts_with("It reaches a bay")
+  tab.click("Pause")
+  tab.type(bar, "{tick}")
+  expect sight_of(tab) == watched
+  tab.press_in(bar, "end")
+  expect sight_of(tab) == ending and tab.is_visible("Resume")
+  tab.click("Watch again")
+  expect progress(tab) == 0 and tab.is_visible("Pause")
+  tab.click("Pause")
+  tab.type(bar, "{tick}")
+  expect sight_of(tab) == watched
+}
+
+test "a smashed box is whole again after End and Home, and an arrow key moves five seconds" {
+  set_time_limit(5m)
+  tab = start_shift("Handle with care")
+  resize(tab, 568, 320)
+  tab.click("2×")
+  wait(80s)
+  rows = tab.texts(css("td:last-child"))
+  row = rows.find("Smashed") else panic("the drop is on the main line")
+  tab.click(css("tr:nth-child({row + 1}) td button"))
+  tab.click("Pause")
+  opening = sight_of(tab)
+  expect opening.progress == 0 and opening.subtitle == "It slides in, full of hope."
+  tab.press_in(bar, "end")
+  ending = sight_of(tab)
+  expect ending.subtitle.starts_with("Smashed.") and ending.picture != opening.picture
+  tab.press("right")
+  expect sight_of(tab) == ending
+  tab.press("left")
+  expect progress(tab) == length(tab) - 5 * 120
+  for key in ["home", "left"] {
+    tab.press(key)
+    expect sight_of(tab) == opening
+  }
+
+  tab.press("right")
+  tab.press("right")
+  expect progress(tab) == 10 * 120 and tab.is_visible("Resume")
+  expect tab.attribute(bar, "aria-valuetext")?.starts_with("0:10 of ") == true
+}
+
+fn point_along_bar(tab: BrowserTab, part: F64) {
+  area = tab.bounding_box(bar)
+  tab.point_at(bar, 1.0 + (area.width - 2.0) * part, area.height / 2.0)
+}
+
+fn is_near_middle(tab: BrowserTab) -> Bool { (progress(tab) - length(tab) / 2).abs() < 20 }
+
+test "dragged to its end and back, a replay plays on to the same fate, and changes no record" {
+  set_time_limit(3m)
+  tab = lazy_report()
+  (rows, saved) = (tab.texts(css("td")), tab.stored(:local, "records"))
+
+  // Box 1 got to its truck only because diverter 2 was flipped.
+  tab.click(css("tr:nth-child(1) td button"))
+  point_along_bar(tab, 0.0)
+  tab.pointer_down()
+  point_along_bar(tab, 1.0)
+  expect progress(tab) == length(tab) and subtitle(tab).starts_with("Loaded.")
+  point_along_bar(tab, 0.5)
+  wait(2s)
+  expect is_near_middle(tab) and subtitle(tab).starts_with("Beep!")
+
+  // The pointer is let go away from the bar.
+  tab.point_at(canvas, tab.bounding_box(canvas).width / 2.0, 20.0)
+  tab.pointer_up()
+  expect tab.is_visible("Pause") and becomes_true(6s, () => subtitle(tab).starts_with("Loaded."))
+  wait(10s)
+  expect figures(tab) == ["2 of 6", "0", "200"] and tab.name_of(css(".stars")) == "0 of 3 stars"
+  expect tab.texts(css("td")) == rows and saved is not none
+  expect tab.stored(:local, "records") == saved
+  tab.click("Menu")
+  expect tab.texts(css(".shifts button"))[0].ends_with("200")
+}
+
+test "a finger can press and drag the bar, which stays paused or playing" {
+  set_time_limit(3m)
+  tab = start_shift("First day", has_touch_screen: true)
+  resize(tab, 375, 667)
+  finish_lazily(tab)
+  tab.tap("Pause")
+  tab.tap(bar)
+  wait(1s)
+  expect is_near_middle(tab)
+  tab.tap("Resume")
+  area = tab.bounding_box(bar)
+  tab.finger_down(bar, area.width / 2.0, area.height / 2.0)
+  tab.finger_move(bar, 0.0, area.height / 2.0)
+  wait(1s)
+  expect progress(tab) == 0
+  tab.finger_up()
+  wait(1s)
+  expect progress(tab) >= 120
+}
+
+test "a long subtitle and the replay's controls fit under its picture, on every screen" {
+  set_time_limit(3m)
+  tab = start_shift("First day", has_touch_screen: each(false, true))
+  finish_lazily(tab)
+  tab.press_in(bar, "end")
+  for (width, height) in screens {
+    resize(tab, width, height)
+    strip = tab.bounding_box(css(".subtitles"))
+    parts = tab.bounding_boxes(css(".subtitles p, .subtitles button"))
+    for index, part in parts {
+      expect part.y >= strip.y and part.y + part.height <= strip.y + strip.height
+      expect part.x + part.width <= F64(width) and not parts[..index].any(it => it.overlaps(part))
+    }
+
+    // This fails if the picture would get a press on the bar's upper half.
+    tab.point_at(bar, 30.0, 2.0)
+  }
 }

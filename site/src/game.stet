@@ -90,6 +90,18 @@ pub fn replay_box(number: Int) {
   @is_paused = false
 }
 
+// Goes to a moment of the replay, which stays paused or playing.
+pub fn seek(tick: Int) {
+  @depot = @replay?.depot_at(tick) else panic("only a replay has other moments")
+}
+
+// Keeps the replay from running out from under the pointer that's dragging it.
+pub action hold_replay() {
+  skip if running
+
+  await Window.wait_for(["pointerup", "pointercancel", "blur"])
+}
+
 pub fn flip(number: Int) {
   if @phase == :playing and @depot.flip(number) { sounds.play_flip() }
 }
@@ -116,7 +128,7 @@ task pause_when_away {
 }
 
 pub fn pass_time(seconds: F64) {
-  if @is_paused { return }
+  if @is_paused or hold_replay.running { return }
   @spare_ticks += seconds * pace() * F64(ticks_per_second)
   while @spare_ticks >= 1.0 {
     @spare_ticks -= 1.0
