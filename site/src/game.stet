@@ -81,6 +81,9 @@ fn show_report() {
 
 // Plays a box's journey from the start.
 pub fn replay_box(number: Int) {
+  claim sounds.note never called
+  claim never uses Storage.set
+
   if @replay?.journey.parcel.number != number {
     played = @finished else panic("only a finished shift is replayed")
     @replay = replay_of(played, number)
@@ -92,6 +95,9 @@ pub fn replay_box(number: Int) {
 
 // Goes to a moment of the replay, which stays paused or playing.
 pub fn seek(tick: Int) {
+  claim sounds.note never called
+  claim never uses Storage.set
+
   @depot = @replay?.depot_at(tick) else panic("only a replay has other moments")
 }
 
@@ -164,6 +170,8 @@ fn tick_shift() {
 }
 
 fn tick_replay() {
+  claim never uses Storage.set
+
   if @replay is some(replay) and @depot.tick < replay.last_tick {
     replay.advance(edit @depot)
     sound_out(@depot.journeys[replay.journey.parcel.number - 1])

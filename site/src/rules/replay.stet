@@ -15,8 +15,34 @@ pub type Replay {
   // Where the box is at each tick from the opening on, or where it left the belts.
   trail: List<Spot>,
 }
+  claim every i, still in @stills {
+    is_seen_after(still, @opening, @flips, i * ticks_between_stills)
+  }
 
 const ticks_between_stills = 5 * ticks_per_second
+
+// The depot that's seen after watching this many ticks from the opening, one by one.
+pub spec fn watched_for(opening: Depot, flips: [Flip], ticks: Int) -> Depot {
+  if ticks <= 0 { opening } else { repeated(watched_for(opening, flips, ticks - 1), flips) }
+}
+
+// A claim can't call `repeat_tick`, since that edits, so it calls this.
+pub fn repeated(depot: Depot, flips: [Flip]) -> Depot {
+  var next = copy depot
+  repeat_tick(edit next, flips)
+  next
+}
+
+pub spec fn is_seen_after(depot: Depot, opening: Depot, flips: [Flip], ticks: Int) -> Bool {
+  ticks >= 0
+    and depot.tick == opening.tick + ticks
+    and identical(depot, watched_for(opening, flips, ticks))
+}
+
+// Only one depot is shown at each tick, so it doesn't matter how that tick was reached.
+pub spec fn Replay.shows(self, depot: Depot) -> Bool {
+  is_seen_after(depot, @opening, @flips, depot.tick - @opening.tick)
+}
 
 // A replay lingers this long on how the journey ended.
 const closing_ticks = 2 * ticks_per_second
@@ -36,6 +62,12 @@ pub fn replay_of(finished: Depot, number: Int) -> Replay? {
   last_tick = end + closing_ticks
   var depot = copy opening, stills = List<Depot>(), trail = List<Spot>()
   for elapsed in 0..=last_tick - opening.tick {
+    invariant is_seen_after(depot, opening, finished.flips, elapsed)
+    invariant stills.size == (elapsed + ticks_between_stills - 1) / ticks_between_stills
+    invariant every i, still in stills {
+      is_seen_after(still, opening, finished.flips, i * ticks_between_stills)
+    }
+
     if elapsed % ticks_between_stills == 0 { stills.push(depot) }
     trail.push(spot_of(depot, number))
     repeat_tick(edit depot, finished.flips)
@@ -52,16 +84,29 @@ fn spot_of(depot: Depot, number: Int) -> Spot {
 // The depot that watching from the opening comes to at this tick. A tick that's beyond either end
 // of the replay gets that end.
 pub fn Replay.depot_at(self, tick: Int) -> Depot {
+  claim @shows(result) and result.tick == max(@opening.tick, min(tick, @last_tick))
+
   elapsed = tick.clamp(@opening.tick, @last_tick) - @opening.tick
   var depot = copy @stills[elapsed / ticks_between_stills]
-  for _ in 0..elapsed % ticks_between_stills { @advance(edit depot) }
+  for step in 0..elapsed % ticks_between_stills {
+    invariant @shows(depot)
+      and depot.tick == @opening.tick + elapsed - elapsed % ticks_between_stills + step
+
+    @advance(edit depot)
+  }
+
   depot
 }
 
 // Where the box has been at each tick, up to and including this one.
 pub fn Replay.trail_until(self, tick: Int) -> [Spot] { @trail[..=tick - @opening.tick] }
 
-pub fn Replay.advance(self, edit depot: Depot) { repeat_tick(edit depot, @flips) }
+pub fn Replay.advance(self, edit depot: Depot) {
+  claim depot.tick == old depot.tick + 1
+  claim if @shows(old depot) { @shows(depot) }
+
+  repeat_tick(edit depot, @flips)
+}
 
 // A replay slows to life speed around each event, and hurries through the stretches between.
 pub fn Replay.speed_at(self, tick: Int) -> F64 {
@@ -71,6 +116,8 @@ pub fn Replay.speed_at(self, tick: Int) -> F64 {
 }
 
 fn repeat_tick(edit depot: Depot, flips: [Flip]) {
+  claim depot.tick == old depot.tick + 1
+
   for flip in flips[flips.partition_point(it => it.tick < depot.tick)..] {
     if flip.tick > depot.tick { break }
     _ = depot.flip(flip.number)
