@@ -93,13 +93,13 @@ small { color: var(--quiet); font-size: 0.75rem; font-weight: 400; letter-spacin
 /* On a phone that's on its side, the top bar becomes a column, with the clocks at its foot. These
    are the shapes at which that gives every shift a larger depot. */
 @media (30rem <= width <= 42rem) and (min-aspect-ratio: 3 / 2),
-  (width > 42rem) and (max-height: 30rem) and (min-aspect-ratio: 15 / 8) {
+  (width > 42rem) and (16rem <= height <= 30rem) and (min-aspect-ratio: 15 / 8) {
   :global(.game):has(.controls) {
     grid-template: "stage top" minmax(0, 1fr) "bottom bottom" auto / minmax(0, 1fr) 11.5rem;
   }
 
-  header { flex-flow: column nowrap; align-items: stretch; justify-content: space-between; padding: 0.25rem 0.4rem }
-  h1 { height: 3.7rem; align-content: center }
+  header { flex-flow: column nowrap; align-items: stretch; justify-content: space-between; gap: 0; padding: 0.25rem 0.4rem; overflow-y: auto }
+  h1 { flex: none; height: 3.7rem; align-content: center }
   .figures { justify-content: space-between; gap: 0 }
   .figures dd { font-size: 0.9rem }
   .controls { flex-wrap: wrap; gap: 0.3rem 0; width: auto; margin: 0 }
@@ -115,7 +115,7 @@ small { color: var(--quiet); font-size: 0.75rem; font-weight: 400; letter-spacin
   header:has(+ .paused) .figures { opacity: 1 }
 
   footer { flex-wrap: nowrap; gap: 0.5rem; padding: 0.2rem 0.4rem 0.2rem 0.75rem }
-  .watched { flex: 1; height: 3lh; align-content: center; font-size: 0.85rem }
+  .watched { flex: 1; height: 3.4rem; align-content: center; font-size: 0.85rem; line-height: 1.2 }
   .departures { gap: 0.15rem; width: 10.7rem }
   .departures li { flex: 1; flex-direction: column; justify-content: center; gap: 0; height: 3.4rem; padding: 0; text-align: center }
   .departures b { width: 1.25rem; height: 1.25rem; font-size: 0.8rem; line-height: 1 }
