@@ -12,10 +12,11 @@ It's written in Stet, whose pages are experimental. It has only been tried in Ch
 
 ## Playing
 
-- Click a yellow diverter, or press its number, to flip it. Space pauses, and diverters still flip during a pause.
+- Click a yellow diverter, or press its number, to flip it. The arrow beside its number shows which way it points. Space pauses, and diverters still flip during a pause.
 - A white arrow sticks out of the side that a label is on, and a tag says "under" if it's underneath.
-- Point at a box, or press N, to see where it's going. The route is red if the box will be smashed, turned away or too late for its truck.
+- Point at a box, or press N, to see its number and where it's going. The route is red if the box will be smashed, turned away or too late for its truck.
 - Pink boxes are fragile. The heart counts the tumbles that one can still take.
+- A replay has a pause button, and you can press or drag its bar. With the focus on the bar, the arrow keys move five seconds of the shift's time, and Home and End go to the ends. "Watch again", or choosing a box, plays from the start.
 
 ## Its rules
 
@@ -76,6 +77,8 @@ The rest:
 - The points, the stars and the counts of loaded and lost boxes follow the rules above. Only a perfect shift earns the bonus, and its seconds are rounded up.
 - Entering a result keeps that shift's most stars and most points, and leaves the other shifts' alone. Keeping them in the browser is only tested.
 - The journey that's picked as the most absurd scores at least as much as any other. The scoring itself is only tested.
+- Going straight to a tick of a replay, or to the nearer end if it's beyond one, gives exactly the depot that watching from the opening comes to. Playing on from there does too. That the page draws it and subtitles it alike is only tested.
+- Going to a moment of a replay, or choosing a box, plays no sound. Neither those nor playing a replay saves anything. That the report stays as it was is only tested. (These claims are about the page's state, for which Stet's model is experimental.)
 
 Where the proofs stop:
 
@@ -87,7 +90,7 @@ Where the proofs stop:
 
 ## What's checked as it runs
 
-The code panics if a sketch has an unknown mark, no intake or a belt that runs off it, if a bay has no truck in the timetable or a truck has no bay, if no truck stays long enough for a box that's being dealt, or if a replay is asked of a box that never came in. The tests play every deal of the six shifts by the rules, and open each shift in the page, without meeting one of these.
+The code panics if a sketch has an unknown mark, no intake or a belt that runs off it, if a bay has no truck in the timetable or a truck has no bay, if no truck stays long enough for a box that's being dealt, if a replay is asked of a box that never came in, or if a word would be painted upside down. The tests play every deal of the six shifts by the rules, and open each shift in the page with the depot turned both ways, without meeting one of these.
 
 ## What's only tested
 
@@ -100,7 +103,10 @@ The code panics if a sketch has an unknown mark, no intake or a belt that runs o
 - A replay repeats its journey exactly.
 - A box is drawn rotating into the orientation that the rules give it, and inside its own square. None is drawn through another as it's tossed onto a docked truck, or as it fades from a bay.
 - The page: its controls, keys, figures, advice and report, and some of the canvas's pixels.
-- On eight screens, from 320 pixels wide, the page fits across and nothing covers a diverter during a pause.
+- On eight screens, from 320 pixels wide, the page fits across and nothing covers a diverter during a pause. No diverter's number covers the middle of a box's face, though it can hide a passing box's arrow or tag for a moment.
+- On eight sideways phones, from 260 pixels high, the controls, figures, advice and clocks are in view, and the depot gets three quarters of the height. On 25 screens, no depot is smaller than it would be between a top and a bottom bar.
+- The arrow beside each diverter's number runs along its belt, at every setting.
+- A box's number stays close to it, and hides neither that box's arrow, tag, heart or letter, nor a diverter's number.
 - The page plays one deal of Peak season as native code does, once perfectly and once so that every fate is met. The figures, clocks and advice are compared after each frame, and each box's record in the report.
 - The tests that don't open the page pass as JavaScript too.
 
@@ -111,7 +117,7 @@ No test listens to the sounds. The rest of the picture has only been looked at.
 It's all in site/src, apart from one script in test/.
 
 - rules/ is the game itself, with no vars or views. orientation, parcel and traffic have the brief's rules, depot puts them together into a tick, and shifts has the levels, as sketches in text.
-- picture/ draws a depot on a 2D canvas.
+- picture/ draws a depot on a 2D canvas. Its signs.stet finds room for the diverters' numbers and the watched box's, which the page lays over the canvas.
 - game.stet has the state and the clock, and the files beside it have the views, the words and the sounds.
 
-The page uses Stet's look, icons, dialog, shortcuts and data table. It leaves out extra/zoomable, since the whole depot has to stay in view, toasts, since a notice belongs over the box that it's about, and tooltips, since the bar under the depot already describes the box that's pointed at.
+The page uses Stet's look, icons, dialog, shortcuts and data table. It leaves out extra/zoomable, since the whole depot has to stay in view, toasts, since a notice belongs over the box that it's about, and tooltips, since the bar under the depot already describes the box that's pointed at. The replay's bar is the browser's own slider, since widgets/range_slider has two thumbs. The arrow beside a diverter's number isn't an icon, since those are hard to read at a slant when they're that small.
