@@ -47,6 +47,29 @@ Settled by the owner:
 - No word on the floor is upside down.
 - At any moment of a replay, the depot and the subtitle are the same however you got there. Moving through it plays no sounds, and keeps it paused or playing. Nothing that's done with it changes the report or the bests.
 
+## The rules of a depot that you build
+
+It has a floor of 16 tiles by 10, with one intake, up to nine diverters and one to three bays. It has 2 to 24 boxes, 3 to 20 seconds apart, and each truck arrives and later leaves within 600 seconds. It can be played or shared exactly when:
+
+1. The intake heads east, alone in the westmost column that's used. The bays have the eastmost to themselves, with a row or more between them.
+2. Boxes can reach every tile, and every tile but a bay leads to another.
+3. Belts merge only on a plain belt, and never from opposite sides. No tile sends a box straight back. Drops, posts and scanners run straight. A diverter has one way in, and leads to every other neighbor, of which it needs two. It starts out pointing ahead, or else right.
+4. No loop is shorter than eight tiles.
+5. Some truck stays at least 70 seconds after the last box is due.
+6. For each label side in use and each truck, some flips get a lone box scanned and into that bay. If any box is fragile, a fragile one must get there whole.
+
+**The check doesn't promise that there's time to win.**
+
+- It plays, scores and replays by the rules of the six shifts. Its twelve deals don't depend on its name. The autopilot demonstrates it, but needn't win.
+- The browser keeps it after every change, finished or not. It shows its best only while everything but its name is as it was when that was earned. A result on a changed depot replaces that best, and a copy starts with none.
+- A link holds the whole depot, without its best. Opening one saves nothing until "Keep" is pressed, which adds a new depot. One that's cut short, is unreadable or fails the check gets a message and the menu.
+
+These must always hold:
+
+- No depot that the game starts, whether built, saved or linked, can crash it, lock its belts, or deal a box that has no way to its truck.
+- A link gives exactly the depot that was shared, and opening one never changes your depots or bests.
+- The six shifts play as they did before there was a builder, and their bests are kept.
+
 ## What's proved
 
 A parcel:
