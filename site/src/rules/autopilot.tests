@@ -1,3 +1,5 @@
+import crc
+
 import ./deal { deal_count }
 import ./helpers { played_perfectly }
 import ./shifts { shifts }
@@ -15,4 +17,9 @@ test "every deal of every shift can be won, with ten seconds to spare for each b
       expect seconds_until(depot.visit_of(truck).leaves, end.tick) >= 10
     }
   }
+}
+
+test "the six shifts' demonstrations make the flips that they always have" {
+  flips = shifts.flat_map(shift => played_perfectly(shift, 0).flips)
+  expect crc.crc32(0, flips.map(it => "{it.tick} {it.number}").join(",")) == 97000652
 }

@@ -1,3 +1,6 @@
+import crc
+
+import ./grid { Heading }
 import ./helpers { small_shift }
 import ./shifts { shifts }
 
@@ -26,4 +29,24 @@ test "a dealt fragile box survives one tumble, or two with its label underneath"
     expect not once.is_smashed() and twice.after(:drop, :east).is_smashed()
     expect twice.is_smashed() == (parcel.orientation.label != :down)
   }
+}
+
+fn dealt_as_text(shift: Shift, seed: Int) -> Text {
+  deal(shift, seed)
+    .map(parcel => {
+      facing = parcel.orientation
+      var read = copy parcel
+      for heading in [Heading.east, Heading.north] {
+        for _ in 0..4 { read = read.after(:drop, heading).after(:scanner, heading) }
+      }
+
+      truck = read.known_truck() else panic("every face has been on top")
+      "{parcel.contents} {facing.label.name} {facing.print_top.name} {truck.letter}"
+    })
+    .join(", ")
+}
+
+test "the 72 deals of the six shifts are the ones that they've always had" {
+  all = shifts.flat_map(shift => List.filled_by(deal_count, seed => dealt_as_text(shift, seed)))
+  expect crc.crc32(0, all.join("\n")) == 250242289
 }
