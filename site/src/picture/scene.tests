@@ -43,12 +43,12 @@ fn boxes_drawn(depot: Depot) -> List<Point> {
     + placed_load(depot, :a).map(it => tail + it.0)
 }
 
-// The truck is late, so the boxes reach it nose to tail. No shift has more than sixteen.
+// The truck is late, so the boxes reach it nose to tail. No depot has more than 24.
 test "no box is drawn through another, in a bay or on a truck, however full it gets" {
-  lost_every = each(2, 3, 17)
-  labels = List.filled_by(16, i => if (i + 1) % lost_every == 0 { Side.down } else { Side.up })
+  lost_every = each(2, 3, 17, 25)
+  labels = List.filled_by(24, i => if (i + 1) % lost_every == 0 { Side.down } else { Side.up })
   var depot = Depot(small_shift("IS>>>A", labels, arrives: 8), 0)
-  for _ in 0..30 * ticks_per_second {
+  for _ in 0..40 * ticks_per_second {
     depot.advance()
     drawn = boxes_drawn(depot)
     for index, place in drawn {

@@ -9,33 +9,40 @@ import ./shifts { Shift }
 pub const deal_count = 12
 
 // A box is only addressed to a truck that stays this long after the box is due in.
-const seconds_allowed = 70
-
-// The first boxes come in their listed order, so that a shift opens by teaching its idea.
-const opening_boxes = 2
+pub const seconds_allowed = 70
 
 const sturdy_goods: List<Text> = [
   "400 rubber ducks", "an anvil", "one left boot", "a wheel of cheese", "bagpipes",
   "a smaller box", "a bowling ball", "spare eyebrows", "a gorilla suit", "nine yo-yos",
   "a fruitcake", "travel sickness pills", "an inflatable moat", "a spirit level", "a boomerang",
-  "loose marbles",
+  "loose marbles", "a garden gnome", "a tuba", "half a canoe", "a unicycle", "odd socks",
+  "a sack of doorknobs", "a very long scarf", "more bubble wrap",
 ]
 
 const fragile_goods: List<Text> = [
   "a wedding cake", "a ship in a bottle", "Grandma's teapot", "a house of cards", "two dozen eggs",
-  "a chandelier", "a finished jigsaw",
+  "a chandelier", "a finished jigsaw", "a soufflé", "a crystal ball", "an ant farm",
+  "a snow globe", "a lava lamp", "a sandcastle", "a glass slipper", "an ice swan", "a cuckoo clock",
+  "a dinosaur egg", "a mirror ball", "a trifle", "a stack of plates", "a model volcano",
+  "a priceless vase", "a matchstick castle", "an uneasy truce",
 ]
+
+// Only this many of the goods are drawn on, unless a shift needs more. Drawing on the rest would
+// change the deals of the six shifts.
+const usual_sturdy_goods = 16
+const usual_fragile_goods = 7
 
 pub fn deal(shift: Shift, seed: Int) -> List<Parcel> {
   claim result.size == shift.labels.size
   claim every place, parcel in result { is_fresh(parcel, place + 1) }
 
   var rng = random.stream(seed, shift.number)
-  later = shift.labels[opening_boxes..]
-  labels = shift.labels[..opening_boxes] + rng.sample(later, later.size)
+  later = shift.labels[shift.opening_boxes..]
+  labels = shift.labels[..shift.opening_boxes] + rng.sample(later, later.size)
   fragile_places = rng.sample(List.filled_by(labels.size, place => place), shift.fragile_count)
-  fragile = rng.sample(fragile_goods, shift.fragile_count)
-  sturdy = rng.sample(sturdy_goods, labels.size)
+  fragile =
+    rng.sample(fragile_goods[..max(usual_fragile_goods, shift.fragile_count)], shift.fragile_count)
+  sturdy = rng.sample(sturdy_goods[..max(usual_sturdy_goods, labels.size)], labels.size)
 
   var parcels = List<Parcel>(), addressed = List<Truck>()
   for place, label in labels {
@@ -65,7 +72,7 @@ pub spec fn is_fresh(parcel: Parcel, number: Int) -> Bool {
 }
 
 // A label that's underneath takes two tumbles to bring up, and any other takes one at most.
-fn tolerance_for(label: Side) -> Int {
+pub fn tolerance_for(label: Side) -> Int {
   if label == :down { 2 } else { 1 }
 }
 

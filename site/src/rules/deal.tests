@@ -31,6 +31,15 @@ test "a dealt fragile box survives one tumble, or two with its label underneath"
   }
 }
 
+test "up to 24 boxes each hold something different, however many are fragile" {
+  count = each(2, 17, 24)
+  for fragile_count in 0..=count {
+    parcels = deal(small_shift("ISA", List.filled(count, Side.up), fragile_count: fragile_count), 0)
+    expect Set.of(parcels.map(it => it.contents)).size == count
+    expect parcels.count(it => it.tolerance is not none) == fragile_count
+  }
+}
+
 fn dealt_as_text(shift: Shift, seed: Int) -> Text {
   deal(shift, seed)
     .map(parcel => {

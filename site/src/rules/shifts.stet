@@ -15,6 +15,8 @@ pub data Shift {
   visits: List<Visit>,
   // Which way each box's label faces as it slides in.
   labels: List<Side>,
+  // This many come in their listed order, so that a shift opens by teaching its idea.
+  opening_boxes: Int = 2,
   fragile_count: Int = 0,
   seconds_between_boxes: Int,
 }
