@@ -1,5 +1,8 @@
+import json
+
 import ./autopilot
 import ./depot { Depot }
+import ./floor { Floor }
 import ./grid { Cell }
 import ./orientation { Side, orientations }
 import ./parcel { Parcel, Truck }
@@ -44,4 +47,10 @@ pub fn played_perfectly(shift: Shift, seed: Int) -> Depot {
   }
 
   depot
+}
+
+// Reads a floor from its marks, with a line for each row.
+pub fn floor_from(drawing: Str) -> Floor {
+  marks = drawing.lines().map(it => it.pad_end(16)).join("").pad_end(160)
+  json.try_decode<Floor>(json.fill(`{"marks": ?}`, marks)) else panic("it couldn't be built")
 }
