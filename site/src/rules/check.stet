@@ -1,8 +1,12 @@
 // Finds what keeps a depot from being played. README.md numbers these rules.
+import ./deal { seconds_allowed }
+import ./design { Setup, fewest_boxes, most_boxes }
 import ./floor { Floor }
 import ./grid { Cell }
-import ./parcel { Device }
-import ./plan { Tile }
+import ./orientation { Side }
+import ./parcel { Device, Truck }
+import ./plan { Plan, Tile }
+import ./reach { bays_in_reach }
 import ./survey { Survey, survey_of }
 
 pub type Problem =
@@ -19,6 +23,11 @@ pub type Problem =
   | drop_from_the_side
   | too_few_exits(diverter: Int)
   | short_loop(length: Int)
+  | box_count(Int)
+  | too_many_fragile
+  | leaves_too_soon(Truck)
+  | no_truck_stays(until: Int)
+  | no_way(label: Side, truck: Truck, is_fragile: Bool)
 
 // `cells` are the tiles to mark.
 pub data Fault { key problem: Problem, cells: List<Cell> = [] }
@@ -26,7 +35,49 @@ pub data Fault { key problem: Problem, cells: List<Cell> = [] }
 // Six boxes can be on the belts at once, and they can't fill a loop of this many tiles.
 const shortest_loop = 8
 
-pub fn floor_faults(floor: Floor) -> List<Fault> {
+// Routes are only looked for once the belts are sound.
+pub fn faults_in(setup: Setup) -> List<Fault> {
+  on_floor = floor_faults(setup.floor)
+  in_numbers = number_problems(setup).map(problem => Fault { problem })
+  if on_floor.is_empty() { in_numbers + route_faults(setup) } else { on_floor + in_numbers }
+}
+
+fn number_problems(setup: Setup) -> List<Problem> {
+  var problems = List<Problem>()
+  (count, visits) = (setup.labels().size, setup.visits())
+  if count < fewest_boxes or count > most_boxes { problems.push(:box_count(count)) }
+  if setup.fragile_count > count { problems.push(:too_many_fragile) }
+  for visit in visits {
+    if visit.leaves <= visit.arrives { problems.push(:leaves_too_soon(visit.truck)) }
+  }
+
+  // With no trucks, the fault is that there's no bay.
+  needed = (count - 1) * setup.seconds_between_boxes + seconds_allowed
+  if not visits.is_empty() and visits.all(it => it.leaves < needed) {
+    problems.push(:no_truck_stays(needed))
+  }
+
+  problems
+}
+
+fn route_faults(setup: Setup) -> List<Fault> {
+  plan = Plan(setup.floor.sketch())
+  var faults = List<Fault>()
+  for label in Side.all {
+    if setup.label_counts[Int(label)] == 0 { continue }
+    sturdy = bays_in_reach(plan, label, false)
+    whole = if setup.fragile_count > 0 { bays_in_reach(plan, label, true) } else { copy sturdy }
+    for cell, piece in setup.floor.pieces() {
+      :bay(truck) = piece else continue
+      if whole.has(truck) { continue }
+      faults.push(Fault { problem: :no_way(label, truck, sturdy.has(truck)), cells: [cell] })
+    }
+  }
+
+  faults
+}
+
+fn floor_faults(floor: Floor) -> List<Fault> {
   survey = survey_of(floor)
   var faults = intake_faults(survey.tiles) + bay_faults(survey.tiles)
   for cell, tile in survey.tiles {

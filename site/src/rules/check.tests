@@ -1,6 +1,6 @@
+import ./design { Stay, design_of }
 import ./floor { floor_of }
-import ./helpers { floor_from }
-import ./plan { Plan }
+import ./helpers { floor_from, small_setup }
 import ./shifts { shifts }
 
 // Each fault, with the columns and rows that it marks.
@@ -61,4 +61,55 @@ test "a diverter needs two ways out, and leads to every neighbor" {
   expect found_in("I1>SA\n >^") == []
   expect found_in("I12>>SA\n v>^^\n >>>^") == []
   expect found_in(" S\nI1>SA\n >^") == [(:dead_end(:scanner), [(1, 0)])]
+}
+
+fn problems_in(setup: Setup) -> List<Problem> { faults_in(setup).map(it => it.problem) }
+
+expect shifts.all(shift => problems_in(design_of(shift).setup).is_empty())
+
+test "First day can't turn a label on the left, and takes three tumbles for one at the front" {
+  var setup = design_of(shifts[0]).setup
+  setup.label_counts[Int(Side.north)] = 1
+  expect faults_in(setup)
+    == [Fault { problem: :no_way(:north, :a, false), cells: [Cell { column: 13, row: 4 }] }]
+  setup.label_counts[Int(Side.north)] = 0
+  setup.label_counts[Int(Side.east)] = 1
+  expect problems_in(setup) == []
+  setup.fragile_count = 1
+  expect problems_in(setup) == [Problem.no_way(:east, :a, true)]
+}
+
+test "a box has to be scanned on the way to each bay, and to stay whole after its scan" {
+  expect problems_in(small_setup("I1S>A\n v\n >>>B")) == [Problem.no_way(:up, :b, false)]
+  setup = small_setup("IS1eDeDA\n  v\n  >eD>>B")
+  expect problems_in(setup) == []
+  expect problems_in(Setup { ..setup, fragile_count: 1 }) == [Problem.no_way(:up, :a, true)]
+}
+
+test "Peak season's last box is due at 90 seconds, so a truck has to stay until 160" {
+  var setup = design_of(shifts[5]).setup
+  setup.stays[1].leaves = 159
+  expect problems_in(setup) == [Problem.no_truck_stays(160)]
+  setup.stays[1].leaves = 160
+  expect problems_in(setup) == []
+}
+
+test "a truck that has no bay counts for nothing" {
+  var setup = small_setup("ISB")
+  setup.stays = [Stay { leaves: 600 }, Stay { leaves: 74 }, Stay { arrives: 9, leaves: 9 }]
+  expect problems_in(setup) == [Problem.no_truck_stays(75)]
+}
+
+test "there are 2 to 24 boxes, no more of them fragile, and a truck leaves after it arrives" {
+  var setup = small_setup("ISA")
+  setup.stays[0] = Stay { arrives: 599, leaves: 600 }
+  for (up, fragile_count) in [(2, 2), (24, 24)] {
+    expect problems_in(Setup { ..setup, label_counts: [up, 0, 0, 0, 0, 0], fragile_count }) == []
+  }
+
+  expect problems_in(Setup { ..setup, label_counts: [1, 0, 0, 0, 0, 0] }) == [Problem.box_count(1)]
+  expect problems_in(Setup { ..setup, label_counts: [24, 1, 0, 0, 0, 0] })[0] == :box_count(25)
+  expect problems_in(Setup { ..setup, fragile_count: 3 }) == [Problem.too_many_fragile]
+  setup.stays[0].arrives = 600
+  expect problems_in(setup) == [Problem.leaves_too_soon(:a)]
 }

@@ -2,6 +2,7 @@ import json
 
 import ./autopilot
 import ./depot { Depot }
+import ./design { Setup, Stay }
 import ./floor { Floor }
 import ./grid { Cell }
 import ./orientation { Side, orientations }
@@ -53,4 +54,15 @@ pub fn played_perfectly(shift: Shift, seed: Int) -> Depot {
 pub fn floor_from(drawing: Str) -> Floor {
   marks = drawing.lines().map(it => it.pad_end(16)).join("").pad_end(160)
   json.try_decode<Floor>(json.fill(`{"marks": ?}`, marks)) else panic("it couldn't be built")
+}
+
+// Two boxes with their labels on top, five seconds apart, and trucks that stay for 100 seconds.
+pub fn small_setup(drawing: Str) -> Setup {
+  Setup {
+    floor: floor_from(drawing),
+    label_counts: [2, 0, 0, 0, 0, 0],
+    fragile_count: 0,
+    seconds_between_boxes: 5,
+    stays: List.filled(3, Stay { leaves: 100 }),
+  }
 }
