@@ -22,7 +22,7 @@ import ./trucks { draw_trucks }
 pub fn draw_scene(painter: Painter, depot: Depot, arrows: Arrows, forecast: Forecast?) {
   painter.clear()
   draw_building(painter, depot.plan)
-  draw_cat(painter, depot.shift.cat_bed, in_seconds(depot.tick))
+  if depot.shift.cat_bed is some(bed) { draw_cat(painter, bed, in_seconds(depot.tick)) }
   draw_belts(painter, depot.plan, depot.ended_at else depot.tick)
   if forecast is some(ahead) { draw_forecast(painter, ahead) }
   draw_fixtures(painter, depot)

@@ -1,8 +1,9 @@
 import json
 
 import ./autopilot
+import ./built { shift_of }
 import ./depot { Depot }
-import ./design { Setup, Stay }
+import ./design { Design, Setup, Stay }
 import ./floor { Floor }
 import ./grid { Cell }
 import ./orientation { Side, orientations }
@@ -65,4 +66,8 @@ pub fn small_setup(drawing: Str) -> Setup {
     seconds_between_boxes: 5,
     stays: List.filled(3, Stay { leaves: 100 }),
   }
+}
+
+pub fn shift_for(setup: Setup) -> Shift {
+  shift_of(Design { name: "Test", setup }) else panic("it fails the check")
 }

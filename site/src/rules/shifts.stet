@@ -11,7 +11,7 @@ pub data Shift {
   name: Text,
   briefing: Text,
   sketch: Text,
-  cat_bed: Cell,
+  cat_bed: Cell?,
   visits: List<Visit>,
   // Which way each box's label faces as it slides in.
   labels: List<Side>,
