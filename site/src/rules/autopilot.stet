@@ -1,7 +1,8 @@
 // Plays a shift by itself. It runs the demonstration, and shows that every deal can be won.
 import ./depot { Depot }
-import ./grid { Heading }
+import ./grid { Heading, Spot }
 import ./plan { Plan }
+import ./reach { Standing, standing_of }
 import ./traffic { Rider, device_reached }
 
 // Sets each diverter that a box is about to reach. Call it before each tick.
@@ -19,14 +20,15 @@ pub fn steer(edit depot: Depot) {
 // The exit that begins the shortest way to a scan, or from a scan to the truck, in one piece.
 pub fn best_exit(plan: Plan, start: Rider) -> Heading? {
   var frontier = choices(plan, start).map(rider => (rider.heading, rider))
-  var seen = Set<Rider>()
-  for _ in 0..longest_route {
+  var seen = Set<(Spot, Standing)>()
+  while not frontier.is_empty() {
     var further = List<(Heading, Rider)>()
     for (first_exit, rider) in frontier {
       next = rider.at_next_tile(plan)
       if is_progress(plan, start, next) { return first_exit }
-      if next.is_parked(plan) or seen.has(next) { continue }
-      seen.add(next)
+      state = (next.at, standing_of(next.parcel))
+      if next.is_parked(plan) or seen.has(state) { continue }
+      seen.add(state)
       for choice in choices(plan, next) { further.push((first_exit, choice)) }
     }
 
@@ -35,9 +37,6 @@ pub fn best_exit(plan: Plan, start: Rider) -> Heading? {
 
   none
 }
-
-// The search gives up after this many tiles, which is about four laps of the largest depot.
-const longest_route = 150
 
 fn choices(plan: Plan, rider: Rider) -> List<Rider> {
   tile = plan.tiles.get(rider.at.cell()) else panic("a box is off the belts")

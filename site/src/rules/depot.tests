@@ -2,7 +2,8 @@ import random
 
 import ./shifts { shifts }
 import ./grid { Heading, Spot, tile_steps }
-import ./helpers { run_for, small_shift }
+import ./grown { grown }
+import ./helpers { run_for, shift_for, small_setup, small_shift }
 import ./orientation { Side }
 
 test "a box is rolled, read and loaded, and its journey records each" {
@@ -194,4 +195,28 @@ test "a little loop keeps turning when it's given every box" {
   }
 
   expect depot.traffic.riders.size == 6
+}
+
+test "boxes can't all be waiting for each other in a built depot either" {
+  set_time_limit(5m)
+  expect not can_lock(Plan(grown(each(0..6)).floor.sketch()), most_on_belts)
+}
+
+// A loop of eight tiles is a square, an oblong or an L, and a corner needs the fewest boxes to jam.
+test "six boxes can't lock the shortest loop that's allowed, whatever its shape" {
+  drawing = each(" v<<\n v ^\nI>S1>A", " v<<<\nI>S>1A", " v<\n v^<\nI>S1>A")
+  expect not can_lock(Plan(shift_for(small_setup(drawing)).sketch), most_on_belts)
+}
+
+test "however a built depot's diverters are flipped, no box is derailed and the belts never lock" {
+  set_time_limit(5m)
+  seed = each(0..24)
+  var depot = Depot(shift_for(grown(seed)), seed % 12), rng = random.new(seed)
+  while depot.ended_at is none {
+    if rng.below(20 + 20 * seed) == 0 { _ = depot.flip(rng.between(1, 9)) }
+    depot.advance()
+    expect_order(depot)
+  }
+
+  for journey in depot.journeys { expect_full_record(journey, depot.tick) }
 }
