@@ -77,3 +77,8 @@ pub fn Setup.visits(self) -> List<Visit> {
     Visit { truck, arrives: stay.arrives, leaves: stay.leaves }
   })
 }
+
+// Whether two depots are the same, apart from the times of trucks that have no bay.
+pub fn Setup.plays_like(self, other: Setup) -> Bool {
+  Setup { ..self, stays: other.stays } == other and @visits() == other.visits()
+}

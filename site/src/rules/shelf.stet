@@ -1,0 +1,84 @@
+// The player's own depots, and the best result in each.
+import json { Json }
+
+import ./design { Design, Setup }
+
+// A result, with the depot as it was when that was earned.
+pub data Earned { setup: Setup, stars: Int, points: Int }
+pub Earned is Json
+
+pub data Kept { design: Design, earned: Earned? = none }
+pub Kept is Json
+
+// A best is kept while its depot is changed, in case the change is taken back, but isn't shown.
+pub fn Kept.best(self) -> Earned? {
+  earned = try @earned
+  if earned.setup.plays_like(@design.setup) { earned } else { none }
+}
+
+pub type Shelf { pub readonly depots: Map<Int, Kept>, next_id: Int }
+  // An id is never used twice, so a new depot can't take the place of another.
+  claim every id, _ in @depots { id < @next_id }
+
+pub Shelf is Json
+
+pub fn Shelf.new() -> Shelf { Shelf { depots: Map(), next_id: 1 } }
+
+spec fn Shelf.differs_only_at(self, before: Shelf, id: Int) -> Bool {
+  every other: Int {
+    other == id or @depots.get(other) == before.depots.get(other)
+  }
+}
+
+// Returns the new depot's id.
+pub fn Shelf.add(edit self, design: Design) -> Int {
+  claim not (old @depots).has(result) and @differs_only_at(old self, result)
+  claim @depots.get(result) == Kept { design, earned: none }
+
+  id = @next_id
+  @next_id += 1
+  @depots[id] = Kept { design }
+  id
+}
+
+// If another tab has deleted the depot, this brings it back, so that the work isn't lost.
+pub fn Shelf.revise(edit self, id: Int, design: Design) {
+  claim @differs_only_at(old self, id)
+  claim @depots.get(id) == Kept { design, earned: (old @depots).get(id)?.earned }
+
+  @next_id = max(@next_id, id + 1)
+  @depots[id] = Kept { design, earned: @depots.get(id)?.earned }
+}
+
+pub fn Shelf.remove(edit self, id: Int) {
+  claim not @depots.has(id) and @differs_only_at(old self, id)
+
+  @depots.retain((other, _) => other != id)
+}
+
+pub fn Shelf.enter(edit self, id: Int, latest: Earned) {
+  spec before = old self
+  claim @differs_only_at(before, id) and @depots.get(id)?.design == before.depots.get(id)?.design
+
+  // On the same depot it keeps the most stars and points, and on a changed one it starts over.
+  claim if before.depots.get(id) is some(was) {
+    @depots.get(id)?.earned == match was.earned {
+      some(best) if best.setup.plays_like(latest.setup) => Earned {
+        setup: latest.setup,
+        stars: max(best.stars, latest.stars),
+        points: max(best.points, latest.points),
+      }
+      else => latest
+    }
+  }
+
+  if edit @depots.get(id) is some(kept) {
+    var best = copy latest
+    if kept.earned is some(was) and was.setup.plays_like(latest.setup) {
+      best.stars = max(best.stars, was.stars)
+      best.points = max(best.points, was.points)
+    }
+
+    kept.earned = best
+  }
+}
