@@ -47,7 +47,7 @@ pub fn Shelf.revise(edit self, id: Int, design: Design) {
   claim @depots.get(id) == Kept { design, earned: (old @depots).get(id)?.earned }
 
   @next_id = max(@next_id, id + 1)
-  @depots[id] = Kept { design, earned: @depots.get(id)?.earned }
+  @depots.get_or_insert(id, Kept { design }).design = design
 }
 
 pub fn Shelf.remove(edit self, id: Int) {
