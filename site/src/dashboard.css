@@ -2,7 +2,10 @@ header, footer { display: flex; align-items: center; gap: 0.5rem 2.5rem; padding
 header { grid-area: top }
 footer { grid-area: bottom }
 
-h1 { display: grid; font-size: 1.25rem; line-height: 1.2; white-space: nowrap }
+h1 { display: grid; min-width: 0; font-size: 1.25rem; line-height: 1.2; white-space: nowrap }
+
+/* A depot's name can be of any length, so it gets just the room that's left. */
+h1 span { overflow: hidden; text-overflow: ellipsis }
 small { color: var(--quiet); font-size: 0.75rem; font-weight: 400; letter-spacing: 0 }
 
 .controls { display: flex; align-items: center; gap: 0.5rem; margin-left: auto }
@@ -75,6 +78,7 @@ small { color: var(--quiet); font-size: 0.75rem; font-weight: 400; letter-spacin
 
 @media (max-width: 42rem) {
   header, footer { flex-wrap: wrap; justify-content: space-between }
+  h1 { flex: 1 1 0 }
   .controls, .departures { width: 100% }
   .pause { margin-left: auto }
 

@@ -13,7 +13,7 @@ pub view TopBar() {
   live score = score_of(game.depot)
 
   <header>
-    <h1><small>"Shift {game.depot.shift.number}"</small>{game.depot.shift.name}</h1>
+    <h1><small>{words.kind_of(game.choice)}</small><span>{game.depot.shift.name}</span></h1>
     <dl class="figures">
       <div><dt>"Loaded"</dt><dd>"{@score.loaded} of {@score.total}"</dd></div>
       <div><dt>"Lost"</dt><dd class.bad={@score.lost > 0}>{@score.lost}</dd></div>
@@ -49,8 +49,8 @@ pub view TopBar() {
   if game.is_paused {
     <div class="paused">
       <p role="status"><b>"Paused."</b>" Diverters still flip."</p>
-      <button class="small" on.click={game.start(game.depot.shift)}>"Restart"</button>
-      <button class="small" on.click={game.show_menu(game.depot.shift)}>"Quit"</button>
+      <button class="small" on.click={game.start(game.choice)}>"Restart"</button>
+      <button class="small" on.click={game.show_menu(game.choice)}>"Quit"</button>
     </div>
   }
 }

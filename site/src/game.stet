@@ -3,6 +3,7 @@ import storage
 
 import ./rules/absurdity { most_absurd }
 import ./rules/autopilot
+import ./rules/choice { Choice }
 import ./rules/deal { deal_count }
 import ./rules/depot { Depot }
 import ./rules/forecast { forecast }
@@ -10,7 +11,7 @@ import ./rules/journey { Journey }
 import ./rules/records { Best, Records }
 import ./rules/replay { Replay, replay_of }
 import ./rules/score { score_of }
-import ./rules/shifts { Shift, shifts }
+import ./rules/shifts { shifts }
 import ./rules/timetable { ticks_per_second }
 import ./sounds
 
@@ -26,6 +27,7 @@ pub table Speed | label: Str | factor: F64 {
 const farewell_ticks = 3 * ticks_per_second
 
 pub var phase = Phase.menu
+pub var choice = Choice.shift(shifts[0])
 
 // The depot that's on the canvas. The autopilot runs it beside the menu, and a replay runs it
 // beside the report.
@@ -54,11 +56,13 @@ pub live outlook = @watched.map(rider => forecast(@depot, rider))
 // The part of a tick that was left over from the last frame.
 var spare_ticks = 0.0
 
-pub fn show_menu(shift: Shift) { open(:menu, shift) }
+pub fn show_menu(chosen: Choice) { open(:menu, chosen) }
 
-pub fn start(shift: Shift) { open(:playing, shift) }
+pub fn start(chosen: Choice) { open(:playing, chosen) }
 
-fn open(next: Phase, shift: Shift) {
+fn open(next: Phase, chosen: Choice) {
+  shift = chosen.playable() else panic("only a depot that passes the check is chosen")
+  @choice = chosen
   @depot = Depot(shift, Random.below(deal_count))
   @phase = next
   @is_paused = false
@@ -69,8 +73,13 @@ fn open(next: Phase, shift: Shift) {
 
 fn save_result() {
   score = score_of(@depot)
-  best = Best { shift: @depot.shift.number, stars: score.stars, points: score.points }
-  @saved.change(it => it.enter(best))
+  match @choice {
+    :shift(shift) => {
+      best = Best { shift: shift.number, stars: score.stars, points: score.points }
+      @saved.change(it => it.enter(best))
+    }
+    :linked(_) => {}
+  }
 }
 
 fn show_report() {
@@ -153,9 +162,11 @@ fn pace() -> F64 {
 fn have_trucks_left() -> Bool { @depot.ended_at == @depot.tick - farewell_ticks }
 
 fn tick_demonstration() {
+  claim never uses Storage.set
+
   autopilot.steer(edit @depot)
   @depot.advance()
-  if have_trucks_left() { show_menu(@depot.shift) }
+  if have_trucks_left() { show_menu(@choice) }
 }
 
 fn tick_shift() {

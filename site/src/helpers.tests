@@ -3,6 +3,8 @@ import vectors { vec2 }
 
 import ./picture/building { landmarks }
 import ./picture/camera { Camera, fitting }
+import ./rules/design { Design, Setup }
+import ./rules/link { code_of }
 import ./rules/plan { Plan }
 import ./rules/shifts { Shift }
 
@@ -14,10 +16,14 @@ pub const screens = [
 ]
 
 // Four frames a second is the fewest at which the game keeps up with the clock.
-pub fn open_game(has_touch_screen: Bool = false) -> BrowserTab {
-  tab = open_blank_tab()
+pub fn open_game(
+  has_touch_screen: Bool = false,
+  address: Str = "/",
+  browser: Str = "tab",
+) -> BrowserTab {
+  tab = open_blank_tab(browser: browser)
   if has_touch_screen { tab.add_touch_screen() }
-  tab.visit("/")
+  tab.visit(address)
   tab.set_frame_rate(4)
   tab
 }
@@ -25,6 +31,15 @@ pub fn open_game(has_touch_screen: Bool = false) -> BrowserTab {
 pub fn start_shift(name: Str, has_touch_screen: Bool = false) -> BrowserTab {
   tab = open_game(has_touch_screen: has_touch_screen)
   tab.click(name)
+  tab.click("Start shift")
+  wait(500ms)
+  tab
+}
+
+pub fn link_to(setup: Setup, name: Str = "Gift") -> Text { "/#{code_of(Design { name, setup })}" }
+
+pub fn start_linked(setup: Setup, name: Str = "Gift", has_touch_screen: Bool = false) -> BrowserTab {
+  tab = open_game(has_touch_screen: has_touch_screen, address: link_to(setup, name: name))
   tab.click("Start shift")
   wait(500ms)
   tab

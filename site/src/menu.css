@@ -22,9 +22,11 @@ h1 {
 h1 span { display: flex; color: #e23a4a }
 hgroup p { color: var(--quiet) }
 
-.shifts { display: grid; gap: 0.3rem }
+.shifts, .linked { display: grid; gap: 0.3rem }
+h2 { color: var(--quiet); font-size: 0.85rem }
+.linked p { font-size: 0.85rem }
 
-.shifts button {
+.choice {
   display: flex;
   align-items: center;
   gap: 0.7rem;
@@ -34,10 +36,10 @@ hgroup p { color: var(--quiet) }
   background: var(--raised);
 }
 
-.shifts button:hover { border-color: #ffffff30 }
-.shifts button[aria-pressed="true"] { border-color: var(--yellow) }
-.shifts b { color: var(--yellow) }
-.shifts span { flex: 1; font-weight: 600; text-align: start }
+.choice:hover { border-color: #ffffff30 }
+.choice[aria-pressed="true"] { border-color: var(--yellow) }
+.choice b { color: var(--yellow) }
+.choice span { flex: 1; font-weight: 600; text-align: start; white-space: pre-wrap; overflow-wrap: anywhere }
 
 /* A fixed height keeps the start button still as the briefings change. */
 .briefing { min-height: 4lh }

@@ -3,8 +3,12 @@ import icons { Icon }
 
 import ./game
 import ./help
+import ./rules/choice { Choice }
+import ./rules/design { Design }
 import ./rules/shifts { shifts }
+import ./sharing
 import ./stars { Stars }
+import ./words
 
 pub view Menu() {
   <section class="side-panel" aria-label="Menu">
@@ -16,31 +20,52 @@ pub view Menu() {
         "The scanners only look down. Tumble and turn each box until its label is on top, then get it to its truck in time."
       </p>
     </hgroup>
+    if sharing.complaint is some(complaint) { <p class="alert danger" role="alert">{complaint}</p> }
+    if sharing.linked is some(design) { <LinkedDepot design={design}/> }
     <div class="shifts" role="group" aria-label="Shifts">
       for shift in shifts {
-        <button
-          class="plain"
-          aria-label={shift.name}
-          aria-pressed={shift.number == game.depot.shift.number}
-          on.click={game.show_menu(shift)}
-        >
+        <Row choice={:shift(shift)} name={shift.name}>
           <b>{shift.number}</b>
           <span>{shift.name}</span>
           best = game.records.best_in(shift.number)
           <small>{best?.points.with_commas() else ""}</small>
           <Stars count={best?.stars else 0}/>
-        </button>
+        </Row>
       }
     </div>
-    <p class="briefing">{game.depot.shift.briefing}</p>
+    <p class="briefing">{briefing()}</p>
     <div class="actions">
-      <button class="primary" autofocus on.click={game.start(game.depot.shift)}>
-        "Start shift"
-      </button>
+      <button class="primary" autofocus on.click={game.start(game.choice)}>"Start shift"</button>
       <button on.click={help.open()}>"How to play"</button>
     </div>
     <p class="muted">
       "Click a yellow diverter to flip it, or press its number. A white arrow sticks out of the side that a box's label is on."
     </p>
   </section>
+}
+
+view Row(choice: Choice, name: Str, children: view()) {
+  <button
+    class="plain choice"
+    aria-label={name}
+    aria-pressed={choice == game.choice}
+    on.click={game.show_menu(choice)}
+  >
+    children()
+  </button>
+}
+
+view LinkedDepot(design: Design) {
+  <div class="linked" role="group" aria-label="Shared with you">
+    <h2>"Shared with you"</h2>
+    <Row choice={:linked(design)} name={design.title()}><span>{design.title()}</span></Row>
+    <p>{words.about_setup(design.setup)}</p>
+  </div>
+}
+
+fn briefing() -> Text {
+  match game.choice {
+    :shift(shift) => shift.briefing
+    :linked(_) => "Someone built this depot. Play it as often as you like, and nothing is saved."
+  }
 }

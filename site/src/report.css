@@ -1,5 +1,5 @@
 .report { --panel-width: 30rem }
-hgroup p { color: var(--quiet) }
+hgroup p { color: var(--quiet); overflow-wrap: anywhere }
 h1 { display: flex; align-items: center; justify-content: space-between; font-size: 1.6rem }
 .manifest { flex: none }
 .manifest :global(tr) { --row-background: var(--panel) }

@@ -12,7 +12,6 @@ import ./stars { Stars }
 
 pub view Report(finished: Depot) {
   live score = score_of(finished)
-  live next = shifts.get(finished.shift.number)
 
   <section class="side-panel report" aria-label="Shift report">
     <hgroup>
@@ -25,11 +24,14 @@ pub view Report(finished: Depot) {
       <div><dt>"Points"</dt><dd>{@score.points.with_commas()}</dd></div>
     </dl>
     <div class="actions">
-      if @next is some(next) {
-        <button class="primary" on.click={game.show_menu(next)}>"Next shift"</button>
+      match game.choice {
+        :shift(shift) => if shifts.get(shift.number) is some(next) {
+          <button class="primary" on.click={game.show_menu(:shift(next))}>"Next shift"</button>
+        }
+        :linked(_) => {}
       }
-      <button on.click={game.start(finished.shift)}>"Try again"</button>
-      <button on.click={game.show_menu(finished.shift)}>"Menu"</button>
+      <button on.click={game.start(game.choice)}>"Try again"</button>
+      <button on.click={game.show_menu(game.choice)}>"Menu"</button>
     </div>
     <Manifest journeys={finished.journeys}/>
   </section>

@@ -1,6 +1,9 @@
 // Puts the game's facts into words.
+import ./rules/choice { Choice }
+import ./rules/design { Setup }
 import ./rules/forecast { Prospect }
-import ./rules/orientation { side_toward }
+import ./rules/grid { Heading }
+import ./rules/orientation { Side, side_toward }
 import ./rules/traffic { Rider }
 
 pub fn clock(seconds: Int) -> Text { "{seconds / 60}:{(seconds % 60).zero_pad(2)}" }
@@ -11,7 +14,7 @@ pub fn about_box(rider: Rider) -> Text {
   if rider.parcel.is_smashed() { return "Smashed." }
   need = match rider.parcel.known_truck() {
     some(truck) => "Needs truck {truck.letter}."
-    none => "Label {label_place(rider)}."
+    none => "Label {label_place(rider.parcel.orientation.label, rider.heading)}."
   }
 
   match rider.parcel.tumbles_to_spare() {
@@ -22,13 +25,13 @@ pub fn about_box(rider: Rider) -> Text {
 }
 
 // The sides are named as the box would name them, facing the way that it travels.
-fn label_place(rider: Rider) -> Literal {
-  match rider.parcel.orientation.label {
+fn label_place(label: Side, heading: Heading) -> Literal {
+  match label {
     :up => "on top"
     :down => "underneath"
-    side if side == side_toward(rider.heading) => "at the front"
-    side if side == side_toward(rider.heading.turned(:left)) => "on its left"
-    side if side == side_toward(rider.heading.turned(:right)) => "on its right"
+    side if side == side_toward(heading) => "at the front"
+    side if side == side_toward(heading.turned(:left)) => "on its left"
+    side if side == side_toward(heading.turned(:right)) => "on its right"
     else => "at the back"
   }
 }
@@ -44,4 +47,31 @@ pub fn about_prospect(rider: Rider, prospect: Prospect) -> Text {
     :wrong_bay(truck) => "On this route, it will be lost at bay {truck.letter}!"
     :circling => "It will go in circles until you flip a diverter."
   }
+}
+
+pub fn kind_of(choice: Choice) -> Text {
+  match choice {
+    :shift(shift) => "Shift {shift.number}"
+    :linked(_) => "Shared depot"
+  }
+}
+
+// Where a label is as its box slides in, heading east.
+pub table entering(label: Side) -> Str {
+  :up    => "on top"
+  :down  => "underneath"
+  :north => "on the left"
+  :east  => "at the front"
+  :south => "on the right"
+  :west  => "at the back"
+}
+
+pub fn about_setup(setup: Setup) -> Text {
+  labels = Side.all
+    .filter(side => setup.label_counts[Int(side)] > 0)
+    .map(side => "{setup.label_counts[Int(side)]} {entering(side)}")
+  trucks = setup.visits().map(it => "{it.truck.letter} {clock(it.arrives)} to {clock(it.leaves)}")
+  "{setup.labels().size} boxes, {setup.fragile_count} of them fragile, "
+    + "{setup.seconds_between_boxes} seconds apart. Labels: {labels.join(", ")}. "
+    + "Trucks: {trucks.join(", ")}."
 }

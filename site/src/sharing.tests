@@ -1,0 +1,49 @@
+import test_tabs { becomes_true, css, role, wait }
+
+import ./helpers { figures, link_to, open_game, resize, screens, start_linked }
+import ./rules/helpers as rules { small_setup }
+
+with test_tabs
+
+test "a link opens its depot, which plays to a report and saves nothing" {
+  set_time_limit(3m)
+  tab = open_game(address: link_to(small_setup("I>S>A")))
+  expect tab.attribute("Gift", "aria-pressed") == "true"
+  expect tab.texts(css(".linked p"))
+    == ["2 boxes, 0 of them fragile, 5 seconds apart. Labels: 2 on top. Trucks: A 0:00 to 1:40."]
+  tab.click("Start shift")
+  expect tab.texts(css("h1 > *")) == ["Shared depot", "Gift"]
+  expect becomes_true(10s, () => tab.is_visible("Try again"))
+  expect figures(tab) == ["2 of 2", "475", "675"] and not tab.is_visible("Next shift")
+  expect tab.stored_keys(:local).is_empty()
+}
+
+test "a link that's cut short, is nonsense or fails the check gets a message and the menu" {
+  set_time_limit(3m)
+  whole = link_to(small_setup("I>S>A"))
+  (address, message) = each(
+    (Text(whole[..whole.size - 10]), "cut short"),
+    (Text("/#%ff%"), "can't be read"),
+    (link_to(small_setup("I>S A")), "has a fault"),
+  )
+  tab = start_linked(small_setup("ISA"))
+  tab.visit(address)
+  wait(500ms)
+  expect tab.has_text(role(:alert), message) and tab.count(css(".linked")) == 0
+  expect tab.attribute("First day", "aria-pressed") == "true" and tab.is_visible("Start shift")
+}
+
+test "a very long name fits every screen, and takes no room from the depot" {
+  set_time_limit(3m)
+  (short, long) = (start_linked(small_setup("ISA"), name: "A"), open_game(browser: "other"))
+  long.visit(link_to(small_setup("ISA"), name: "W".repeat(300)))
+  resize(long, 320, 568)
+  expect not long.overflows_horizontally(css("html, .side-panel"))
+  long.click("Start shift")
+  for tab in [short, long] { tab.click("Pause") }
+  for (width, height) in screens {
+    for tab in [short, long] { resize(tab, width, height) }
+    expect long.bounding_box(css(".stage")) == short.bounding_box(css(".stage"))
+    expect not long.overflows_horizontally(css("html, header"))
+  }
+}
