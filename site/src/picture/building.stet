@@ -81,6 +81,7 @@ fn draw_north_wall(painter: Painter, corner: Point, length: F64) {
     }
   }
 
+  if length < 5.0 { return }
   painter.rectangle(length - 4.5, 0.25, 4.0, 0.8, yellow, radius: 0.08)
   painter.write("↑↑ THIS WAY UP", length - 2.5, 0.65, 0.42, ink)
 }

@@ -2,7 +2,7 @@
 import browser
 import math { pi }
 
-import ../rules/grid { Hand, Heading }
+import ../rules/grid { Cell, Hand, Heading }
 import ./belts { belt_width }
 import ./building { floor_level }
 import ./camera { Point, along, point, upward }
@@ -27,18 +27,23 @@ pub fn draw_intake_hood(painter: Painter, middle: Point) {
   painter.write("IN", hood_size.x / 2.0, hood_size.y / 2.0, 0.46, ink)
 }
 
+// The camera is to the southeast, so a ramp that runs this way lands its boxes behind itself.
+pub fn faces_away(heading: Heading) -> Bool { heading is :north | :west }
+
 // The ramp climbs across its own tile, and ends in a ledge at the edge of the drop's.
 pub fn draw_ramp(painter: Painter, middle: Point, heading: Heading) {
   forward = along(heading)
-  near_side = point(forward.y, forward.x, 0.0)
+  near_side = point(forward.y.abs(), forward.x.abs(), 0.0)
   foot = middle - forward * 0.5
   half = belt_width / 2.0 + 0.07
 
   painter.on_plane(foot + near_side * half, forward, upward(1.0))
   profile = [(0.0, floor_level), (0.0, 0.0), (1.0, ramp_height), (1.0, floor_level)]
   painter.shape(profile, drop_paint.facing(near_side))
-  painter.on_plane(foot + forward, near_side, upward(1.0))
-  painter.rectangle(-half, 0.0, half * 2.0, ramp_height, drop_paint.facing(forward))
+  if not faces_away(heading) {
+    painter.on_plane(foot + forward, near_side, upward(1.0))
+    painter.rectangle(-half, 0.0, half * 2.0, ramp_height, drop_paint.facing(forward))
+  }
 
   painter.on_plane(foot, forward + upward(ramp_height), near_side)
   painter.rectangle(0.0, -half, 1.0, half * 2.0, drop_paint.css())
@@ -74,13 +79,18 @@ pub fn draw_post(painter: Painter, foot: Point) {
 
 const scanner_height = 1.45
 
-pub fn draw_scanner_pole(painter: Painter, middle: Point) {
-  height = scanner_height - floor_level
-  painter.block(middle + point(-0.07, -0.66, floor_level), point(0.14, 0.14, height), housing)
+// The pole stands on the far side of the belt, which is its north or its west.
+fn beside_belt(heading: Heading, at: Point) -> Point {
+  if heading.dx == 0 { point(at.y, at.x, at.z) } else { at }
+}
+
+pub fn draw_scanner_pole(painter: Painter, middle: Point, heading: Heading) {
+  foot = middle + beside_belt(heading, point(-0.07, -0.66, floor_level))
+  painter.block(foot, point(0.14, 0.14, scanner_height - floor_level), housing)
 }
 
 // The head hangs over the belt, and shines a cone of this color straight down.
-pub fn draw_scanner_head(painter: Painter, middle: Point, light: Str) {
+pub fn draw_scanner_head(painter: Painter, middle: Point, heading: Heading, light: Str) {
   lens = painter.camera.stretch(upward(scanner_height)).y / painter.camera.scale
   painter.pen.global_alpha = 0.3
   painter.on_sign(middle)
@@ -88,7 +98,8 @@ pub fn draw_scanner_head(painter: Painter, middle: Point, light: Str) {
   painter.pen.global_alpha = 1
 
   top = middle + upward(scanner_height)
-  painter.block(top + point(-0.07, -0.66, 0.0), point(0.14, 0.5, 0.14), housing)
+  elbow = top + beside_belt(heading, point(-0.07, -0.66, 0.0))
+  painter.block(elbow, beside_belt(heading, point(0.14, 0.5, 0.14)), housing)
   (corner, size) = (top + point(-0.3, -0.22, -0.08), point(0.6, 0.44, 0.3))
   painter.block(corner, size, housing)
   painter.rectangle(0.1, 0.1, 0.4, 0.24, light, radius: 0.1)
@@ -107,6 +118,11 @@ pub fn draw_name(painter: Painter, name: Str, middle: Point, heading: Heading) {
   reading: Heading = if heading.dx == 0 { :north } else { :east }
   painter.on_level(place_of_name(middle, heading), forward: along(reading))
   painter.write(name, 0.0, 0.0, 0.32, "#6b5f4c")
+}
+
+// The tile that a device's name is painted on.
+pub fn cell_of_name(cell: Cell, heading: Heading) -> Cell {
+  cell.next(if heading.dx == 0 { :west } else { :south })
 }
 
 pub fn place_of_name(middle: Point, heading: Heading) -> Point {

@@ -6,9 +6,10 @@ import ../rules/traffic { clearance }
 const every_device = """
   IL/DRv
        /
-       D
-       L
-       A
+   A   D
+   D   L
+   /   v
+   ^RD/<
   """
 
 // How far the box reaches from its center along a unit vector.

@@ -3,14 +3,14 @@ import browser
 
 import ../rules/depot { Depot }
 import ../rules/forecast { Forecast }
-import ../rules/grid { Cell }
+import ../rules/grid { Cell, Heading }
 import ../rules/plan { Plan }
 import ../rules/timetable { in_seconds }
 import ../rules/traffic { Rider }
 import ./belts { Arrows, draw_belts, draw_diverters }
 import ./boxes
 import ./building { draw_building }
-import ./camera { Point, middle_of, point, point_at }
+import ./camera { Point, along, middle_of, point, point_at }
 import ./cat { draw_cat }
 import ./effects { draw_notice }
 import ./machines
@@ -25,6 +25,7 @@ pub fn draw_scene(painter: Painter, depot: Depot, arrows: Arrows, forecast: Fore
   if depot.shift.cat_bed is some(bed) { draw_cat(painter, bed, in_seconds(depot.tick)) }
   draw_belts(painter, depot.plan, depot.ended_at else depot.tick)
   if forecast is some(ahead) { draw_forecast(painter, ahead) }
+  draw_names(painter, depot.plan)
   draw_fixtures(painter, depot)
   draw_diverters(painter, depot.plan, arrows)
   for (at, figure) in figures_in(depot).sorted_by(it => painter.camera.nearness(it.0)) {
@@ -46,23 +47,42 @@ fn draw_fixtures(painter: Painter, depot: Depot) {
     middle = middle_of(cell)
     match tile.device {
       :intake => machines.draw_intake_mouth(painter, middle)
-      :ramp => machines.draw_ramp(painter, middle, tile.exit())
-      :drop => machines.draw_name(painter, "DROP", middle, tile.exit())
-      :post(hand) => {
-        machines.draw_turning_mark(painter, middle, tile.exit(), hand)
-        machines.draw_name(painter, "POST", middle, tile.exit())
+      :ramp => if not machines.faces_away(tile.exit()) {
+        machines.draw_ramp(painter, middle, tile.exit())
       }
-      :scanner => {
-        machines.draw_scanner_pad(painter, middle, scanner_light(depot, cell))
-        machines.draw_name(painter, "SCAN", middle, tile.exit())
-      }
-      :belt | :diverter(_) | :bay(_) => {}
+      :post(hand) => machines.draw_turning_mark(painter, middle, tile.exit(), hand)
+      :scanner => machines.draw_scanner_pad(painter, middle, scanner_light(depot, cell))
+      :belt | :drop | :diverter(_) | :bay(_) => {}
     }
   }
 }
 
+// A name is left out where it would be painted across a belt, or across another name.
+fn draw_names(painter: Painter, plan: Plan) {
+  var painted = Set<Cell>()
+  for cell, tile in plan.tiles {
+    name = match tile.device {
+      :drop => "DROP"
+      :post(_) => "POST"
+      :scanner => "SCAN"
+      else => continue
+    }
+
+    beside = machines.cell_of_name(cell, tile.exit())
+    if plan.tiles.has(beside) or painted.has(beside) { continue }
+    painted.add(beside)
+    machines.draw_name(painter, name, middle_of(cell), tile.exit())
+  }
+}
+
 // Something that stands up, and so can hide another or be hidden by it.
-type Figure = rider(index: Int) | hood(Cell) | post | scanner_pole(Cell) | scanner_head(Cell)
+type Figure =
+  | rider(index: Int)
+  | hood(Cell)
+  | ramp(Cell, Heading)
+  | post
+  | scanner_pole(Cell, Heading)
+  | scanner_head(Cell, Heading)
 
 // Each figure comes with the point by which it's sorted.
 fn figures_in(depot: Depot) -> List<(Point, Figure)> {
@@ -72,10 +92,12 @@ fn figures_in(depot: Depot) -> List<(Point, Figure)> {
     middle = middle_of(cell)
     match tile.device {
       :intake => figures.push((middle + point(0.75, 0.0, 0.0), :hood(cell)))
+      :ramp if machines.faces_away(tile.exit()) =>
+        figures.push((middle + along(tile.exit()) * 0.9, :ramp(cell, tile.exit())))
       :post(hand) => figures.push((machines.post_foot(middle, tile.exit(), hand), :post))
       :scanner => {
-        figures.push((middle - point(0.6, 0.6, 0.0), :scanner_pole(cell)))
-        figures.push((middle + point(0.3, 0.3, 0.0), :scanner_head(cell)))
+        figures.push((middle - point(0.6, 0.6, 0.0), :scanner_pole(cell, tile.exit())))
+        figures.push((middle + point(0.3, 0.3, 0.0), :scanner_head(cell, tile.exit())))
       }
       else => {}
     }
@@ -88,10 +110,11 @@ fn draw_figure(painter: Painter, depot: Depot, figure: Figure, at: Point) {
   match figure {
     :rider(index) => draw_rider(painter, depot.traffic.riders[index], depot.plan)
     :hood(cell) => machines.draw_intake_hood(painter, middle_of(cell))
+    :ramp(cell, heading) => machines.draw_ramp(painter, middle_of(cell), heading)
     :post => machines.draw_post(painter, at)
-    :scanner_pole(cell) => machines.draw_scanner_pole(painter, middle_of(cell))
-    :scanner_head(cell) =>
-      machines.draw_scanner_head(painter, middle_of(cell), scanner_light(depot, cell))
+    :scanner_pole(cell, heading) => machines.draw_scanner_pole(painter, middle_of(cell), heading)
+    :scanner_head(cell, heading) =>
+      machines.draw_scanner_head(painter, middle_of(cell), heading, scanner_light(depot, cell))
   }
 }
 

@@ -1,6 +1,12 @@
-import ../rules/helpers { run_for, small_shift }
+import vectors { vec2 }
+
+import ../rules/helpers { run_for, shift_for, small_setup, small_shift }
 import ../rules/orientation { Side }
+import ../rules/parcel { Device }
+import ../rules/shifts { shifts }
 import ../rules/timetable { ticks_per_second }
+import ./building { landmarks }
+import ./camera { fitting }
 import ./effects { fading_opacity }
 import ./pose { box_size }
 import ./trucks { placed_load, tail_gap }
@@ -57,4 +63,28 @@ test "no box is drawn through another, in a bay or on a truck, however full it g
   }
 
   expect placed_load(depot, :a).size == labels.count(it => it == :up)
+}
+
+test "a ramp that faces away is drawn under a box that's on it, and over one that has landed" {
+  drawing = each("IS>>v\n vDw<\n >>>>A", "  >A\n  D\n  n\nIS^")
+  var depot = Depot(shift_for(small_setup(drawing)), 0)
+  camera = fitting(landmarks(depot.plan), each(vec2(800.0, 400.0), vec2(400.0, 800.0)))
+  for (device, is_box_in_front) in [(Device.ramp, true), (Device.drop, false)] {
+    center = (depot.plan.cell_of(device) else panic("it has a drop")).center()
+    while depot.rider(1)?.at != center { depot.advance() }
+    order = figures_in(depot).sorted_by(it => camera.nearness(it.0)).map(it => it.1)
+    ramp = order.find_where(it => it is :ramp(_, _)) else panic("it's a figure")
+    expect order[ramp..].any(it => it is :rider(0)) == is_box_in_front
+  }
+}
+
+test "every device of the six shifts has room for its name" {
+  plan = Plan(shifts[each(0..6)].sketch)
+  var taken = plan.tiles.keys()
+  for cell, tile in plan.tiles {
+    if tile.device is not (:drop | :post(_) | :scanner) { continue }
+    beside = machines.cell_of_name(cell, tile.exit())
+    expect not taken.has(beside)
+    taken.push(beside)
+  }
 }

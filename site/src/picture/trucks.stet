@@ -17,9 +17,10 @@ const bed_length = 2.15
 // How far a docked truck's tail is from the middle of its bay.
 pub const tail_gap = 0.56
 
+// A truck can hide part of the one that's north of it, whatever their letters are.
 pub fn draw_trucks(painter: Painter, depot: Depot) {
-  for visit in depot.shift.visits {
-    bay = middle_of(depot.plan.cell_of(:bay(visit.truck)) else panic("a truck has no bay"))
+  for visit in depot.shift.visits.sorted_by(it => bay_of(depot, it.truck).y) {
+    bay = bay_of(depot, visit.truck)
     draw_parking_space(painter, visit.truck, bay)
     away = distance_away(depot, visit)
     if away >= 8.0 { continue }
@@ -30,6 +31,10 @@ pub fn draw_trucks(painter: Painter, depot: Depot) {
     draw_cab(painter, visit.truck, tail + point(bed_length, 0.0, 0.0))
     painter.pen.global_alpha = 1
   }
+}
+
+fn bay_of(depot: Depot, truck: Truck) -> Point {
+  middle_of(depot.plan.cell_of(:bay(truck)) else panic("a truck has no bay"))
 }
 
 // A truck backs in just before it's due, and pulls out when its time or the shift is up.

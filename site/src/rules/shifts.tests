@@ -25,7 +25,7 @@ test "no tile sends a box back the way that it came, however the diverters are s
   }
 }
 
-// The picture relies on these. A drop that faced away would land its boxes behind its own ramp.
+// A drop that faces away lands its boxes behind its own ramp, where they're harder to see.
 test "devices are on straight belts, and each drop follows a ramp and faces the viewer" {
   plan = Plan(shifts[each(0..6)].sketch)
   for cell, tile in plan.tiles {
