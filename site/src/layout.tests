@@ -2,9 +2,12 @@
 import test_tabs { BoundingBox, BrowserTab, css, wait }
 import vectors { vec2 }
 
-import ./helpers { canvas, finish_lazily, open_game, overview_of, resize, screens, start_shift }
+import ./helpers {
+  canvas, finish_lazily, open_game, overview_of, resize, screens, start_linked, start_shift,
+}
 import ./picture/building { landmarks }
 import ./picture/camera { fitting, point }
+import ./rules/helpers as rules { largest_setup }
 import ./rules/plan { Plan }
 import ./rules/shifts { shifts }
 
@@ -26,16 +29,33 @@ test "on a phone that's on its side, the depot has the room, and a tap flips one
   expect width_of_peak_season(tab) >= least
   tab.tap("Pause")
   for number in 1..=6 {
-    before = diverter_names(tab)
-    tab.tap(css("#diverter-{number}"))
-    for index, name in diverter_names(tab) {
-      expect (name != before[index]) == (index + 1 == number)
-    }
+    expect_one_flip(tab, number, 6, () => tab.tap(css("#diverter-{number}")))
   }
 }
 
-fn diverter_names(tab: BrowserTab) -> List<Text> {
-  List.filled_by(6, index => tab.name_of(css("#diverter-{index + 1}")))
+fn diverter_names(tab: BrowserTab, count: Int) -> List<Text> {
+  List.filled_by(count, index => tab.name_of(css("#diverter-{index + 1}")))
+}
+
+fn expect_one_flip(tab: BrowserTab, number: Int, count: Int, press: fn()) {
+  before = diverter_names(tab, count)
+  press()
+  for index, name in diverter_names(tab, count) {
+    expect (name != before[index]) == (index + 1 == number)
+  }
+}
+
+test "in the largest depot on a phone, a tap on each diverter or its key flips that one alone" {
+  set_time_limit(5m)
+  (width, height) = each((375, 667), (667, 331))
+  tab = start_linked(largest_setup(), has_touch_screen: true)
+  resize(tab, width, height)
+  tab.tap("Pause")
+  for number in 1..=9 {
+    for target in ["#diverter-{number}", "#diverter-{number} span"] {
+      expect_one_flip(tab, number, 9, () => tab.tap(css(target)))
+    }
+  }
 }
 
 test "on a phone that's on its side, a diverter can be flipped during a pause" {

@@ -12,7 +12,6 @@ canvas { position: absolute; inset: 0; width: 100%; height: 100% }
 /* A transform here would trap its number under the next diverter's button. */
 .diverter {
   position: absolute;
-  aspect-ratio: 1;
   border-radius: 50%;
   cursor: pointer;
   touch-action: manipulation;

@@ -11,7 +11,7 @@ import ./picture/camera {
 import ./picture/effects { draw_spotlight }
 import ./picture/painter { Painter }
 import ./picture/scene { draw_scene }
-import ./picture/signs { Frame, font_size, key_frames, number_frame }
+import ./picture/signs { Frame, font_size, key_frames, number_frame, reach_of }
 import ./rules/plan { Diverter, Plan }
 import ./rules/replay { Replay }
 import ./rules/traffic { Rider }
@@ -28,8 +28,9 @@ live overview = fitting(landmarks(game.depot.plan), @size)
 
 // Placing the keys is slow, so it reads only live values that stay the same from frame to frame.
 live sketch = game.depot.shift.sketch
+live opening_plan = Plan(@sketch)
 live bounds = Frame { middle: @size / 2.0, size: @size }
-live keys = key_frames(Plan(@sketch), @overview, @bounds)
+live keys = key_frames(@opening_plan, @overview, @bounds)
 
 fn animate(canvas: HTMLCanvasElement) {
   pen = canvas.get_context("2d") else return
@@ -117,22 +118,23 @@ pub view Stage() {
 // where no box can hide it.
 view DiverterButton(diverter: Diverter, frame: Frame) {
   live middle = @overview.project(middle_of(diverter.cell))
-  live radius = @overview.scale * 0.75
+  live reach = reach_of(diverter, @opening_plan, @overview)
   live onward = @overview.stretch(along(diverter.exit))
 
   <button
     class="plain diverter"
     id="diverter-{diverter.number}"
     aria-label="Diverter {diverter.number}, pointing {diverter.exit.name}"
-    style.left="{@middle.x - @radius}px"
-    style.top="{@middle.y - @radius}px"
-    style.width="{@radius * 2.0}px"
+    style.left="{@middle.x - @reach.x}px"
+    style.top="{@middle.y - @reach.y}px"
+    style.width="{@reach.x * 2.0}px"
+    style.height="{@reach.y * 2.0}px"
     style.font-size="{font_size(@overview)}px"
     on.click={game.flip(diverter.number)}
   >
     <span
-      style.left="{frame.corner().x - @middle.x + @radius}px"
-      style.top="{frame.corner().y - @middle.y + @radius}px"
+      style.left="{frame.corner().x - @middle.x + @reach.x}px"
+      style.top="{frame.corner().y - @middle.y + @reach.y}px"
       style.width="{frame.size.x}px"
       style.height="{frame.size.y}px"
     >

@@ -4,7 +4,7 @@ import math { tau }
 import vectors { vec2 }
 
 import ../rules/depot { Depot }
-import ../rules/plan { Plan }
+import ../rules/plan { Diverter, Plan }
 import ../rules/traffic { Rider }
 import ./boxes { shows_arrow }
 import ./camera { Camera, Pixel, Point, along, middle_of, upward }
@@ -23,6 +23,10 @@ fn Frame.covers(self, other: Frame) -> F64 {
 }
 
 fn Frame.covers_most(self, others: [Frame]) -> F64 { others.map(it => @covers(it)).max() else 0.0 }
+
+fn Frame.is_clear(self, others: [Frame], canvas: Frame) -> Bool {
+  @covers_most(others) == 0.0 and canvas.covers(self) >= 0.999
+}
 
 fn Frame.gap_to(self, at: Pixel) -> F64 { (at - at.max(@corner()).min(@corner() + @size)).length() }
 
@@ -50,8 +54,23 @@ fn places_around(camera: Camera, at: Point, size: Pixel, gaps: [F64]) -> List<Fr
   }))
 }
 
+// How far a diverter's button reaches across and down. It's a generous circle, unless another
+// diverter is within two tiles. Then it covers just the floor that's up to halfway there.
+pub fn reach_of(diverter: Diverter, plan: Plan, camera: Camera) -> Pixel {
+  others = plan.diverters().filter(it => it.number != diverter.number)
+  nearest = others.map(it => (middle_of(it.cell) - middle_of(diverter.cell)).length()).min()
+  if nearest is some(tiles) and tiles < 2.0 {
+    return vec2(1.0, vec2(camera.down.x, camera.down.y).length()) * camera.scale * tiles / 2.0
+  }
+
+  vec2(0.75, 0.75) * camera.scale
+}
+
 const key_size = vec2(2.2, 1.4)
 const key_gaps = [0.3, 0.45, 0.6, 0.75, 0.9, 1.05]
+
+// These are tried only if diverters are so close together that no nearer place is clear.
+const crowded_key_gaps = [1.2, 1.5, 1.8, 2.1, 2.4]
 
 // Each diverter's key goes close to it, where it hides the least of the boxes that go by.
 pub fn key_frames(plan: Plan, camera: Camera, canvas: Frame) -> List<Frame> {
@@ -59,13 +78,22 @@ pub fn key_frames(plan: Plan, camera: Camera, canvas: Frame) -> List<Frame> {
   tags = box_centers(plan).map(it => tag_frame(camera, it))
   names = name_frames(plan, camera)
   turntables = plan.diverters().map(it => middle_of(it.cell))
+
+  // A key would take the taps that are meant for a turntable under it.
+  var taken = turntables.map(it => frame_at(camera, it, 0.4, 0.4))
   var keys = List<Frame>()
   for turntable in turntables {
-    places = places_around(camera, turntable, key_size * font_size(camera), key_gaps)
+    size = key_size * font_size(camera)
+    var places =
+      places_around(camera, turntable, size, key_gaps).filter(it => it.is_clear(taken, canvas))
+    if places.is_empty() {
+      places = places_around(camera, turntable, size, crowded_key_gaps)
+    }
+
     best = places.min_by(place => {
       distance = camera.tiles_between(place.middle, turntable)
       rivals = turntables.count(it => camera.tiles_between(place.middle, it) < distance * 1.2)
-      100.0 * (place.covers_most(keys) + 1.0 - canvas.covers(place))
+      (if place.is_clear(taken, canvas) { 0.0 } else { 100.0 })
         + 6.0 * place.covers_most(bodies)
         + 2.0 * place.covers_most(names)
         + place.covers_most(tags)
@@ -73,7 +101,9 @@ pub fn key_frames(plan: Plan, camera: Camera, canvas: Frame) -> List<Frame> {
         + 0.5 * distance
     })
 
-    keys.push(best else panic("there are places all around"))
+    key = best else panic("there are places all around")
+    keys.push(key)
+    taken.push(key)
   }
 
   keys
@@ -140,7 +170,7 @@ pub fn number_frame(
     + [frame_at(camera, center, 1.0, 1.0, down: -1.3)]
   size = vec2(if rider.parcel.number < 10 { 3.4 } else { 4.0 }, 1.4) * font_size(camera)
   best = places_around(camera, center, size, number_gaps).min_by(place => {
-    is_ruled_out = place.covers_most(needed) > 0.0 or canvas.covers(place) < 0.999
+    is_ruled_out = not place.is_clear(needed, canvas)
     gap = place.gap_to(camera.project(center))
     rivals = neighbors.count(it => place.gap_to(camera.project(it)) < gap * 1.5)
     distance = camera.tiles_between(place.middle, center)

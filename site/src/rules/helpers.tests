@@ -71,3 +71,26 @@ pub fn small_setup(drawing: Str) -> Setup {
 pub fn shift_for(setup: Setup) -> Shift {
   shift_of(Design { name: "Test", setup }) else panic("it fails the check")
 }
+
+// The whole floor, with nine diverters, some side by side, and 24 fragile boxes for three trucks.
+pub fn largest_setup() -> Setup {
+  drawing = """
+     vL<<RLDw<<
+    I>LSL>>L>>3eDS2A
+        vSL<v<s   R
+        L >^L^D   4B
+        S D^R^<<LR6
+        v n^<^R7SS8
+        >S^^R< S  S
+          ^9 ^5<  S
+           ^<1<   v
+                  >C
+    """
+  Setup {
+    floor: floor_from(drawing),
+    label_counts: [24, 0, 0, 0, 0, 0],
+    fragile_count: 24,
+    seconds_between_boxes: 3,
+    stays: List.filled(3, Stay { leaves: 600 }),
+  }
+}
