@@ -56,6 +56,9 @@ button.primary:hover { background: #ffda66 }
 .figures dt { color: var(--quiet); font-size: 0.75rem; font-weight: 400 }
 .figures dd { margin: 0; font-size: 1.25rem; font-weight: 700; font-variant-numeric: tabular-nums }
 
+/* A depot's name can be one long word. */
+dialog.confirm { overflow-wrap: anywhere }
+
 .good { color: var(--green) }
 .bad { color: var(--red) }
 

@@ -1,4 +1,6 @@
 // Label Side Up, a game of routing parcels so that their labels face the scanner.
+import widgets/dialog
+
 import ./cinema { Cinema }
 import ./dashboard { BottomBar, TopBar }
 import ./game
@@ -21,5 +23,6 @@ view Page() {
     <Stage/>
     if game.phase == :playing { <BottomBar/> }
     <Help/>
+    <dialog.ConfirmDialog/>
   </main>
 }

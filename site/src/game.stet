@@ -1,6 +1,7 @@
 // The state of the page, and the clock that drives it.
 import storage
 
+import ./collection
 import ./rules/absurdity { most_absurd }
 import ./rules/autopilot
 import ./rules/choice { Choice }
@@ -11,6 +12,7 @@ import ./rules/journey { Journey }
 import ./rules/records { Best, Records }
 import ./rules/replay { Replay, replay_of }
 import ./rules/score { score_of }
+import ./rules/shelf { Earned }
 import ./rules/shifts { shifts }
 import ./rules/timetable { ticks_per_second }
 import ./sounds
@@ -71,6 +73,16 @@ fn open(next: Phase, chosen: Choice) {
   @replay = none
 }
 
+// The depot that's chosen on the menu can be deleted, or be changed in another tab.
+task follow_collection {
+  run while @phase == :menu
+  restart on collection.depots
+
+  :kept(id, design) = @choice else return
+  kept = collection.depots.get(id) else return show_menu(:shift(shifts[0]))
+  if kept.design != design { show_menu(:kept(id, kept.design)) }
+}
+
 fn save_result() {
   score = score_of(@depot)
   match @choice {
@@ -78,6 +90,8 @@ fn save_result() {
       best = Best { shift: shift.number, stars: score.stars, points: score.points }
       @saved.change(it => it.enter(best))
     }
+    :kept(id, design) =>
+      collection.enter(id, Earned { setup: design.setup, stars: score.stars, points: score.points })
     :linked(_) => {}
   }
 }

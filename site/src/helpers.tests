@@ -56,6 +56,15 @@ pub fn overview_of(tab: BrowserTab, shift: Shift) -> Camera {
   fitting(landmarks(Plan(shift.sketch)), vec2(area.width, area.height))
 }
 
+// Each of the player's depots, as its name and then any points.
+pub fn my_depots(tab: BrowserTab) -> List<Text> { tab.texts(css(".depots .choice")) }
+
+// Plays a depot that needs no flips and is over in seconds.
+pub fn play_through(tab: BrowserTab) {
+  tab.click("Start shift")
+  expect becomes_true(10s, () => tab.is_visible("Try again"))
+}
+
 pub fn advice(tab: BrowserTab) -> List<Text> { tab.texts(css(".watched p")) }
 pub fn clocks(tab: BrowserTab) -> List<Text> { tab.texts(css(".departures span")) }
 pub fn figures(tab: BrowserTab) -> List<Text> { tab.texts(css(".figures dd")) }

@@ -22,7 +22,7 @@ h1 {
 h1 span { display: flex; color: #e23a4a }
 hgroup p { color: var(--quiet) }
 
-.shifts, .linked { display: grid; gap: 0.3rem }
+.shifts, .linked, .depots { display: grid; gap: 0.3rem }
 h2 { color: var(--quiet); font-size: 0.85rem }
 .linked p { font-size: 0.85rem }
 
@@ -45,4 +45,6 @@ h2 { color: var(--quiet); font-size: 0.85rem }
 .briefing { min-height: 4lh }
 
 /* The start button stays in reach on a short screen. */
-.actions { position: sticky; bottom: 0.5rem; box-shadow: 0 0 0 0.5rem var(--panel); background: var(--panel) }
+.actions { flex-wrap: wrap; position: sticky; bottom: 0.5rem; box-shadow: 0 0 0 0.5rem var(--panel); background: var(--panel) }
+.more { display: flex; gap: 0.5rem; width: 100% }
+.more button { flex: 1; min-height: 2.4rem }

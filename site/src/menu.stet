@@ -1,6 +1,8 @@
 // The first screen, where a shift is chosen while the autopilot demonstrates it.
 import icons { Icon }
+import widgets/dialog
 
+import ./collection
 import ./game
 import ./help
 import ./rules/choice { Choice }
@@ -28,15 +30,16 @@ pub view Menu() {
           <b>{shift.number}</b>
           <span>{shift.name}</span>
           best = game.records.best_in(shift.number)
-          <small>{best?.points.with_commas() else ""}</small>
-          <Stars count={best?.stars else 0}/>
+          <BestResult points={best?.points} stars={best?.stars else 0}/>
         </Row>
       }
     </div>
+    <MyDepots/>
     <p class="briefing">{briefing()}</p>
     <div class="actions">
       <button class="primary" autofocus on.click={game.start(game.choice)}>"Start shift"</button>
       <button on.click={help.open()}>"How to play"</button>
+      <DepotActions/>
     </div>
     <p class="muted">
       "Click a yellow diverter to flip it, or press its number. A white arrow sticks out of the side that a box's label is on."
@@ -55,6 +58,44 @@ view Row(choice: Choice, name: Str, children: view()) {
   </button>
 }
 
+view BestResult(points: Int?, stars: Int) {
+  <small>{points?.with_commas() else ""}</small>
+  <Stars count={stars}/>
+}
+
+view MyDepots() {
+  <div class="depots" role="group" aria-label="My depots">
+    for id, kept in collection.depots {
+      <Row choice={:kept(id, kept.design)} name={kept.design.title()}>
+        <span>{kept.design.title()}</span>
+        best = kept.best()
+        <BestResult points={best?.points} stars={best?.stars else 0}/>
+      </Row>
+    }
+  </div>
+}
+
+view DepotActions() {
+  match game.choice {
+    :shift(_) => {}
+    :kept(id, design) => <div class="more">
+      <button on.click={ask_to_delete(id, design.title())}>"Delete"</button>
+    </div>
+    :linked(design) => <div class="more">
+      <button on.click={sharing.keep(design)}>"Keep"</button>
+    </div>
+  }
+}
+
+action ask_to_delete(id: Int, name: Text) {
+  skip if running
+
+  detail = "“{name}” and its best will be gone for good."
+  if await dialog.confirm("Delete this depot?", detail: detail, accept: "Delete it", is_destructive: true) {
+    collection.remove(id)
+  }
+}
+
 view LinkedDepot(design: Design) {
   <div class="linked" role="group" aria-label="Shared with you">
     <h2>"Shared with you"</h2>
@@ -66,6 +107,7 @@ view LinkedDepot(design: Design) {
 fn briefing() -> Text {
   match game.choice {
     :shift(shift) => shift.briefing
-    :linked(_) => "Someone built this depot. Play it as often as you like, and nothing is saved."
+    :kept(_, design) => words.about_setup(design.setup)
+    :linked(_) => "Someone built this depot and shared it. Nothing is saved until you press Keep."
   }
 }

@@ -8,6 +8,7 @@ import ./rules/depot { Depot }
 import ./rules/journey { Journey }
 import ./rules/score { score_of }
 import ./rules/shifts { shifts }
+import ./sharing
 import ./stars { Stars }
 
 pub view Report(finished: Depot) {
@@ -28,7 +29,8 @@ pub view Report(finished: Depot) {
         :shift(shift) => if shifts.get(shift.number) is some(next) {
           <button class="primary" on.click={game.show_menu(:shift(next))}>"Next shift"</button>
         }
-        :linked(_) => {}
+        :kept(_, _) => {}
+        :linked(design) => <button class="primary" on.click={sharing.keep(design)}>"Keep"</button>
       }
       <button on.click={game.start(game.choice)}>"Try again"</button>
       <button on.click={game.show_menu(game.choice)}>"Menu"</button>

@@ -1,6 +1,7 @@
 // Links to depots.
 import router
 
+import ./collection
 import ./game
 import ./rules/check { faults_in }
 import ./rules/design { Design }
@@ -36,4 +37,10 @@ fn open_link(code: Str) {
 fn refuse(reason: Str) {
   @complaint = reason
   game.show_menu(:shift(shifts[0]))
+}
+
+// The link leaves the address, so that a reload doesn't offer the same depot again.
+pub fn keep(design: Design) {
+  game.show_menu(:kept(collection.add(design), design))
+  router.replace("/")
 }

@@ -52,6 +52,7 @@ pub fn about_prospect(rider: Rider, prospect: Prospect) -> Text {
 pub fn kind_of(choice: Choice) -> Text {
   match choice {
     :shift(shift) => "Shift {shift.number}"
+    :kept(_, _) => "My depot"
     :linked(_) => "Shared depot"
   }
 }

@@ -3,12 +3,12 @@ import ./built { shift_of }
 import ./design { Design }
 import ./shifts { Shift }
 
-pub type Choice = shift(Shift) | linked(Design)
+pub type Choice = shift(Shift) | kept(id: Int, design: Design) | linked(Design)
 
 // Returns none for a depot that fails the check.
 pub fn Choice.playable(self) -> Shift? {
   match self {
     :shift(shift) => shift
-    :linked(design) => shift_of(design)
+    :kept(_, design) | :linked(design) => shift_of(design)
   }
 }

@@ -1,0 +1,56 @@
+import test_tabs { css, wait }
+
+import ./helpers { link_to, my_depots, open_game, play_through }
+import ./rules/helpers as rules { small_setup }
+
+with test_tabs
+
+// This is what the game saved before it had a builder.
+const old_records =
+  `{"bests":[{"shift":1,"stars":3,"points":905},{"shift":4,"stars":1,"points":700}]}`
+
+test "Keep adds a depot with no best, which then earns its own, and the shifts' bests stay" {
+  set_time_limit(3m)
+  tab = open_game(address: link_to(small_setup("I>S>A")))
+  tab.store(:local, "records", old_records)
+  play_through(tab)
+  tab.click("Keep")
+  expect my_depots(tab) == ["Gift"] and tab.address() == "/" and tab.count(css(".linked")) == 0
+  play_through(tab)
+  tab.reload()
+  expect my_depots(tab) == ["Gift 675"] and tab.count(css(".depots .earned")) == 3
+  expect tab.stored(:local, "records") == old_records
+  expect tab.texts(css(".shifts small")) == ["905", "", "", "700", "", ""]
+}
+
+test "opening and playing the link to a depot that I have leaves mine alone, and Keep adds another" {
+  set_time_limit(3m)
+  tab = open_game(address: link_to(small_setup("I>S>A")))
+  tab.click("Keep")
+  before = tab.stored(:local, "depots")
+  tab.visit(link_to(small_setup("I>S>A")))
+  play_through(tab)
+  tab.click("Menu")
+  expect before is not none and tab.stored(:local, "depots") == before
+  tab.click("Keep")
+  expect my_depots(tab) == ["Gift", "Gift"]
+}
+
+test "deleting a depot asks first, and takes it off every tab's menu" {
+  set_time_limit(3m)
+  tab = open_game(address: link_to(small_setup("ISA"), name: "First"))
+  tab.click("Keep")
+  other = open_game(address: link_to(small_setup("ISA"), name: "Second"))
+  other.click("Keep")
+  other.click("First")
+  tab.click("Delete")
+  tab.click("Cancel")
+  expect my_depots(tab) == ["First", "Second"]
+  tab.click("Delete")
+  tab.click("Delete it")
+  wait(500ms)
+  for each_tab in [tab, other] {
+    expect my_depots(each_tab) == ["Second"]
+    expect each_tab.attribute("First day", "aria-pressed") == "true"
+  }
+}
