@@ -50,7 +50,7 @@
 .actions button { min-height: 2.75rem }
 .actions .primary { flex: 1; font-size: 1rem }
 button.primary { border-color: transparent; background: var(--yellow); color: var(--ink); font-weight: 700 }
-button.primary:hover { background: #ffda66 }
+button.primary:enabled:hover { background: #ffda66 }
 
 .figures { display: flex; gap: 1.75rem; margin: 0; line-height: 1.2; white-space: nowrap }
 .figures dt { color: var(--quiet); font-size: 0.75rem; font-weight: 400 }

@@ -3,11 +3,13 @@ import widgets/dialog
 
 import ./cinema { Cinema }
 import ./dashboard { BottomBar, TopBar }
+import ./floor_view { FloorView }
 import ./game
 import ./help { Help }
 import ./keys
 import ./menu { Menu }
 import ./report { Report }
+import ./rules/check { faults_in }
 import ./stage { Stage }
 
 view Page() {
@@ -20,7 +22,11 @@ view Page() {
         <Report finished={finished}/>
       }
     }
-    <Stage/>
+    if game.choice is :kept(_, design) and not game.is_playable {
+      <FloorView floor={design.setup.floor} found={faults_in(design.setup)}/>
+    } else {
+      <Stage/>
+    }
     if game.phase == :playing { <BottomBar/> }
     <Help/>
     <dialog.ConfirmDialog/>

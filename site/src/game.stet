@@ -31,6 +31,9 @@ const farewell_ticks = 3 * ticks_per_second
 pub var phase = Phase.menu
 pub var choice = Choice.shift(shifts[0])
 
+// A depot that fails the check is only shown as a floor, and never becomes `depot`.
+pub var is_playable = true
+
 // The depot that's on the canvas. The autopilot runs it beside the menu, and a replay runs it
 // beside the report.
 pub var depot = Depot(shifts[0], 0)
@@ -63,10 +66,11 @@ pub fn show_menu(chosen: Choice) { open(:menu, chosen) }
 pub fn start(chosen: Choice) { open(:playing, chosen) }
 
 fn open(next: Phase, chosen: Choice) {
-  shift = chosen.playable() else panic("only a depot that passes the check is chosen")
+  shift = chosen.playable()
+  if shift is some(playable) { @depot = Depot(playable, Random.below(deal_count)) }
   @choice = chosen
-  @depot = Depot(shift, Random.below(deal_count))
-  @phase = next
+  @is_playable = shift is not none
+  @phase = if @is_playable { next } else { :menu }
   @is_paused = false
   @picked = none
   @finished = none

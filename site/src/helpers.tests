@@ -1,3 +1,4 @@
+import json
 import test_tabs { BrowserTab, becomes_true, css, open_blank_tab, wait }
 import vectors { vec2 }
 
@@ -6,6 +7,7 @@ import ./picture/camera { Camera, fitting }
 import ./rules/design { Design, Setup }
 import ./rules/link { code_of }
 import ./rules/plan { Plan }
+import ./rules/shelf { Shelf }
 import ./rules/shifts { Shift }
 
 pub const canvas = css("canvas")
@@ -44,6 +46,19 @@ pub fn start_linked(setup: Setup, name: Str = "Gift", has_touch_screen: Bool = f
   wait(500ms)
   tab
 }
+
+// Opens the menu in a browser that has this depot, called "Mine", and chooses it.
+pub fn open_mine(setup: Setup, has_touch_screen: Bool = false) -> BrowserTab {
+  var shelf = Shelf()
+  _ = shelf.add(Design { name: "Mine", setup })
+  tab = open_game(has_touch_screen: has_touch_screen)
+  tab.store(:local, "depots", json.encode(shelf))
+  tab.click("Mine")
+  wait(500ms)
+  tab
+}
+
+pub fn tile(column: Int, row: Int) -> Text { css("#tile-{column}-{row}") }
 
 pub fn resize(tab: BrowserTab, width: Int, height: Int) {
   tab.resize(width, height)

@@ -3,8 +3,10 @@ import icons { Icon }
 import widgets/dialog
 
 import ./collection
+import ./faults
 import ./game
 import ./help
+import ./rules/check { faults_in }
 import ./rules/choice { Choice }
 import ./rules/design { Design }
 import ./rules/shifts { shifts }
@@ -37,7 +39,7 @@ pub view Menu() {
     <MyDepots/>
     <p class="briefing">{briefing()}</p>
     <div class="actions">
-      <button class="primary" autofocus on.click={game.start(game.choice)}>"Start shift"</button>
+      <button class="primary" autofocus disabled={not game.is_playable} on.click={game.start(game.choice)}>"Start shift"</button>
       <button on.click={help.open()}>"How to play"</button>
       <DepotActions/>
     </div>
@@ -107,7 +109,10 @@ view LinkedDepot(design: Design) {
 fn briefing() -> Text {
   match game.choice {
     :shift(shift) => shift.briefing
-    :kept(_, design) => words.about_setup(design.setup)
+    :kept(_, design) => match faults_in(design.setup).first() {
+      some(fault) => "This depot isn't finished. {faults.about_problem(fault.problem)}"
+      none => words.about_setup(design.setup)
+    }
     :linked(_) => "Someone built this depot and shared it. Nothing is saved until you press Keep."
   }
 }

@@ -43,7 +43,7 @@ fn animate(canvas: HTMLCanvasElement) {
     game.pass_time(seconds)
     arrows.swing(game.depot.plan, seconds)
     pixel_ratio = window.device_pixel_ratio
-    match_size(canvas, pixel_ratio)
+    @size = match_size(canvas, pixel_ratio)
     paint(Painter { pen, camera: aim_camera(), pixel_ratio }, arrows)
   }
 }
@@ -73,12 +73,14 @@ fn aim_camera() -> Camera {
   looking_at(focus + upward(0.4), 26.0, min(@size.x / 7.5, @size.y / 5.0), @size / 2.0)
 }
 
-fn match_size(canvas: HTMLCanvasElement, pixel_ratio: F64) {
-  @size = vec2(F64(canvas.client_width), F64(canvas.client_height))
-  width = (@size.x * pixel_ratio).to_int_clamped()
-  height = (@size.y * pixel_ratio).to_int_clamped()
+// Gives a canvas a pixel for each of the screen's, and returns its size on the page.
+pub fn match_size(canvas: HTMLCanvasElement, pixel_ratio: F64) -> Pixel {
+  shown = vec2(F64(canvas.client_width), F64(canvas.client_height))
+  width = (shown.x * pixel_ratio).to_int_clamped()
+  height = (shown.y * pixel_ratio).to_int_clamped()
   if canvas.width != width { canvas.width = width }
   if canvas.height != height { canvas.height = height }
+  shown
 }
 
 fn watch_box_at(event: PointerEvent) {

@@ -3,7 +3,7 @@ import browser
 import math { pi, tau }
 
 import ../rules/grid { Heading, tile_steps }
-import ../rules/plan { Diverter, Plan }
+import ../rules/plan { Diverter, Plan, Tiles }
 import ./building { floor_level }
 import ./camera { along, middle_of, point, upward }
 import ./painter { Painter, ink, yellow }
@@ -11,27 +11,29 @@ import ./painter { Painter, ink, yellow }
 pub const belt_width = 0.8
 pub const rubber = "#343a4d"
 
-pub fn draw_belts(painter: Painter, plan: Plan, tick: Int) {
-  stroke_belts(painter, plan, floor_level - 0.06, "#0002", belt_width + 0.3)
+pub fn draw_belts(painter: Painter, tiles: Tiles, tick: Int) {
+  stroke_belts(painter, tiles, floor_level - 0.06, "#0002", belt_width + 0.3)
 
   // A stack of outlines makes the frame's sides, round corners and all.
   for layer in reverse 1..=3 {
-    stroke_belts(painter, plan, floor_level * F64(layer) / 3.0, "#5a6785", belt_width + 0.14)
+    stroke_belts(painter, tiles, floor_level * F64(layer) / 3.0, "#5a6785", belt_width + 0.14)
   }
 
-  stroke_belts(painter, plan, 0.0, "#aebad1", belt_width + 0.14)
-  stroke_belts(painter, plan, 0.0, rubber, belt_width)
-  draw_treads(painter, plan, tick)
+  stroke_belts(painter, tiles, 0.0, "#aebad1", belt_width + 0.14)
+  stroke_belts(painter, tiles, 0.0, rubber, belt_width)
+  draw_treads(painter, tiles, tick)
 }
 
-fn stroke_belts(painter: Painter, plan: Plan, height: F64, color: Str, width: F64) {
+fn stroke_belts(painter: Painter, tiles: Tiles, height: F64, color: Str, width: F64) {
   painter.on_level(upward(height))
   painter.pen.begin_path()
-  for cell, tile in plan.tiles {
+  for cell, tile in tiles {
     if tile.device is :bay(_) { continue }
     for exit in tile.exits {
+      // On an unfinished floor, a belt that leads nowhere stays on its own tile.
+      end = middle_of(cell) + along(exit) * (if tiles.has(cell.next(exit)) { 1.0 } else { 0.02 })
       painter.pen.move_to(cell.column, cell.row)
-      painter.pen.line_to(cell.column + exit.dx, cell.row + exit.dy)
+      painter.pen.line_to(end.x, end.y)
     }
   }
 
@@ -39,11 +41,11 @@ fn stroke_belts(painter: Painter, plan: Plan, height: F64, color: Str, width: F6
 }
 
 // The treads move a step in each tick, just as the boxes do.
-fn draw_treads(painter: Painter, plan: Plan, tick: Int) {
+fn draw_treads(painter: Painter, tiles: Tiles, tick: Int) {
   shift = F64(tick % (tile_steps / 2)) / F64(tile_steps)
   painter.pen.begin_path()
-  for cell, tile in plan.tiles {
-    if tile.device is :bay(_) { continue }
+  for cell, tile in tiles {
+    if tile.device is :bay(_) or not tiles.has(cell.next(tile.exit())) { continue }
     (forward, side) = (along(tile.exit()), along(tile.exit().turned(:left)) * 0.2)
     for offset in [shift, shift + 0.5] {
       tip = middle_of(cell) + forward * (offset + 0.07)
@@ -81,8 +83,8 @@ const diverter_arrow = [
 ]
 
 // Boxes can hide these arrows, so during a shift each has a copy on its diverter's key.
-pub fn draw_diverters(painter: Painter, plan: Plan, arrows: Arrows) {
-  for diverter in plan.diverters() {
+pub fn draw_diverters(painter: Painter, diverters: [Diverter], arrows: Arrows) {
+  for diverter in diverters {
     angle = arrows.angle(diverter)
     painter.on_level(middle_of(diverter.cell), forward: point(angle.cos(), angle.sin(), 0.0))
     painter.disc(0.0, 0.0, 0.52, ink)

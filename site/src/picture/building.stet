@@ -1,6 +1,7 @@
 // The depot's floor and its two far walls.
 import browser
 
+import ../rules/grid { Cell }
 import ../rules/plan { Plan }
 import ./camera { Point, point, upward }
 import ./painter { Painter, hsl, ink, yellow }
@@ -13,17 +14,20 @@ const wall_thickness = 0.18
 const concrete = hsl(38.0, 30.0, 80.0)
 const plaster = hsl(192.0, 32.0, 47.0)
 
-// The northwest corner of the floor, and its size.
-fn extent(plan: Plan) -> (Point, Point) {
+// The southeast corner of the tiles that a plan uses.
+pub fn far_corner(plan: Plan) -> Cell {
   cells = plan.tiles.keys()
-  columns = F64(cells.map(it => it.column).max() else 0)
-  rows = F64(cells.map(it => it.row).max() else 0)
-  (point(-0.5, -1.1, floor_level), point(columns + 1.0, rows + 2.2, 0.0))
+  Cell { column: cells.map(it => it.column).max() else 0, row: cells.map(it => it.row).max() else 0 }
+}
+
+// The northwest corner of the floor, and its size.
+fn extent(far: Cell) -> (Point, Point) {
+  (point(-0.5, -1.1, floor_level), point(F64(far.column) + 1.0, F64(far.row) + 2.2, 0.0))
 }
 
 // The points that have to be in view: the building, and the yard where the trucks stand.
 pub fn landmarks(plan: Plan) -> List<Point> {
-  (corner, size) = extent(plan)
+  (corner, size) = extent(far_corner(plan))
   [
     corner + point(-0.3, size.y, 0.0),
     corner + upward(wall_height + 0.4),
@@ -33,11 +37,13 @@ pub fn landmarks(plan: Plan) -> List<Point> {
   ]
 }
 
-pub fn draw_building(painter: Painter, plan: Plan) {
-  (corner, size) = extent(plan)
+// The builder leaves out the joints in the concrete, which don't line up with its grid.
+pub fn draw_building(painter: Painter, far: Cell, has_joints: Bool = true) {
+  (corner, size) = extent(far)
   depth = floor_level - yard_level
   rim = point(wall_thickness, wall_thickness, depth)
   painter.block(corner - rim, size + rim, concrete)
+  if has_joints { draw_joints(painter, corner, size) }
   draw_floor_markings(painter, corner, size)
   draw_north_wall(painter, corner, size.x)
   west_wall = point(wall_thickness, size.y + wall_thickness, wall_height)
@@ -47,7 +53,7 @@ pub fn draw_building(painter: Painter, plan: Plan) {
   draw_cladding(painter, size.y)
 }
 
-fn draw_floor_markings(painter: Painter, corner: Point, size: Point) {
+fn draw_joints(painter: Painter, corner: Point, size: Point) {
   painter.on_level(corner)
   for x in 2..size.x.to_int_clamped() by 2 {
     painter.rectangle(F64(x), 0.0, 0.025, size.y, "#0001")
@@ -56,7 +62,10 @@ fn draw_floor_markings(painter: Painter, corner: Point, size: Point) {
   for y in 2..size.y.to_int_clamped() by 2 {
     painter.rectangle(0.0, F64(y), size.x, 0.025, "#0001")
   }
+}
 
+fn draw_floor_markings(painter: Painter, corner: Point, size: Point) {
+  painter.on_level(corner)
   painter.rectangle(0.0, 0.0, size.x, 0.28, "#0002")
   painter.rectangle(0.0, 0.28, 0.2, size.y - 0.28, "#0002")
 

@@ -13,14 +13,14 @@ pub fn along(heading: Heading) -> Point { point(F64(heading.dx), F64(heading.dy)
 pub fn middle_of(cell: Cell) -> Point { point_at(cell.center()) }
 pub fn point_at(spot: Spot) -> Point { point(F64(spot.x), F64(spot.y), 0.0) / F64(tile_steps) }
 
-// How steeply the camera looks down, in radians.
-const pitch = 0.86
+// How steeply the game's camera looks down, in radians.
+const usual_pitch = 0.86
 
 // There's no perspective, so flat drawings can be laid on any plane by the canvas's own transform.
 pub data Camera { right: Point, down: Point, origin: Pixel, scale: F64 }
 
 // The camera stands this many degrees from the south toward the east, with `focus` at `center`.
-pub fn looking_at(focus: Point, degrees: F64, scale: F64, center: Pixel) -> Camera {
+pub fn looking_at(focus: Point, degrees: F64, scale: F64, center: Pixel, pitch: F64 = usual_pitch) -> Camera {
   (sin, cos) = (degrees.to_radians().sin(), degrees.to_radians().cos())
   right = point(cos, -sin, 0.0)
   down = point(sin * pitch.sin(), cos * pitch.sin(), -pitch.cos())
@@ -30,6 +30,12 @@ pub fn looking_at(focus: Point, degrees: F64, scale: F64, center: Pixel) -> Came
 // The closest view that shows all the points. On a tall canvas, it looks along the depot's length.
 pub fn fitting(points: [Point], size: Pixel) -> Camera {
   unit = looking_at(upward(0.0), if size.y > size.x { 80.0 } else { 14.0 }, 1.0, vec2(0.0, 0.0))
+  unit.fitted_to(points, size)
+}
+
+// The same view, moved and scaled so that the points just fit the canvas.
+pub fn Camera.fitted_to(self, points: [Point], size: Pixel) -> Camera {
+  unit = Camera { ..self, scale: 1.0, origin: vec2(0.0, 0.0) }
   var low = unit.project(points[0]), high = unit.project(points[0])
   for each_point in points {
     low = low.min(unit.project(each_point))

@@ -6,8 +6,9 @@ import ../rules/parcel { Device }
 import ../rules/shifts { shifts }
 import ../rules/timetable { ticks_per_second }
 import ./building { landmarks }
-import ./camera { fitting }
+import ./camera { fitting, middle_of, point }
 import ./effects { fading_opacity }
+import ./machines
 import ./pose { box_size }
 import ./trucks { placed_load, tail_gap }
 
@@ -73,7 +74,7 @@ test "a ramp that faces away is drawn under a box that's on it, and over one tha
     center = (depot.plan.cell_of(device) else panic("it has a drop")).center()
     while depot.rider(1)?.at != center { depot.advance() }
     order = figures_in(depot).sorted_by(it => camera.nearness(it.0)).map(it => it.1)
-    ramp = order.find_where(it => it is :ramp(_, _)) else panic("it's a figure")
+    ramp = order.find_where(it => it is :upright(:ramp(_, _))) else panic("it's a figure")
     expect order[ramp..].any(it => it is :rider(0)) == is_box_in_front
   }
 }

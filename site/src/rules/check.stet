@@ -5,7 +5,7 @@ import ./floor { Floor }
 import ./grid { Cell }
 import ./orientation { Side }
 import ./parcel { Device, Truck }
-import ./plan { Plan, Tile }
+import ./plan { Plan, Tile, Tiles }
 import ./reach { bays_in_reach }
 import ./survey { Survey, survey_of }
 
@@ -103,7 +103,7 @@ fn fault_at(problem: Problem, cells: List<Cell>) -> List<Fault> {
   if cells.is_empty() { [] } else { [Fault { problem, cells }] }
 }
 
-fn intake_faults(tiles: Map<Cell, Tile>) -> List<Fault> {
+fn intake_faults(tiles: Tiles) -> List<Fault> {
   [intake] = tiles.keys().filter(it => tiles.get(it)?.device is some(:intake))
     else return [Fault { problem: :no_intake }]
   fault_at(
@@ -112,7 +112,7 @@ fn intake_faults(tiles: Map<Cell, Tile>) -> List<Fault> {
   )
 }
 
-fn bay_faults(tiles: Map<Cell, Tile>) -> List<Fault> {
+fn bay_faults(tiles: Tiles) -> List<Fault> {
   bays = tiles.keys().filter(it => tiles.get(it)?.device is some(:bay(_)))
   dock = bays.map(it => it.column).max() else return [Fault { problem: :no_bay }]
   misplaced =

@@ -7,6 +7,8 @@ pub data Tile { device: Device, exits: List<Heading> } where exits.size > 0
 
 pub fn Tile.exit(self) -> Heading { @exits[0] }
 
+pub type Tiles = Map<Cell, Tile>
+
 pub type Plan { pub readonly tiles: Map<Cell, Tile> }
   // No belt stops short of a bay, however the diverters are set.
   claim belts_lead_to(@tiles, [])

@@ -2,10 +2,10 @@
 import ./floor { Floor, Piece }
 import ./grid { Cell, Heading }
 import ./parcel { Device }
-import ./plan { Tile }
+import ./plan { Tile, Tiles }
 
 // `reached` has the tiles that a box can get to. The ways of the others are only a guess.
-pub data Survey { tiles: Map<Cell, Tile>, reached: Set<Cell> }
+pub data Survey { tiles: Tiles, reached: Set<Cell> }
 
 pub fn survey_of(floor: Floor) -> Survey {
   pieces = floor.pieces()
@@ -24,7 +24,7 @@ pub fn survey_of(floor: Floor) -> Survey {
 }
 
 // Adds each tile that can be reached from this one, nearest first.
-fn follow(pieces: Map<Cell, Piece>, start: Cell, edit tiles: Map<Cell, Tile>) {
+fn follow(pieces: Map<Cell, Piece>, start: Cell, edit tiles: Tiles) {
   var waiting = Deque<(Cell, Heading)>()
   waiting.push_back((start, :east))
   while waiting.pop_front() is some((cell, heading)) {

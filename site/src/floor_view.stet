@@ -1,0 +1,87 @@
+// Shows a floor on a canvas, under a grid of its tiles that marks the ones at fault.
+import browser
+import vectors { vec2 }
+
+import ./faults
+import ./picture/camera { Pixel }
+import ./picture/painter { Painter }
+import ./picture/worksite { draw_worksite, grid_corners, is_turned, worksite_camera }
+import ./rules/check { Fault, Problem }
+import ./rules/floor { Floor, Piece, floor_columns, floor_rows }
+import ./rules/grid { Cell }
+import ./stage { match_size }
+
+var size: Pixel = vec2(1280.0, 640.0)
+
+live camera = worksite_camera(@size)
+live turned = is_turned(@size)
+
+// How many tiles there are across the screen, and down it.
+live across = if @turned { floor_rows } else { floor_columns }
+live down = if @turned { floor_columns } else { floor_rows }
+
+fn cell_shown_at(x: Int, y: Int) -> Cell {
+  if @turned { Cell { column: y, row: floor_rows - 1 - x } } else { Cell { column: x, row: y } }
+}
+
+pub view FloorView(floor: Floor, found: List<Fault>, ...div) {
+  live pieces = floor.pieces()
+  live ends = grid_corners.map(it => @camera.project(it))
+  live corner = @ends[0].min(@ends[1])
+  live extent = (@ends[1] - @ends[0]).abs()
+
+  // Nothing on the floor moves, so it's painted only when it or the canvas changes.
+  fn keep_painted(canvas: HTMLCanvasElement) {
+    pen = canvas.get_context("2d") else return
+    var painted: (Floor, Pixel, F64)? = none
+    loop {
+      pixel_ratio = window.device_pixel_ratio
+      if canvas.client_width > 0 and canvas.client_height > 0 {
+        @size = match_size(canvas, pixel_ratio)
+        if painted != (floor, @size, pixel_ratio) {
+          painted = (floor, @size, pixel_ratio)
+          draw_worksite(Painter { pen, camera: @camera, pixel_ratio }, floor)
+        }
+      }
+
+      _ = await Window.next_frame()
+    }
+  }
+
+  <div class="worksite">
+    <canvas aria-hidden="true" on.mount={await keep_painted(element)}></canvas>
+    <div
+      role="grid"
+      aria-label="Floor"
+      style.left="{@corner.x}px"
+      style.top="{@corner.y}px"
+      style.width="{@extent.x}px"
+      style.height="{@extent.y}px"
+      ...
+    >
+      for y in 0..@down {
+        <div role="row">
+          for x in 0..@across {
+            cell = cell_shown_at(x, y)
+            <TileView
+              cell={cell}
+              piece={@pieces.get(cell)}
+              problem={found.first_where(it => it.cells.has(cell))?.problem}
+            />
+          }
+        </div>
+      }
+    </div>
+  </div>
+}
+
+view TileView(cell: Cell, piece: Piece?, problem: Problem?) {
+  <div
+    role="gridcell"
+    id="tile-{cell.column}-{cell.row}"
+    aria-label="Column {cell.column + 1}, row {cell.row + 1}: {faults.about_piece(piece)}"
+    aria-invalid={problem is not none}
+    title={problem.map(faults.about_problem)}
+    class.unreached={problem is some(:unreachable)}
+  ></div>
+}
