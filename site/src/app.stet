@@ -1,6 +1,7 @@
 // Label Side Up, a game of routing parcels so that their labels face the scanner.
 import widgets/dialog
 
+import ./builder { Builder }
 import ./cinema { Cinema }
 import ./dashboard { BottomBar, TopBar }
 import ./floor_view { FloorView }
@@ -16,19 +17,25 @@ view Page() {
   <main class="game dark" on.keydown={keys.press(event)}>
     match game.phase {
       :menu => <Menu/>
+      :building => <Builder/>
       :playing => <TopBar/>
       :report => if game.finished is some(finished) and game.replay is some(replay) {
         <Cinema finished={finished} replay={replay}/>
         <Report finished={finished}/>
       }
     }
-    if game.choice is :kept(_, design) and not game.is_playable {
-      <FloorView floor={design.setup.floor} found={faults_in(design.setup)}/>
-    } else {
-      <Stage/>
-    }
+    if game.phase != :building { <Scenery/> }
     if game.phase == :playing { <BottomBar/> }
     <Help/>
     <dialog.ConfirmDialog/>
   </main>
+}
+
+// The autopilot can't demonstrate a depot that's unfinished, so that shows its floor.
+view Scenery() {
+  if game.choice is :kept(_, design) and not game.is_playable {
+    <FloorView floor={design.setup.floor} found={faults_in(design.setup)}/>
+  } else {
+    <Stage/>
+  }
 }

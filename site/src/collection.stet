@@ -10,6 +10,8 @@ pub live depots = @saved.value.depots
 // Returns the new depot's id.
 pub fn add(design: Design) -> Int { @saved.change(it => it.add(design)) }
 
+pub fn revise(id: Int, design: Design) { @saved.change(it => it.revise(id, design)) }
+
 pub fn remove(id: Int) { @saved.change(it => it.remove(id)) }
 
 pub fn enter(id: Int, result: Earned) { @saved.change(it => it.enter(id, result)) }

@@ -3,12 +3,12 @@ import browser
 import vectors { vec2 }
 
 import ./faults
-import ./picture/camera { Pixel }
+import ./picture/camera { Pixel, along }
 import ./picture/painter { Painter }
 import ./picture/worksite { draw_worksite, grid_corners, is_turned, worksite_camera }
 import ./rules/check { Fault, Problem }
 import ./rules/floor { Floor, Piece, floor_columns, floor_rows }
-import ./rules/grid { Cell }
+import ./rules/grid { Cell, Heading }
 import ./stage { match_size }
 
 var size: Pixel = vec2(1280.0, 640.0)
@@ -22,6 +22,20 @@ live down = if @turned { floor_columns } else { floor_rows }
 
 fn cell_shown_at(x: Int, y: Int) -> Cell {
   if @turned { Cell { column: y, row: floor_rows - 1 - x } } else { Cell { column: x, row: y } }
+}
+
+// The tile under a pointer on the grid, or the nearest if it's been dragged off the edge.
+pub fn cell_under(event: PointerEvent) -> Cell {
+  cell_shown_at(
+    (event.x / event.width * F64(@across)).to_int_clamped(0, @across - 1),
+    (event.y / event.height * F64(@down)).to_int_clamped(0, @down - 1),
+  )
+}
+
+// How far a heading is turned on the screen, clockwise from the right.
+pub fn angle_of(heading: Heading) -> F64 {
+  way = @camera.stretch(along(heading))
+  way.y.atan2(way.x)
 }
 
 pub view FloorView(floor: Floor, found: List<Fault>, ...div) {

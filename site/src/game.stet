@@ -17,7 +17,7 @@ import ./rules/shifts { shifts }
 import ./rules/timetable { ticks_per_second }
 import ./sounds
 
-pub type Phase = menu | playing | report
+pub type Phase = menu | building | playing | report
 
 pub table Speed | label: Str | factor: F64 {
   slow          | "½×"       | 0.5
@@ -64,6 +64,8 @@ var spare_ticks = 0.0
 pub fn show_menu(chosen: Choice) { open(:menu, chosen) }
 
 pub fn start(chosen: Choice) { open(:playing, chosen) }
+
+pub fn show_builder() { @phase = :building }
 
 fn open(next: Phase, chosen: Choice) {
   shift = chosen.playable()
@@ -167,6 +169,7 @@ pub fn pass_time(seconds: F64) {
     @spare_ticks -= 1.0
     match @phase {
       :menu => tick_demonstration()
+      :building => {}
       :playing => tick_shift()
       :report => tick_replay()
     }

@@ -60,6 +60,23 @@ pub fn open_mine(setup: Setup, has_touch_screen: Bool = false) -> BrowserTab {
 
 pub fn tile(column: Int, row: Int) -> Text { css("#tile-{column}-{row}") }
 
+// Starts a new depot from "An empty floor", or from "A copy of" something.
+pub fn start_building(from: Str, has_touch_screen: Bool = false) -> BrowserTab {
+  tab = open_game(has_touch_screen: has_touch_screen)
+  tab.click("Build a depot")
+  tab.click(from)
+  wait(500ms)
+  tab
+}
+
+pub fn verdict(tab: BrowserTab) -> List<Text> { tab.texts(css(".verdict :is(p, li)")) }
+
+// The depot that the browser saved last.
+pub fn saved_design(tab: BrowserTab) -> Design {
+  shelf = json.try_decode<Shelf>(tab.stored(:local, "depots") else "") else panic("there's none")
+  shelf.depots.values().last()?.design else panic("there's none")
+}
+
 pub fn resize(tab: BrowserTab, width: Int, height: Int) {
   tab.resize(width, height)
   wait(500ms)

@@ -8,11 +8,12 @@ import ./game
 import ./help
 import ./rules/check { faults_in }
 import ./rules/choice { Choice }
-import ./rules/design { Design }
+import ./rules/design { Design, design_of, empty_design }
 import ./rules/shifts { shifts }
 import ./sharing
 import ./stars { Stars }
 import ./words
+import ./workshop
 
 pub view Menu() {
   <section class="side-panel" aria-label="Menu">
@@ -66,6 +67,8 @@ view BestResult(points: Int?, stars: Int) {
 }
 
 view MyDepots() {
+  var is_starting = false
+
   <div class="depots" role="group" aria-label="My depots">
     for id, kept in collection.depots {
       <Row choice={:kept(id, kept.design)} name={kept.design.title()}>
@@ -74,13 +77,32 @@ view MyDepots() {
         <BestResult points={best?.points} stars={best?.stars else 0}/>
       </Row>
     }
+    <button on.click={@is_starting = true}><Icon name={icons.hammer}/>"Build a depot"</button>
   </div>
+  if @is_starting { <StartingPoints on.close={@is_starting = false}/> }
+}
+
+view StartingPoints(on.close) {
+  live originals = shifts.map(design_of)
+    + collection.depots.map((_, kept) => kept.design)
+
+  <dialog.Dialog aria-label="Build a depot" class="starting" on.close={on.close()}>
+    <h2>"Start from"</h2>
+    <button class="primary" on.click={workshop.create(empty_design())}>"An empty floor"</button>
+    for index, original in @originals key index {
+      <button class="plain choice" on.click={workshop.create(original.copied())}>
+        <span>"A copy of {original.title()}"</span>
+      </button>
+    }
+    <button on.click={on.close()}>"Cancel"</button>
+  </dialog.Dialog>
 }
 
 view DepotActions() {
   match game.choice {
     :shift(_) => {}
     :kept(id, design) => <div class="more">
+      <button on.click={workshop.open(id, design)}>"Edit"</button>
       <button on.click={ask_to_delete(id, design.title())}>"Delete"</button>
     </div>
     :linked(design) => <div class="more">

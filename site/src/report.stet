@@ -10,6 +10,7 @@ import ./rules/score { score_of }
 import ./rules/shifts { shifts }
 import ./sharing
 import ./stars { Stars }
+import ./workshop
 
 pub view Report(finished: Depot) {
   live score = score_of(finished)
@@ -29,7 +30,7 @@ pub view Report(finished: Depot) {
         :shift(shift) => if shifts.get(shift.number) is some(next) {
           <button class="primary" on.click={game.show_menu(:shift(next))}>"Next shift"</button>
         }
-        :kept(_, _) => {}
+        :kept(id, design) => <button class="primary" on.click={workshop.open(id, design)}>"Edit"</button>
         :linked(design) => <button class="primary" on.click={sharing.keep(design)}>"Keep"</button>
       }
       <button on.click={game.start(game.choice)}>"Try again"</button>

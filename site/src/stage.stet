@@ -104,7 +104,7 @@ pub view Stage() {
       on.mount={await animate(element)}
     ></canvas>
     match game.phase {
-      :report => {}
+      :report | :building => {}
       :menu => <p class="corner-note">"The autopilot is showing how it's done."</p>
       :playing => {
         for index, diverter in game.depot.plan.diverters() {
