@@ -1,13 +1,15 @@
 .builder {
   grid-area: 1 / 1 / -1 / -1;
   display: grid;
-  grid-template: "bar" auto "tools" auto "stage" minmax(0, 1fr) "verdict" auto / minmax(0, 1fr);
+  grid-template: "bar bar" auto "settings tools" auto "settings stage" minmax(0, 1fr) "settings verdict" auto / 22rem minmax(0, 1fr);
   min-height: 0;
 }
 
 header { grid-area: bar; display: flex; align-items: center; gap: 0.5rem; padding: 0.6rem 1.25rem }
 h1 { flex: 1; overflow: hidden; font-size: 1.25rem; text-overflow: ellipsis; white-space: nowrap }
 header .worded { min-width: 6rem }
+
+.settings { grid-area: settings }
 
 .tools { grid-area: tools; display: grid; grid-template-columns: repeat(10, minmax(0, 1fr)); gap: 0.3rem; padding: 0 0.6rem 0.6rem }
 

@@ -4,11 +4,13 @@ import icons { Icon }
 import ./faults
 import ./floor_view { FloorView, angle_of, cell_under }
 import ./rules/tools { Tool }
+import ./settings { Settings }
 import ./workshop
 
 pub view Builder() {
   <section class="builder" aria-label="Builder">
     <Bar/>
+    <Settings class="settings"/>
     <Tools/>
     <EditableFloor/>
     <Verdict/>
@@ -109,7 +111,7 @@ view EditableFloor() {
 
 view Verdict() {
   <div class="verdict" role="status" tabindex="0">
-    if workshop.refusal is some(refusal) { <p class="refusal">{refusal.text}</p> }
+    if workshop.refusal is some(refusal) { <p class="refusal">{refusal}</p> }
     if workshop.faults.is_empty() {
       <p>
         <b class="good">"Ready to play."</b>" Whether there's time to win is for you to find out."

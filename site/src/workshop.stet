@@ -5,7 +5,7 @@ import ./rules/check { faults_in }
 import ./rules/design { Design, Setup, empty_design }
 import ./rules/draft { Draft }
 import ./rules/grid { Cell, Heading }
-import ./rules/tools { Refusal, Stroke, Tool, stroked }
+import ./rules/tools { Stroke, Tool, stroked }
 
 var id = 0
 var draft = Draft(empty_design())
@@ -16,7 +16,9 @@ pub var facing = Heading.east
 
 // A stroke shows on the floor while the pointer is down, and is one change when it's let go.
 var stroke: Stroke? = none
-pub var refusal: Refusal? = none
+
+// Why the last thing that was tried wasn't done.
+pub var refusal: Text? = none
 
 pub live floor = match @stroke {
   some(so_far) => stroked(@design.setup.floor, @tool, so_far, @facing) catch _ { @design.setup.floor }
@@ -71,6 +73,17 @@ pub fn redo_change() {
   save()
 }
 
+pub fn type_in(change: fn(edit Design)) {
+  var changed = copy @design
+  change(edit changed)
+  @draft.type_in(changed)
+  save()
+}
+
+pub fn finish_typing() { @draft.finish_typing() }
+
+pub fn refuse(reason: Str) { @refusal = reason }
+
 pub fn pick(wanted: Tool) {
   @tool = wanted
   @refusal = none
@@ -91,10 +104,7 @@ pub fn finish_stroke() {
 }
 
 fn apply(used: Tool, made: Stroke) {
-  changed = stroked(@design.setup.floor, used, made, @facing) catch reason {
-    @refusal = reason
-    return
-  }
+  changed = stroked(@design.setup.floor, used, made, @facing) catch reason { return refuse(reason.text) }
 
   revised = Design { ..@design, setup: Setup { ..@design.setup, floor: changed } }
   @draft.change_to(revised)
