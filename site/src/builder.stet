@@ -5,6 +5,7 @@ import ./faults
 import ./floor_view { FloorView, angle_of, cell_under }
 import ./rules/tools { Tool }
 import ./settings { Settings }
+import ./share_dialog { ShareButton }
 import ./workshop
 
 pub view Builder() {
@@ -43,6 +44,7 @@ view Bar() {
     >
       <Icon name={icons.redo_2}/>
     </button>
+    <ShareButton class="worded" design={workshop.design} disabled={@has_faults}/>
     <button class="primary worded" disabled={@has_faults} on.click={workshop.play()}>"Play"</button>
   </header>
 }

@@ -55,7 +55,8 @@ test "a gap is marked, undone and redone, and is still there after a reload" {
     "A scanner leads nowhere. It sends boxes straight on.",
     "No box can reach the striped tiles.",
   ]
-  expect tab.attribute(tile(2, 0), "aria-invalid") == "true" and tab.is_disabled("Play")
+  expect tab.attribute(tile(2, 0), "aria-invalid") == "true"
+  expect tab.is_disabled("Play") and tab.is_disabled("Share")
   tab.click("Undo")
   expect verdict(tab) == [ready] and tab.count(css("[aria-invalid=true]")) == 0
   tab.click("Redo")
@@ -63,6 +64,7 @@ test "a gap is marked, undone and redone, and is still there after a reload" {
   tab.reload()
   tab.click("Mine")
   expect tab.is_disabled("Start shift") and tab.name_of(tile(3, 0)) == "Column 4, row 1: empty"
+  expect tab.is_disabled("Share")
   tab.click("Edit")
   place(tab, "Belt", 3, 0)
   expect tab.is_enabled("Play")

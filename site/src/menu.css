@@ -47,6 +47,6 @@ h2 { color: var(--quiet); font-size: 0.85rem }
 /* The start button stays in reach on a short screen. */
 .actions { flex-wrap: wrap; position: sticky; bottom: 0.5rem; box-shadow: 0 0 0 0.5rem var(--panel); background: var(--panel) }
 .more { display: flex; gap: 0.5rem; width: 100% }
-.more button { flex: 1; min-height: 2.4rem }
+.more > :global(button) { flex: 1; min-height: 2.4rem }
 
 .starting[open] { display: grid; gap: 0.3rem; width: 24rem }

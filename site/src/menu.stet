@@ -10,6 +10,7 @@ import ./rules/check { faults_in }
 import ./rules/choice { Choice }
 import ./rules/design { Design, design_of, empty_design }
 import ./rules/shifts { shifts }
+import ./share_dialog { ShareButton }
 import ./sharing
 import ./stars { Stars }
 import ./words
@@ -103,6 +104,7 @@ view DepotActions() {
     :shift(_) => {}
     :kept(id, design) => <div class="more">
       <button on.click={workshop.open(id, design)}>"Edit"</button>
+      <ShareButton design={design} disabled={not game.is_playable}/>
       <button on.click={ask_to_delete(id, design.title())}>"Delete"</button>
     </div>
     :linked(design) => <div class="more">

@@ -1,6 +1,9 @@
-import test_tabs { becomes_true, css, role, wait }
+import test_tabs { BrowserTab, becomes_true, css, role, wait }
 
-import ./helpers { figures, link_to, open_game, resize, screens, start_linked }
+import ./helpers {
+  figures, link_to, my_depots, open_game, open_mine, play_through, resize, saved_design, screens,
+  start_building, start_linked,
+}
 import ./rules/helpers as rules { small_setup }
 
 with test_tabs
@@ -46,4 +49,50 @@ test "a very long name fits every screen, and takes no room from the depot" {
     expect long.bounding_box(css(".stage")) == short.bounding_box(css(".stage"))
     expect not long.overflows_horizontally(css("html, header"))
   }
+}
+
+// Shares the depot that's showing, and returns the link without its host.
+fn shared_address(tab: BrowserTab) -> Text {
+  tab.click("Share")
+  tab.click("Copy link")
+  link = tab.value("Link")
+  expect tab.copied() == link and tab.is_visible("Copied.") and link.starts_with("http")
+  tab.click("Close")
+  "/#{link.cut('#').1 else panic("the depot is after the #")}"
+}
+
+test "a shared depot arrives exactly, and is saved only when it's kept" {
+  set_time_limit(5m)
+  name = `Zoë's <b>#1 & "only"`
+  mine = start_building("A copy of Handle with care")
+  mine.type("Name", name)
+  address = shared_address(mine)
+
+  friend = open_game(address: address, browser: "friend")
+  expect friend.texts(css(".linked .choice")) == [name] and my_depots(friend).is_empty()
+  expect friend.texts(css(".linked p")) == [
+    "10 boxes, 5 of them fragile, 8 seconds apart. Labels: 2 on top, 1 underneath, 2 on the left, "
+      + "1 at the front, 2 on the right, 2 at the back. Trucks: A 0:00 to 2:30, B 0:00 to 2:00.",
+  ]
+  resize(friend, 568, 320)
+  friend.click("Start shift")
+  friend.click("2×")
+  expect becomes_true(90s, () => friend.is_visible("Try again"))
+  friend.click("Menu")
+  expect my_depots(friend).is_empty() and friend.stored_keys(:local).is_empty()
+  friend.click("Keep")
+  expect my_depots(friend) == [name] and saved_design(friend) == saved_design(mine)
+
+  friend.visit(address[..address.size - 10])
+  friend.reload()
+  expect friend.has_text(role(:alert), "cut short") and my_depots(friend) == [name]
+}
+
+test "a link from the menu doesn't hold the depot's best" {
+  set_time_limit(3m)
+  tab = open_mine(small_setup("I>S>A"))
+  play_through(tab)
+  tab.click("Menu")
+  expect my_depots(tab) == ["Mine 675"]
+  expect shared_address(tab) == link_to(small_setup("I>S>A"), name: "Mine")
 }
