@@ -2,7 +2,8 @@
 import icons { Icon }
 
 import ./faults
-import ./floor_view { FloorView, angle_of, cell_under }
+import ./floor_view { FloorView, angle_of, cell_under, heading_of_key }
+import ./help
 import ./rules/tools { Tool }
 import ./settings { Settings }
 import ./share_dialog { ShareButton }
@@ -43,6 +44,9 @@ view Bar() {
       on.click={workshop.redo_change()}
     >
       <Icon name={icons.redo_2}/>
+    </button>
+    <button class="ghost icon" aria-label="How to build" title="How to build" on.click={help.open()}>
+      <Icon name={icons.circle_help}/>
     </button>
     <ShareButton class="worded" design={workshop.design} disabled={@has_faults}/>
     <button class="primary worded" disabled={@has_faults} on.click={workshop.play()}>"Play"</button>
@@ -100,8 +104,24 @@ view EditableFloor() {
     if is_meant { workshop.finish_stroke() } else { workshop.drop_stroke() }
   }
 
+  fn press_key(event: KeyEvent) {
+    if event.alt or event.ctrl or event.meta { return }
+    match event.key {
+      "Enter" | " " => workshop.use_at_cursor(workshop.tool)
+      "Delete" | "Backspace" => workshop.use_at_cursor(:erase)
+      else => workshop.move_cursor(heading_of_key(event.key) else return, event.shift)
+    }
+
+    event.prevent_default()
+  }
+
   <FloorView
     class="editable"
+    id="floor"
+    tabindex="0"
+    autofocus
+    cursor={workshop.cursor}
+    on.keydown={press_key(event)}
     floor={workshop.floor}
     found={workshop.faults}
     on.pointerdown={press(event)}

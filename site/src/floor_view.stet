@@ -32,13 +32,26 @@ pub fn cell_under(event: PointerEvent) -> Cell {
   )
 }
 
+// The way on the floor that an arrow key points on the screen.
+pub fn heading_of_key(key: Str) -> Heading? {
+  heading: Heading = match key {
+    "ArrowUp" => :north
+    "ArrowRight" => :east
+    "ArrowDown" => :south
+    "ArrowLeft" => :west
+    else => return none
+  }
+
+  if @turned { heading.turned(:left) } else { heading }
+}
+
 // How far a heading is turned on the screen, clockwise from the right.
 pub fn angle_of(heading: Heading) -> F64 {
   way = @camera.stretch(along(heading))
   way.y.atan2(way.x)
 }
 
-pub view FloorView(floor: Floor, found: List<Fault>, ...div) {
+pub view FloorView(floor: Floor, found: List<Fault>, cursor: Cell? = none, ...div) {
   live pieces = floor.pieces()
   live ends = grid_corners.map(it => @camera.project(it))
   live corner = @ends[0].min(@ends[1])
@@ -67,6 +80,7 @@ pub view FloorView(floor: Floor, found: List<Fault>, ...div) {
     <div
       role="grid"
       aria-label="Floor"
+      aria-activedescendant={cursor.map(id_of)}
       style.left="{@corner.x}px"
       style.top="{@corner.y}px"
       style.width="{@extent.x}px"
@@ -79,6 +93,7 @@ pub view FloorView(floor: Floor, found: List<Fault>, ...div) {
             cell = cell_shown_at(x, y)
             <TileView
               cell={cell}
+              is_current={cursor == cell}
               piece={@pieces.get(cell)}
               problem={found.first_where(it => it.cells.has(cell))?.problem}
             />
@@ -89,13 +104,16 @@ pub view FloorView(floor: Floor, found: List<Fault>, ...div) {
   </div>
 }
 
-view TileView(cell: Cell, piece: Piece?, problem: Problem?) {
+fn id_of(cell: Cell) -> HtmlName { "tile-{cell.column}-{cell.row}" }
+
+view TileView(cell: Cell, is_current: Bool, piece: Piece?, problem: Problem?) {
   <div
     role="gridcell"
-    id="tile-{cell.column}-{cell.row}"
+    id={id_of(cell)}
     aria-label="Column {cell.column + 1}, row {cell.row + 1}: {faults.about_piece(piece)}"
     aria-invalid={problem is not none}
     title={problem.map(faults.about_problem)}
+    class.current={is_current}
     class.unreached={problem is some(:unreachable)}
   ></div>
 }

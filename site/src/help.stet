@@ -14,7 +14,32 @@ pub fn open() {
 
 pub view Help() {
   if not @is_open { return }
+  if game.phase == :building { <HowToBuild/> } else { <HowToPlay/> }
+}
 
+view HowToBuild() {
+  <dialog.Dialog aria-label="How to build" class="help" on.close={@is_open = false}>
+    <h2 tabindex="-1" autofocus>"How to build"</h2>
+    <dl class="guide">
+      <dt>"Belts"</dt>
+      <dd>"Drag to lay one, corners and all. It runs through any machines on its way."</dd>
+      <dt>"The ends"</dt>
+      <dd>"The intake goes alone in the west. The bays go in the east, with a row or more between them."</dd>
+      <dt>"Drops"</dt>
+      <dd>"Put one on a belt, or drag from its ramp. Turn sets the way of a belt or a drop on bare floor."</dd>
+      <dt>"Machines"</dt>
+      <dd>"Posts and scanners carry a box straight on. A diverter leads to each neighbor but the one that feeds it."</dd>
+      <dt>"Merges"</dt>
+      <dd>"Join a plain belt from its side. A loop needs eight tiles or more."</dd>
+      <dt>"Keys"</dt>
+      <dd>"On the floor, the arrows move, Enter places and Delete erases. Hold Shift with an arrow to drag."</dd>
+    </dl>
+    <shortcuts.Sheet commands={keys.building} class="wide-only"/>
+    <footer><button class="primary" on.click={@is_open = false}>"Got it"</button></footer>
+  </dialog.Dialog>
+}
+
+view HowToPlay() {
   <dialog.Dialog aria-label="How to play" class="help" on.close={@is_open = false}>
     // Otherwise the focus starts on the button, which scrolls a short screen to the end.
     <h2 tabindex="-1" autofocus>"How to play"</h2>

@@ -3,9 +3,20 @@ import widgets/shortcuts { Command }
 
 import ./game
 import ./help
+import ./rules/tools { Tool }
 import ./sounds
+import ./workshop
 
-pub type Action = flip(number: Int) | pause | next_box | mute | help
+pub type Action =
+  | flip(number: Int)
+  | pause
+  | next_box
+  | mute
+  | help
+  | pick(Tool)
+  | turn
+  | undo
+  | redo
 
 pub const general: List<Command<Action>> = [
   Command { id: :pause, label: "Pause or resume", keys: "space" },
@@ -14,11 +25,35 @@ pub const general: List<Command<Action>> = [
   Command { id: :help, label: "How to play", keys: "?" },
 ]
 
+table key_for(tool: Tool) -> Literal {
+  :belt       => "b"
+  :intake     => "i"
+  :drop       => "d"
+  :left_post  => "l"
+  :right_post => "r"
+  :scanner    => "s"
+  :diverter   => "v"
+  :bay        => "a"
+  :erase      => "e"
+}
+
+pub const building: List<Command<Action>> = Tool.all.map(tool_command) + [
+  Command { id: :turn, label: "Turn", keys: "t" },
+  Command { id: :undo, label: "Undo", keys: "mod+z" },
+  Command { id: :redo, label: "Redo", keys: "mod+shift+z" },
+  Command { id: :redo, label: "Redo", keys: "mod+y" },
+  Command { id: :help, label: "How to build", keys: "?" },
+]
+
+fn tool_command(tool: Tool) -> Command<Action> {
+  Command { id: :pick(tool), label: tool.label, keys: key_for(tool) }
+}
+
 // Outside a shift, Space is left to press the button that has the focus.
-live commands = if game.phase == :playing {
-  general + game.depot.plan.diverters().map(it => flip_command(it.number))
-} else {
-  general.filter(it => it.id is :mute | :help)
+live commands = match game.phase {
+  :playing => general + game.depot.plan.diverters().map(it => flip_command(it.number))
+  :building => building
+  :menu | :report => general.filter(it => it.id is :mute | :help)
 }
 
 var listener = shortcuts.Listener()
@@ -38,5 +73,12 @@ pub fn press(event: KeyEvent) {
     :next_box => game.watch_next()
     :mute => sounds.toggle()
     :help => help.open()
+    :pick(tool) => {
+      workshop.pick(tool)
+      Window.focus("floor")
+    }
+    :turn => workshop.turn()
+    :undo => workshop.undo_change()
+    :redo => workshop.redo_change()
   }
 }

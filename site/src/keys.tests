@@ -1,6 +1,7 @@
-import test_tabs { wait }
+import test_tabs { BrowserTab, wait }
 
-import ./helpers { advice, clocks, open_game, start_shift }
+import ./helpers { advice, clocks, open_game, resize, saved_design, start_building, start_shift }
+import ./rules/helpers as rules { floor_from }
 
 with test_tabs
 
@@ -55,4 +56,34 @@ test "a shift waits while its tab is hidden" {
   tab.show()
   wait(2s)
   expect clocks(tab) == ["2:15"] and tab.is_visible("Resume")
+}
+
+fn press_all(tab: BrowserTab, keys: Str) {
+  for key in keys.words() { tab.press(key) }
+}
+
+test "a depot is built, undone and redone with the keys alone" {
+  set_time_limit(3m)
+  tab = start_building("An empty floor")
+  press_all(tab, "up left i enter b shift+right shift+right shift+down shift+right shift+right")
+  press_all(tab, "s space d right enter right right a enter")
+  expect saved_design(tab).setup.floor == floor_from("I>v\n  >>SeDA")
+  press_all(tab, "left delete")
+  expect saved_design(tab).setup.floor == floor_from("I>v\n  >>S  A")
+  press_all(tab, "ctrl+z ctrl+z ctrl+shift+z")
+  expect saved_design(tab).setup.floor == floor_from("I>v\n  >>SeDA")
+  expect tab.attribute("Floor", "aria-activedescendant") == "tile-6-1"
+  press_all(tab, "ctrl+y")
+  expect saved_design(tab).setup.floor == floor_from("I>v\n  >>S  A")
+}
+
+test "letters that are typed in the name pick no tool, and the arrows follow a floor that's turned" {
+  set_time_limit(3m)
+  tab = start_building("An empty floor")
+  tab.type("Name", "Rest")
+  expect tab.attribute("Belt", "aria-pressed") == "true" and tab.is_visible("Turn, now east")
+  resize(tab, 1100, 1400)
+  tab.focus("Floor")
+  press_all(tab, "shift+down shift+left ?")
+  expect saved_design(tab).setup.floor == floor_from(">v\n v") and tab.is_visible("Got it")
 }

@@ -4,6 +4,7 @@ import ./game
 import ./rules/check { faults_in }
 import ./rules/design { Design, Setup, empty_design }
 import ./rules/draft { Draft }
+import ./rules/floor { is_on_floor }
 import ./rules/grid { Cell, Heading }
 import ./rules/tools { Stroke, Tool, stroked }
 
@@ -13,6 +14,9 @@ pub live design = @draft.design
 
 pub var tool = Tool.belt
 pub var facing = Heading.east
+
+// The tile that the keys act on.
+pub var cursor = Cell { column: 0, row: 0 }
 
 // A stroke shows on the floor while the pointer is down, and is one change when it's let go.
 var stroke: Stroke? = none
@@ -103,7 +107,19 @@ pub fn finish_stroke() {
   if @stroke.take() is some(finished) { apply(@tool, finished) }
 }
 
+pub fn use_at_cursor(used: Tool) { apply(used, Stroke(@cursor)) }
+
+// Moves the cursor a tile. A drag that far lays a belt, places a drop or erases on the way.
+pub fn move_cursor(heading: Heading, is_dragging: Bool) {
+  next = @cursor.next(heading)
+  if not is_on_floor(next) { return }
+  var step = Stroke(@cursor)
+  step.reach(next)
+  if is_dragging { apply(@tool, step) } else { @cursor = next }
+}
+
 fn apply(used: Tool, made: Stroke) {
+  @cursor = made.end()
   changed = stroked(@design.setup.floor, used, made, @facing) catch reason { return refuse(reason.text) }
 
   revised = Design { ..@design, setup: Setup { ..@design.setup, floor: changed } }
