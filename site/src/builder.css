@@ -50,3 +50,38 @@ header .worded { min-width: 6rem }
 .verdict li { margin: 0 }
 .verdict li::marker { color: var(--red) }
 .refusal { color: var(--yellow); font-weight: 700 }
+
+.toggle { display: none }
+.toggle[aria-pressed="true"] { border-color: var(--yellow); color: var(--yellow) }
+
+/* On a small screen the settings take turns with the floor, and the faults stay in view. */
+@media (max-width: 64rem), (max-height: 34rem) {
+  .builder { grid-template: "bar" auto "stage" minmax(0, 1fr) "verdict" auto "tools" auto / minmax(0, 1fr) }
+  .toggle { display: inline-flex }
+  .settings { grid-area: stage }
+  .builder:not(.setting) > .settings, .setting > :global(.worksite) { display: none }
+}
+
+@media (max-width: 48rem), (max-height: 34rem) {
+  h1 { display: none }
+  header { gap: 0.2rem; padding: 0.25rem }
+  header .icon { flex: 1; width: auto; min-width: 0; height: 2.5rem; min-height: 0; padding: 0 }
+  header .worded { flex: 0 1 auto; min-width: 0; height: 2.5rem; min-height: 0; padding-inline: 0.4rem; font-size: 0.85rem }
+
+  .tools { grid-template-columns: repeat(5, minmax(0, 1fr)); gap: 0.2rem; padding: 0 0.25rem 0.25rem }
+  .tools button { padding: 0.2rem 0; font-size: 0.72rem }
+  .verdict { height: calc(2.5lh + 0.3rem); padding: 0.15rem 0.6rem; font-size: 0.85rem; line-height: 1.25 }
+}
+
+/* On a phone that's on its side, the controls become a column. */
+@media (max-height: 34rem) and (orientation: landscape) {
+  .builder {
+    grid-template: "stage bar" auto "stage tools" minmax(0, 1fr) "verdict tools" auto / minmax(0, 1fr) 12.5rem;
+  }
+
+  header { flex-wrap: wrap }
+  header .icon { flex-basis: 22% }
+  header .worded { flex-grow: 1 }
+  .tools { grid-template-columns: repeat(3, minmax(0, 1fr)); grid-auto-rows: minmax(0, 1fr) }
+  .tools .turn { grid-column: 1 / -1 }
+}

@@ -10,7 +10,7 @@ import ./share_dialog { ShareButton }
 import ./workshop
 
 pub view Builder() {
-  <section class="builder" aria-label="Builder">
+  <section class="builder" class.setting={workshop.shows_settings} aria-label="Builder">
     <Bar/>
     <Settings class="settings"/>
     <Tools/>
@@ -45,8 +45,20 @@ view Bar() {
     >
       <Icon name={icons.redo_2}/>
     </button>
-    <button class="ghost icon" aria-label="How to build" title="How to build" on.click={help.open()}>
+    <button
+      class="ghost icon"
+      aria-label="How to build"
+      title="How to build"
+      on.click={help.open()}
+    >
       <Icon name={icons.circle_help}/>
+    </button>
+    <button
+      class="worded toggle"
+      aria-pressed={workshop.shows_settings}
+      on.click={workshop.toggle_settings()}
+    >
+      "Settings"
     </button>
     <ShareButton class="worded" design={workshop.design} disabled={@has_faults}/>
     <button class="primary worded" disabled={@has_faults} on.click={workshop.play()}>"Play"</button>

@@ -1,8 +1,10 @@
-import test_tabs { BrowserTab, becomes_true, css, wait }
+import test_tabs { BoundingBox, BrowserTab, becomes_true, css, wait }
 
-import ./helpers { my_depots, open_game, open_mine, saved_design, start_building, tile, verdict }
+import ./helpers {
+  my_depots, open_game, open_mine, resize, saved_design, screens, start_building, tile, verdict,
+}
 import ./rules/design { design_of }
-import ./rules/helpers as rules { floor_from, small_setup }
+import ./rules/helpers as rules { floor_from, largest_setup, small_setup }
 import ./rules/shifts { shifts }
 
 with test_tabs
@@ -111,4 +113,64 @@ test "two tabs that edit one depot each see the other's change, and can't undo i
   other.click("Undo")
   wait(500ms)
   expect my_depots(tab) == ["Mine"] and saved_design(tab).setup.floor == floor_from("ILS>A")
+}
+
+test "on a phone either way up, a finger can put a piece on any tile, and drag out a belt" {
+  set_time_limit(10m)
+  (width, height) = each((375, 667), (667, 331))
+  tab = start_building("An empty floor", has_touch_screen: true)
+  resize(tab, width, height)
+  area = tab.bounding_box(tile(0, 0))
+  expect min(area.width, area.height) >= 24.0
+
+  tab.finger_down(tile(0, 0), 8.0, 8.0)
+  tab.finger_move(tile(3, 0), 8.0, 8.0)
+  tab.finger_down(tile(9, 9), 8.0, 8.0, finger: 2)
+  tab.finger_up(finger: 2)
+  tab.finger_move(tile(3, 1), 8.0, 8.0)
+  tab.finger_up()
+  tab.finger_down(tile(5, 5), 8.0, 8.0)
+  tab.cancel_touch()
+  expect saved_design(tab).setup.floor == floor_from(">>>v\n   v")
+
+  tab.tap("Turn, now east")
+  for row in 0..10 {
+    for column in 0..16 {
+      tab.finger_down(tile(column, row), area.width / 2.0, area.height / 2.0)
+      tab.finger_up()
+    }
+  }
+
+  expect saved_design(tab).setup.floor == floor_from("{"v".repeat(16)}\n".repeat(10))
+}
+
+fn expect_in_view(parts: [BoundingBox], width: Int, height: Int) {
+  for index, part in parts {
+    expect part.x >= 0.0 and part.x + part.width <= F64(width) + 0.1
+    expect part.y >= 0.0 and part.y + part.height <= F64(height) + 0.1
+    expect not parts[..index].any(it => it.overlaps(part))
+  }
+}
+
+test "the builder's buttons, floor, faults and settings fit every screen" {
+  set_time_limit(5m)
+  tab = open_mine(largest_setup(), has_touch_screen: each(false, true))
+  tab.click("Edit")
+  for (width, height) in screens {
+    resize(tab, width, height)
+    expect_in_view(tab.bounding_boxes(css(".builder button, [role=grid], .verdict")), width, height)
+    expect not tab.overflows_horizontally(css("html, .builder button"))
+    has_toggle = tab.is_visible("Settings")
+    expect has_toggle == (width < 1280)
+    if has_toggle { tab.click("Settings") }
+    tab.type("Truck C leaves", "599")
+    expect_in_view(tab.bounding_boxes(css(".builder button, .settings, .verdict")), width, height)
+    expect not tab.overflows_horizontally(css("html, .settings"))
+    tab.click("Belt")
+  }
+}
+
+test "random clicks and keys don't break the builder" {
+  set_time_limit(3m)
+  start_building("A copy of Running late").run_random_steps(60)
 }

@@ -50,3 +50,12 @@ h2 { color: var(--quiet); font-size: 0.85rem }
 .more > :global(button) { flex: 1; min-height: 2.4rem }
 
 .starting[open] { display: grid; gap: 0.3rem; width: 24rem }
+.starting > * { margin: 0 }
+
+/* What has the focus scrolls clear of the start button. */
+.choice, .depots > button { scroll-margin-bottom: 8rem }
+
+/* There's room for little above the start button, and someone who followed a link came for this. */
+@media (max-height: 30rem) {
+  .linked { order: -1 }
+}

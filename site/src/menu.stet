@@ -18,6 +18,7 @@ import ./workshop
 
 pub view Menu() {
   <section class="side-panel" aria-label="Menu">
+    if sharing.complaint is some(complaint) { <p class="alert danger" role="alert">{complaint}</p> }
     <hgroup>
       <h1>
         <span aria-hidden="true"><Icon name={icons.arrow_up_from_line}/></span>"Label Side Up"
@@ -26,7 +27,6 @@ pub view Menu() {
         "The scanners only look down. Tumble and turn each box until its label is on top, then get it to its truck in time."
       </p>
     </hgroup>
-    if sharing.complaint is some(complaint) { <p class="alert danger" role="alert">{complaint}</p> }
     if sharing.linked is some(design) { <LinkedDepot design={design}/> }
     <div class="shifts" role="group" aria-label="Shifts">
       for shift in shifts {

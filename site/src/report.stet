@@ -30,7 +30,9 @@ pub view Report(finished: Depot) {
         :shift(shift) => if shifts.get(shift.number) is some(next) {
           <button class="primary" on.click={game.show_menu(:shift(next))}>"Next shift"</button>
         }
-        :kept(id, design) => <button class="primary" on.click={workshop.open(id, design)}>"Edit"</button>
+        :kept(id, design) => <button class="primary" on.click={workshop.open(id, design)}>
+          "Edit"
+        </button>
         :linked(design) => <button class="primary" on.click={sharing.keep(design)}>"Keep"</button>
       }
       <button on.click={game.start(game.choice)}>"Try again"</button>

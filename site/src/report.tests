@@ -1,6 +1,9 @@
 import test_tabs { BrowserTab, becomes_true, css, wait }
 
-import ./helpers { advice, clocks, figures, finish_lazily, resize, screens, start_shift }
+import ./helpers {
+  advice, clocks, figures, finish_lazily, resize, screens, start_linked, start_shift,
+}
+import ./rules/helpers as rules { largest_setup }
 
 with test_tabs
 
@@ -91,4 +94,22 @@ test "following the advice earns three stars and a bonus, which the menu shows a
   tab.reload()
   expect tab.texts(css(".shifts button"))[0].ends_with("{600 + bonus}")
   expect tab.count(css(".shifts .earned")) == 3
+}
+
+test "the largest depot's report has 24 rows, and each box can be replayed" {
+  set_time_limit(5m)
+  tab = start_linked(largest_setup())
+  resize(tab, 667, 331)
+  tab.click("2×")
+  expect becomes_true(60s, () => tab.is_visible("Try again"))
+  expect tab.texts(css("td:first-child")) == List.filled_by(24, index => "{index + 1}")
+  expect not tab.overflows_horizontally(css(".side-panel, .manifest, .manifest div"))
+  for index, contents in tab.texts(css("td button")) {
+    tab.click(contents)
+    tab.press_in("Replay", "end")
+    expect tab.texts(css(".billing h2")) == ["Box {index + 1}: {contents}"]
+    expect not tab.is_visible("It slides in, full of hope.")
+  }
+
+  expect tab.count(css("td button")) == 24
 }

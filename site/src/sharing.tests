@@ -96,3 +96,12 @@ test "a link from the menu doesn't hold the depot's best" {
   expect my_depots(tab) == ["Mine 675"]
   expect shared_address(tab) == link_to(small_setup("I>S>A"), name: "Mine")
 }
+
+test "on a phone that's on its side, a link's depot or its message is in view" {
+  set_time_limit(3m)
+  (address, part) = each((link_to(small_setup("ISA")), ".linked .choice"), (Text("/#x"), ".alert"))
+  tab = open_game(address: address)
+  resize(tab, 667, 331)
+  area = tab.bounding_box(css(part))
+  expect area.y >= 0.0 and area.y + area.height <= tab.bounding_box("Start shift").y
+}

@@ -15,6 +15,9 @@ pub live design = @draft.design
 pub var tool = Tool.belt
 pub var facing = Heading.east
 
+// A small screen has room for the settings or the floor, but not both.
+pub var shows_settings = false
+
 // The tile that the keys act on.
 pub var cursor = Cell { column: 0, row: 0 }
 
@@ -38,7 +41,7 @@ pub live can_redo = @draft.can_redo()
 
 pub fn create(start: Design) {
   open(collection.add(start), start)
-  @tool = :belt
+  pick(:belt)
 }
 
 // Coming back to a depot, as after a try at it, leaves its changes there to be undone.
@@ -90,8 +93,11 @@ pub fn refuse(reason: Str) { @refusal = reason }
 
 pub fn pick(wanted: Tool) {
   @tool = wanted
+  @shows_settings = false
   @refusal = none
 }
+
+pub fn toggle_settings() { @shows_settings = not @shows_settings }
 
 pub fn turn() { @facing = @facing.turned(:right) }
 
