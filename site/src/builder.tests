@@ -115,9 +115,18 @@ test "two tabs that edit one depot each see the other's change, and can't undo i
   expect my_depots(tab) == ["Mine"] and saved_design(tab).setup.floor == floor_from("ILS>A")
 }
 
-test "on a phone either way up, a finger can put a piece on any tile, and drag out a belt" {
+// These are two tests so that they run side by side, since a tap takes half a second.
+test "on an upright phone, a finger can put a piece on any tile, and drag out a belt" {
   set_time_limit(10m)
-  (width, height) = each((375, 667), (667, 331))
+  expect_to_build_by_touch(375, 667)
+}
+
+test "on a phone that's on its side, a finger can put a piece on any tile, and drag out a belt" {
+  set_time_limit(10m)
+  expect_to_build_by_touch(667, 331)
+}
+
+fn expect_to_build_by_touch(width: Int, height: Int) {
   tab = start_building("An empty floor", has_touch_screen: true)
   resize(tab, width, height)
   area = tab.bounding_box(tile(0, 0))
@@ -135,10 +144,7 @@ test "on a phone either way up, a finger can put a piece on any tile, and drag o
 
   tab.tap("Turn, now east")
   for row in 0..10 {
-    for column in 0..16 {
-      tab.finger_down(tile(column, row), area.width / 2.0, area.height / 2.0)
-      tab.finger_up()
-    }
+    for column in 0..16 { tab.tap(tile(column, row)) }
   }
 
   expect saved_design(tab).setup.floor == floor_from("{"v".repeat(16)}\n".repeat(10))

@@ -49,8 +49,7 @@ pub fn about_problem(problem: Problem) -> Text {
     :box_count(count) => "There have to be 2 to 24 boxes in all, and not {count}."
     :too_many_fragile => "There are more fragile boxes than boxes."
     :leaves_too_soon(truck) => "Truck {truck.letter} has to leave later than it arrives."
-    :no_truck_stays(until) =>
-      "No truck stays long enough. One has to stay until {until} seconds, 70 after the last box is due."
+    :no_truck_stays(until) => "No truck stays long enough. One has to stay until {until} seconds, 70 after the last box is due."
     :no_way(label, truck, false) => "A label {entering(label)} can't get to truck {truck.letter}."
     :no_way(label, truck, true) =>
       "A fragile box with its label {entering(label)} can't get to truck {truck.letter} whole."

@@ -24,15 +24,23 @@ view HowToBuild() {
       <dt>"Belts"</dt>
       <dd>"Drag to lay one, corners and all. It runs through any machines on its way."</dd>
       <dt>"The ends"</dt>
-      <dd>"The intake goes alone in the west. The bays go in the east, with a row or more between them."</dd>
+      <dd>
+        "The intake goes alone in the west. The bays go in the east, with a row or more between them."
+      </dd>
       <dt>"Drops"</dt>
-      <dd>"Put one on a belt, or drag from its ramp. Turn sets the way of a belt or a drop on bare floor."</dd>
+      <dd>
+        "Put one on a belt, or drag from its ramp. Turn sets the way of a belt or a drop on bare floor."
+      </dd>
       <dt>"Machines"</dt>
-      <dd>"Posts and scanners carry a box straight on. A diverter leads to each neighbor but the one that feeds it."</dd>
+      <dd>
+        "Posts and scanners carry a box straight on. A diverter leads to each neighbor but the one that feeds it."
+      </dd>
       <dt>"Merges"</dt>
       <dd>"Join a plain belt from its side. A loop needs eight tiles or more."</dd>
       <dt>"Keys"</dt>
-      <dd>"On the floor, the arrows move, Enter places and Delete erases. Hold Shift with an arrow to drag."</dd>
+      <dd>
+        "On the floor, the arrows move, Enter places and Delete erases. Hold Shift with an arrow to drag."
+      </dd>
     </dl>
     <shortcuts.Sheet commands={keys.building} class="wide-only"/>
     <footer><button class="primary" on.click={@is_open = false}>"Got it"</button></footer>

@@ -40,7 +40,11 @@ pub fn start_shift(name: Str, has_touch_screen: Bool = false) -> BrowserTab {
 
 pub fn link_to(setup: Setup, name: Str = "Gift") -> Text { "/#{code_of(Design { name, setup })}" }
 
-pub fn start_linked(setup: Setup, name: Str = "Gift", has_touch_screen: Bool = false) -> BrowserTab {
+pub fn start_linked(
+  setup: Setup,
+  name: Str = "Gift",
+  has_touch_screen: Bool = false,
+) -> BrowserTab {
   tab = open_game(has_touch_screen: has_touch_screen, address: link_to(setup, name: name))
   tab.click("Start shift")
   wait(500ms)

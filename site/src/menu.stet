@@ -41,7 +41,14 @@ pub view Menu() {
     <MyDepots/>
     <p class="briefing">{briefing()}</p>
     <div class="actions">
-      <button class="primary" autofocus disabled={not game.is_playable} on.click={game.start(game.choice)}>"Start shift"</button>
+      <button
+        class="primary"
+        autofocus
+        disabled={not game.is_playable}
+        on.click={game.start(game.choice)}
+      >
+        "Start shift"
+      </button>
       <button on.click={help.open()}>"How to play"</button>
       <DepotActions/>
     </div>
@@ -84,8 +91,7 @@ view MyDepots() {
 }
 
 view StartingPoints(on.close) {
-  live originals = shifts.map(design_of)
-    + collection.depots.map((_, kept) => kept.design)
+  live originals = shifts.map(design_of) + collection.depots.map((_, kept) => kept.design)
 
   <dialog.Dialog aria-label="Build a depot" class="starting" on.close={on.close()}>
     <h2>"Start from"</h2>
@@ -117,7 +123,12 @@ action ask_to_delete(id: Int, name: Text) {
   skip if running
 
   detail = "“{name}” and its best will be gone for good."
-  if await dialog.confirm("Delete this depot?", detail: detail, accept: "Delete it", is_destructive: true) {
+  if await dialog.confirm(
+    "Delete this depot?",
+    detail: detail,
+    accept: "Delete it",
+    is_destructive: true,
+  ) {
     collection.remove(id)
   }
 }

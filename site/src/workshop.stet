@@ -28,7 +28,9 @@ var stroke: Stroke? = none
 pub var refusal: Text? = none
 
 pub live floor = match @stroke {
-  some(so_far) => stroked(@design.setup.floor, @tool, so_far, @facing) catch _ { @design.setup.floor }
+  some(so_far) => stroked(@design.setup.floor, @tool, so_far, @facing) catch _ {
+    @design.setup.floor
+  }
   none => @design.setup.floor
 }
 
@@ -126,7 +128,9 @@ pub fn move_cursor(heading: Heading, is_dragging: Bool) {
 
 fn apply(used: Tool, made: Stroke) {
   @cursor = made.end()
-  changed = stroked(@design.setup.floor, used, made, @facing) catch reason { return refuse(reason.text) }
+  changed = stroked(@design.setup.floor, used, made, @facing) catch reason {
+    return refuse(reason.text)
+  }
 
   revised = Design { ..@design, setup: Setup { ..@design.setup, floor: changed } }
   @draft.change_to(revised)

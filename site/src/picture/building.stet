@@ -17,7 +17,10 @@ const plaster = hsl(192.0, 32.0, 47.0)
 // The southeast corner of the tiles that a plan uses.
 pub fn far_corner(plan: Plan) -> Cell {
   cells = plan.tiles.keys()
-  Cell { column: cells.map(it => it.column).max() else 0, row: cells.map(it => it.row).max() else 0 }
+  Cell {
+    column: cells.map(it => it.column).max() else 0,
+    row: cells.map(it => it.row).max() else 0,
+  }
 }
 
 // The northwest corner of the floor, and its size.

@@ -20,7 +20,13 @@ const usual_pitch = 0.86
 pub data Camera { right: Point, down: Point, origin: Pixel, scale: F64 }
 
 // The camera stands this many degrees from the south toward the east, with `focus` at `center`.
-pub fn looking_at(focus: Point, degrees: F64, scale: F64, center: Pixel, pitch: F64 = usual_pitch) -> Camera {
+pub fn looking_at(
+  focus: Point,
+  degrees: F64,
+  scale: F64,
+  center: Pixel,
+  pitch: F64 = usual_pitch,
+) -> Camera {
   (sin, cos) = (degrees.to_radians().sin(), degrees.to_radians().cos())
   right = point(cos, -sin, 0.0)
   down = point(sin * pitch.sin(), cos * pitch.sin(), -pitch.cos())

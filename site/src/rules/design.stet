@@ -30,6 +30,7 @@ pub data Setup {
   // In the order of `Truck.all`. A truck with no bay keeps its times, in case the bay comes back.
   stays: List<Stay>,
 } where label_counts.size == Side.all.size and stays.size == Truck.all.size
+
 pub Setup is Json
 
 pub data Design { name: Text, setup: Setup }
@@ -62,7 +63,9 @@ pub fn design_of(shift: Shift) -> Design {
   Design { name: shift.name, setup }
 }
 
-pub fn Design.title(self) -> Text { if @name.is_blank() { "Unnamed depot" } else { @name } }
+pub fn Design.title(self) -> Text {
+  if @name.is_blank() { "Unnamed depot" } else { @name }
+}
 
 pub fn Design.copied(self) -> Design { Design { ..self, name: "Copy of {@title()}" } }
 

@@ -27,7 +27,9 @@ fn branched(floor: Floor, start: Cell, edit rng: random.Rng) -> Floor {
       return touched(laid, :bay, next)
     }
 
-    if rng.below(3) == 0 { heading = heading.turned(if rng.below(2) == 0 { :left } else { :right }) }
+    if rng.below(3) == 0 {
+      heading = heading.turned(if rng.below(2) == 0 { :left } else { :right })
+    }
   }
 
   stroked(touched(floor, :diverter, start), :belt, stroke, :east) catch _ { copy floor }
@@ -54,7 +56,8 @@ pub fn grown(seed: Int, tries: Int = 600) -> Setup {
   }
 
   setup.seconds_between_boxes = 3
-  setup.stays = List.filled_by(3, _ => Stay { arrives: 40 * rng.below(3), leaves: 140 + rng.below(20) })
+  setup.stays =
+    List.filled_by(3, _ => Stay { arrives: 40 * rng.below(3), leaves: 140 + rng.below(20) })
   for _ in 0..40 {
     var changed = copy setup
     if rng.below(8) == 0 {
