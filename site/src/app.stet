@@ -3,6 +3,7 @@ import widgets/dialog
 
 import ./builder { Builder }
 import ./cinema { Cinema }
+import ./collection
 import ./dashboard { BottomBar, TopBar }
 import ./floor_view { FloorView }
 import ./game
@@ -12,6 +13,8 @@ import ./menu { Menu }
 import ./report { Report }
 import ./rules/check { faults_in }
 import ./stage { Stage }
+
+claim before collection.remove(_) { dialog.confirm returned true }
 
 view Page() {
   <main class="game dark" on.keydown={keys.press(event)}>

@@ -10,6 +10,22 @@ pub const built_number = 0
 
 // Returns none for a design that fails the check. There's no other way to play one.
 pub fn shift_of(design: Design) -> Shift? {
+  claim (result is none) == not faults_in(design.setup).is_empty()
+
+  // A deal is never asked for boxes that it can't make up, or for one that no truck would wait for.
+  claim if result is some(shift) {
+    2 <= shift.labels.size <= 24
+      and 0 <= shift.fragile_count <= shift.labels.size
+      and 3 <= shift.seconds_between_boxes <= 20
+      and every visit in shift.visits { 0 <= visit.arrives < visit.leaves <= 600 }
+  }
+
+  claim if result is some(shift) and not shift.visits.is_empty() {
+    any visit in shift.visits {
+      visit.leaves >= (shift.labels.size - 1) * shift.seconds_between_boxes + 70
+    }
+  }
+
   setup = design.setup
   if not faults_in(setup).is_empty() { return none }
   sketch = setup.floor.sketch()

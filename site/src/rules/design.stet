@@ -83,5 +83,12 @@ pub fn Setup.visits(self) -> List<Visit> {
 
 // Whether two depots are the same, apart from the times of trucks that have no bay.
 pub fn Setup.plays_like(self, other: Setup) -> Bool {
+  claim result
+    == (@floor == other.floor
+      and @label_counts == other.label_counts
+      and @fragile_count == other.fragile_count
+      and @seconds_between_boxes == other.seconds_between_boxes
+      and every truck in @floor.trucks() { @stays[Int(truck)] == other.stays[Int(truck)] })
+
   Setup { ..self, stays: other.stays } == other and @visits() == other.visits()
 }

@@ -20,3 +20,6 @@ pub fn design_in(code: Str) -> Design? {
   if try bytes.be32(0) != crc.crc32(0, bytes[4..]) { return none }
   json.try_decode<Design>(try bytes[4..].utf8())
 }
+
+// A link gives exactly the depot that was shared, with its name.
+pub proof fn reads_back(design: Design) { claim design_in(code_of(design)) == design }

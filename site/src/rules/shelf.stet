@@ -12,6 +12,9 @@ pub Kept is Json
 
 // A best is kept while its depot is changed, in case the change is taken back, but isn't shown.
 pub fn Kept.best(self) -> Earned? {
+  claim result
+    == if @earned is some(it) and it.setup.plays_like(@design.setup) { @earned } else { none }
+
   earned = try @earned
   if earned.setup.plays_like(@design.setup) { earned } else { none }
 }

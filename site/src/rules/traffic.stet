@@ -263,3 +263,20 @@ pub proof fn boxes_never_pass_through(a: Spot, b: Spot, a_next: Spot, b_next: Sp
 pub spec fn stays_before(a: Int, b: Int, a_next: Int, b_next: Int) -> Bool {
   a + box_steps < b and a_next + box_steps < b_next
 }
+
+// A box only ever waits for one that's heading for the same tile, or is leaving that tile. So a
+// ring of boxes that all wait for each other needs a box for each tile of its loop.
+pub proof fn a_wait_reaches_one_tile(
+  rider: Rider,
+  from: Cell,
+  other: Rider,
+  other_from: Cell,
+  plan: Plan,
+) {
+  require rider.is_leaving(from, plan) and other.is_leaving(other_from, plan)
+  require are_apart(rider.at, other.at) and is_in_the_way(other, rider)
+
+  spec (column, row) = (from.column + rider.heading.dx, from.row + rider.heading.dy)
+  claim (other_from.column == column and other_from.row == row)
+    or (other_from.column + other.heading.dx == column and other_from.row + other.heading.dy == row)
+}
