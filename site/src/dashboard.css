@@ -2,11 +2,12 @@ header, footer { display: flex; align-items: center; gap: 0.5rem 2.5rem; padding
 header { grid-area: top }
 footer { grid-area: bottom }
 
-h1 { display: grid; min-width: 0; font-size: 1.25rem; line-height: 1.2; white-space: nowrap }
-
-/* A depot's name can be of any length, so it gets just the room that's left. */
-h1 span { overflow: hidden; text-overflow: ellipsis }
+h1 { display: grid; font-size: 1.25rem; line-height: 1.2; white-space: nowrap }
 small { color: var(--quiet); font-size: 0.75rem; font-weight: 400; letter-spacing: 0 }
+
+/* A built depot's name can be of any length, so it gets just the room that's left. */
+.built { min-width: 0 }
+.built span { overflow: hidden; text-overflow: ellipsis }
 
 .controls { display: flex; align-items: center; gap: 0.5rem; margin-left: auto }
 .pause { width: 6.5rem }
@@ -78,7 +79,7 @@ small { color: var(--quiet); font-size: 0.75rem; font-weight: 400; letter-spacin
 
 @media (max-width: 42rem) {
   header, footer { flex-wrap: wrap; justify-content: space-between }
-  h1 { flex: 1 1 0 }
+  .built { flex: 1 1 0 }
   .controls, .departures { width: 100% }
   .pause { margin-left: auto }
 
@@ -103,7 +104,7 @@ small { color: var(--quiet); font-size: 0.75rem; font-weight: 400; letter-spacin
   }
 
   header { flex-flow: column nowrap; align-items: stretch; justify-content: space-between; gap: 0; padding: 0.25rem 0.4rem; overflow-y: auto }
-  h1 { flex: none; height: 3.7rem; align-content: center }
+  h1, .built { flex: none; height: 3.7rem; align-content: center }
   .figures { justify-content: space-between; gap: 0 }
   .figures dd { font-size: 0.9rem }
   .controls { flex-wrap: wrap; gap: 0.3rem 0; width: auto; margin: 0 }

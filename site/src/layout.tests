@@ -228,3 +228,10 @@ test "any phone on its side gives the depot most of its height, and keeps the re
     }
   }
 }
+
+test "a shift's name isn't cut short on a narrow phone" {
+  set_time_limit(3m)
+  tab = start_shift("The tumble dryer")
+  resize(tab, 320, 568)
+  expect not tab.overflows_horizontally(css("h1, h1 span"))
+}
