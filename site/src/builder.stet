@@ -60,7 +60,7 @@ view Bar() {
     >
       "Settings"
     </button>
-    <ShareButton class="worded" design={workshop.design} disabled={@has_faults}/>
+    <ShareButton class="worded" design={workshop.shown} disabled={@has_faults}/>
     <button class="primary worded" disabled={@has_faults} on.click={workshop.play()}>"Play"</button>
   </header>
 }

@@ -18,6 +18,12 @@ task follow_links {
   open_link(router.fragment())
 }
 
+task forget_complaint {
+  run while game.phase != :menu
+
+  @complaint = none
+}
+
 fn open_link(code: Str) {
   claim never uses Storage.set
 

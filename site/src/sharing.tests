@@ -34,6 +34,10 @@ test "a link that's cut short, is nonsense or fails the check gets a message and
   wait(500ms)
   expect tab.has_text(role(:alert), message) and tab.count(css(".linked")) == 0
   expect tab.attribute("First day", "aria-pressed") == "true" and tab.is_visible("Start shift")
+
+  // The message has gone by the next visit to the menu.
+  for button in ["Start shift", "Pause", "Quit"] { tab.click(button) }
+  expect tab.count(css(".alert")) == 0
 }
 
 test "a very long name fits every screen, and takes no room from the depot" {

@@ -38,6 +38,9 @@ pub live floor = match @stroke {
 live setup = Setup { ..@design.setup, floor: @floor }
 pub live faults = faults_in(@setup)
 
+// The faults are about this, which is the design with any stroke that's under way.
+pub live shown = Design { ..@design, setup: @setup }
+
 pub live can_undo = @draft.can_undo()
 pub live can_redo = @draft.can_redo()
 
