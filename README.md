@@ -1,6 +1,6 @@
 # Label Side Up
 
-A game about a parcel depot whose scanners only look down. Boxes slide in with their labels on any of six sides. Flip diverters to send each one over a drop that rolls it forward, past a post that turns it, or around again, until a scanner can read it. Then get it to its truck before the truck leaves. There are six shifts, and each ends with a report that replays its most absurd journey.
+A game about a parcel depot whose scanners only look down. Boxes slide in with their labels on any of six sides. Flip diverters to send each one over a drop that rolls it forward, past a post that turns it, or around again, until a scanner can read it. Then get it to its truck before the truck leaves. There are six shifts, and each ends with a report that replays its most absurd journey. You can also build depots of your own, and send them to friends.
 
     stet run --watch    # serves it at http://127.0.0.1:8080
     stet prove          # proves the claims
@@ -17,6 +17,14 @@ It's written in Stet, whose pages are experimental. It has only been tried in Ch
 - Point at a box, or press N, to see its number and where it's going. The route is red if the box will be smashed, turned away or too late for its truck.
 - Pink boxes are fragile. The heart counts the tumbles that one can still take.
 - A replay has a pause button, and you can press or drag its bar. With the focus on the bar, the arrow keys move five seconds of the shift's time, and Home and End go to the ends. "Watch again", or choosing a box, plays from the start.
+
+## Building
+
+- "Build a depot" starts from an empty floor, or a copy of a shift or of one of your depots. Pick a tool, and press a tile.
+- Drag to lay a belt. It runs through any machines on its way, and joins a belt that it ends on. Going back along a drag takes that part up.
+- Posts and scanners carry a box on the way that it came. A drop goes the way that it's dragged, or the way of the belt that it's put on. "Turn" sets the way of any other belt or drop.
+- On the floor, the arrow keys move, Enter or Space places, Delete erases, and Shift with an arrow drags. Each tool has a letter, which ? lists, and Ctrl+Z and Ctrl+Y undo and redo.
+- The faults are listed under the floor, and their tiles are red. On a small screen, "Settings" swaps the floor for the name, the boxes and the trucks.
 
 ## Its rules
 
@@ -64,6 +72,18 @@ It has a floor of 16 tiles by 10, with one intake, up to nine diverters and one 
 - The browser keeps it after every change, finished or not. It shows its best only while everything but its name is as it was when that was earned. A result on a changed depot replaces that best, and a copy starts with none.
 - A link holds the whole depot, without its best. Opening one saves nothing until "Keep" is pressed, which adds a new depot. One that's cut short, is unreadable or fails the check gets a message and the menu.
 
+Where the ticket was silent:
+
+- A new bay takes the first free letter, and placing the intake again moves it. Erasing or covering half of a drop removes all of it.
+- A number that's outside its own range is refused. Numbers that only disagree, such as 25 boxes in all or a truck that leaves before it arrives, are kept and listed as faults.
+- Rule 6 is only checked once rules 1 to 4 are met.
+- A drag is one change to undo, and so is all that's typed into a field at once. The changes last until another depot is edited, another tab changes this one, or the page is reloaded.
+- A name can be of any length, and a blank one shows as "Unnamed depot".
+- All of a built depot's boxes are shuffled, where a shift's first two come in a set order. It's played without the empty floor around it.
+- The times of a truck that has no bay are remembered, but count for neither the check nor the best.
+- A linked depot's report offers "Keep". A result from before that isn't kept.
+- If one tab deletes a depot that another is editing, the next change there brings it back, without its best.
+
 These must always hold:
 
 - No depot that the game starts, whether built, saved or linked, can crash it, lock its belts, or deal a box that has no way to its truck.
@@ -103,6 +123,16 @@ The rest:
 - Going straight to a tick of a replay, or to the nearer end if it's beyond one, gives exactly the depot that watching from the opening comes to. Playing on from there does too. That the page draws it and subtitles it alike is only tested.
 - Going to a moment of a replay, or choosing a box, plays no sound. Neither those nor playing a replay saves anything. That the report stays as it was is only tested. (These claims are about the page's state, for which Stet's model is experimental.)
 
+A built depot:
+
+- A design becomes a shift exactly when the check finds no fault. That shift has 2 to 24 boxes, no more fragile ones than that, and 3 to 20 seconds between them. Each truck leaves later than it arrives, and by 600 seconds. If there's a truck, one stays 70 seconds after the last box is due. That the check finds the right faults on the floor and the routes is only tested.
+- A box only ever waits for one that's heading for the same tile, or is leaving that tile. That's why six boxes can't lock a loop of eight, but that last step is only tested.
+- The code in a link reads back as exactly the design that it was made from. Getting it into the address and out again is only tested.
+- Opening a link saves nothing, and nor does a tick of the demonstration. That playing a linked depot saves nothing is only tested.
+- Adding a depot, changing one, deleting one or entering its result leaves every other as it was. A new one has no best, and a change leaves the saved result alone.
+- A best is given only while the floor, the boxes and the trucks' times are those that earned it. A result on the same depot keeps the most stars and points, and one on a changed depot replaces them. That the menu shows this is only tested.
+- A depot is deleted only after a question has been answered with yes.
+
 Where the proofs stop:
 
 - They cover calls that return. It isn't proved that the code never panics, or that a queue ever clears.
@@ -113,7 +143,9 @@ Where the proofs stop:
 
 ## What's checked as it runs
 
-The code panics if a sketch has an unknown mark, no intake or a belt that runs off it, if a bay has no truck in the timetable or a truck has no bay, if no truck stays long enough for a box that's being dealt, if a replay is asked of a box that never came in, or if a word would be painted upside down. The tests play every deal of the six shifts by the rules, and open each shift in the page with the depot turned both ways, without meeting one of these.
+The code panics if a sketch has an unknown mark, no intake or a belt that runs off it, if a bay has no truck in the timetable or a truck has no bay, if no truck stays long enough for a box that's being dealt, if a replay is asked of a box that never came in, or if a word would be painted upside down. The tests play every deal of the six shifts by the rules, and open each shift in the page with the depot turned both ways, without meeting one of these. A built depot is checked each time that it's started, which rules out the first few.
+
+A floor is checked each time that it's changed or read, for unknown marks, half a drop, and an intake, diverter or bay that's there twice. So is the range of each number. A link that breaks one of those, or whose checksum is wrong, is unreadable.
 
 ## What's only tested
 
@@ -131,16 +163,22 @@ The code panics if a sketch has an unknown mark, no intake or a belt that runs o
 - The arrow beside each diverter's number runs along its belt, at every setting.
 - A box's number stays close to it, and hides neither that box's arrow, tag, heart or letter, nor a diverter's number.
 - The page plays one deal of Peak season as native code does, once perfectly and once so that every fate is met. The figures, clocks and advice are compared after each frame, and each box's record in the report.
+- The six shifts' 72 deals, and the flips of a demonstration of each, are what they were before there was a builder.
+- The check agrees with a plain model of its six rules, on 3,000 depots that are grown and then damaged at random.
+- In depots that are grown at random, the belts can't lock, random flips derail no box, and every box of every deal has a way to its truck.
+- The builder: its tools, undo, fields, keys and messages, two tabs at once, a tap on each of the 160 tiles of a phone either way up, and its fit on eight screens.
+- A link that's cut short anywhere, or has one character changed, isn't read.
+- However close diverters are built, each turntable is under its own button, and no number covers another or the middle of a turntable. In a crowded depot a number can cover a passing box, or be nearer to another diverter than to its own.
 - The tests that don't open the page pass as JavaScript too.
 
-No test listens to the sounds. The rest of the picture has only been looked at.
+No test listens to the sounds. The rest of the picture has only been looked at. Speed was measured by hand, on a desktop: checking an edit of the largest depot takes under 10 ms, and choosing a box that circled for ten minutes takes a quarter of a second to replay.
 
 ## The code
 
 It's all in site/src, apart from one script in test/.
 
-- rules/ is the game itself, with no vars or views. orientation, parcel and traffic have the brief's rules, depot puts them together into a tick, and shifts has the levels, as sketches in text.
+- rules/ is the game itself, with no vars or views. orientation, parcel and traffic have the brief's rules, depot puts them together into a tick, and shifts has the levels, as sketches in text. floor and design are what a player builds, tools edits a floor, check finds its faults, and built makes a shift of it. shelf and link are what's saved and shared.
 - picture/ draws a depot on a 2D canvas. Its signs.stet finds room for the diverters' numbers and the watched box's, which the page lays over the canvas.
-- game.stet has the state and the clock, and the files beside it have the views, the words and the sounds.
+- game.stet has the state and the clock, and the files beside it have the views, the words and the sounds. workshop.stet has the builder's state, collection.stet the saved depots, and sharing.stet opens links.
 
-The page uses Stet's look, icons, dialog, shortcuts and data table. It leaves out extra/zoomable, since the whole depot has to stay in view, toasts, since a notice belongs over the box that it's about, and tooltips, since the bar under the depot already describes the box that's pointed at. The replay's bar is the browser's own slider, since widgets/range_slider has two thumbs. The arrow beside a diverter's number isn't an icon, since those are hard to read at a slant when they're that small.
+The page uses Stet's look, icons, dialog, shortcuts, data table and undo. It leaves out extra/zoomable, since the whole depot has to stay in view and a drag lays a belt, toasts, since a notice belongs over the box that it's about and would cover the builder's tools, tabs, since a wide screen shows the builder's floor and settings together, list_keys, since the floor isn't a list, and tooltips, since the bar under the depot already describes the box that's pointed at. The replay's bar is the browser's own slider, since widgets/range_slider has two thumbs. The arrow beside a diverter's number isn't an icon, since those are hard to read at a slant when they're that small.
