@@ -13,7 +13,9 @@ pub view TopBar() {
   live score = score_of(game.depot)
 
   <header>
-    <h1 class.built={game.choice is not :shift(_)}><small>{words.kind_of(game.choice)}</small><span>{game.depot.shift.name}</span></h1>
+    <h1 class.built={game.choice is not :shift(_)}>
+      <small>{words.kind_of(game.choice)}</small><span>{game.depot.shift.name}</span>
+    </h1>
     <dl class="figures">
       <div><dt>"Loaded"</dt><dd>"{@score.loaded} of {@score.total}"</dd></div>
       <div><dt>"Lost"</dt><dd class.bad={@score.lost > 0}>{@score.lost}</dd></div>
