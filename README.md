@@ -169,13 +169,13 @@ A floor is checked each time that it's changed or read, for unknown marks, half 
 - The builder: its tools, undo, fields, keys and messages, two tabs at once, a tap on each of the 160 tiles of a phone either way up, and its fit on eight screens.
 - A link that's cut short anywhere, or has one character changed, isn't read.
 - However close diverters are built, each turntable is under its own button, and no number covers another or the middle of a turntable. In a crowded depot a number can cover a passing box, or be nearer to another diverter than to its own.
-- The tests that don't open the page pass as JavaScript too.
+- The tests that don't open the page pass as JavaScript too. Those on grown depots take minutes that way, so they're run by the script in slow/.
 
 No test listens to the sounds. The rest of the picture has only been looked at. Speed was measured by hand, on a desktop: checking an edit of the largest depot takes under 10 ms, and choosing a box that circled for ten minutes takes a quarter of a second to replay.
 
 ## The code
 
-It's all in site/src, apart from one script in test/.
+It's all in site/src, apart from a script in test/ and another in slow/.
 
 - rules/ is the game itself, with no vars or views. orientation, parcel and traffic have the brief's rules, depot puts them together into a tick, and shifts has the levels, as sketches in text. floor and design are what a player builds, tools edits a floor, check finds its faults, and built makes a shift of it. shelf and link are what's saved and shared.
 - picture/ draws a depot on a 2D canvas. Its signs.stet finds room for the diverters' numbers and the watched box's, which the page lays over the canvas.

@@ -9,7 +9,7 @@ import ./traffic { Rider, Traffic, are_apart, device_centered_on, device_reached
 
 // The intake waits while this many boxes are on the belts. That's too few to fill the smallest
 // loop, which would lock it solid.
-const most_on_belts = 6
+pub const most_on_belts = 6
 
 // How long a smashed box blocks its belt before it's swept up.
 pub const sweeping_ticks = 5 * ticks_per_second

@@ -1,12 +1,12 @@
 // A slow, plain version of the six rules of the check, written from their words. It shares no code
-// with check.stet, and has to stay that way.
+// with rules/check.stet, and has to stay that way.
 import random
 
-import ./check { faults_in }
-import ./design { Setup, Stay }
-import ./floor { Piece }
-import ./grid { Cell }
-import ./grown { grown, mutated }
+import ./rules/check { faults_in }
+import ./rules/design { Setup, Stay }
+import ./rules/floor { Piece }
+import ./rules/grid { Cell }
+import ./rules/grown { grown, mutated }
 
 type Pieces = Map<Cell, Piece>
 

@@ -1,0 +1,3 @@
+#!/bin/sh
+# The part of test/rules-as-javascript.sh that takes too long for the gate.
+stet test --js site/src/any_depot.tests site/src/check_model.tests
