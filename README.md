@@ -143,7 +143,7 @@ Where the proofs stop:
 
 ## What's checked as it runs
 
-The code panics if a sketch has an unknown mark, no intake or a belt that runs off it, if a bay has no truck in the timetable or a truck has no bay, if no truck stays long enough for a box that's being dealt, if a replay is asked of a box that never came in, or if a word would be painted upside down. The tests play every deal of the six shifts by the rules, and open each shift in the page with the depot turned both ways, without meeting one of these. A built depot is checked each time that it's started, which rules out the first few.
+The code panics if a sketch has an unknown mark, no intake or a belt that runs off it, if a bay has no truck in the timetable or a truck has no bay, if no truck stays long enough for a box that's being dealt, if a replay is asked of a box that never came in, or if a word would be painted upside down. The tests play every deal of the six shifts by the rules, and open each shift in the page with the depot turned both ways, without meeting one of these. A built depot has to pass the check each time that it's started, which is there to rule out those about its sketch and its trucks.
 
 A floor is checked each time that it's changed or read, for unknown marks, half a drop, and an intake, diverter or bay that's there twice. So is the range of each number. A link that breaks one of those, or whose checksum is wrong, is unreadable.
 
