@@ -10,12 +10,18 @@ A game about a parcel depot whose scanners only look down. Boxes slide in with t
 
 It's written in Stet, whose pages are experimental. It has only been tried in Chromium.
 
+## A question for the owner
+
+Should a box's truck ever show without a scan? The ticket for the clocks' counts and the report's "Truck" column asks for every box, but the brief says that only a scan reveals a box's truck. A count that went up as a box slid in would give its truck away, and a report that named every truck would do so for the next try at that deal. The brief's rule was kept, even where there's just one truck. So a clock counts a box only once it's scanned, and can say "0 boxes" while an unscanned one needs that truck. The report has "?" for a box that was never scanned.
+
 ## Playing
 
 - Click a yellow diverter, or press its number, to flip it. The arrow beside its number shows which way it points. Space pauses, and diverters still flip during a pause.
 - A white arrow sticks out of the side that a label is on, and a tag says "under" if it's underneath.
 - Point at a box, or press N, to see its number and where it's going. The route is red if the box will be smashed, turned away or too late for its truck.
 - Pink boxes are fragile. The heart counts the tumbles that one can still take.
+- Each truck's clock counts the scanned boxes on the belts that are addressed to it. On a small screen, that's a number beside a picture of a box.
+- The report's "Truck" column has the letter of each scanned box's truck, in that truck's color.
 - A replay has a pause button, and you can press or drag its bar. With the focus on the bar, the arrow keys move five seconds of the shift's time, and Home and End go to the ends. "Watch again", or choosing a box, plays from the start.
 
 ## Building
@@ -52,6 +58,9 @@ Settled by the owner:
 - Each shift has twelve deals.
 - It has to be playable on a phone that's on its side. Peak season, with its trucks, is at least 430 pixels wide at 667 by 331, and 360 at 568 by 320, with the controls, figures, advice and clocks all in view.
 - During a shift, no box can hide which way a diverter points. The box that the advice is about shows its number, and so does each row of the report.
+- A scanned box counts on its own truck's clock, whichever bay it's heading for, and also while it queues or waits in a bay. It stops the moment that it's loaded, lost or smashed. A truck that's still to arrive shows its count, and one that's gone shows none.
+- No box is counted twice, or shown against a truck that isn't its own.
+- On a phone either way up, the clocks and their counts are in view, and the report fits across the screen.
 - No word on the floor is upside down.
 - At any moment of a replay, the depot and the subtitle are the same however you got there. Moving through it plays no sounds, and keeps it paused or playing. Nothing that's done with it changes the report or the bests.
 
