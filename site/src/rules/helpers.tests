@@ -68,6 +68,39 @@ pub fn small_setup(drawing: Str) -> Setup {
   }
 }
 
+// Two boxes for truck A, which comes 30 seconds late.
+pub fn late_truck_setup() -> Setup {
+  Setup {
+    ..small_setup("I>S>A"),
+    seconds_between_boxes: 3,
+    stays: List.filled(3, Stay { arrives: 30, leaves: 100 }),
+  }
+}
+
+// Flipping diverter 1 sends two fragile boxes over two drops.
+pub fn smashing_setup() -> Setup {
+  Setup { ..small_setup("I>S1>>>>>>A\n   >eDeD^"), fragile_count: 2, seconds_between_boxes: 20 }
+}
+
+// Flipping diverter 1 leads to bay B, whose truck leaves too soon to be dealt either box.
+pub fn wrong_bay_setup() -> Setup {
+  Setup {
+    ..small_setup("I>S1>A\n   v\n   >>B"),
+    seconds_between_boxes: 20,
+    stays: [Stay { leaves: 100 }, Stay { leaves: 60 }, Stay {}],
+  }
+}
+
+// Flipping diverter 1 sends four boxes for two trucks round and round.
+pub fn roundabout_setup() -> Setup {
+  Setup {
+    ..small_setup(" v<<<<\n v   ^\nI>S>>12>A\n      v\n      >>B"),
+    label_counts: [4, 0, 0, 0, 0, 0],
+    seconds_between_boxes: 3,
+    stays: [Stay { leaves: 80 }, Stay { leaves: 120 }, Stay {}],
+  }
+}
+
 pub fn shift_for(setup: Setup) -> Shift {
   shift_of(Design { name: "Test", setup }) else panic("it fails the check")
 }
