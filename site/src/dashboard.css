@@ -31,9 +31,11 @@ small { color: var(--quiet); font-size: 0.75rem; font-weight: 400; letter-spacin
 .departures { display: flex; gap: 0.5rem; margin: 0 0 0 auto; padding: 0; list-style: none }
 
 .departures li {
-  display: flex;
+  display: grid;
+  grid-template: "letter time" auto "letter count" auto / auto 1fr;
+  align-content: center;
   align-items: center;
-  gap: 0.6rem;
+  gap: 0 0.6rem;
   width: 7.3rem;
   height: 3.2rem;
   margin: 0;
@@ -44,8 +46,9 @@ small { color: var(--quiet); font-size: 0.75rem; font-weight: 400; letter-spacin
 }
 
 .departures b {
+  grid-area: letter;
+  justify-self: center;
   display: grid;
-  flex: none;
   place-items: center;
   width: 2rem;
   height: 2rem;
@@ -56,9 +59,12 @@ small { color: var(--quiet); font-size: 0.75rem; font-weight: 400; letter-spacin
 }
 
 .departures .docked b { background: var(--truck); color: var(--ink) }
-.departures .gone { opacity: 0.6 }
-.departures div { display: grid; line-height: 1.15 }
+.departures .gone { display: flex; opacity: 0.6 }
+.departures div { grid-area: time; display: grid; line-height: 1 }
 .departures span { font-size: 1.25rem; font-weight: 700; font-variant-numeric: tabular-nums }
+.departures p { grid-area: count; color: var(--truck); font-size: 0.8rem; font-weight: 700; line-height: 1 }
+.count-in-brief { display: none; align-items: center; justify-content: center; gap: 0.1rem }
+.count-in-brief :global(svg) { width: 0.8rem; height: 0.8rem }
 
 /* These match `color_of` in picture/boxes.stet. */
 .truck-a { --truck: hsl(203 92% 62%) }
@@ -70,7 +76,11 @@ small { color: var(--quiet); font-size: 0.75rem; font-weight: 400; letter-spacin
   h1, .figures dd, .departures span { font-size: 1rem }
   .figures { gap: 0.8rem }
   .watched { font-size: 0.9rem }
-  .departures li { width: 6.8rem; height: 2.5rem; gap: 0.4rem }
+  .departures li { grid-template-areas: "letter time" "count time"; width: 6.8rem; height: 2.5rem; gap: 0 0.4rem }
+  .departures b { width: 1.25rem; height: 1.25rem; font-size: 0.8rem; line-height: 1 }
+  .departures div { line-height: 1.15 }
+  .count-in-words { position: absolute; width: 1px; height: 1px; overflow: hidden; clip-path: inset(50%) }
+  .count-in-brief { display: flex; padding-block: 0.1rem }
 
   /* The depot fills a small screen, so the notice takes the place of the title and the figures. */
   .paused { grid-area: top; place-self: start; margin: 0.25rem; padding: 0.15rem 0.3rem 0.15rem 0.5rem; font-size: 0.85rem }
@@ -91,8 +101,7 @@ small { color: var(--quiet); font-size: 0.75rem; font-weight: 400; letter-spacin
   .controls { gap: 0.2rem }
   .pause { width: 5.5rem; padding-inline: 0 }
   .departures { gap: 0.25rem }
-  .departures li { flex: 0 1 6.8rem; min-width: 0; gap: 0.3rem; padding: 0 0.3rem }
-  .departures b { width: 1.5rem; height: 1.5rem; font-size: 0.9rem }
+  .departures li { flex: 0 1 6.8rem; min-width: 0; gap: 0 0.3rem; padding: 0 0.3rem }
 }
 
 /* On a phone that's on its side, the top bar becomes a column, with the clocks at its foot. These
@@ -122,8 +131,8 @@ small { color: var(--quiet); font-size: 0.75rem; font-weight: 400; letter-spacin
   footer { flex-wrap: nowrap; gap: 0.5rem; padding: 0.2rem 0.4rem 0.2rem 0.75rem }
   .watched { flex: 1; height: 3.4rem; align-content: center; font-size: 0.85rem; line-height: 1.2 }
   .departures { gap: 0.15rem; width: 10.7rem }
-  .departures li { flex: 1; flex-direction: column; justify-content: center; gap: 0; height: 3.4rem; padding: 0; text-align: center }
-  .departures b { width: 1.25rem; height: 1.25rem; font-size: 0.8rem; line-height: 1 }
+  .departures li { flex: 1; grid-template: "letter count" auto "time time" auto / auto auto; justify-content: center; gap: 0; height: 3.4rem; padding: 0; text-align: center }
+  .departures .gone { flex-direction: column }
   .departures small { font-size: 0.7rem }
 
   @media (min-height: 19rem) {

@@ -6,6 +6,7 @@ import ./help
 import ./rules/score { score_of }
 import ./rules/shifts { Visit }
 import ./rules/timetable { presence, seconds_until }
+import ./rules/waiting { boxes_waiting }
 import ./sounds { MuteButton }
 import ./words
 
@@ -99,5 +100,12 @@ view Departure(visit: Visit) {
         :gone => <span>"Gone"</span>
       }
     </div>
+    if @state != :gone { <BoxCount count={boxes_waiting(game.depot, visit.truck)}/> }
   </li>
+}
+
+// A small screen shows the picture, and leaves the words to a screen reader.
+view BoxCount(count: Int) {
+  <p class="count-in-words">{count.with_noun("box", "boxes")}</p>
+  <p class="count-in-brief" aria-hidden="true">{count}<Icon name={icons.box}/></p>
 }

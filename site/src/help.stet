@@ -70,6 +70,8 @@ view HowToPlay() {
       </dd>
       <dt>"Trucks"</dt>
       <dd>"A box is lost if it reaches a bay unscanned, at the wrong truck, or too late."</dd>
+      <dt>"Clocks"</dt>
+      <dd>"Each truck's clock counts the scanned boxes on the belts that are addressed to it."</dd>
       <dt>"The dots"</dt>
       <dd>"Point at a box to see where it's going. Green is good, and red is trouble."</dd>
       <dt>"Stars"</dt>

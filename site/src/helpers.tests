@@ -103,6 +103,7 @@ pub fn play_through(tab: BrowserTab) {
 
 pub fn advice(tab: BrowserTab) -> List<Text> { tab.texts(css(".watched p")) }
 pub fn clocks(tab: BrowserTab) -> List<Text> { tab.texts(css(".departures span")) }
+pub fn counts(tab: BrowserTab) -> List<Text> { tab.texts(css(".count-in-words")) }
 pub fn figures(tab: BrowserTab) -> List<Text> { tab.texts(css(".figures dd")) }
 
 // Opens the way to the truck and does nothing else, so just the two boxes that come label side up

@@ -4,7 +4,7 @@ import random
 import test_tabs { BrowserTab, becomes_true, css, wait }
 
 import ./commentary
-import ./helpers { advice, clocks, figures, open_game }
+import ./helpers { advice, clocks, counts, figures, open_game }
 import ./rules/absurdity { most_absurd }
 import ./rules/autopilot
 import ./rules/depot { Depot }
@@ -12,6 +12,7 @@ import ./rules/forecast { forecast }
 import ./rules/score { score_of }
 import ./rules/shifts { shifts }
 import ./rules/timetable { Fate, ticks_per_second }
+import ./rules/waiting { boxes_waiting }
 import ./words
 
 // That's at four frames a second, and twice the usual speed.
@@ -98,6 +99,7 @@ fn expect_same_dashboard(tab: BrowserTab, depot: Depot) {
     score.points.with_commas(),
   ]
   expect clocks(tab) == clocks_for(depot)
+  expect counts(tab) == counts_for(depot)
   expect advice(tab) == advice_for(depot)
 }
 
@@ -107,6 +109,13 @@ fn clocks_for(depot: Depot) -> List<Text> {
     if now >= visit.leaves { return "Gone" }
     words.clock((if now < visit.arrives { visit.arrives } else { visit.leaves }) - now)
   })
+}
+
+fn counts_for(depot: Depot) -> List<Text> {
+  now = (depot.ended_at else depot.tick) / ticks_per_second
+  depot.shift.visits
+    .filter(visit => now < visit.leaves)
+    .map(visit => boxes_waiting(depot, visit.truck).with_noun("box", "boxes"))
 }
 
 fn advice_for(depot: Depot) -> List<Text> {
