@@ -62,6 +62,11 @@ dialog.confirm { overflow-wrap: anywhere }
 .good { color: var(--green) }
 .bad { color: var(--red) }
 
+/* These match `color_of` in src/picture/boxes.stet. */
+.truck-a { --truck: hsl(203 92% 62%) }
+.truck-b { --truck: hsl(92 62% 56%) }
+.truck-c { --truck: hsl(266 88% 76%) }
+
 /* On a tall, narrow screen the panel goes below the depot, and the page scrolls. */
 @media (max-width: 56rem) and (orientation: portrait) {
   .game:has(.side-panel) {

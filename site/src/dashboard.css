@@ -66,11 +66,6 @@ small { color: var(--quiet); font-size: 0.75rem; font-weight: 400; letter-spacin
 .count-in-brief { display: none; align-items: center; justify-content: center; gap: 0.1rem }
 .count-in-brief :global(svg) { width: 0.8rem; height: 0.8rem }
 
-/* These match `color_of` in picture/boxes.stet. */
-.truck-a { --truck: hsl(203 92% 62%) }
-.truck-b { --truck: hsl(92 62% 56%) }
-.truck-c { --truck: hsl(266 88% 76%) }
-
 @media (max-width: 56rem), (max-height: 30rem) {
   header, footer { gap: 0.4rem 1rem; padding: 0.35rem 0.75rem }
   h1, .figures dd, .departures span { font-size: 1rem }

@@ -106,6 +106,12 @@ pub fn clocks(tab: BrowserTab) -> List<Text> { tab.texts(css(".departures span")
 pub fn counts(tab: BrowserTab) -> List<Text> { tab.texts(css(".count-in-words")) }
 pub fn figures(tab: BrowserTab) -> List<Text> { tab.texts(css(".figures dd")) }
 
+// The report's cells under this heading.
+pub fn column(tab: BrowserTab, heading: Str) -> List<Text> {
+  place = tab.texts(css("th")).find(heading) else panic("there's no such column")
+  tab.texts(css("td:nth-child({place + 1})"))
+}
+
 // Opens the way to the truck and does nothing else, so just the two boxes that come label side up
 // are loaded.
 pub fn finish_lazily(tab: BrowserTab) {

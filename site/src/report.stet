@@ -6,6 +6,7 @@ import ./commentary
 import ./game
 import ./rules/depot { Depot }
 import ./rules/journey { Journey }
+import ./rules/parcel { Truck }
 import ./rules/score { score_of }
 import ./rules/shifts { shifts }
 import ./sharing
@@ -42,13 +43,15 @@ pub view Report(finished: Depot) {
   </section>
 }
 
-data Line { number: Int, contents: Text, tumbles: Int, outcome: Text, came_in: Bool }
+// `truck` is none for a box that was never scanned, since only a scan may reveal it.
+data Line { number: Int, contents: Text, truck: Truck?, tumbles: Int, outcome: Text, came_in: Bool }
 Line is fields.Fields
 
 fn line_for(journey: Journey) -> Line {
   Line {
     number: journey.parcel.number,
     contents: journey.parcel.contents,
+    truck: journey.parcel.known_truck(),
     tumbles: journey.parcel.tumbles,
     outcome: commentary.outcome(journey),
     came_in: not journey.milestones.is_empty(),
@@ -65,6 +68,7 @@ view Manifest(journeys: List<Journey>) {
   live columns = [
     data_table.column("number", "Box", sortable: false),
     data_table.column("contents", "Replay a box"),
+    data_table.column("truck", "Truck"),
     data_table.column("tumbles", "Tumbles", numeric: true),
     data_table.column("outcome", "Outcome"),
   ]
@@ -80,9 +84,18 @@ view Manifest(journeys: List<Journey>) {
         >
           {line.contents}
         </button>
+      } else if field == "truck" {
+        <TruckLetter truck={line.truck}/>
       } else {
         "{@table.cell_text(line, field)}"
       }
     }
   </data_table.Table>
+}
+
+view TruckLetter(truck: Truck?) {
+  match truck {
+    some(known) => <b class="letter truck-{known.name}">{known.letter}</b>
+    none => <span class="unknown" role="img" aria-label="Not scanned" title="Not scanned">"?"</span>
+  }
 }

@@ -1,7 +1,7 @@
-import test_tabs { BrowserTab, becomes_true, css, wait }
+import test_tabs { BrowserTab, becomes_true, css, role, wait }
 
 import ./helpers {
-  advice, clocks, figures, finish_lazily, resize, screens, start_linked, start_shift,
+  advice, clocks, column, figures, finish_lazily, resize, screens, start_linked, start_shift,
 }
 import ./rules/helpers as rules { largest_setup }
 
@@ -55,6 +55,15 @@ test "each row starts with its box's number, and the marked one's is in the repl
   expect tab.count(css("td", text: "Never came in")) == 8
   expect tab.texts(css("tr:has([aria-pressed=true]) td:first-child")) == ["2"]
   expect tab.texts(css(".billing h2"))[0].starts_with("Box 2: ")
+
+  // Boxes 4 and 8 came in, but weren't scanned. Sorting doesn't give their trucks away either.
+  expect column(tab, "Truck").join("") == "CAA?BCA?????????"
+  expect tab.count(role(:img, "Not scanned")) == 10
+  for sorted in ["AAABCC??????????", "CCBAAA??????????"] {
+    tab.click("Truck")
+    expect column(tab, "Truck").join("") == sorted
+    expect column(tab, "Box")[6..].join(" ") == "4 8 9 10 11 12 13 14 15 16"
+  }
 
   // This report has the longest words and numbers.
   for (width, height) in screens {

@@ -1,8 +1,8 @@
-// What the page says that each truck is waiting for.
-import test_tabs { BoundingBox, BrowserTab, css, wait }
+// What the clocks and the report say about each truck's boxes.
+import test_tabs { BoundingBox, BrowserTab, becomes_true, css, wait }
 
 import ./helpers {
-  advice, clocks, counts, figures, open_game, open_mine, resize, screens, start_linked,
+  advice, clocks, column, counts, figures, open_game, open_mine, resize, screens, start_linked,
 }
 import ./rules/design { Setup, Stay }
 import ./rules/helpers as rules {
@@ -16,6 +16,11 @@ fn start_mine(setup: Setup) -> BrowserTab {
   tab = open_mine(setup)
   tab.click("Start shift")
   tab
+}
+
+fn hurry_to_report(tab: BrowserTab) {
+  tab.click("2×")
+  expect becomes_true(60s, () => tab.is_visible("Try again"))
 }
 
 test "a late truck counts the box in its bay and the one behind, until each is loaded" {
@@ -32,7 +37,7 @@ test "a late truck counts the box in its bay and the one behind, until each is l
   wait(500ms)
   expect counts(tab) == ["0 boxes"] and figures(tab)[0] == "2 of 2"
   wait(4s)
-  expect figures(tab) == ["2 of 2", "350", "550"]
+  expect figures(tab) == ["2 of 2", "350", "550"] and column(tab, "Truck") == ["A", "A"]
 }
 
 test "a box that lies smashed on a drop isn't counted" {
@@ -43,6 +48,8 @@ test "a box that lies smashed on a drop isn't counted" {
   expect counts(tab) == ["1 box"]
   wait(4s)
   expect advice(tab)[0] == "Box 1. Smashed." and counts(tab) == ["0 boxes"]
+  hurry_to_report(tab)
+  expect column(tab, "Truck") == ["A", "A"] and column(tab, "Outcome") == ["Smashed", "Smashed"]
 }
 
 test "a box counts for its own truck, whichever bay it's heading for" {
@@ -55,6 +62,9 @@ test "a box counts for its own truck, whichever bay it's heading for" {
   expect counts(tab) == ["1 box", "0 boxes"]
   tab.click("Diverter 1, pointing south")
   expect counts(tab) == ["1 box", "0 boxes"]
+  tab.click("Resume")
+  hurry_to_report(tab)
+  expect column(tab, "Truck") == ["A", "A"] and column(tab, "Outcome") == ["Wrong truck", "Loaded"]
 }
 
 test "a box isn't counted until it's scanned" {
@@ -70,8 +80,12 @@ test "a box isn't counted until it's scanned" {
 // Opens a link to the roundabout, and pauses it at 30 seconds with all four boxes going round.
 fn pause_roundabout() -> BrowserTab {
   tab = start_linked(roundabout_setup())
+
+  // The page's first deal has A's boxes before B's, which would leave nothing to sort.
+  tab.click("Pause")
+  tab.click("Restart")
   tab.press("1")
-  wait(29500ms)
+  wait(30s)
   tab.click("Pause")
   tab
 }
@@ -100,6 +114,42 @@ test "each clock counts the boxes that carry its letter, until its truck is gone
   wait(30s)
   expect tab.texts(css(".departures li"))[0] == "A Gone"
   expect clocks(tab) == ["Gone", "0:30"] and counts(tab) == [for_b.with_noun("box", "boxes")]
+}
+
+// The roundabout's box numbers, with those of the first of these trucks first.
+fn numbers_by_truck(letters: [Text], trucks: [Str]) -> List<Text> {
+  trucks.flat_map(truck => [1, 2, 3, 4].filter(it => letters[it - 1] == truck).map(it => "{it}"))
+}
+
+test "the report has each box's letter, sorts by it, and then replays the row that's chosen" {
+  set_time_limit(3m)
+  tab = pause_roundabout()
+  letters = letters_carried(tab)
+  tab.click("Resume")
+  hurry_to_report(tab)
+  expect tab.count(css("td", text: "Left behind")) == 4 and column(tab, "Truck") == letters
+  expect tab.texts(css("td .truck-a, td .truck-b")) == letters
+  expect tab.texts(css("td .truck-a")) == letters.filter(it => it == "A")
+
+  contents = column(tab, "Replay a box")
+  tab.click("Truck")
+  expect column(tab, "Truck") == letters.sorted() and letters != letters.sorted()
+  numbers = column(tab, "Box")
+  expect numbers == numbers_by_truck(letters, ["A", "B"])
+  for row, number in numbers {
+    tab.click(css("tr:nth-child({row + 1}) td button"))
+    box = number.to_int() else panic("it's a number")
+    expect tab.texts(css(".billing h2")) == ["Box {box}: {contents[box - 1]}"]
+  }
+
+  tab.click("Truck")
+  expect column(tab, "Box") == numbers_by_truck(letters, ["B", "A"])
+
+  for (width, height) in [(320, 568), (568, 320), (667, 331)] {
+    resize(tab, width, height)
+    expect not tab.overflows_horizontally(css("html, .side-panel, .manifest, .manifest div"))
+    expect tab.is_visible("Truck") and column(tab, "Truck") == letters.sorted().reversed()
+  }
 }
 
 fn is_inside(part: BoundingBox, whole: BoundingBox) -> Bool {

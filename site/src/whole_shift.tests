@@ -136,6 +136,7 @@ fn expect_same_report(tab: BrowserTab, depot: Depot) {
   expect tab.texts(css("td")) == depot.journeys.flat_map(it => [
     "{it.parcel.number}",
     it.parcel.contents,
+    it.parcel.known_truck()?.letter else "?",
     "{it.parcel.tumbles}",
     commentary.outcome(it),
   ])
