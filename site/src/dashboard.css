@@ -94,6 +94,8 @@ small { color: var(--quiet); font-size: 0.75rem; font-weight: 400; letter-spacin
 
 @media (max-width: 24rem) {
   .controls { gap: 0.2rem }
+  .controls :global(.icon) { width: 2rem; min-width: 0 }
+  .segmented button { padding-inline: 0.6rem }
   .pause { width: 5.5rem; padding-inline: 0 }
   .departures { gap: 0.25rem }
   .departures li { flex: 0 1 6.8rem; min-width: 0; gap: 0 0.3rem; padding: 0 0.3rem }

@@ -78,8 +78,8 @@ test "a box isn't counted until it's scanned" {
 }
 
 // Opens a link to the roundabout, and pauses it at 30 seconds with all four boxes going round.
-fn pause_roundabout() -> BrowserTab {
-  tab = start_linked(roundabout_setup())
+fn pause_roundabout(has_touch_screen: Bool = false) -> BrowserTab {
+  tab = start_linked(roundabout_setup(), has_touch_screen: has_touch_screen)
 
   // The page's first deal has A's boxes before B's, which would leave nothing to sort.
   tab.click("Pause")
@@ -123,7 +123,7 @@ fn numbers_by_truck(letters: [Text], trucks: [Str]) -> List<Text> {
 
 test "the report has each box's letter, sorts by it, and then replays the row that's chosen" {
   set_time_limit(3m)
-  tab = pause_roundabout()
+  tab = pause_roundabout(has_touch_screen: each(false, true))
   letters = letters_carried(tab)
   tab.click("Resume")
   hurry_to_report(tab)
@@ -178,7 +178,7 @@ fn expect_clear_clocks(tab: BrowserTab, width: Int, height: Int) {
 
 test "on a phone, both clocks show their counts beside a picture, and a screen reader has words" {
   set_time_limit(3m)
-  tab = pause_roundabout()
+  tab = pause_roundabout(has_touch_screen: each(false, true))
   in_words = counts(tab)
   for (width, height) in [(320, 568), (568, 320), (667, 331)] {
     resize(tab, width, height)
