@@ -21,7 +21,7 @@ Should a box's truck ever show without a scan? The ticket for the clocks' counts
 - Point at a box, or press N, to see its number and where it's going. The route is red if the box will be smashed, turned away or too late for its truck.
 - Pink boxes are fragile. The heart counts the tumbles that one can still take.
 - Each truck's clock counts the scanned boxes on the belts that are addressed to it. On a small screen, that's a number beside a picture of a box.
-- The report's "Truck" column has the letter of each scanned box's truck, in that truck's color.
+- The report's "Truck" column has the letter of each scanned box's truck, in that truck's color. Sorting by it puts any "?" last, either way.
 - A replay has a pause button, and you can press or drag its bar. With the focus on the bar, the arrow keys move five seconds of the shift's time, and Home and End go to the ends. "Watch again", or choosing a box, plays from the start.
 
 ## Building
@@ -127,6 +127,7 @@ The rest:
 
 - A flip moves one diverter on to its next exit, and is recorded. It changes no box, journey or device. It's refused only if there's no such diverter or the shift has ended.
 - The points, the stars and the counts of loaded and lost boxes follow the rules above. Only a perfect shift earns the bonus, and its seconds are rounded up.
+- A truck's count has each scanned box that's addressed to it once, until it's loaded, lost or smashed, and has no other box. The trucks' counts add up to the scanned, whole boxes on the belts. That the clocks show them, and that the report has the right letters, is only tested.
 - Entering a result keeps that shift's most stars and most points, and leaves the other shifts' alone. Keeping them in the browser is only tested.
 - The journey that's picked as the most absurd scores at least as much as any other. The scoring itself is only tested.
 - Going straight to a tick of a replay, or to the nearer end if it's beyond one, gives exactly the depot that watching from the opening comes to. Playing on from there does too. That the page draws it and subtitles it alike is only tested.
@@ -146,7 +147,7 @@ Where the proofs stop:
 
 - They cover calls that return. It isn't proved that the code never panics, or that a queue ever clears.
 - They count time in ticks. That the page runs 120 of them a second, and shows what the rules say, is only tested.
-- Code can still learn a truck by passing a copy of a parcel under a scanner, as a forecast does. That the advice doesn't give it away is only tested.
+- Code can still learn a truck by passing a copy of a parcel under a scanner, as a forecast does. That the advice and the report don't give it away is only tested.
 - They hold for any floor plan, and don't say that a plan matches its sketch.
 - They're about the source, and not the JavaScript that's made from it. Stet 56 is known to get one kind of comparison wrong there (see rules/forecast.stet).
 
@@ -169,9 +170,10 @@ A floor is checked each time that it's changed or read, for unknown marks, half 
 - The page: its controls, keys, figures, advice and report, and some of the canvas's pixels.
 - On eight screens, from 320 pixels wide, the page fits across and nothing covers a diverter during a pause. No diverter's number covers the middle of a box's face, though it can hide a passing box's arrow or tag for a moment.
 - On eight sideways phones, from 260 pixels high, the controls, figures, advice and clocks are in view, and the depot gets three quarters of the height. On 25 screens, no depot is smaller than it would be between a top and a bottom bar.
+- On nine screens, each clock has room for its letter, its time and its count. The report fits across eight, and sorts by truck.
 - The arrow beside each diverter's number runs along its belt, at every setting.
 - A box's number stays close to it, and hides neither that box's arrow, tag, heart or letter, nor a diverter's number.
-- The page plays one deal of Peak season as native code does, once perfectly and once so that every fate is met. The figures, clocks and advice are compared after each frame, and each box's record in the report.
+- The page plays one deal of Peak season as native code does, once perfectly and once so that every fate is met. The figures, clocks, counts and advice are compared after each frame, and each box's record in the report.
 - The six shifts' 72 deals, and the flips of a demonstration of each, are what they were before there was a builder.
 - The check agrees with a plain model of its six rules, on 3,000 depots that are grown and then damaged at random.
 - In depots that are grown at random, the belts can't lock, random flips derail no box, and every box of every deal has a way to its truck.
@@ -186,7 +188,7 @@ No test listens to the sounds. The rest of the picture has only been looked at. 
 
 It's all in site/src, apart from a script in test/ and another in slow/.
 
-- rules/ is the game itself, with no vars or views. orientation, parcel and traffic have the brief's rules, depot puts them together into a tick, and shifts has the levels, as sketches in text. floor and design are what a player builds, tools edits a floor, check finds its faults, and built makes a shift of it. shelf and link are what's saved and shared.
+- rules/ is the game itself, with no vars or views. orientation, parcel and traffic have the brief's rules, depot puts them together into a tick, waiting counts each truck's boxes, and shifts has the levels, as sketches in text. floor and design are what a player builds, tools edits a floor, check finds its faults, and built makes a shift of it. shelf and link are what's saved and shared.
 - picture/ draws a depot on a 2D canvas. Its signs.stet finds room for the diverters' numbers and the watched box's, which the page lays over the canvas.
 - game.stet has the state and the clock, and the files beside it have the views, the words and the sounds. workshop.stet has the builder's state, collection.stet the saved depots, and sharing.stet opens links.
 
