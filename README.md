@@ -180,7 +180,7 @@ A floor is checked each time that it's changed or read, for unknown marks, half 
 - The builder: its tools, undo, fields, keys and messages, two tabs at once, a tap on each of the 160 tiles of a phone either way up, and its fit on eight screens.
 - A link that's cut short anywhere, or has one character changed, isn't read.
 - However close diverters are built, each turntable is under its own button, and no number covers another or the middle of a turntable. In a crowded depot a number can cover a passing box, or be nearer to another diverter than to its own.
-- The tests that don't open the page pass as JavaScript too. Those on grown depots take minutes that way, so they're run by the script in slow/.
+- The tests that don't open the page pass as JavaScript too. Those on grown depots, deals and links are slow that way, so they're run by the script in slow/.
 
 No test listens to the sounds. The rest of the picture has only been looked at. Speed was measured by hand, on a desktop: checking an edit of the largest depot takes under 10 ms, and choosing a box that circled for ten minutes takes a quarter of a second to replay.
 
