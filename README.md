@@ -101,25 +101,25 @@ These must always hold:
 
 ## What's proved
 
-A parcel:
+A box:
 
 - There are exactly twenty-four orientations. A roll and a turn are true quarter rotations of the whole box, and always lead to one of them.
-- A drop rolls a parcel forward, a post turns it, and no other device moves its label. It's smashed exactly when it meets a drop with no tumbles to spare, and then stays smashed.
+- A drop rolls a box forward, a post turns it, and no other device moves its label. It's smashed exactly when it meets a drop with no tumbles to spare, and then stays smashed.
 - Each box is dealt unread and whole. A fragile one survives one tumble, or two if its label is underneath.
-- A device marks a parcel as scanned exactly if it's a scanner and the label faces up. A parcel doesn't tell its truck until then, and no device changes which truck that is.
+- A box is read exactly when it passes a scanner with its label up. It doesn't tell its truck until then, and no device changes which truck that is.
 
 A depot, after any ticks and flips:
 
 - No two boxes on the belts overlap. Each has a square to itself that's wider than the diagonal of a face.
 - Each of the shift's boxes is still to come, is on the belts once, or has had its fate. At most six are on the belts.
-- Each of those is on a belt's center line, heading the way that the belt runs.
+- A box on the belts is always on a belt's center line, heading the way that the belt runs.
 - No box that's been loaded is unread or smashed.
 
-A tick, which is `Depot.advance`:
+In each tick of the game's clock (`Depot.advance`):
 
 - Each box goes one step forward, unless it's smashed, is in a bay or would come too close to another. Then it stays put, and keeps its heading. So no box passes through another.
-- When a step reaches a tile's center, that tile's device acts on the box, and the box takes the exit that the tile is set to. At no other time does its parcel or its heading change.
-- A box in a bay is loaded exactly when it's scanned, it's that box's truck, and the truck is there. It waits if only the truck's arrival is missing, and is otherwise lost. A smashed box is swept up after five seconds. No box leaves the belts in any other way, and a fate never changes.
+- When a step reaches a tile's center, that tile's device acts on the box, and the box takes the exit that the tile is set to. At no other time is a box rolled, turned, read or steered.
+- A box in a bay is loaded exactly when it's scanned, the bay is its own truck's, and that truck is there. It waits if that truck is still to come, and is otherwise lost. A smashed box is swept up after five seconds. No box leaves the belts in any other way, and a fate never changes.
 - The next box comes in exactly when the belts are empty, or when it's due, fewer than six are on them and the intake is clear.
 - The shift ends exactly when every box has had its fate or the last truck has left. After that, only the clock moves.
 
@@ -127,27 +127,28 @@ The rest:
 
 - A flip moves one diverter on to its next exit, and is recorded. It changes no box, journey or device. It's refused only if there's no such diverter or the shift has ended.
 - The points, the stars and the counts of loaded and lost boxes follow the rules above. Only a perfect shift earns the bonus, and its seconds are rounded up.
-- A truck's count has each scanned box that's addressed to it once, until it's loaded, lost or smashed, and has no other box. The trucks' counts add up to the scanned, whole boxes on the belts. That the clocks show them, and that the report has the right letters, is only tested.
-- Entering a result keeps that shift's most stars and most points, and leaves the other shifts' alone. Keeping them in the browser is only tested.
+- In the trucks' counts, a box counts once, for its own truck, from its scan until it's loaded, lost or smashed. No other box counts. That the clocks show these counts, and that the report has the right letters, is only tested.
+- Entering a result keeps that shift's most stars and most points, and leaves the other shifts' alone.
 - The journey that's picked as the most absurd scores at least as much as any other. The scoring itself is only tested.
-- Going straight to a tick of a replay, or to the nearer end if it's beyond one, gives exactly the depot that watching from the opening comes to. Playing on from there does too. That the page draws it and subtitles it alike is only tested.
+- At any moment of a replay, the depot is the same whether you jumped there or watched from the start. That it's what happened in your shift, and that it's drawn and subtitled alike, is only tested.
 - Going to a moment of a replay, or choosing a box, plays no sound. Neither those nor playing a replay saves anything. That the report stays as it was is only tested. (These claims are about the page's state, for which Stet's model is experimental.)
 
 A built depot:
 
-- A design becomes a shift exactly when the check finds no fault. That shift has 2 to 24 boxes, no more fragile ones than that, and 3 to 20 seconds between them. Each truck leaves later than it arrives, and by 600 seconds. If there's a truck, one stays 70 seconds after the last box is due. That the check finds the right faults on the floor and the routes is only tested.
-- A box only ever waits for one that's heading for the same tile, or is leaving that tile. That's why six boxes can't lock a loop of eight, but that last step is only tested.
-- The code in a link reads back as exactly the design that it was made from. Getting it into the address and out again is only tested.
+- It becomes a shift exactly when the check finds no fault. That shift has 2 to 24 boxes, no more fragile ones than that, and 3 to 20 seconds between them. Each truck leaves later than it arrives, and by 600 seconds. If there's a truck, one stays 70 seconds after the last box is due. That it's played with the floor, boxes and times that you chose is only tested. So is that the check finds the right faults in the floor and its routes.
+- A box only ever waits for one that's entering or leaving the tile ahead of it. That's why six boxes can't lock a loop of eight, but that last step is only tested.
+- The code in a link reads back as exactly the depot that it was made from. Getting it into the address and out again is only tested.
 - Opening a link saves nothing, and nor does a tick of the demonstration. That playing a linked depot saves nothing is only tested.
 - Adding a depot, changing one, deleting one or entering its result leaves every other as it was. A new one has no best, and a change leaves the saved result alone.
-- A best is given only while the floor, the boxes and the trucks' times are those that earned it. A result on the same depot keeps the most stars and points, and one on a changed depot replaces them. That the menu shows this is only tested.
-- A depot is deleted only after a question has been answered with yes.
+- A best is given only while the floor, the boxes and the trucks' times are those that earned it. A result on that same version keeps the most stars and points. A result on any other version replaces them, even an older one that's still open in another tab (bug 1 in REVIEWS.md). Finding which trucks have bays, and showing the best on the menu, are only tested.
+- "Delete" removes a depot only after you've answered yes. That nothing else removes one is only tested.
 
 Where the proofs stop:
 
 - They cover calls that return. It isn't proved that the code never panics, or that a queue ever clears.
 - They count time in ticks. That the page runs 120 of them a second, and shows what the rules say, is only tested.
-- Code can still learn a truck by passing a copy of a parcel under a scanner, as a forecast does. That the advice and the report don't give it away is only tested.
+- For bests and saved depots, they cover what each kind of change does. That the page makes the right change to the right depot, and that the browser keeps it, is only tested.
+- They don't stop the code from finding out an unscanned box's truck, by scanning a copy of the box. That the advice and the report don't give it away is only tested.
 - They hold for any floor plan, and don't say that a plan matches its sketch.
 - They're about the source, and not the JavaScript that's made from it. Stet 56 is known to get one kind of comparison wrong there (see rules/forecast.stet).
 
