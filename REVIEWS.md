@@ -63,3 +63,70 @@ Seven slips were made in a scratch copy. `stet prove` caught one, a link that sa
 - An edit removing its depot, with no question asked.
 - A shift's result being saved in place of all the other bests.
 - A replay flipping the wrong diverters.
+
+## 2027-01-08, a second review, of commit 57d9831
+
+This one looked where the first didn't. It found three more bugs, numbered on from those above. None is a crash or a wrong score. Each was seen in the released site, in Chromium.
+
+### Bugs, worst first
+
+**4. A route is green while it leads to a smash, and turns red only when it's too late.**
+
+- Input: build this with two fragile boxes, labels on top, 20 seconds apart, and truck A from 0 to 180. Play it, and touch nothing.
+
+  ```
+  I>1S/D/D>>A
+    v      ^
+    >>>S>>>^
+  ```
+
+- Right answer: a red route from the start, while diverter 1 can still save the box. README.md says "The route is red if the box will be smashed, turned away or too late for its truck", and the owner has settled that it's green if the box would catch its truck. The smash doesn't depend on the truck, so a warning gives nothing away.
+- What it did: the route was green, with "On this route, the scanner will read it." It turned red at 2 seconds, after the box had passed the only diverter, and the box was smashed.
+- A box that will be turned away gets no warning before its scan either. In First day, flip diverter 2 at the start and watch box 2. It's bound for bay A unread, but its route is white until the scan has failed.
+
+**5. Taking back a drag destroys the machine that it started on.**
+
+- Input: edit `I>S>A`. With the Belt tool, press the scanner, drag two tiles south, go back to the scanner, and let go. Mouse and touch do the same.
+- Right answer: the floor as it was. README.md says that a drag runs through machines, and that going back along it takes that part up.
+- What it did: it saved `I>>>A`, with no scanner, and said "A label on top can't get to truck A." In a copy of First day, the same move from diverter 1 replaced that with a belt. Undo mends it, until the page is reloaded.
+- Going back doesn't take a drag up with the keys either. On an empty floor, hold Shift and press Right four times, then Left once. That should leave `>>>>`, and leaves `>>><<`.
+
+**6. Ctrl+Z in a number field saves a number that was only half typed.**
+
+- Input: in a depot whose truck A leaves at 180, click "A leaves", press Ctrl+A, type 200, and press Ctrl+Z.
+- Right answer: 180. README.md says that all that's typed into a field at once is one change to undo. The Name field does that, and so does a plain number field in the same browser.
+- What it did: the depot was saved with the truck leaving at 2 seconds. A second Ctrl+Z gave 180.
+
+**Bug 2 also reaches depots that are already saved.** With `I>S>A` saved, a double tap on the report's "Edit" laid a stray belt in it at 667 by 331, 844 by 390 and 1024 by 768. So did the menu's "Edit" at 844 by 390. Holding Enter on "Edit" until it repeated replaced the intake with a belt.
+
+### For the owner to decide
+
+Each was tried, and could hurt a player.
+
+- **A loop with no way out passes the check.** With eight boxes and diverter 1 flipped, six went in below, and the last two never came in. The shift ran on until the truck left at 600 seconds, and the advice was "It will go in circles until you flip a diverter", though no flip could help. Does that count as locking the belts?
+
+  ```
+  I>S1>>>A
+     v
+     >>>v
+      ^ v
+      ^<<
+  ```
+
+- **In a queue that runs down the screen, a box's letter is drawn on the box behind it.** At 1280 by 800, a "B" lay on a box for truck A. Hearts can hide letters too. At 375 by 667, with four fragile boxes waiting in `I>S>>>>A` for a late truck, they covered most of the first two.
+- **Two thumbs flip nothing.** At 667 by 331, taps on two diverters that overlapped by 40 ms flipped neither. Nor does a tap work while another finger rests on the picture.
+- **With the browser's storage full, the warning comes once.** After "Dismiss", the next edit wasn't saved and got no warning. The new depot was gone after a reload.
+- **A refused number can go unexplained.** Type 700 in "A leaves", and click Play. The shift starts with the old time, and the reason is never shown.
+- **With forced colors, as in Windows' high contrast, the builder has no grid, red tiles or stripes.** It still says "No box can reach the striped tiles."
+
+### Tried, with nothing found
+
+- The check: on 2,951 random links it agreed with a new model of README.md's six rules. 150 of the depots that passed were played to their reports under random flips, with no error, and each "Loaded" figure matched the rows.
+- About 5,900 random clicks, keys, resizes and links, in two tabs at once, raised no error. Nor did windows as small as 100 by 100.
+- Saving: a tab that was frozen, or came back by the Back button, kept another tab's edits. With storage blocked, the builder works and warns.
+- Links with bad escapes, huge numbers, half of a surrogate pair, or 100,000 nested brackets were read or refused cleanly.
+- Typing: composed Japanese text, the caret in the middle of a name, the wheel over a number, keys behind the Share dialog, and the number pad.
+- The six demonstrations were silent and lost no box. The menu's dialogs, with twelve depots, worked at 568 by 260 and 320 by 568. Large type and reduced motion looked right.
+- Speed, with the processor slowed four times: a depot of 107 tiles, among 200 saved ones, played at about 20 frames a second, and no edit or choice of a replay stalled for a second. The menu's memory stayed under 4 MB over 100 seconds of a sped-up demonstration.
+
+No other browser, real phone or screen reader was tried, and no sound was listened to. README.md's "What's proved" wasn't checked again.
