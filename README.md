@@ -10,10 +10,6 @@ A game about a parcel depot whose scanners only look down. Boxes slide in with t
 
 It's written in Stet, whose pages are experimental. It has only been tried in Chromium.
 
-## A question for the owner
-
-Should a box's truck ever show without a scan? The ticket for the clocks' counts and the report's "Truck" column asks for every box, but the brief says that only a scan reveals a box's truck. A count that went up as a box slid in would give its truck away, and a report that named every truck would do so for the next try at that deal. The brief's rule was kept, even where there's just one truck. So a clock counts a box only once it's scanned, and can say "0 boxes" while an unscanned one needs that truck. The report has "?" for a box that was never scanned.
-
 ## Playing
 
 - Click a yellow diverter, or press its number, to flip it. The arrow beside its number shows which way it points. Space pauses, and diverters still flip during a pause.
@@ -58,6 +54,7 @@ Settled by the owner:
 - Each shift has twelve deals.
 - It has to be playable on a phone that's on its side. Peak season, with its trucks, is at least 430 pixels wide at 667 by 331, and 360 at 568 by 320, with the controls, figures, advice and clocks all in view.
 - During a shift, no box can hide which way a diverter points. The box that the advice is about shows its number, and so does each row of the report.
+- No box's truck shows without a scan, even where there's one truck. So a clock can say "0 boxes" while an unscanned box needs that truck, and the report has "?" for a box that was never scanned.
 - A scanned box counts on its own truck's clock, whichever bay it's heading for, and also while it queues or waits in a bay. It stops the moment that it's loaded, lost or smashed. A truck that's still to arrive shows its count, and one that's gone shows none.
 - No box is counted twice, or shown against a truck that isn't its own.
 - On a phone either way up, the clocks and their counts are in view, and the report fits across the screen.
@@ -75,7 +72,7 @@ It has a floor of 16 tiles by 10, with one intake, up to nine diverters and one 
 5. Some truck stays at least 70 seconds after the last box is due.
 6. For each label side in use and each truck, some flips get a lone box scanned and into that bay. If any box is fragile, a fragile one must get there whole.
 
-**The check doesn't promise that there's time to win.**
+**The check doesn't promise that there's time to win.** A depot can also pass it and still need guesses, as when a box has to be sent toward a bay before its scan, or have a loop with no way out.
 
 - It plays, scores and replays by the rules of the six shifts. Its twelve deals don't depend on its name. The autopilot demonstrates it, but needn't win.
 - The browser keeps it after every change, finished or not. It shows its best only while everything but its name is as it was when that was earned. A result on a changed depot replaces that best, and a copy starts with none.
