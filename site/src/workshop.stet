@@ -51,6 +51,8 @@ pub fn create(start: Design) {
 
 // Coming back to a depot, as after a try at it, leaves its changes there to be undone.
 pub fn open(kept_id: Int, kept: Design) {
+  claim never uses Storage.set
+
   if kept_id != @id or kept != @design { @draft = Draft(kept) }
   @id = kept_id
   @stroke = none
