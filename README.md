@@ -76,6 +76,7 @@ It has a floor of 16 tiles by 10, with one intake, up to nine diverters and one 
 
 - It plays, scores and replays by the rules of the six shifts. Its twelve deals don't depend on its name. The autopilot demonstrates it, but needn't win.
 - The browser keeps it after every change, finished or not. It shows its best only while everything but its name is as it was when that was earned. A result on a changed depot replaces that best, and a copy starts with none.
+- The second half of a double click or tap, and a held key's repeats, do nothing in a builder that the first half opened.
 - A link holds the whole depot, without its best. Opening one saves nothing until "Keep" is pressed, which adds a new depot. One that's cut short, is unreadable or fails the check gets a message and the menu.
 
 Where the ticket was silent:
@@ -84,6 +85,7 @@ Where the ticket was silent:
 - A number that's outside its own range is refused. Numbers that only disagree, such as 25 boxes in all or a truck that leaves before it arrives, are kept and listed as faults.
 - Rule 6 is only checked once rules 1 to 4 are met.
 - A drag is one change to undo, and so is all that's typed into a field at once. The changes last until another depot is edited, another tab changes this one, or the page is reloaded.
+- A press is that second half if it comes within half a second, and within 16 pixels of the first for a mouse or 100 for a finger. Any other press works at once, and so do all that follow it.
 - A name can be of any length, and a blank one shows as "Unnamed depot".
 - All of a built depot's boxes are shuffled, where a shift's first two come in a set order. It's played without the empty floor around it.
 - The times of a truck that has no bay are remembered, but count for neither the check nor the best.
@@ -94,6 +96,7 @@ These must always hold:
 
 - No depot that the game starts, whether built, saved or linked, can crash it, lock its belts, or deal a box that has no way to its truck.
 - A link gives exactly the depot that was shared, and opening one never changes your depots or bests.
+- Opening the builder never changes a depot.
 - The six shifts play as they did before there was a builder, and their bests are kept.
 
 ## What's proved
@@ -136,6 +139,7 @@ A built depot:
 - A box only ever waits for one that's entering or leaving the tile ahead of it. That's why six boxes can't lock a loop of eight, but that last step is only tested.
 - The code in a link reads back as exactly the depot that it was made from. Getting it into the address and out again is only tested.
 - Opening a link saves nothing, and nor does a tick of the demonstration. That playing a linked depot saves nothing is only tested.
+- Opening a saved depot in the builder saves nothing. That the rest of the press that opened it does nothing is only tested.
 - Adding a depot, changing one, deleting one or entering its result leaves every other as it was. A new one has no best, and a change leaves the saved result alone.
 - A best is given only while the floor, the boxes and the trucks' times are those that earned it. A result on that same version keeps the most stars and points. A result on any other version replaces them, even an older one that's still open in another tab (bug 1 in REVIEWS.md). Finding which trucks have bays, and showing the best on the menu, are only tested.
 - "Delete" removes a depot only after you've answered yes. That nothing else removes one is only tested.
@@ -176,6 +180,7 @@ A floor is checked each time that it's changed or read, for unknown marks, half 
 - The check agrees with a plain model of its six rules, on 3,000 depots that are grown and then damaged at random.
 - In depots that are grown at random, the belts can't lock, random flips derail no box, and every box of every deal has a way to its truck.
 - The builder: its tools, undo, fields, keys and messages, two tabs at once, a tap on each of the 160 tiles of a phone either way up, and its fit on eight screens.
+- A double click or tap on each way into the builder, on eight screens, does just what a single one does. So does a key that's held.
 - A link that's cut short anywhere, or has one character changed, isn't read.
 - However close diverters are built, each turntable is under its own button, and no number covers another or the middle of a turntable. In a crowded depot a number can cover a passing box, or be nearer to another diverter than to its own.
 - The tests that don't open the page pass as JavaScript too. Those on grown depots, deals and links are slow that way, so they're run by the script in slow/.
@@ -188,6 +193,6 @@ It's all in site/src, apart from a script in test/ and another in slow/.
 
 - rules/ is the game itself, with no vars or views. orientation, parcel and traffic have the brief's rules, depot puts them together into a tick, waiting counts each truck's boxes, and shifts has the levels, as sketches in text. floor and design are what a player builds, tools edits a floor, check finds its faults, and built makes a shift of it. shelf and link are what's saved and shared.
 - picture/ draws a depot on a 2D canvas. Its signs.stet finds room for the diverters' numbers and the watched box's, which the page lays over the canvas.
-- game.stet has the state and the clock, and the files beside it have the views, the words and the sounds. workshop.stet has the builder's state, collection.stet the saved depots, and sharing.stet opens links.
+- game.stet has the state and the clock, and the files beside it have the views, the words and the sounds. workshop.stet has the builder's state, arrival.stet keeps the press that opened it from acting on it, collection.stet has the saved depots, and sharing.stet opens links.
 
 The page uses Stet's look, icons, dialog, shortcuts, data table and undo. It leaves out extra/zoomable, since the whole depot has to stay in view and a drag lays a belt, toasts, since a notice belongs over the box that it's about and would cover the builder's tools, tabs, since a wide screen shows the builder's floor and settings together, list_keys, since the floor isn't a list, and tooltips, since the bar under the depot already describes the box that's pointed at. The replay's bar is the browser's own slider, since widgets/range_slider has two thumbs. The arrow beside a diverter's number isn't an icon, since those are hard to read at a slant when they're that small.

@@ -1,6 +1,7 @@
 // Label Side Up, a game of routing parcels so that their labels face the scanner.
 import widgets/dialog
 
+import ./arrival
 import ./builder { Builder }
 import ./cinema { Cinema }
 import ./collection
@@ -17,7 +18,7 @@ import ./stage { Stage }
 claim before collection.remove(_) { dialog.confirm returned true }
 
 view Page() {
-  <main class="game dark" on.keydown={keys.press(event)}>
+  <main class="game dark" on.keydown={keys.press(event)} on.mount={arrival.follow_clicks()}>
     match game.phase {
       :menu => <Menu/>
       :building => <Builder/>

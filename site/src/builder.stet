@@ -1,6 +1,7 @@
 // The screen where a depot is built.
 import icons { Icon }
 
+import ./arrival
 import ./faults
 import ./floor_view { FloorView, angle_of, cell_under, heading_of_key }
 import ./help
@@ -10,7 +11,12 @@ import ./share_dialog { ShareButton }
 import ./workshop
 
 pub view Builder() {
-  <section class="builder" class.setting={workshop.shows_settings} aria-label="Builder">
+  <section
+    class="builder"
+    class.setting={workshop.shows_settings}
+    aria-label="Builder"
+    on.mount={arrival.guard_builder()}
+  >
     <Bar/>
     <Settings class="settings"/>
     <Tools/>
