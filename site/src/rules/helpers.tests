@@ -101,6 +101,20 @@ pub fn roundabout_setup() -> Setup {
   }
 }
 
+// Two boxes, 20 seconds apart, and trucks that stay for 180 seconds.
+pub fn unhurried_setup(drawing: Str) -> Setup {
+  Setup { ..small_setup(drawing), seconds_between_boxes: 20, stays: List.filled(3, Stay {}) }
+}
+
+// Eight boxes, which are sent toward a bay before they're scanned.
+pub fn guessing_setup() -> Setup {
+  Setup {
+    ..unhurried_setup("I>1S>A\n  v\n  >S>B"),
+    label_counts: [8, 0, 0, 0, 0, 0],
+    seconds_between_boxes: 3,
+  }
+}
+
 pub fn shift_for(setup: Setup) -> Shift {
   shift_of(Design { name: "Test", setup }) else panic("it fails the check")
 }
