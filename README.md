@@ -15,6 +15,7 @@ It's written in Stet, whose pages are experimental. It has only been tried in Ch
 - Click a yellow diverter, or press its number, to flip it. The arrow beside its number shows which way it points. Space pauses, and diverters still flip during a pause.
 - A white arrow sticks out of the side that a label is on, and a tag says "under" if it's underneath.
 - Point at a box, or press N, to see its number and where it's going. The route is red if the box will be smashed, turned away or too late for its truck.
+- A scanned box's route looks all the way to a bay, a smash or a full lap. An unscanned box's stops at its next scanner. It goes on, in red, only if the box would be lost after that scanner and before another diverter, whichever truck it's for: it would be smashed, reach a bay unread, or reach a bay whose truck has gone.
 - Pink boxes are fragile. The heart counts the tumbles that one can still take.
 - Each truck's clock counts the scanned boxes on the belts that are addressed to it. On a small screen, that's a number beside a picture of a box.
 - The report's "Truck" column has the letter of each scanned box's truck, in that truck's color. Sorting by it puts any "?" last, either way.
@@ -56,6 +57,7 @@ Settled by the owner:
 - During a shift, no box can hide which way a diverter points. The box that the advice is about shows its number, and so does each row of the report.
 - No box's truck shows without a scan, even where there's one truck. So a clock can say "0 boxes" while an unscanned box needs that truck, and the report has "?" for a box that was never scanned.
 - A scanned box counts on its own truck's clock, whichever bay it's heading for, and also while it queues or waits in a bay. It stops the moment that it's loaded, lost or smashed. A truck that's still to arrive shows its count, and one that's gone shows none.
+- A route and its advice never give away an unscanned box's truck.
 - No box is counted twice, or shown against a truck that isn't its own.
 - On a phone either way up, the clocks and their counts are in view, and the report fits across the screen.
 - No word on the floor is upside down.
@@ -128,6 +130,7 @@ The rest:
 - A flip moves one diverter on to its next exit, and is recorded. It changes no box, journey or device. It's refused only if there's no such diverter or the shift has ended.
 - The points, the stars and the counts of loaded and lost boxes follow the rules above. Only a perfect shift earns the bonus, and its seconds are rounded up.
 - In the trucks' counts, a box counts once, for its own truck, from its scan until it's loaded, lost or smashed. No other box counts. That the clocks show these counts, and that the report has the right letters, is only tested.
+- An unscanned box's route is worked out without asking any box for its truck. That it's the same for every truck, and warns of the right losses, is only tested.
 - Entering a result keeps that shift's most stars and most points, and leaves the other shifts' alone.
 - The journey that's picked as the most absurd scores at least as much as any other. The scoring itself is only tested.
 - At any moment of a replay, the depot is the same whether you jumped there or watched from the start. That it's what happened in your shift, and that it's drawn and subtitled alike, is only tested.
@@ -149,7 +152,7 @@ Where the proofs stop:
 - They cover calls that return. It isn't proved that the code never panics, or that a queue ever clears.
 - They count time in ticks. That the page runs 120 of them a second, and shows what the rules say, is only tested.
 - For bests and saved depots, they cover what each kind of change does. That the page makes the right change to the right depot, and that the browser keeps it, is only tested.
-- They don't stop the code from finding out an unscanned box's truck, by scanning a copy of the box. That the advice and the report don't give it away is only tested.
+- They don't stop other code from finding out an unscanned box's truck, by scanning a copy of the box. That the advice and the report don't give it away is only tested.
 - They hold for any floor plan, and don't say that a plan matches its sketch.
 - They're about the source, and not the JavaScript that's made from it. Stet 56 is known to get one kind of comparison wrong there (see rules/forecast.stet).
 
@@ -167,6 +170,7 @@ A floor is checked each time that it's changed or read, for unknown marks, half 
 - The belts can't lock. Every spot on the six floor plans is tried, and no six boxes or fewer can be placed so that they all wait for each other.
 - Under random flips, no boxes end up waiting like that, and each journey's tumbles, scan, steps and waiting add up.
 - A forecast comes true if nothing is flipped, and doesn't give away an unscanned box's truck. It doesn't foresee queues, so a box that's held up can go from green to red.
+- An unscanned box's route agrees with a model that rides the box once for each truck, in the six shifts and in depots that are grown at random.
 - A replay repeats its journey exactly.
 - A box is drawn rotating into the orientation that the rules give it, and inside its own square. None is drawn through another as it's tossed onto a docked truck, or as it fades from a bay.
 - The page: its controls, keys, figures, advice and report, and some of the canvas's pixels.

@@ -1,6 +1,7 @@
 import random
 
-import ./helpers { parcel_facing, run_for, small_shift }
+import ./deal { deal_count }
+import ./helpers { guessing_setup, parcel_facing, run_for, shift_for, small_shift }
 import ./orientation { Side }
 import ./parcel { Parcel }
 import ./shifts { shifts }
@@ -18,7 +19,8 @@ expect forecast_from_intake("I/DSA", parcel_facing(:west)).route.map(it => it.x)
   == [10, 80, 160, 240]
 
 expect forecast_from_intake("I/DSA", parcel_facing(:west)).prospect == :scanned
-expect forecast_from_intake("I/DSA", parcel_facing(:up)).prospect == :unread
+expect forecast_from_intake("I/DSA", parcel_facing(:up)).prospect == :wrong_bay(:a)
+expect forecast_from_intake("IS/DSA", parcel_facing(:west)).prospect == :unread
 expect forecast_from_intake("I/D/DSA", parcel_facing(:down, tolerance: 1)).prospect == :smashed
 expect forecast_from_intake("I>A", parcel_facing(:up)).prospect == :wrong_bay(:a)
 expect forecast_from_intake("ISA", scanned_for(:a)).prospect == :own_bay(:a)
@@ -29,6 +31,20 @@ expect forecast_from_intake("I>v\n ^<", scanned_for(:a)).prospect == :circling
 expect forecast_from_intake("ISA", scanned_for(:a), tick: 11_849).prospect == :own_bay(:a)
 expect forecast_from_intake("ISA", scanned_for(:a), tick: 11_850).prospect == :empty_bay(:a)
 expect forecast_from_intake("ISA", scanned_for(:a), tick: 12_000).prospect == :empty_bay(:a)
+
+// Before its scan too, a box is known to be too late. It isn't said to miss its own truck.
+expect forecast_from_intake("ISA", parcel_facing(:up), tick: 11_849).prospect == :scanned
+expect forecast_from_intake("ISA", parcel_facing(:up), tick: 11_850).prospect == :wrong_bay(:a)
+
+test "in every deal, a box that has to be sent toward a bay unread has a green route until its scan" {
+  var depot = Depot(shift_for(guessing_setup()), each(0..deal_count))
+  if each(false, true) { expect depot.flip(1) }
+  depot.advance()
+  while not depot.traffic.riders[0].parcel.is_scanned {
+    expect forecast(depot, depot.traffic.riders[0]).prospect == :scanned
+    depot.advance()
+  }
+}
 
 test "a forecast doesn't give away an unscanned box's truck" {
   (sketch, tick) = (each("ISA", "I>A"), each(0, 12_000))
