@@ -1,7 +1,8 @@
-import test_tabs { css, wait }
+import test_tabs { becomes_true, css, wait }
 
-import ./helpers { link_to, my_depots, open_game, play_through }
-import ./rules/helpers as rules { small_setup }
+import ./helpers { figures, link_to, my_depots, open_game, open_mine, play_through }
+import ./rules/design { Setup }
+import ./rules/helpers as rules { small_setup, unhurried_setup }
 
 with test_tabs
 
@@ -53,4 +54,41 @@ test "deleting a depot asks first, and takes it off every tab's menu" {
     expect my_depots(each_tab) == ["Second"]
     expect each_tab.attribute("First day", "aria-pressed") == "true"
   }
+}
+
+fn quick_line() -> Setup {
+  Setup { ..unhurried_setup("I>S>A"), seconds_between_boxes: 3 }
+}
+
+test "playing a depot as it was before another tab changed it leaves that tab's best alone" {
+  set_time_limit(3m)
+  tab = open_mine(quick_line())
+  play_through(tab)
+  other = open_game()
+  other.click("Mine")
+  other.click("Edit")
+  other.type("Labels on top", "6")
+  other.click("Play")
+  expect becomes_true(30s, () => other.is_visible("Try again")) and figures(other)[2] == "1,420"
+  tab.click("Try again")
+  expect becomes_true(10s, () => tab.is_visible("Try again")) and figures(tab)[2] == "1,075"
+  for each_tab in [tab, other] {
+    each_tab.click("Menu")
+    expect my_depots(each_tab) == ["Mine 1,420"]
+    each_tab.reload()
+    expect my_depots(each_tab) == ["Mine 1,420"]
+  }
+}
+
+test "a result counts if another tab only renames the depot during the shift" {
+  set_time_limit(3m)
+  tab = open_mine(quick_line())
+  other = open_game()
+  other.click("Mine")
+  other.click("Edit")
+  tab.click("Start shift")
+  other.type("Name", "Renamed")
+  expect becomes_true(10s, () => tab.is_visible("Try again"))
+  tab.click("Menu")
+  expect my_depots(tab) == ["Renamed 1,075"]
 }
