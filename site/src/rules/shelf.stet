@@ -63,6 +63,11 @@ pub fn Shelf.enter(edit self, id: Int, latest: Earned) {
   spec before = old self
   claim @differs_only_at(before, id) and @depots.get(id)?.design == before.depots.get(id)?.design
 
+  // No result ever takes away or lowers the best that a depot shows.
+  claim if before.depots.get(id)?.best() is some(was) {
+    @depots.get(id)?.best() is some(now) and now.stars >= was.stars and now.points >= was.points
+  }
+
   // On the same depot it keeps the most stars and points, and on a changed one it starts over.
   claim if before.depots.get(id) is some(was) {
     @depots.get(id)?.earned == match was.earned {
