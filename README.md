@@ -78,6 +78,7 @@ It has a floor of 16 tiles by 10, with one intake, up to nine diverters and one 
 
 - It plays, scores and replays by the rules of the six shifts. Its twelve deals don't depend on its name. The autopilot demonstrates it, but needn't win.
 - The browser keeps it after every change, finished or not. It shows its best only while everything but its name is as it was when that was earned. A result on a changed depot replaces that best, and a copy starts with none.
+- A result counts only if, when its shift ends, the saved depot is still the one that was played, whatever its name. Otherwise you get your report, and no best changes.
 - The second half of a double click or tap, and a held key's repeats, do nothing in a builder that the first half opened.
 - A link holds the whole depot, without its best. Opening one saves nothing until "Keep" is pressed, which adds a new depot. One that's cut short, is unreadable or fails the check gets a message and the menu.
 
@@ -98,7 +99,7 @@ These must always hold:
 
 - No depot that the game starts, whether built, saved or linked, can crash it, lock its belts, or deal a box that has no way to its truck.
 - A link gives exactly the depot that was shared, and opening one never changes your depots or bests.
-- Opening the builder never changes a depot.
+- Opening the builder never changes a depot, and playing an outdated version never changes a best.
 - The six shifts play as they did before there was a builder, and their bests are kept.
 
 ## What's proved
@@ -144,7 +145,7 @@ A built depot:
 - Opening a link saves nothing, and nor does a tick of the demonstration. That playing a linked depot saves nothing is only tested.
 - Opening a saved depot in the builder saves nothing. That the rest of the press that opened it does nothing is only tested.
 - Adding a depot, changing one, deleting one or entering its result leaves every other as it was. A new one has no best, and a change leaves the saved result alone.
-- A best is given only while the floor, the boxes and the trucks' times are those that earned it. A result on that same version keeps the most stars and points. A result on any other version replaces them, even an older one that's still open in another tab (bug 1 in REVIEWS.md). Finding which trucks have bays, and showing the best on the menu, are only tested.
+- A best is given only while the floor, the boxes and the trucks' times are those that earned it. A result on any version but the saved one changes no best. One on the saved version keeps the most stars and points, or replaces a best from before a change. So no result takes away or lowers the best that's given. Finding which trucks have bays, and showing the best on the menu, are only tested.
 - "Delete" removes a depot only after you've answered yes. That nothing else removes one is only tested.
 
 Where the proofs stop:

@@ -1,8 +1,10 @@
+import json
 import test_tabs { becomes_true, css, wait }
 
 import ./helpers { figures, link_to, my_depots, open_game, open_mine, play_through }
-import ./rules/design { Setup }
+import ./rules/design { Design, Setup }
 import ./rules/helpers as rules { small_setup, unhurried_setup }
+import ./rules/shelf { Shelf }
 
 with test_tabs
 
@@ -91,4 +93,15 @@ test "a result counts if another tab only renames the depot during the shift" {
   expect becomes_true(10s, () => tab.is_visible("Try again"))
   tab.click("Menu")
   expect my_depots(tab) == ["Renamed 1,075"]
+}
+
+test "a result doesn't count if the depot changes during the shift, even unheard by this tab" {
+  set_time_limit(3m)
+  tab = open_mine(quick_line())
+  tab.click("Start shift")
+  var shelf = Shelf()
+  _ = shelf.add(Design { name: "Mine", setup: small_setup("I>S>A") })
+  tab.store(:local, "depots", json.encode(shelf), is_heard: each(true, false))
+  expect becomes_true(10s, () => tab.is_visible("Try again"))
+  expect json.try_decode<Shelf>(tab.stored(:local, "depots") else "") == shelf
 }

@@ -59,6 +59,7 @@ pub fn Shelf.remove(edit self, id: Int) {
   @depots.retain((other, _) => other != id)
 }
 
+// A result counts only if the depot is still the one that was played, whatever its name.
 pub fn Shelf.enter(edit self, id: Int, latest: Earned) {
   spec before = old self
   claim @differs_only_at(before, id) and @depots.get(id)?.design == before.depots.get(id)?.design
@@ -68,21 +69,23 @@ pub fn Shelf.enter(edit self, id: Int, latest: Earned) {
     @depots.get(id)?.best() is some(now) and now.stars >= was.stars and now.points >= was.points
   }
 
-  // On the same depot it keeps the most stars and points, and on a changed one it starts over.
+  // An outdated result changes nothing. Any other keeps the most stars and points, or starts over
+  // if the depot has been changed since its best.
   claim if before.depots.get(id) is some(was) {
-    @depots.get(id)?.earned == match was.earned {
-      some(best) if best.setup.plays_like(latest.setup) => Earned {
+    @depots.get(id)?.earned == match was.best() {
+      _ if not latest.setup.plays_like(was.design.setup) => was.earned
+      some(best) => Earned {
         setup: latest.setup,
         stars: max(best.stars, latest.stars),
         points: max(best.points, latest.points),
       }
-      else => latest
+      none => latest
     }
   }
 
-  if edit @depots.get(id) is some(kept) {
+  if edit @depots.get(id) is some(kept) and latest.setup.plays_like(kept.design.setup) {
     var best = copy latest
-    if kept.earned is some(was) and was.setup.plays_like(latest.setup) {
+    if kept.best() is some(was) {
       best.stars = max(best.stars, was.stars)
       best.points = max(best.points, was.points)
     }

@@ -32,6 +32,14 @@ test "a best shows only on the depot that earned it, until a result on another r
   expect points_of(shelf, 1) is none
 }
 
+test "a result on an outdated version changes no best, even that version's hidden one" {
+  var shelf = shelf_with_a_best()
+  shelf.revise(1, leaving_at(90))
+  before = copy shelf
+  shelf.enter(1, Earned { setup: leaving_at(each(100, 80)).setup, stars: 3, points: 900 })
+  expect shelf == before
+}
+
 test "every change hides a best, but for the times of a truck that has no bay" {
   var shelf = shelf_with_a_best(), design = leaving_at(100)
   change = each(0..6)
