@@ -54,6 +54,7 @@ Settled by the owner:
 - A box that's left behind by the last truck isn't counted as lost, and scores no absurdity for that.
 - Each shift has twelve deals.
 - It has to be playable on a phone that's on its side. Peak season, with its trucks, is at least 430 pixels wide at 667 by 331, and 360 at 568 by 320, with the controls, figures, advice and clocks all in view.
+- Each tap on a diverter flips it once, whatever other fingers are doing, also during a pause. Among other fingers, a tap is one that lifts without having slid more than 16 pixels, however long it was down.
 - During a shift, no box can hide which way a diverter points. The box that the advice is about shows its number, and so does each row of the report.
 - No box's truck shows without a scan, even where there's one truck. So a clock can say "0 boxes" while an unscanned box needs that truck, and the report has "?" for a box that was never scanned.
 - A scanned box counts on its own truck's clock, whichever bay it's heading for, and also while it queues or waits in a bay. It stops the moment that it's loaded, lost or smashed. A truck that's still to arrive shows its count, and one that's gone shows none.
@@ -178,6 +179,7 @@ A floor is checked each time that it's changed or read, for unknown marks, half 
 - On eight screens, from 320 pixels wide, the page fits across and nothing covers a diverter during a pause. No diverter's number covers the middle of a box's face, though it can hide a passing box's arrow or tag for a moment.
 - On eight sideways phones, from 260 pixels high, the controls, figures, advice and clocks are in view, and the depot gets three quarters of the height. On 25 screens, no depot is smaller than it would be between a top and a bottom bar.
 - On nine screens, each clock has room for its letter, its time and its count. The report fits across eight, and sorts by truck.
+- Up to three simulated fingers land, slide and lift at random, and each tap flips its diverter once.
 - The arrow beside each diverter's number runs along its belt, at every setting.
 - A box's number stays close to it, and hides neither that box's arrow, tag, heart or letter, nor a diverter's number.
 - The page plays one deal of Peak season as native code does, once perfectly and once so that every fate is met. The figures, clocks, counts and advice are compared after each frame, and each box's record in the report.
@@ -198,6 +200,6 @@ It's all in site/src, apart from a script in test/ and another in slow/.
 
 - rules/ is the game itself, with no vars or views. orientation, parcel and traffic have the brief's rules, depot puts them together into a tick, waiting counts each truck's boxes, and shifts has the levels, as sketches in text. floor and design are what a player builds, tools edits a floor, check finds its faults, and built makes a shift of it. shelf and link are what's saved and shared.
 - picture/ draws a depot on a 2D canvas. Its signs.stet finds room for the diverters' numbers and the watched box's, which the page lays over the canvas.
-- game.stet has the state and the clock, and the files beside it have the views, the words and the sounds. workshop.stet has the builder's state, arrival.stet keeps the press that opened it from acting on it, collection.stet has the saved depots, and sharing.stet opens links.
+- game.stet has the state and the clock, and the files beside it have the views, the words and the sounds. fingers.stet hears taps that overlap. workshop.stet has the builder's state, arrival.stet keeps the press that opened it from acting on it, collection.stet has the saved depots, and sharing.stet opens links.
 
 The page uses Stet's look, icons, dialog, shortcuts, data table and undo. It leaves out extra/zoomable, since the whole depot has to stay in view and a drag lays a belt, toasts, since a notice belongs over the box that it's about and would cover the builder's tools, tabs, since a wide screen shows the builder's floor and settings together, list_keys, since the floor isn't a list, and tooltips, since the bar under the depot already describes the box that's pointed at. The replay's bar is the browser's own slider, since widgets/range_slider has two thumbs. The arrow beside a diverter's number isn't an icon, since those are hard to read at a slant when they're that small.

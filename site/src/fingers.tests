@@ -82,8 +82,13 @@ test "each tap flips its diverter once, and nothing else does, whatever three fi
       (some(finger), 1 | 2) => {
         // Even if it slides back, it's no longer a tap.
         area = tab.bounding_box(finger.target)
-        for rise in [40.0, 0.0] {
-          tab.finger_move(finger.target, area.width / 2.0, area.height / 2.0 - rise, finger: number)
+        for offset in [40.0, 0.0] {
+          tab.finger_move(
+            finger.target,
+            area.width / 2.0 + offset,
+            area.height / 2.0,
+            finger: number,
+          )
         }
 
         down[number] = Finger { ..finger, flips: none }

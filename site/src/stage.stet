@@ -2,6 +2,7 @@
 import browser
 import vectors { vec2 }
 
+import ./fingers
 import ./game
 import ./picture/belts { Arrows }
 import ./picture/building { landmarks }
@@ -96,7 +97,7 @@ fn tiles_between(pointer: Pixel, rider: Rider) -> F64 {
 
 pub view Stage() {
   // The stage hears the pointer move over the diverters' buttons too, which the canvas doesn't.
-  <div class="stage" on.pointermove={watch_box_at(event)}>
+  <div class="stage" on.pointermove={watch_box_at(event)} on.mount={fingers.listen()}>
     <canvas
       role="img"
       aria-label="The depot"
