@@ -196,3 +196,21 @@ test "a long subtitle and the replay's controls fit under its picture, on every 
     tab.point_at(bar, 30.0, 2.0)
   }
 }
+
+test "on a small sideways phone, each box's replay has 45% of the height, from start to end" {
+  set_time_limit(5m)
+  tab = start_shift("Peak season", has_touch_screen: true)
+  resize(tab, 568, 260)
+  tab.click("2×")
+  wait(90s)
+  for (width, height, least) in [(568, 260, 117.0), (568, 320, 144.0), (667, 331, 149.0)] {
+    resize(tab, width, height)
+    for contents in tab.texts(css("td button")) {
+      tab.click(contents)
+      for tick in [0, length(tab) / 2, length(tab)] {
+        tab.type(bar, "{tick}")
+        expect tab.bounding_box(canvas).height >= least
+      }
+    }
+  }
+}

@@ -17,6 +17,11 @@ pub const screens = [
   (320, 568), (375, 667), (568, 320), (667, 331), (844, 340), (700, 900), (900, 500), (1280, 800),
 ]
 
+// Phones on their sides, with and without the browser's own bars.
+pub const sideways_phones = [
+  (568, 260), (568, 320), (640, 360), (667, 331), (667, 375), (740, 360), (844, 340), (932, 430),
+]
+
 // Four frames a second is the fewest at which the game keeps up with the clock.
 pub fn open_game(
   has_touch_screen: Bool = false,

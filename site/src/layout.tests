@@ -3,7 +3,7 @@ import test_tabs { BoundingBox, BrowserTab, css, wait }
 import vectors { vec2 }
 
 import ./helpers {
-  canvas, finish_lazily, open_game, overview_of, resize, screens, start_linked, start_shift,
+  canvas, finish_lazily, open_game, overview_of, resize, screens, sideways_phones, start_linked, start_shift,
 }
 import ./picture/building { landmarks }
 import ./picture/camera { fitting, point }
@@ -175,11 +175,6 @@ fn height_of_bars(width: Int, height: Int) -> F64 {
   if width <= 672 { return 199.0 }
   if width <= 896 or height <= 480 { 96.0 } else { 128.0 }
 }
-
-// Phones on their sides, with and without the browser's own bars.
-const sideways_phones = [
-  (568, 260), (568, 320), (640, 360), (667, 331), (667, 375), (740, 360), (844, 340), (932, 430),
-]
 
 // Windows on each side of the shapes at which the layout changes.
 const borderline_windows = [
