@@ -1,6 +1,10 @@
 import test_tabs { BrowserTab, TestColor, becomes_true, css, wait }
 
-import ./helpers { canvas, figures, finish_lazily, resize, screens, start_shift }
+import ./helpers {
+  canvas, figures, finish_lazily, resize, screens, sideways_phones, start_linked, start_shift,
+}
+import ./rules/design { Setup, Stay }
+import ./rules/helpers as rules { largest_setup, small_setup }
 
 with test_tabs
 
@@ -211,6 +215,72 @@ test "on a small sideways phone, each box's replay has 45% of the height, from s
         tab.type(bar, "{tick}")
         expect tab.bounding_box(canvas).height >= least
       }
+    }
+  }
+}
+
+// The words and the buttons are whole and in view, and only the bar lies on the picture, at its
+// foot.
+fn expect_replay_in_view(tab: BrowserTab, width: Int, height: Int) {
+  parts = tab.bounding_boxes(css(".billing > *, canvas, .subtitles p, .subtitles button"))
+  expect parts.size == 3 + 1 + 1 + 3
+  for index, part in parts {
+    expect part.x >= 0.0 and part.x + part.width <= F64(width) + 0.1
+    expect part.y >= 0.0 and part.y + part.height <= F64(height) + 0.1
+    expect not parts[..index].any(it => it.overlaps(part))
+  }
+
+  (picture, slider) = (tab.bounding_box(canvas), tab.bounding_box(bar))
+  expect picture.height >= 0.45 * F64(height)
+  expect slider.y >= picture.y + 0.85 * picture.height and slider.y + slider.height <= F64(height)
+  expect not tab.overflows_horizontally(css(".billing, .billing > *, .subtitles"))
+}
+
+test "on every sideways phone, a replay is in view whatever its box holds" {
+  set_time_limit(10m)
+
+  // Between them, these deal every sturdy thing and every fragile one.
+  tab = start_linked(
+    Setup { ..largest_setup(), fragile_count: each(0, 24) },
+    has_touch_screen: true,
+  )
+  resize(tab, 568, 260)
+  tab.click("2×")
+  expect becomes_true(90s, () => tab.is_visible("Try again"))
+  longest_first = tab.texts(css("td button")).sorted_by(it => -it.size)
+  expect longest_first.size == 24
+  for (width, height) in sideways_phones {
+    resize(tab, width, height)
+    for contents in longest_first[..if height == 260 { 24 } else { 3 }] {
+      tab.click(contents)
+      expect_replay_in_view(tab, width, height)
+    }
+  }
+}
+
+test "on every sideways phone, a replay is in view throughout, with the longest of summaries" {
+  set_time_limit(10m)
+
+  // The boxes go round for eight minutes, and then wait for their truck.
+  setup = Setup {
+    ..small_setup("I>>>SLRv\n   ^   s\n   ^   D\n   ^<<<1eDS>A"),
+    label_counts: [0, 0, 0, 0, 0, 2],
+    stays: List.filled(3, Stay { arrives: 595, leaves: 600 }),
+  }
+
+  tab = start_linked(setup, has_touch_screen: true)
+  resize(tab, 568, 260)
+  tab.click("2×")
+  wait(4m)
+  tab.press("1")
+  expect becomes_true(70s, () => tab.is_visible("Try again"))
+  expect tab.texts(css(".billing p"))[1].split_text(" · ").list().size == 5
+  tab.click("Pause")
+  for (width, height) in sideways_phones {
+    resize(tab, width, height)
+    for eighth in 0..=8 {
+      tab.type(bar, "{length(tab) * eighth / 8}")
+      expect_replay_in_view(tab, width, height)
     }
   }
 }
