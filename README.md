@@ -54,6 +54,7 @@ Settled by the owner:
 - A box that's left behind by the last truck isn't counted as lost, and scores no absurdity for that.
 - Each shift has twelve deals.
 - It has to be playable on a phone that's on its side. Peak season, with its trucks, is at least 430 pixels wide at 667 by 331, and 360 at 568 by 320, with the controls, figures, advice and clocks all in view.
+- On a sideways phone, the replay's picture is at least 45% of the screen's height, for every box and at every moment. Nothing covers the box that's being followed, and the title, summary, subtitle, bar and buttons are in view.
 - Each tap on a diverter flips it once, whatever other fingers are doing, also during a pause. Among other fingers, a tap is one that lifts without having slid more than 16 pixels, however long it was down.
 - During a shift, no box can hide which way a diverter points. The box that the advice is about shows its number, and so does each row of the report.
 - No box's truck shows without a scan, even where there's one truck. So a clock can say "0 boxes" while an unscanned box needs that truck, and the report has "?" for a box that was never scanned.
@@ -178,6 +179,7 @@ A floor is checked each time that it's changed or read, for unknown marks, half 
 - The page: its controls, keys, figures, advice and report, and some of the canvas's pixels.
 - On eight screens, from 320 pixels wide, the page fits across and nothing covers a diverter during a pause. No diverter's number covers the middle of a box's face, though it can hide a passing box's arrow or tag for a moment.
 - On eight sideways phones, from 260 pixels high, the controls, figures, advice and clocks are in view, and the depot gets three quarters of the height. On 25 screens, no depot is smaller than it would be between a top and a bottom bar.
+- On those eight phones, the replay's picture has its 45%, with the longest titles and a summary of all five counts. Its words and buttons are in view, and only the bar lies on it, at its foot.
 - On nine screens, each clock has room for its letter, its time and its count. The report fits across eight, and sorts by truck.
 - Up to three simulated fingers land, slide and lift at random, and each tap flips its diverter once.
 - The arrow beside each diverter's number runs along its belt, at every setting.

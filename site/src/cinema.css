@@ -38,3 +38,21 @@
   .buttons { justify-content: end }
   .buttons :global(button) { height: 2.25rem; min-height: 0 }
 }
+
+/* On a phone that's on its side, the picture gets its share first. The words are small enough to fit
+   in the rest, and scroll if the reader's type is larger. */
+@media (max-height: 30rem) and (orientation: landscape) {
+  :global(.game):has(.billing) { grid-template-rows: minmax(0, auto) minmax(45dvh, 1fr) auto }
+  .billing { padding: 0.3rem 0.75rem; overflow-y: auto; font-size: 0.8rem; line-height: 1.15 }
+  .billing h2 { font-size: 1.1rem; line-height: inherit }
+}
+
+@media (max-height: 19rem) and (orientation: landscape) {
+  .billing { padding-block: 0.15rem; font-size: 0.72rem }
+  .billing h2 { font-size: 0.95rem }
+}
+
+@media (max-height: 19rem) and (max-width: 56rem) and (orientation: landscape) {
+  .subtitles { height: 5rem; padding-bottom: 0.15rem }
+  .subtitles p { font-size: 0.85rem; line-height: 1.1 }
+}
