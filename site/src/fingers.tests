@@ -102,3 +102,15 @@ test "each tap flips its diverter once, and nothing else does, whatever three fi
     expect_settings(tab, plan)
   }
 }
+
+test "a tap flips its diverter while another finger slides on, and doesn't zoom the page" {
+  set_time_limit(3m)
+  tab = peak_season_on_a_phone()
+  is_already_sliding = each(false, true)
+  tab.finger_down(canvas, 250.0, 230.0)
+  if is_already_sliding { tab.finger_move(canvas, 310.0, 230.0) }
+  put_finger(tab, 2, diverter(6))
+  tab.finger_move(canvas, 420.0, 230.0)
+  tab.finger_up(finger: 2)
+  expect tab.is_visible("Diverter 6, pointing north")
+}
