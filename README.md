@@ -55,7 +55,7 @@ Settled by the owner:
 - Each shift has twelve deals.
 - It has to be playable on a phone that's on its side. Peak season, with its trucks, is at least 430 pixels wide at 667 by 331, and 360 at 568 by 320, with the controls, figures, advice and clocks all in view.
 - On a sideways phone, the replay's picture is at least 45% of the screen's height, for every box and at every moment. Nothing covers the box that's being followed, and the title, summary, subtitle, bar and buttons are in view.
-- Each tap on a diverter flips it once, whatever other fingers are doing, also during a pause. Among other fingers, a tap is one that lifts without having slid more than 16 pixels, however long it was down.
+- Each tap on a diverter flips it once, whatever other fingers are doing, also during a pause. Among other fingers, a tap is one that lifts without having slid more than 16 pixels, however long it was down. The page can't be pinched while a finger is on a diverter.
 - During a shift, no box can hide which way a diverter points. The box that the advice is about shows its number, and so does each row of the report.
 - No box's truck shows without a scan, even where there's one truck. So a clock can say "0 boxes" while an unscanned box needs that truck, and the report has "?" for a box that was never scanned.
 - A scanned box counts on its own truck's clock, whichever bay it's heading for, and also while it queues or waits in a bay. It stops the moment that it's loaded, lost or smashed. A truck that's still to arrive shows its count, and one that's gone shows none.

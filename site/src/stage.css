@@ -14,7 +14,9 @@ canvas { position: absolute; inset: 0; width: 100%; height: 100% }
   position: absolute;
   border-radius: 50%;
   cursor: pointer;
-  touch-action: manipulation;
+
+  /* A thumb on it is steering, and isn't half of a pinch. */
+  touch-action: pan-x pan-y;
 }
 
 @media (hover: hover) {
