@@ -46,6 +46,7 @@ Where the brief was silent:
 - A shift ends when no boxes are left, or the last truck leaves.
 - A loaded box earns 100 points, or 150 if it's fragile. Half of the boxes earn one star, and three quarters earn two. All of them earn three, and 5 points for each second to spare. The browser keeps each shift's best.
 - A journey's absurdity is 1 for each meter and each second in a queue, 5 for a turn, 10 for a tumble, 15 for a failed scan, 30 for being lost at a bay and 60 for a smash. The earlier box wins a tie.
+- While other fingers are down, a finger has tapped a diverter if it lifts without having slid more than 16 pixels, however long it was there. The page can't be pinched while a finger is on a diverter.
 
 Settled by the owner:
 
@@ -55,7 +56,7 @@ Settled by the owner:
 - Each shift has twelve deals.
 - It has to be playable on a phone that's on its side. Peak season, with its trucks, is at least 430 pixels wide at 667 by 331, and 360 at 568 by 320, with the controls, figures, advice and clocks all in view.
 - On a sideways phone, the replay's picture is at least 45% of the screen's height, for every box and at every moment. Nothing covers the box that's being followed, and the title, summary, subtitle, bar and buttons are in view.
-- Each tap on a diverter flips it once, whatever other fingers are doing, also during a pause. Among other fingers, a tap is one that lifts without having slid more than 16 pixels, however long it was down. The page can't be pinched while a finger is on a diverter.
+- Each tap on a diverter flips it once, whatever other fingers are doing, also during a pause.
 - During a shift, no box can hide which way a diverter points. The box that the advice is about shows its number, and so does each row of the report.
 - No box's truck shows without a scan, even where there's one truck. So a clock can say "0 boxes" while an unscanned box needs that truck, and the report has "?" for a box that was never scanned.
 - A scanned box counts on its own truck's clock, whichever bay it's heading for, and also while it queues or waits in a bay. It stops the moment that it's loaded, lost or smashed. A truck that's still to arrive shows its count, and one that's gone shows none.
@@ -90,7 +91,7 @@ Where the ticket was silent:
 - A number that's outside its own range is refused. Numbers that only disagree, such as 25 boxes in all or a truck that leaves before it arrives, are kept and listed as faults.
 - Rule 6 is only checked once rules 1 to 4 are met.
 - A drag is one change to undo, and so is all that's typed into a field at once. The changes last until another depot is edited, another tab changes this one, or the page is reloaded.
-- A press is that second half if it comes within half a second, and within 16 pixels of the first for a mouse or 100 for a finger. Any other press works at once, and so do all that follow it.
+- In a builder that has just opened, a press is the second half of a double one if it comes within half a second, and within 16 pixels of the first for a mouse or 100 for a finger. Any other press works at once, and so do all that follow it.
 - A name can be of any length, and a blank one shows as "Unnamed depot".
 - All of a built depot's boxes are shuffled, where a shift's first two come in a set order. It's played without the empty floor around it.
 - The times of a truck that has no bay are remembered, but count for neither the check nor the best.
@@ -145,7 +146,7 @@ A built depot:
 - A box only ever waits for one that's entering or leaving the tile ahead of it. That's why six boxes can't lock a loop of eight, but that last step is only tested.
 - The code in a link reads back as exactly the depot that it was made from. Getting it into the address and out again is only tested.
 - Opening a link saves nothing, and nor does a tick of the demonstration. That playing a linked depot saves nothing is only tested.
-- Opening a saved depot in the builder saves nothing. That the rest of the press that opened it does nothing is only tested.
+- The step that opens a saved depot in the builder saves nothing. That nothing is saved as the builder then appears, or by the rest of the press that opened it, is only tested.
 - Adding a depot, changing one, deleting one or entering its result leaves every other as it was. A new one has no best, and a change leaves the saved result alone.
 - A best is given only while the floor, the boxes and the trucks' times are those that earned it. A result on any version but the saved one changes no best. One on the saved version keeps the most stars and points, or replaces a best from before a change. So no result takes away or lowers the best that's given. Finding which trucks have bays, and showing the best on the menu, are only tested.
 - "Delete" removes a depot only after you've answered yes. That nothing else removes one is only tested.
