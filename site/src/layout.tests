@@ -3,7 +3,8 @@ import test_tabs { BoundingBox, BrowserTab, css, wait }
 import vectors { vec2 }
 
 import ./helpers {
-  canvas, finish_lazily, open_game, overview_of, resize, screens, sideways_phones, start_linked, start_shift,
+  canvas, finish_lazily, open_game, overview_of, resize, screens, sideways_phones, start_linked,
+  start_shift,
 }
 import ./picture/building { landmarks }
 import ./picture/camera { fitting, point }
