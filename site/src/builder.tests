@@ -4,7 +4,7 @@ import ./helpers {
   my_depots, open_game, open_mine, resize, saved_design, screens, start_building, tile, verdict,
 }
 import ./rules/design { design_of }
-import ./rules/helpers as rules { floor_from, largest_setup, small_setup }
+import ./rules/helpers as rules { brisk_setup, floor_from, largest_setup, small_setup }
 import ./rules/shifts { shifts }
 
 with test_tabs
@@ -70,6 +70,17 @@ test "a gap is marked, undone and redone, and is still there after a reload" {
   tab.click("Edit")
   place(tab, "Belt", 3, 0)
   expect tab.is_enabled("Play")
+}
+
+test "a loop that's too short, or belts that meet head on, get just that fault" {
+  set_time_limit(3m)
+  (drawing, fault) = each(
+    (" v<<\nI>S1>A", "A loop of 6 tiles is too short. It needs 8 or more."),
+    ("  >>v\nI>1 >S>A\n  >>^", "Two belts meet head on."),
+  )
+  tab = open_mine(brisk_setup(drawing))
+  tab.click("Edit")
+  expect verdict(tab) == [fault]
 }
 
 test "a copy of each shift has no fault, and can be played" {

@@ -4,7 +4,7 @@ import ./helpers {
   canvas, figures, finish_lazily, resize, screens, sideways_phones, start_linked, start_shift,
 }
 import ./rules/design { Setup, Stay }
-import ./rules/helpers as rules { largest_setup, small_setup }
+import ./rules/helpers as rules { brisk_setup, largest_setup, small_setup }
 
 with test_tabs
 
@@ -126,6 +126,28 @@ test "a smashed box is whole again after End and Home, and an arrow key moves fi
   tab.press("right")
   expect progress(tab) == 10 * 120 and tab.is_visible("Resume")
   expect tab.attribute(bar, "aria-valuetext")?.starts_with("0:10 of ") == true
+}
+
+test "the remark on a fifth tumble serves for the sixth too" {
+  set_time_limit(3m)
+  tab = start_linked(brisk_setup("I>SeDeDeDeDeDeDA"))
+  expect becomes_true(20s, () => tab.is_visible("Try again")) and figures(tab)[2] == "1,035"
+  expect tab.texts(css(".billing h2"))[0].starts_with("Box 1: ")
+  expect tab.texts(css(".billing p"))[1] == "15 meters · 6 tumbles"
+  tab.click("Pause")
+
+  // A tile takes 80 ticks. The last three drops are 10, 12 and 14 tiles along, and the bay is 15.
+  for (from, until, remark) in [
+    (800, 960, "Four tumbles! The judges are on their feet."),
+    (960, 1120, "Another tumble. It no longer remembers which way is up."),
+    (1120, 1200, "Another tumble. It no longer remembers which way is up."),
+    (1200, 1440, "Loaded. The customer need never know."),
+  ] {
+    for tick in [from, until - 1] {
+      tab.type(bar, "{tick}")
+      expect subtitle(tab) == remark
+    }
+  }
 }
 
 fn point_along_bar(tab: BrowserTab, part: F64) {

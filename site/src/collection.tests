@@ -2,8 +2,8 @@ import json
 import test_tabs { becomes_true, css, wait }
 
 import ./helpers { figures, link_to, my_depots, open_game, open_mine, play_through }
-import ./rules/design { Design, Setup }
-import ./rules/helpers as rules { small_setup, unhurried_setup }
+import ./rules/design { Design }
+import ./rules/helpers as rules { brisk_setup, small_setup }
 import ./rules/shelf { Shelf }
 
 with test_tabs
@@ -58,13 +58,9 @@ test "deleting a depot asks first, and takes it off every tab's menu" {
   }
 }
 
-fn quick_line() -> Setup {
-  Setup { ..unhurried_setup("I>S>A"), seconds_between_boxes: 3 }
-}
-
 test "playing a depot as it was before another tab changed it leaves that tab's best alone" {
   set_time_limit(3m)
-  tab = open_mine(quick_line())
+  tab = open_mine(brisk_setup("I>S>A"))
   play_through(tab)
   other = open_game()
   other.click("Mine")
@@ -84,7 +80,7 @@ test "playing a depot as it was before another tab changed it leaves that tab's 
 
 test "a result counts if another tab only renames the depot during the shift" {
   set_time_limit(3m)
-  tab = open_mine(quick_line())
+  tab = open_mine(brisk_setup("I>S>A"))
   other = open_game()
   other.click("Mine")
   other.click("Edit")
@@ -97,11 +93,45 @@ test "a result counts if another tab only renames the depot during the shift" {
 
 test "a result doesn't count if the depot changes during the shift, even unheard by this tab" {
   set_time_limit(3m)
-  tab = open_mine(quick_line())
+  tab = open_mine(brisk_setup("I>S>A"))
   tab.click("Start shift")
   var shelf = Shelf()
   _ = shelf.add(Design { name: "Mine", setup: small_setup("I>S>A") })
   tab.store(:local, "depots", json.encode(shelf), is_heard: each(true, false))
   expect becomes_true(10s, () => tab.is_visible("Try again"))
   expect json.try_decode<Shelf>(tab.stored(:local, "depots") else "") == shelf
+}
+
+// People's browsers hold text like this, so it has to go on being read and written as it is.
+const line_setup = `{"floor":{"marks":"I>S>A`
+  + " ".repeat(155)
+  + `"},"label_counts":[2,0,0,0,0,0],"fragile_count":0,"seconds_between_boxes":3,"stays":[`
+  + `{"arrives":0,"leaves":180},{"arrives":0,"leaves":180},{"arrives":0,"leaves":180}]}`
+
+const unnamed_and_its_copy = `{"depots":[[1,{"design":{"name":"   ","setup":`
+  + line_setup
+  + `},"earned":{"setup":`
+  + line_setup
+  + `,"stars":3,"points":1075}}],[2,{"design":{"name":"Copy of Unnamed depot","setup":`
+  + line_setup
+  + `}}]],"next_id":3}`
+
+test "a depot with a blank name is listed as unnamed, with its best, and its copy has none" {
+  set_time_limit(3m)
+  tab = open_mine(brisk_setup("I>S>A"))
+  play_through(tab)
+  tab.click("Edit")
+  tab.type("Name", "   ")
+  for button in ["Menu", "Build a depot", "A copy of Unnamed depot", "Menu"] { tab.click(button) }
+  expect my_depots(tab) == ["Unnamed depot 1,075", "Copy of Unnamed depot"]
+  expect tab.stored(:local, "depots") == unnamed_and_its_copy
+}
+
+test "depots and a best that an earlier version saved open as they were" {
+  set_time_limit(3m)
+  tab = open_game()
+  tab.store(:local, "depots", unnamed_and_its_copy)
+  tab.reload()
+  expect my_depots(tab) == ["Unnamed depot 1,075", "Copy of Unnamed depot"]
+  expect tab.count(css(".depots .earned")) == 3
 }

@@ -1,6 +1,8 @@
 import test_tabs { BrowserTab, wait }
 
-import ./helpers { advice, clocks, open_game, resize, saved_design, start_building, start_shift }
+import ./helpers {
+  advice, clocks, open_game, resize, saved_design, start_building, start_shift, tile,
+}
 import ./rules/helpers as rules { floor_from }
 
 with test_tabs
@@ -86,4 +88,23 @@ test "letters that are typed in the name pick no tool, and the arrows follow a f
   tab.focus("Floor")
   press_all(tab, "shift+down shift+left ?")
   expect saved_design(tab).setup.floor == floor_from(">v\n v") and tab.is_visible("Got it")
+}
+
+test "T turns the next belt, and Backspace erases it" {
+  set_time_limit(3m)
+  tab = start_building("An empty floor")
+  press_all(tab, "t enter")
+  expect tab.name_of(tile(0, 0)) == "Column 1, row 1: belt heading south"
+  tab.press("backspace")
+  expect tab.name_of(tile(0, 0)) == "Column 1, row 1: empty"
+}
+
+test "M mutes a shift, and does nothing in the builder" {
+  set_time_limit(3m)
+  tab = start_building("A copy of First day")
+  tab.press("m")
+  tab.click("Play")
+  expect tab.attribute("Mute", "aria-pressed") == "false"
+  tab.press("m")
+  expect tab.attribute("Mute", "aria-pressed") == "true"
 }

@@ -3,7 +3,8 @@ import test_tabs { BrowserTab, becomes_true, css, role, wait }
 import ./helpers {
   advice, clocks, column, figures, finish_lazily, resize, screens, start_linked, start_shift,
 }
-import ./rules/helpers as rules { largest_setup }
+import ./rules/design { Stay }
+import ./rules/helpers as rules { brisk_setup, largest_setup }
 
 with test_tabs
 
@@ -121,4 +122,21 @@ test "the largest depot's report has 24 rows, and each box can be replayed" {
   }
 
   expect tab.count(css("td button")) == 24
+}
+
+test "the headline goes by how many boxes a truck takes in its short stay" {
+  set_time_limit(3m)
+  (arrives, boxes, headline, points) = each(
+    (88, 4, "Employee of the month", "405"),
+    (88, 5, "Mostly delivered", "400"),
+    (89, 4, "Some of it got there", "200"),
+    (89, 5, "Sorry we missed you", "200"),
+  )
+  var setup = brisk_setup("I>S>A")
+  setup.label_counts[0] = boxes
+  setup.stays[0] = Stay { arrives, leaves: 90 }
+  tab = start_linked(setup)
+  tab.click("2×")
+  expect becomes_true(50s, () => tab.is_visible("Try again"))
+  expect tab.texts(css(".report h1")) == [headline] and figures(tab)[2] == points
 }

@@ -3,7 +3,7 @@ import test_tabs { BrowserTab, becomes_true, css, wait }
 import ./helpers {
   clocks, figures, my_depots, open_game, open_mine, saved_design, start_building, verdict,
 }
-import ./rules/helpers as rules { small_setup }
+import ./rules/helpers as rules { brisk_setup, small_setup }
 
 with test_tabs
 
@@ -99,6 +99,37 @@ test "in a copy of Peak season, truck B has to stay until 160 seconds" {
   expect verdict(tab)[0].starts_with("No truck stays long enough.") and tab.is_disabled("Play")
   tab.type("Truck B leaves", "160")
   expect tab.is_enabled("Play")
+}
+
+fn edit_line() -> BrowserTab {
+  tab = open_mine(brisk_setup("I>S>A"))
+  tab.click("Edit")
+  tab
+}
+
+test "the builder says how many boxes there have to be" {
+  set_time_limit(3m)
+  tab = edit_line()
+  set(tab, "Labels on top", "1")
+  expect verdict(tab) == ["There have to be 2 to 24 boxes in all, and not 1."]
+}
+
+test "the builder says how long a truck has to stay" {
+  set_time_limit(3m)
+  tab = edit_line()
+  set(tab, "Truck A leaves", "72")
+  expect verdict(tab) == [
+    "No truck stays long enough. One has to stay until 73 seconds, 70 after the last box is due.",
+  ]
+}
+
+test "the builder lists each pair of numbers that disagree" {
+  set_time_limit(3m)
+  tab = edit_line()
+  set(tab, "Fragile boxes", "3")
+  set(tab, "Truck A arrives", "180")
+  expect verdict(tab)
+    == ["There are more fragile boxes than boxes.", "Truck A has to leave later than it arrives."]
 }
 
 test "a number that's out of range is refused, and what's typed in a field is undone at once" {

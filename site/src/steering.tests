@@ -2,12 +2,12 @@
 import test_tabs { BoundingBox, BrowserTab, css, wait }
 import vectors { vec2 }
 
-import ./helpers { advice, canvas, overview_of, resize, screens, start_shift }
+import ./helpers { advice, canvas, overview_of, resize, screens, start_linked, start_shift }
 import ./picture/camera { Camera, Pixel, Point, along, middle_of, point, point_at, upward }
 import ./picture/pose { box_size }
 import ./rules/depot { Depot }
 import ./rules/grid { Cell }
-import ./rules/helpers as rules { run_for }
+import ./rules/helpers as rules { brisk_setup, run_for }
 import ./rules/plan { Plan }
 import ./rules/shifts { shifts }
 
@@ -140,6 +140,14 @@ test "every diverter shows an arrow along the belt that it's set to, however the
       }
     }
   }
+}
+
+test "a diverter with no tile ahead starts out pointing right, and flips to the left and back" {
+  set_time_limit(3m)
+  tab = start_linked(brisk_setup("   >>>A\nI>S1\n   >>>B"))
+  tab.click("Diverter 1, pointing south")
+  tab.click("Diverter 1, pointing north")
+  expect tab.is_visible("Diverter 1, pointing south")
 }
 
 test "the box that the advice is about shows its number, and N moves that on" {

@@ -1,10 +1,10 @@
 // Whether the page warns of a loss beyond the next scanner, while a flip can still prevent it.
 import test_tabs { BrowserTab, becomes_true, css, wait }
 
-import ./helpers { advice, canvas, figures, overview_of, start_linked }
+import ./helpers { advice, canvas, clocks, column, figures, overview_of, start_linked }
 import ./picture/camera { point }
 import ./rules/design { Setup }
-import ./rules/helpers as rules { guessing_setup, shift_for, unhurried_setup }
+import ./rules/helpers as rules { brisk_setup, guessing_setup, shift_for, unhurried_setup }
 
 with test_tabs
 
@@ -72,4 +72,25 @@ test "a route to a bay is red before the scan only if that bay's truck will have
   } else {
     expect assurances(tab) == [will_be_read]
   }
+}
+
+test "boxes that leave their loop too late are said to miss their truck, and are left behind" {
+  set_time_limit(3m)
+  var setup = brisk_setup(" v<<\n v ^\nI>S1>>>>>>>>>>>A")
+  setup.stays[0].leaves = 80
+  tab = start_linked(setup)
+  flip(tab)
+  while clocks(tab) != ["0:05"] { wait(250ms) }
+  tab.click("Pause")
+  flip(tab)
+  for number in 1..=2 {
+    expect advice(tab) == ["Box {number}. Needs truck A.", "On this route, it will miss truck A!"]
+    tab.press("n")
+  }
+
+  tab.click("Resume")
+  expect becomes_true(10s, () => tab.is_visible("Try again"))
+  expect column(tab, "Outcome") == ["Left behind", "Left behind"]
+  tab.press_in("Replay", "end")
+  expect tab.is_visible("The last truck leaves. It lives here now.")
 }

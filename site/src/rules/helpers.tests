@@ -106,6 +106,11 @@ pub fn unhurried_setup(drawing: Str) -> Setup {
   Setup { ..small_setup(drawing), seconds_between_boxes: 20, stays: List.filled(3, Stay {}) }
 }
 
+// Two boxes, three seconds apart, and trucks that stay for 180 seconds.
+pub fn brisk_setup(drawing: Str) -> Setup {
+  Setup { ..unhurried_setup(drawing), seconds_between_boxes: 3 }
+}
+
 // Eight boxes, which are sent toward a bay before they're scanned.
 pub fn guessing_setup() -> Setup {
   Setup {
