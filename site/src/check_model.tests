@@ -4,9 +4,9 @@ import random
 
 import ./rules/check { faults_in }
 import ./rules/design { Setup, Stay }
-import ./rules/floor { Piece }
 import ./rules/grid { Cell }
 import ./rules/grown { grown, mutated }
+import ./rules/piece { Piece }
 
 type Pieces = Map<Cell, Piece>
 

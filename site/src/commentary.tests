@@ -7,7 +7,7 @@ import ./rules/score { points_for }
 import ./rules/shifts { shifts }
 
 test "the summary counts each thing that happened, and the remarks keep up with it" {
-  var depot = Depot(small_shift("ISLSLS/DSA", [:east, :east], arrives: 11), 0)
+  var depot = Depot(small_shift("ISLSLSeDSA", [:east, :east], arrives: 11), 0)
   run_for(edit depot, 3)
   expect remark(depot.journeys[0], false) == "A post again. They exchange a nod."
   run_for(edit depot, 10)
@@ -17,7 +17,7 @@ test "the summary counts each thing that happened, and the remarks keep up with 
 }
 
 test "a smash is announced as it happens, and not when it's swept up" {
-  var depot = Depot(small_shift("I/D/DSA", [:up, :up], fragile_count: 2), 0)
+  var depot = Depot(small_shift("IeDeDSA", [:up, :up], fragile_count: 2), 0)
   run_for(edit depot, 3)
   expect remark(depot.journeys[0], false).starts_with("Smashed.")
   expect outcome(depot.journeys[0]) == "Smashed"

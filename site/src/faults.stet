@@ -1,7 +1,7 @@
 // Puts what's on a floor, and what's wrong with a depot, into words.
 import ./rules/check { Problem }
-import ./rules/floor { Piece }
 import ./rules/parcel { Device }
+import ./rules/piece { Piece }
 import ./words { entering }
 
 pub fn about_piece(piece: Piece?) -> Text {

@@ -7,8 +7,9 @@ import ./picture/camera { Pixel, along }
 import ./picture/painter { Painter }
 import ./picture/worksite { draw_worksite, grid_corners, is_turned, worksite_camera }
 import ./rules/check { Fault, Problem }
-import ./rules/floor { Floor, Piece, floor_columns, floor_rows }
+import ./rules/floor { Floor, floor_columns, floor_rows }
 import ./rules/grid { Cell, Heading }
+import ./rules/piece { Piece }
 import ./stage { match_size }
 
 var size: Pixel = vec2(1280.0, 640.0)

@@ -3,7 +3,8 @@ import browser
 import math { pi, tau }
 
 import ../rules/grid { Heading, tile_steps }
-import ../rules/plan { Diverter, Plan, Tiles }
+import ../rules/plan { Diverter, Plan }
+import ../rules/tiles { Tiles }
 import ./building { floor_level }
 import ./camera { along, middle_of, point, upward }
 import ./painter { Painter, ink, yellow }

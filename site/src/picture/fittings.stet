@@ -2,7 +2,7 @@
 import browser
 
 import ../rules/grid { Cell, Heading }
-import ../rules/plan { Tiles }
+import ../rules/tiles { Tiles }
 import ./camera { Point, along, middle_of, point }
 import ./machines
 import ./painter { Painter }

@@ -4,12 +4,12 @@ import ../rules/parcel { Parcel }
 import ../rules/traffic { clearance }
 
 const every_device = """
-  IL/DRv
-       /
+  ILeDRv
+       s
    A   D
    D   L
-   /   v
-   ^RD/<
+   n   v
+   ^RDw<
   """
 
 // How far the box reaches from its center along a unit vector.

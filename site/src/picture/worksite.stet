@@ -5,8 +5,9 @@ import vectors { vec2 }
 
 import ../rules/floor { Floor, floor_columns, floor_rows }
 import ../rules/grid { Cell }
-import ../rules/plan { Diverter, Tile }
+import ../rules/plan { Diverter }
 import ../rules/survey { survey_of }
+import ../rules/tiles { Tile }
 import ./belts { Arrows, draw_belts, draw_diverters }
 import ./boxes { color_of }
 import ./building { draw_building, floor_level }

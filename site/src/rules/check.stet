@@ -5,9 +5,10 @@ import ./floor { Floor }
 import ./grid { Cell }
 import ./orientation { Side }
 import ./parcel { Device, Truck }
-import ./plan { Plan, Tile, Tiles }
+import ./plan { Plan }
 import ./reach { bays_in_reach }
 import ./survey { Survey, survey_of }
+import ./tiles { Tile, Tiles }
 
 pub type Problem =
   | no_intake

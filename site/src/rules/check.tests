@@ -1,5 +1,4 @@
 import ./design { Stay, design_of }
-import ./floor { floor_of }
 import ./helpers { floor_from, small_setup }
 import ./shifts { shifts }
 
@@ -10,9 +9,9 @@ fn found_in(drawing: Str) -> List<(Problem, List<(Int, Int)>)> {
 }
 
 test "no shift's floor has a fault, and each is surveyed as its plan is read" {
-  plan = Plan(shifts[each(0..6)].sketch)
-  expect floor_faults(floor_of(plan)).is_empty()
-  expect survey_of(floor_of(plan)).tiles == plan.tiles
+  sketch = shifts[each(0..6)].sketch
+  expect floor_faults(floor_from(sketch)).is_empty()
+  expect survey_of(floor_from(sketch)).tiles == Plan(sketch).tiles
 }
 
 test "there has to be an intake alone in the west, and bays alone and apart in the east" {

@@ -6,7 +6,7 @@ import ./order { can_lock, expect_full_record, expect_order, has_a_lock }
 import ./orientation { Side }
 
 test "a box is rolled, read and loaded, and its journey records each" {
-  var depot = Depot(small_shift("I/DSA", [:west, :west]), 0)
+  var depot = Depot(small_shift("IeDSA", [:west, :west]), 0)
   run_for(edit depot, 10)
   first = depot.journeys[0]
   expect first.milestones.map(it => it.event) == [:entered, :tumbled, :scanned(:a), :ended(:loaded)]
@@ -52,7 +52,7 @@ test "the intake waits while six boxes are on the belts, though there's room for
 }
 
 test "a smashed box blocks the belt for five seconds, and is then swept up" {
-  var depot = Depot(small_shift("I/D/DSA", [:up, :up], fragile_count: 2), 0)
+  var depot = Depot(small_shift("IeDeDSA", [:up, :up], fragile_count: 2), 0)
   run_for(edit depot, 7)
   expect depot.traffic.riders.map(it => it.at.x) == [320, 248]
   run_for(edit depot, 1)

@@ -1,10 +1,10 @@
 // All that a player decides about a depot of their own.
 import json { Json }
 
-import ./floor { Floor, floor_of }
+import ./floor { Floor }
 import ./orientation { Side }
 import ./parcel { Truck }
-import ./plan { Plan }
+import ./piece { pieces_in }
 import ./shifts { Shift, Visit }
 
 pub const fewest_boxes = 2
@@ -50,7 +50,7 @@ pub fn empty_design() -> Design {
 
 pub fn design_of(shift: Shift) -> Design {
   setup = Setup {
-    floor: floor_of(Plan(shift.sketch)),
+    floor: Floor(pieces_in(shift.sketch)),
     label_counts: Side.all.map(side => shift.labels.count(it => it == side)),
     fragile_count: shift.fragile_count,
     seconds_between_boxes: shift.seconds_between_boxes,

@@ -1,13 +1,14 @@
 import ./helpers { floor_from }
+import ./piece { pieces_in }
 import ./shifts { shifts }
 
-test "each shift's plan fits a floor, whose sketch is the one that it came from" {
+test "each shift's pieces fit a floor, whose sketch is the one that they came from" {
   shift = shifts[each(0..6)]
-  expect floor_of(Plan(shift.sketch)).sketch() == shift.sketch
+  expect Floor(pieces_in(shift.sketch)).sketch() == shift.sketch
 }
 
 test "a sketch starts at the westmost and northmost pieces, wherever they are" {
-  expect floor_from("\n\n     >v\n    I^eDSB").sketch() == " >v\nI^/DSB"
+  expect floor_from("\n\n     >v\n    I^eDSB").sketch() == " >v\nI^eDSB"
   expect floor_from("").sketch() == ""
 }
 

@@ -15,13 +15,13 @@ fn forecast_from_intake(sketch: Str, parcel: Parcel, tick: Int = 0) -> Forecast 
 
 fn scanned_for(truck: Truck) -> Parcel { parcel_facing(:up, truck: truck).after(:scanner, :east) }
 
-expect forecast_from_intake("I/DSA", parcel_facing(:west)).route.map(it => it.x)
+expect forecast_from_intake("IeDSA", parcel_facing(:west)).route.map(it => it.x)
   == [10, 80, 160, 240]
 
-expect forecast_from_intake("I/DSA", parcel_facing(:west)).prospect == :scanned
-expect forecast_from_intake("I/DSA", parcel_facing(:up)).prospect == :wrong_bay(:a)
-expect forecast_from_intake("IS/DSA", parcel_facing(:west)).prospect == :unread
-expect forecast_from_intake("I/D/DSA", parcel_facing(:down, tolerance: 1)).prospect == :smashed
+expect forecast_from_intake("IeDSA", parcel_facing(:west)).prospect == :scanned
+expect forecast_from_intake("IeDSA", parcel_facing(:up)).prospect == :wrong_bay(:a)
+expect forecast_from_intake("ISeDSA", parcel_facing(:west)).prospect == :unread
+expect forecast_from_intake("IeDeDSA", parcel_facing(:down, tolerance: 1)).prospect == :smashed
 expect forecast_from_intake("I>A", parcel_facing(:up)).prospect == :wrong_bay(:a)
 expect forecast_from_intake("ISA", scanned_for(:a)).prospect == :own_bay(:a)
 expect forecast_from_intake("ISA", scanned_for(:b)).prospect == :wrong_bay(:a)
@@ -54,7 +54,7 @@ test "a forecast doesn't give away an unscanned box's truck" {
 
 test "a fragile box on a loop with a drop isn't said to circle forever" {
   parcel = parcel_facing(:up, tolerance: 2).after(:scanner, :east)
-  expect forecast_from_intake("I>/Dv\n ^<<<", parcel).prospect == :smashed
+  expect forecast_from_intake("I>eDv\n ^<<<", parcel).prospect == :smashed
 }
 
 // Sends a lone box along the belts as far as its forecast goes, and returns it.

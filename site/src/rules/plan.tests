@@ -1,8 +1,11 @@
+import ./helpers { floor_from }
+import ./survey { survey_of }
+
 const fork = """
     >A
   I>1L>v
     v  S
-    >/D>B
+    >eD>B
   """
 
 fn at(column: Int, row: Int) -> Cell { Cell { column, row } }
@@ -31,7 +34,16 @@ test "flipping a diverter that isn't there changes nothing" {
   expect plan == Plan(fork)
 }
 
-test "a merge has two entries" { expect Plan(fork).entries(at(5, 3)) == [:east, :south] }
+test "a merge has two entries" {
+  expect survey_of(floor_from(fork)).entries(at(5, 3)) == [:east, :south]
+}
+
+test "a plan has its tiles branch by branch, and a survey has the nearest first" {
+  sketch = "I1>A\n >>B"
+  expect Plan(sketch).tiles.keys()[2..] == [at(1, 1), at(2, 1), at(3, 1), at(2, 0), at(3, 0)]
+  expect survey_of(floor_from(sketch)).tiles.keys()[2..]
+    == [at(2, 0), at(1, 1), at(3, 0), at(2, 1), at(3, 1)]
+}
 
 test "a flip leaves the other diverters alone" {
   var plan = Plan("I1>2>A\n v v\n B C")

@@ -18,7 +18,7 @@ test "a lost box earns nothing, and forfeits the bonus" {
 }
 
 test "a box counts as lost as soon as it's smashed" {
-  var depot = Depot(small_shift("I/D/DSA", [:up, :up], fragile_count: 2), 0)
+  var depot = Depot(small_shift("IeDeDSA", [:up, :up], fragile_count: 2), 0)
   run_for(edit depot, 3)
   expect score_of(depot).lost == 1
 }

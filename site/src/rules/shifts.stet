@@ -1,4 +1,4 @@
-// The six shifts. `Plan.new` has the key to their sketches.
+// The six shifts. piece.stet explains the marks in their sketches.
 import ./grid { Cell }
 import ./orientation { Side }
 import ./parcel { Truck }
@@ -36,7 +36,7 @@ const first_day = Shift {
   briefing: "A drop rolls a box forward, so a label at the back comes up on top. Get each box "
     + "scanned, then send it to the truck. If the scanner misses, go around again.",
   sketch: """
-        >/D>v
+        >eD>v
         ^   v
     I>>>1>>>>S>v
       ^        v
@@ -55,7 +55,7 @@ const the_post = Shift {
   briefing: "A label on the side just spins over a drop. Send it past the post first, to turn it "
     + "to the back. There are two trucks now, and only the scan says which.",
   sketch: """
-       >Lv >/Dv
+       >Lv >eDv
        ^ v ^  v
     I>>1>>>2>>>Sv
      ^          v
@@ -77,7 +77,7 @@ const with_care = Shift {
   sketch: """
        >Lv  >>>v
        ^ v  ^  v
-    I>>1>>>>2/D>Sv
+    I>>1>>>>2eD>Sv
      ^ v  ^      v
      ^ >R>^      3>A
      ^           v
@@ -100,8 +100,8 @@ const running_late = Shift {
     I>>v        5>A
        v        ^
      v<1        4>B
-     / v        ^
-     D v >/Dv   3>C
+     s v        ^
+     D v >eDv   3>C
      v v ^  v   ^
      >>>>2>>>>S>^
     """,
@@ -123,7 +123,7 @@ const tumble_dryer = Shift {
     + "as it needs, and try to remember which ones you left in there.",
   sketch: """
            v<<<
-      v<L< /  ^
+      v<L< s  ^
       v  ^ D  ^
     I>>>>1>>>>2Sv
      ^          v
@@ -144,8 +144,8 @@ const peak_season = Shift {
   briefing: "Sixteen boxes, three trucks and no time for tea. The detour after diverter 2 has "
     + "its own drop and scanner. You can flip diverters while you're paused.",
   sketch: """
-    I>>1/D>>2>S>>v
-     ^ v  ^ /  ^ v
+    I>>1eD>>2>S>>v
+     ^ v  ^ s  ^ v
      ^ >L>^ D  ^ 3>A
      ^      >S>^ v
      ^           4>B

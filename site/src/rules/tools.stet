@@ -1,7 +1,8 @@
 // What each of the builder's tools does to a floor.
-import ./floor { Floor, Piece, is_on_floor }
+import ./floor { Floor, is_on_floor }
 import ./grid { Cell, Heading }
 import ./parcel { Truck }
+import ./piece { Piece }
 
 pub table Tool | label: Str {
   belt         | "Belt"

@@ -26,11 +26,11 @@ fn after_ticks(sketch: Str, riders: [Rider], ticks: Int) -> List<Rider> {
 
 test "a box is turned, rolled and then read as it passes each device" {
   start = [rider_at(0, 0, :east, label: :north)]
-  expect after_ticks("IL/DSA", start, 79)[0].parcel.orientation.label == :north
-  expect after_ticks("IL/DSA", start, 80)[0].parcel.orientation.label == :west
-  expect after_ticks("IL/DSA", start, 240)[0].parcel.orientation.label == :up
-  expect not after_ticks("IL/DSA", start, 319)[0].parcel.is_scanned
-  expect after_ticks("IL/DSA", start, 320)[0].parcel.is_scanned
+  expect after_ticks("ILeDSA", start, 79)[0].parcel.orientation.label == :north
+  expect after_ticks("ILeDSA", start, 80)[0].parcel.orientation.label == :west
+  expect after_ticks("ILeDSA", start, 240)[0].parcel.orientation.label == :up
+  expect not after_ticks("ILeDSA", start, 319)[0].parcel.is_scanned
+  expect after_ticks("ILeDSA", start, 320)[0].parcel.is_scanned
 }
 
 test "boxes queue behind one that waits in a bay" {
@@ -39,7 +39,7 @@ test "boxes queue behind one that waits in a bay" {
 }
 
 test "a smashed box backs up the belt, and isn't tumbled again while it lies there" {
-  riders = after_ticks("I>/D>A", [rider_at(2, 0, :east, tolerance: 0), rider_at(0, 0, :east)], 600)
+  riders = after_ticks("I>eD>A", [rider_at(2, 0, :east, tolerance: 0), rider_at(0, 0, :east)], 600)
   expect riders.map(rider => (rider.at.x, rider.parcel.tumbles)) == [(240, 1), (168, 0)]
 }
 
