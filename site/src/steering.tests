@@ -56,7 +56,6 @@ test "on a phone that's on its side, the numbers 3, 4 and 5 don't cover the boxe
 fn places_on_belts(plan: Plan) -> List<Point> {
   var places = List<Point>()
   for cell, tile in plan.tiles {
-    if tile.device is :bay(_) { continue }
     for exit in tile.exits {
       for tenth in 1..=10 {
         places.push(middle_of(cell) + along(exit) * F64(tenth) / 10.0)

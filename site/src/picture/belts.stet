@@ -29,7 +29,6 @@ fn stroke_belts(painter: Painter, tiles: Tiles, height: F64, color: Str, width: 
   painter.on_level(upward(height))
   painter.pen.begin_path()
   for cell, tile in tiles {
-    if tile.device is :bay(_) { continue }
     for exit in tile.exits {
       // On an unfinished floor, a belt that leads nowhere stays on its own tile.
       end = middle_of(cell) + along(exit) * (if tiles.has(cell.next(exit)) { 1.0 } else { 0.02 })
@@ -46,8 +45,9 @@ fn draw_treads(painter: Painter, tiles: Tiles, tick: Int) {
   shift = F64(tick % (tile_steps / 2)) / F64(tile_steps)
   painter.pen.begin_path()
   for cell, tile in tiles {
-    if tile.device is :bay(_) or not tiles.has(cell.next(tile.exit())) { continue }
-    (forward, side) = (along(tile.exit()), along(tile.exit().turned(:left)) * 0.2)
+    exit = tile.exits.first() else continue
+    if not tiles.has(cell.next(exit)) { continue }
+    (forward, side) = (along(exit), along(exit.turned(:left)) * 0.2)
     for offset in [shift, shift + 0.5] {
       tip = middle_of(cell) + forward * (offset + 0.07)
       tail = tip - forward * 0.14

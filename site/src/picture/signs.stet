@@ -113,7 +113,6 @@ pub fn key_frames(plan: Plan, camera: Camera, canvas: Frame) -> List<Frame> {
 fn box_centers(plan: Plan) -> List<Point> {
   var centers = List<Point>()
   for cell, tile in plan.tiles {
-    if tile.device is :bay(_) { continue }
     start = middle_of(cell) + upward(box_size / 2.0)
     for exit in tile.exits {
       for quarter in 1..=4 { centers.push(start + along(exit) * F64(quarter) / 4.0) }

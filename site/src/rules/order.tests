@@ -33,7 +33,6 @@ pub fn has_a_lock(riders: [Rider]) -> Bool {
 fn waits_in(plan: Plan) -> Map<Spot, List<Spot>> {
   var headings = Map<Spot, List<Heading>>()
   for cell, tile in plan.tiles {
-    if tile.device is :bay(_) { continue }
     for exit in tile.exits {
       var at = cell.center()
       for _ in 0..tile_steps {

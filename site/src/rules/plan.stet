@@ -24,7 +24,7 @@ pub fn Plan.new(sketch: Str) -> Plan {
 
 pub fn Plan.device_at(self, cell: Cell) -> Device? { @tiles.get(cell)?.device }
 
-pub fn Plan.exit_at(self, cell: Cell) -> Heading? { @tiles.get(cell)?.exit() }
+pub fn Plan.exit_at(self, cell: Cell) -> Heading? { @tiles.get(cell)?.exits.first() }
 
 pub fn Plan.cell_of(self, device: Device) -> Cell? {
   claim if result is some(cell) { @device_at(cell) == some(device) }

@@ -32,12 +32,16 @@ test "devices are on straight belts, and each drop follows a ramp and faces the 
   sketch = shifts[each(0..6)].sketch
   (plan, survey) = (Plan(sketch), survey_of(floor_from(sketch)))
   for cell, tile in plan.tiles {
-    if tile.device is :ramp | :drop | :post(_) | :scanner | :bay(_) {
+    if tile.device is :bay(_) {
+      expect survey.entries(cell) == [:east] and tile.exits.is_empty()
+      continue
+    }
+
+    if tile.device is :ramp | :drop | :post(_) | :scanner {
       expect survey.entries(cell) == [tile.exit()]
     }
 
     expect (tile.device == :ramp) == (plan.device_at(cell.next(tile.exit())) is some(:drop))
     if tile.device == :drop { expect tile.exit() is :east | :south }
-    if tile.device is :bay(_) { expect tile.exit() == :east }
   }
 }

@@ -23,7 +23,6 @@ pub fn survey_of(floor: Floor) -> Survey {
 // The tiles that a box can go to from here.
 pub fn Survey.next_tiles(self, cell: Cell) -> List<Cell> {
   tile = @tiles.get(cell) else return []
-  if tile.device is :bay(_) { return [] }
   tile.exits.map(exit => cell.next(exit)).filter(next => @tiles.has(next))
 }
 

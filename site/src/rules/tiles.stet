@@ -2,12 +2,16 @@
 // their tiles from here.
 import ./grid { Cell, Heading }
 import ./parcel { Device }
-import ./piece { Pieces, device_of }
+import ./piece { Piece, Pieces, device_of }
 
-// A box leaves by the first of the exits. Only a diverter has more than one.
-pub data Tile { device: Device, exits: List<Heading> } where exits.size > 0
+// A box leaves by the first of the exits. A bay has none, and only a diverter has more than one.
+pub data Tile { device: Device, exits: List<Heading> } where exits.is_empty() == (device is :bay(_))
 
-pub fn Tile.exit(self) -> Heading { @exits[0] }
+pub fn Tile.exit(self) -> Heading {
+  require @device is not :bay(_)
+
+  @exits[0]
+}
 
 pub type Tiles = Map<Cell, Tile>
 
@@ -25,7 +29,7 @@ pub spec fn belts_lead_to(tiles: Map<Cell, Tile>, unvisited: [(Cell, Heading)]) 
 pub spec fn Tile.feeds(self, from: Cell, to: Cell) -> Bool {
   opaque
 
-  @device is not :bay(_) and any exit in @exits {
+  any exit in @exits {
     to.column == from.column + exit.dx and to.row == from.row + exit.dy
   }
 }
@@ -56,12 +60,9 @@ pub fn follow(pieces: Pieces, start: Cell, order: Order, edit tiles: Tiles) -> B
       continue
     }
 
-    tile = Tile { device: device_of(piece), exits: exits_of(pieces, cell, heading) }
+    tile = Tile { device: device_of(piece), exits: exits_of(pieces, cell, piece, heading) }
     spec rest = unvisited
-    if tile.device is not :bay(_) {
-      for exit in tile.exits { unvisited.push((cell.next(exit), exit)) }
-    }
-
+    for exit in tile.exits { unvisited.push((cell.next(exit), exit)) }
     prove rest.is_prefix_of(unvisited)
     prove every to: Cell {
       if tile.feeds(cell, to) {
@@ -75,9 +76,10 @@ pub fn follow(pieces: Pieces, start: Cell, order: Order, edit tiles: Tiles) -> B
   is_unbroken
 }
 
-fn exits_of(pieces: Pieces, cell: Cell, heading: Heading) -> List<Heading> {
+fn exits_of(pieces: Pieces, cell: Cell, piece: Piece, heading: Heading) -> List<Heading> {
+  if piece is :bay(_) { return [] }
   if own_heading(pieces, cell) is some(way) { return [way] }
-  if pieces.get(cell) is not some(:diverter(_)) { return [heading] }
+  if piece is not :diverter(_) { return [heading] }
 
   // A neighbor that points at a diverter is a second way in, and not a way out.
   exits = [heading, heading.turned(:right), heading.turned(:left)].filter(exit => {

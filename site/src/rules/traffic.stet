@@ -47,7 +47,7 @@ pub spec fn Rider.is_in_bay(self, truck: Truck, plan: Plan) -> Bool {
 }
 
 // The box is on the line from a tile's center to the next, and heads along one of that tile's
-// exits. It's never past the center of a bay.
+// exits. If the next is a bay, the line ends at its center.
 pub spec fn Rider.is_on_a_belt(self, plan: Plan) -> Bool {
   opaque
 
@@ -65,8 +65,8 @@ pub spec fn Rider.is_leaving(self, cell: Cell, plan: Plan) -> Bool {
 
   plan.has_exit(cell, @heading)
     and across == 0
-    and 0 <= along < tile_steps
-    and (along == 0 or plan.device_at(cell) is not some(:bay(_)))
+    and 0 <= along <= tile_steps
+    and (along < tile_steps or device_centered_on(plan, @at) is some(:bay(_)))
 }
 
 // The box holds this parcel, changed only by a device that it has just reached.
@@ -90,7 +90,7 @@ pub fn Rider.moved(self, plan: Plan) -> Rider {
 
   // It changes course only at a tile's center, where it takes the exit that the tile is set to.
   claim result.heading == match plan.tiles.get(result.at.cell()) {
-    some(tile) if result.at.is_center() => tile.exits[0]
+    some(tile) if result.at.is_center() and tile.device is not :bay(_) => tile.exits[0]
     else => @heading
   }
 
@@ -99,7 +99,8 @@ pub fn Rider.moved(self, plan: Plan) -> Rider {
 
   at = @at.next(@heading)
   if at.is_center() and plan.tiles.get(at.cell()) is some(tile) {
-    return Rider { parcel: @parcel.after(tile.device, @heading), at, heading: tile.exit() }
+    heading = tile.exits.first() else @heading
+    return Rider { parcel: @parcel.after(tile.device, @heading), at, heading }
   }
 
   Rider { ..self, at, still_for: 0 }
