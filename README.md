@@ -158,7 +158,7 @@ Where the proofs stop:
 - For bests and saved depots, they cover what each kind of change does. That the page makes the right change to the right depot, and that the browser keeps it, is only tested.
 - They don't stop other code from finding out an unscanned box's truck, by scanning a copy of the box. That the advice and the report don't give it away is only tested.
 - They hold for any floor plan, and don't say that a plan matches its sketch.
-- They're about the source, and not the JavaScript that's made from it. Stet 56 is known to get one kind of comparison wrong there (see rules/forecast.stet).
+- They're about the source, and not the JavaScript that's made from it. Stet 56 is known to get one kind of comparison wrong there (see test/rules-as-javascript.sh).
 
 ## What's checked as it runs
 

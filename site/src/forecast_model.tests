@@ -38,7 +38,7 @@ fn ride(depot: Depot, start: Rider) -> Ride {
       :bay(truck) => {
         fate = fate_in_bay(rider.parcel, depot.visit_of(truck), depot.tick + step)
         if fate is none | some(:loaded) { break }
-        return Ride { ..found, loss: Forecast { route, prospect: :wrong_bay(truck) } }
+        return Ride { ..found, loss: Forecast { route, prospect: :turned_away(truck) } }
       }
       else => {}
     }

@@ -44,7 +44,8 @@ pub fn about_prospect(rider: Rider, prospect: Prospect) -> Text {
     :smashed => "On this route, it will be smashed!"
     :own_bay(truck) => "It's on course for bay {truck.letter}."
     :empty_bay(truck) => "On this route, it will miss truck {truck.letter}!"
-    :wrong_bay(truck) => "On this route, it will be lost at bay {truck.letter}!"
+    :wrong_bay(truck) | :turned_away(truck) =>
+      "On this route, it will be lost at bay {truck.letter}!"
     :circling => "It will go in circles until you flip a diverter."
   }
 }

@@ -19,10 +19,10 @@ expect forecast_from_intake("IeDSA", parcel_facing(:west)).route.map(it => it.x)
   == [10, 80, 160, 240]
 
 expect forecast_from_intake("IeDSA", parcel_facing(:west)).prospect == :scanned
-expect forecast_from_intake("IeDSA", parcel_facing(:up)).prospect == :wrong_bay(:a)
+expect forecast_from_intake("IeDSA", parcel_facing(:up)).prospect == :turned_away(:a)
 expect forecast_from_intake("ISeDSA", parcel_facing(:west)).prospect == :unread
 expect forecast_from_intake("IeDeDSA", parcel_facing(:down, tolerance: 1)).prospect == :smashed
-expect forecast_from_intake("I>A", parcel_facing(:up)).prospect == :wrong_bay(:a)
+expect forecast_from_intake("I>A", parcel_facing(:up)).prospect == :turned_away(:a)
 expect forecast_from_intake("ISA", scanned_for(:a)).prospect == :own_bay(:a)
 expect forecast_from_intake("ISA", scanned_for(:b)).prospect == :wrong_bay(:a)
 expect forecast_from_intake("I>v\n ^<", scanned_for(:a)).prospect == :circling
@@ -34,7 +34,7 @@ expect forecast_from_intake("ISA", scanned_for(:a), tick: 12_000).prospect == :e
 
 // Before its scan too, a box is known to be too late. It isn't said to miss its own truck.
 expect forecast_from_intake("ISA", parcel_facing(:up), tick: 11_849).prospect == :scanned
-expect forecast_from_intake("ISA", parcel_facing(:up), tick: 11_850).prospect == :wrong_bay(:a)
+expect forecast_from_intake("ISA", parcel_facing(:up), tick: 11_850).prospect == :turned_away(:a)
 
 test "in every deal, a box that has to be sent toward a bay unread has a green route until its scan" {
   var depot = Depot(shift_for(guessing_setup()), each(0..deal_count))
@@ -80,8 +80,11 @@ fn ride_forecast(depot: Depot, start: Rider) -> Rider {
     :smashed => end.parcel.is_smashed()
     :own_bay(truck) =>
       device is some(:bay(bay)) and bay == truck and end.parcel.known_truck() == truck
-    :wrong_bay(truck) =>
-      device is some(:bay(bay)) and bay == truck and end.parcel.known_truck() != truck
+    :wrong_bay(truck) => device is some(:bay(bay))
+      and bay == truck
+      and end.parcel.known_truck() is some(own)
+      and own != truck
+    :turned_away(truck) => device is some(:bay(bay)) and bay == truck and not end.parcel.is_scanned
     :empty_bay(_) => false
     :circling => not end.is_parked(plan)
   }
