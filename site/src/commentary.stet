@@ -16,7 +16,6 @@ pub fn summary(journey: Journey) -> Text {
 
 pub fn outcome(journey: Journey) -> Text {
   if journey.milestones.is_empty() { return "Never came in" }
-  if journey.parcel.is_smashed() { return Fate.smashed.text }
   journey.fate()?.text else "Left behind"
 }
 
@@ -44,12 +43,12 @@ const unread_remarks: List<Text> = [
 
 // A remark on the latest thing that has happened.
 pub fn remark(journey: Journey, is_shift_over: Bool) -> Text {
-  if journey.parcel.is_smashed() { return last_words(:smashed) }
   if is_shift_over and journey.fate() is none { return "The last truck leaves. It lives here now." }
   latest: Event = journey.milestones.last()?.event else :entered
   match latest {
     :entered => "It slides in, full of hope."
     :tumbled => nth(tumble_remarks, journey.parcel.tumbles)
+    :smashed => last_words(:smashed)
     :turned(_) => nth(turn_remarks, journey.milestones.count(it => it.event is :turned(_)))
     :unread => nth(unread_remarks, journey.milestones.count(it => it.event is :unread))
     :scanned(truck) => "Beep! It's wanted in {truck.town}, by truck {truck.letter}."

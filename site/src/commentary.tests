@@ -45,7 +45,7 @@ fn watch_wrecks(take depot: Depot) -> Int {
     }
   }
 
-  depot.journeys.count(it => it.fate() == :smashed)
+  depot.journeys.count(it => it.ending() == :smashed)
 }
 
 // A shift can end at any tick while a wreck lies on the belt.

@@ -8,7 +8,6 @@ import ./rules/choice { Choice }
 import ./rules/deal { deal_count }
 import ./rules/depot { Depot }
 import ./rules/forecast { forecast }
-import ./rules/journey { Journey }
 import ./rules/records { Best, Records }
 import ./rules/replay { Replay, replay_of }
 import ./rules/score { score_of }
@@ -192,7 +191,7 @@ fn tick_demonstration() {
 
 fn tick_shift() {
   @depot.advance()
-  for journey in @depot.journeys { sound_out(journey) }
+  for journey in @depot.journeys { sounds.play_news(journey, @depot.tick) }
   if @depot.shift.visits.any(it => it.leaves * ticks_per_second == @depot.tick) {
     sounds.play_horn()
   }
@@ -206,14 +205,6 @@ fn tick_replay() {
 
   if @replay is some(replay) and @depot.tick < replay.last_tick {
     replay.advance(edit @depot)
-    sound_out(@depot.journeys[replay.journey.parcel.number - 1])
+    sounds.play_news(@depot.journeys[replay.journey.parcel.number - 1], @depot.tick)
   }
-}
-
-// Plays the sound of whatever happened to a box in this tick.
-fn sound_out(journey: Journey) {
-  latest = journey.milestones.last() else return
-  if latest.tick != @depot.tick { return }
-  sounds.play_event(latest.event)
-  if latest.event is :tumbled and journey.parcel.is_smashed() { sounds.play_smash() }
 }

@@ -3,7 +3,7 @@ import browser
 import icons { Icon }
 import storage
 
-import ./rules/journey { Event }
+import ./rules/journey { Event, Journey }
 
 live muting = storage.slot("muted", false)
 pub live is_muted = @muting.value
@@ -21,20 +21,22 @@ pub view MuteButton() {
 
 pub fn play_flip() { note(:square, 520.0, 300.0, 0.04, volume: 0.04) }
 
-pub fn play_smash() {
-  for index, pitch in [2900.0, 2100.0, 3500.0, 1700.0, 2600.0] {
-    note(:triangle, pitch, pitch * 0.9, 0.18, delay: F64(index) * 0.04)
-  }
-}
-
 pub fn play_horn() {
   for pitch in [196.0, 247.0] { note(:sawtooth, pitch, pitch, 0.7, volume: 0.05) }
 }
 
-pub fn play_event(event: Event) {
+// Plays the sound of whatever happened to a box in this tick.
+pub fn play_news(journey: Journey, tick: Int) {
+  for milestone in journey.news(tick) { play_event(milestone.event) }
+}
+
+fn play_event(event: Event) {
   match event {
     :entered => note(:sine, 260.0, 390.0, 0.12)
     :tumbled => note(:triangle, 170.0, 50.0, 0.2, volume: 0.35)
+    :smashed => for index, pitch in [2900.0, 2100.0, 3500.0, 1700.0, 2600.0] {
+      note(:triangle, pitch, pitch * 0.9, 0.18, delay: F64(index) * 0.04)
+    }
     :turned(_) => note(:triangle, 330.0, 220.0, 0.08, volume: 0.15)
     :scanned(_) => note(:sine, 1760.0, 1760.0, 0.2)
     :unread => note(:square, 150.0, 140.0, 0.2, volume: 0.04)

@@ -43,7 +43,7 @@ test "the page plays a careless peak season as the rules do" with test_tabs {
   expect_same_report(tab, depot)
 
   // The seed was picked so that all of this happens. If the rules change, pick another that does.
-  for fate in Fate.all { expect depot.journeys.any(it => it.fate() == fate) }
+  for fate in Fate.all { expect depot.journeys.any(it => it.ending() == fate) }
   events = depot.journeys.flat_map(it => it.milestones).map(it => it.event)
   expect events.has(:turned(:left)) and events.has(:turned(:right))
   expect depot.journeys.any(it => it.ticks_queuing > 8 * ticks_per_second)

@@ -43,7 +43,7 @@ pub fn fading_opacity(journey: Journey, tick: Int) -> F64? {
 
 fn notice_for(journey: Journey, event: Event) -> (Text, Text)? {
   match event {
-    :tumbled if journey.parcel.is_smashed() => ("Crunch!", red)
+    :smashed => ("Crunch!", red)
     :scanned(truck) => ("Truck {truck.letter}", green)
     :unread => ("Can't read", paper)
     :ended(:loaded) => ("+{points_for(journey)}", green)

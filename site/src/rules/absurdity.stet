@@ -7,18 +7,15 @@ table indignity(event: Event) -> Int {
   :turned(_)                                  => 5
   :unread                                     => 15
   :ended(:wrong_truck | :unscanned | :missed) => 30
+  :smashed                                    => 60
   else                                        => 0
 }
-
-// A smash is read from the parcel, since its journey has no ending until it's swept up.
-const smash_indignity = 60
 
 // A journey scores for each meter, for each second in a queue, and for all that was done to it.
 pub fn absurdity(journey: Journey) -> Int {
   journey.meters()
     + journey.ticks_queuing / ticks_per_second
     + journey.milestones.sum(it => indignity(it.event))
-    + (if journey.parcel.is_smashed() { smash_indignity } else { 0 })
 }
 
 // Returns the winner's position in the list.

@@ -13,6 +13,6 @@ test "a smash counts though the shift ends before it's swept up" {
   var depot = Depot(small_shift(sketch, [:up, :up], fragile_count: 1), 2)
   run_for(edit depot, 100)
   expect depot.ended_at is not none and depot.journeys[0].fate() == :unscanned
-  expect depot.journeys[1].parcel.is_smashed() and depot.journeys[1].fate() is none
+  expect depot.journeys[1].fate() == :smashed and depot.journeys[1].ending() is none
   expect most_absurd(depot.journeys) == 1
 }

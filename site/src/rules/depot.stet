@@ -52,7 +52,7 @@ pub type Depot {
   claim @traffic.riders.size <= 6
   // No truck ever holds a box that's unread or in pieces.
   claim every journey in @journeys {
-    if journey.fate() == :loaded {
+    if journey.ending() == :loaded {
       journey.parcel.is_scanned and not journey.parcel.is_smashed()
     }
   }
@@ -94,7 +94,7 @@ pub fn Depot.advance(edit self) {
   claim @tick == before.tick + 1 and @has_setup_of(before)
   claim if not is_running { identical(self, Depot { ..before, tick: @tick }) }
 
-  // Each box is moved or held once, and is then given its fate, if it has met one.
+  // Each box is moved or held once, and then leaves the belts if it's due to.
   claim if is_running {
     every rider in moved { @has_ruled_on(rider) }
   }
@@ -104,9 +104,9 @@ pub fn Depot.advance(edit self) {
     @has_run_intake(before, staying(moved, @plan, @shift.visits, @tick))
   }
 
-  // Nothing happens to a box that has had its fate, or to one that's still to come.
+  // Nothing happens to a box that has left, or to one that's still to come.
   claim every i, was in before.journeys {
-    if was.fate() is not none or i >= @entered_count { @journeys[i] == was }
+    if was.ending() is not none or i >= @entered_count { @journeys[i] == was }
   }
 
   claim if is_running {
@@ -136,11 +136,11 @@ spec fn Depot.only_riders_differ(self, before: Depot) -> Bool {
     and every i, was in before.journeys { was.is_under_way() or @journeys[i] == was }
 }
 
-// The box's journey has its parcel as it is now, and the fate that it's due, if any.
+// The box's journey has its parcel as it is now, and the ending that it's due, if any.
 pub spec fn Depot.has_ruled_on(self, rider: Rider) -> Bool {
   @journeys.get(rider.parcel.number - 1) is some(journey)
     and journey.parcel == rider.parcel
-    and journey.fate() == ruling(rider, @plan, @shift.visits, @tick)
+    and journey.ending() == ruling(rider, @plan, @shift.visits, @tick)
 }
 
 pub spec fn staying(riders: [Rider], plan: Plan, visits: [Visit], tick: Int) -> [Rider] {
@@ -148,7 +148,7 @@ pub spec fn staying(riders: [Rider], plan: Plan, visits: [Visit], tick: Int) -> 
 }
 
 pub spec fn Depot.is_over(self) -> Bool {
-  (every journey in @journeys { journey.fate() is not none })
+  (every journey in @journeys { journey.ending() is not none })
     or (every visit in @shift.visits { @tick >= visit.leaves * ticks_per_second })
 }
 
@@ -217,7 +217,8 @@ fn Depot.remove_box(edit self, index: Int, fate: Fate) {
   spec before = old self
   spec place = before.traffic.riders[index].parcel.number - 1
   claim @traffic.riders == before.traffic.riders.without(index) and @only_riders_differ(before)
-  claim @journeys[place].fate() == fate and @journeys[place].parcel == before.journeys[place].parcel
+  claim @journeys[place].ending() == fate
+    and @journeys[place].parcel == before.journeys[place].parcel
   claim every i, was in before.journeys { i == place or @journeys[i] == was }
 
   (number, at) = (@traffic.riders[index].parcel.number, @traffic.riders[index].at)
@@ -303,7 +304,7 @@ fn Depot.admit_next_box(edit self) {
 }
 
 fn Depot.is_out_of_boxes(self) -> Bool {
-  claim result == every journey in @journeys { journey.fate() is not none }
+  claim result == every journey in @journeys { journey.ending() is not none }
 
   @boxes_to_come() == 0 and @traffic.riders.is_empty()
 }

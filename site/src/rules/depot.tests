@@ -56,8 +56,17 @@ test "a smashed box blocks the belt for five seconds, and is then swept up" {
   run_for(edit depot, 7)
   expect depot.traffic.riders.map(it => it.at.x) == [320, 248]
   run_for(edit depot, 1)
-  expect depot.journeys[0].fate() == :smashed
+  expect depot.journeys[0].ending() == :smashed
   expect depot.journeys[0].milestones.last()?.tick == 321 + 600
+}
+
+test "a smash is news once, just after its tumble, and settles the box's fate at once" {
+  var depot = Depot(small_shift("IeDeDSA", [:up, :up], fragile_count: 2), 0)
+  while depot.journeys[0].fate() is none { depot.advance() }
+  expect depot.tick == 321 and depot.journeys[0].fate() == :smashed
+  expect depot.journeys[0].news(depot.tick).map(it => it.event) == [:tumbled, :smashed]
+  depot.advance()
+  expect depot.journeys[0].news(depot.tick).is_empty() and depot.journeys[0].ending() is none
 }
 
 test "the shift ends when the last truck leaves, and then nothing moves or flips" {

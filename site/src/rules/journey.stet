@@ -4,7 +4,8 @@ import ./parcel { Device, Parcel, Truck }
 import ./timetable { Fate }
 import ./traffic { Rider }
 
-pub type Event = entered | tumbled | turned(Hand) | scanned(Truck) | unread | ended(Fate)
+// A smash follows its tumble in the same tick. A journey has ended when its box leaves the belts.
+pub type Event = entered | tumbled | smashed | turned(Hand) | scanned(Truck) | unread | ended(Fate)
 
 pub data Milestone { tick: Int, at: Spot, event: Event }
 
@@ -16,12 +17,26 @@ pub data Journey {
   ticks_queuing: Int = 0,
 }
 
-pub fn Journey.fate(self) -> Fate? {
+// How the box left the belts. A wreck lies on them until it's swept up.
+pub fn Journey.ending(self) -> Fate? {
   if @milestones.last()?.event is some(:ended(fate)) { fate } else { none }
 }
 
-// The box has come in, and hasn't yet met its fate.
-pub spec fn Journey.is_under_way(self) -> Bool { not @milestones.is_empty() and @fate() is none }
+// What has become of the box. A smash settles that at once, since a shift can end before the wreck
+// is swept up.
+pub fn Journey.fate(self) -> Fate? {
+  if @parcel.is_smashed() { :smashed } else { @ending() }
+}
+
+// The box has come in, and hasn't yet left the belts.
+pub spec fn Journey.is_under_way(self) -> Bool { not @milestones.is_empty() and @ending() is none }
+
+// What happened to the box in the tick that has just passed.
+pub fn Journey.news(self, tick: Int) -> [Milestone] {
+  var first = @milestones.size
+  while first > 0 and @milestones[first - 1].tick == tick { first -= 1 }
+  @milestones[first..]
+}
 
 // A tile is a meter across.
 pub fn Journey.meters(self) -> Int { @steps / tile_steps }
@@ -48,6 +63,7 @@ pub fn Journey.follow(edit self, rider: Rider, device: Device?, tick: Int) {
   if device is some(reached) and event_at(reached, @parcel, rider.parcel) is some(event) {
     @note(event, rider.at, tick)
     @parcel = rider.parcel
+    if @parcel.is_smashed() { @note(:smashed, rider.at, tick) }
   }
 }
 

@@ -8,7 +8,7 @@ import ./traffic { Rider, are_apart }
 pub fn expect_order(depot: Depot) {
   riders = depot.traffic.riders
   expect riders.all(it => depot.plan.tiles.has(it.at.cell()))
-  finished = depot.journeys.count(it => it.fate() is not none)
+  finished = depot.journeys.count(it => it.ending() is not none)
   expect depot.boxes_to_come() + riders.size + finished == depot.shift.labels.size
 
   // The belts only stand still behind a box that's smashed or is waiting for its truck.
@@ -73,13 +73,15 @@ pub fn can_lock(plan: Plan, boxes: Int) -> Bool {
   false
 }
 
-// Every tumble and the one scan are noted, and each tick until a smash is a step or a wait.
+// Every tumble, scan and smash is noted, and each tick until a smash is a step or a wait.
 pub fn expect_full_record(journey: Journey, last_tick: Int) {
   entry = journey.milestones.first() else return
   tumbles = journey.milestones.filter(it => it.event is :tumbled)
   expect tumbles.size == journey.parcel.tumbles
   expect journey.milestones.count(it => it.event is :scanned(_))
     == (if journey.parcel.is_scanned { 1 } else { 0 })
+  expect journey.milestones.count(it => it.event is :smashed)
+    == (if journey.parcel.is_smashed() { 1 } else { 0 })
 
   stop = if journey.parcel.is_smashed() {
     tumbles.last()

@@ -51,7 +51,7 @@ const closing_ticks = 2 * ticks_per_second
 pub fn replay_of(finished: Depot, number: Int) -> Replay? {
   journey = finished.journeys[number - 1]
   entry = try journey.milestones.first()
-  end = try (if journey.fate() is none {
+  end = try (if journey.ending() is none {
     finished.ended_at
   } else {
     journey.milestones.last()?.tick

@@ -6,9 +6,9 @@ import ./timetable { seconds_until }
 pub data Score { total: Int, loaded: Int, lost: Int, bonus: Int, points: Int, stars: Int }
 
 pub fn score_of(depot: Depot) -> Score {
-  spec sturdy = depot.journeys.count(it => it.fate() == :loaded and it.parcel.tolerance is none)
+  spec sturdy = depot.journeys.count(it => it.ending() == :loaded and it.parcel.tolerance is none)
   spec fragile =
-    depot.journeys.count(it => it.fate() == :loaded and it.parcel.tolerance is not none)
+    depot.journeys.count(it => it.ending() == :loaded and it.parcel.tolerance is not none)
   claim result.total == depot.shift.labels.size and result.loaded == sturdy + fragile
   claim result.points == 100 * sturdy + 150 * fragile + result.bonus
   claim (result.stars >= 1) == (2 * result.loaded >= result.total)
@@ -18,12 +18,12 @@ pub fn score_of(depot: Depot) -> Score {
 
   // No box is counted as both loaded and lost.
   claim result.lost == depot.journeys.count(
-    it => it.fate() != :loaded and (it.fate() is not none or it.parcel.is_smashed())
+    it => it.ending() != :loaded and (it.ending() is not none or it.parcel.is_smashed())
   )
 
   total = depot.journeys.size
   loaded = depot.journeys.count(it => it.fate() == :loaded)
-  lost = depot.journeys.count(it => it.fate() is not none or it.parcel.is_smashed()) - loaded
+  lost = depot.journeys.count(it => it.fate() is not none) - loaded
   bonus = if loaded == total { 5 * seconds_to_spare(depot) } else { 0 }
   points = depot.journeys.sum(points_for) + bonus
   Score { total, loaded, lost, bonus, points, stars: stars_for(loaded, total) }
