@@ -1,17 +1,29 @@
-// The depots that the browser keeps. The six shifts' bests are in another slot, in game.stet.
+// What the browser keeps: the player's own depots, and the best in each shift and each depot.
 import storage
 
+import ./rules/best { Best }
+import ./rules/choice { Choice }
 import ./rules/design { Design }
-import ./rules/shelf { Earned, Shelf }
+import ./rules/records { Records }
+import ./rules/shelf { Shelf }
 
-live saved = storage.slot("depots", Shelf())
-pub live depots = @saved.value.depots
+live saved_shelf = storage.slot("depots", Shelf())
+pub live depots = @saved_shelf.value.depots
+
+live saved_records = storage.slot("records", Records {})
+pub live records = @saved_records.value
 
 // Returns the new depot's id.
-pub fn add(design: Design) -> Int { @saved.change(it => it.add(design)) }
+pub fn add(design: Design) -> Int { @saved_shelf.change(it => it.add(design)) }
 
-pub fn revise(id: Int, design: Design) { @saved.change(it => it.revise(id, design)) }
+pub fn revise(id: Int, design: Design) { @saved_shelf.change(it => it.revise(id, design)) }
 
-pub fn remove(id: Int) { @saved.change(it => it.remove(id)) }
+pub fn remove(id: Int) { @saved_shelf.change(it => it.remove(id)) }
 
-pub fn enter(id: Int, result: Earned) { @saved.change(it => it.enter(id, result)) }
+pub fn enter(played: Choice, latest: Best) {
+  match played {
+    :shift(shift) => @saved_records.change(it => it.enter(shift.number, latest))
+    :kept(id, design) => @saved_shelf.change(it => it.enter(id, design.setup, latest))
+    :linked(_) => {}
+  }
+}

@@ -1,17 +1,14 @@
 // The state of the page, and the clock that drives it.
-import storage
-
 import ./collection
 import ./rules/absurdity { most_absurd }
 import ./rules/autopilot
+import ./rules/best { Best }
 import ./rules/choice { Choice }
 import ./rules/deal { deal_count }
 import ./rules/depot { Depot }
 import ./rules/forecast { forecast }
-import ./rules/records { Best, Records }
 import ./rules/replay { Replay, replay_of }
 import ./rules/score { score_of }
-import ./rules/shelf { Earned }
 import ./rules/shifts { shifts }
 import ./rules/timetable { ticks_per_second }
 import ./sounds
@@ -40,9 +37,6 @@ pub var depot = Depot(shifts[0], 0)
 // The shift that the report is about, and the journey from it that's being shown.
 pub var finished: Depot? = none
 pub var replay: Replay? = none
-
-live saved = storage.slot("records", Records {})
-pub live records = @saved.value
 
 pub var is_paused = false
 pub var speed = Speed.normal
@@ -90,15 +84,7 @@ task follow_collection {
 
 fn save_result() {
   score = score_of(@depot)
-  match @choice {
-    :shift(shift) => {
-      best = Best { shift: shift.number, stars: score.stars, points: score.points }
-      @saved.change(it => it.enter(best))
-    }
-    :kept(id, design) =>
-      collection.enter(id, Earned { setup: design.setup, stars: score.stars, points: score.points })
-    :linked(_) => {}
-  }
+  collection.enter(@choice, Best { stars: score.stars, points: score.points })
 }
 
 fn show_report() {

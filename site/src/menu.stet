@@ -6,6 +6,7 @@ import ./collection
 import ./faults
 import ./game
 import ./help
+import ./rules/best { Best }
 import ./rules/check { faults_in }
 import ./rules/choice { Choice }
 import ./rules/design { Design, design_of, empty_design }
@@ -33,8 +34,7 @@ pub view Menu() {
         <Row choice={:shift(shift)} name={shift.name}>
           <b>{shift.number}</b>
           <span>{shift.name}</span>
-          best = game.records.best_in(shift.number)
-          <BestResult points={best?.points} stars={best?.stars else 0}/>
+          <BestResult best={collection.records.best_in(shift.number)}/>
         </Row>
       }
     </div>
@@ -69,9 +69,9 @@ view Row(choice: Choice, name: Str, children: view()) {
   </button>
 }
 
-view BestResult(points: Int?, stars: Int) {
-  <small>{points?.with_commas() else ""}</small>
-  <Stars count={stars}/>
+view BestResult(best: Best?) {
+  <small>{best?.points.with_commas() else ""}</small>
+  <Stars count={best?.stars else 0}/>
 }
 
 view MyDepots() {
@@ -81,8 +81,7 @@ view MyDepots() {
     for id, kept in collection.depots {
       <Row choice={:kept(id, kept.design)} name={kept.design.title()}>
         <span>{kept.design.title()}</span>
-        best = kept.best()
-        <BestResult points={best?.points} stars={best?.stars else 0}/>
+        <BestResult best={kept.best()}/>
       </Row>
     }
     <button on.click={@is_starting = true}><Icon name={icons.hammer}/>"Build a depot"</button>

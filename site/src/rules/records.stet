@@ -1,33 +1,32 @@
 // The player's best result in each shift.
+import format { Flat }
 import json { Json }
 
-pub data Best { shift: Int, stars: Int, points: Int }
-pub Best is Json
+import ./best { Best }
 
-pub data Records { bests: List<Best> = [] }
+pub data Record { shift: Int, best: Flat<Best> }
+pub Record is Json
+
+pub data Records { bests: List<Record> = [] }
 pub Records is Json
 
-pub fn Records.best_in(self, shift: Int) -> Best? { @bests.first_where(it => it.shift == shift) }
+pub fn Records.best_in(self, shift: Int) -> Best? {
+  @bests.first_where(it => it.shift == shift)?.best.value
+}
 
-pub fn Records.enter(edit self, latest: Best) {
+pub fn Records.enter(edit self, shift: Int, latest: Best) {
   spec before = old self
-  spec was = before.best_in(latest.shift) else latest
-  claim @best_in(latest.shift) == Best {
-    shift: latest.shift,
-    stars: max(was.stars, latest.stars),
-    points: max(was.points, latest.points),
-  }
+  spec was = before.best_in(shift) else latest
+  claim @best_in(shift)
+    == Best { stars: max(was.stars, latest.stars), points: max(was.points, latest.points) }
 
-  claim every shift: Int {
-    shift == latest.shift or @best_in(shift) == before.best_in(shift)
-  }
+  claim every other: Int { other == shift or @best_in(other) == before.best_in(other) }
 
-  for edit best in @bests {
-    if best.shift != latest.shift { continue }
-    best.stars = max(best.stars, latest.stars)
-    best.points = max(best.points, latest.points)
+  for edit record in @bests {
+    if record.shift != shift { continue }
+    record.best = Flat(latest.merged(record.best.value))
     return
   }
 
-  @bests.push(latest)
+  @bests.push(Record { shift, best: Flat(latest) })
 }

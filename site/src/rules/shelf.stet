@@ -1,22 +1,24 @@
 // The player's own depots, and the best result in each.
+import format { Flat }
 import json { Json }
 
+import ./best { Best }
 import ./design { Design, Setup }
 
-// A result, with the depot as it was when that was earned.
-pub data Earned { setup: Setup, stars: Int, points: Int }
+// A best, with the depot as it was when that was earned.
+pub data Earned { setup: Setup, best: Flat<Best> }
 pub Earned is Json
 
 pub data Kept { design: Design, earned: Earned? = none }
 pub Kept is Json
 
 // A best is kept while its depot is changed, in case the change is taken back, but isn't shown.
-pub fn Kept.best(self) -> Earned? {
+pub fn Kept.best(self) -> Best? {
   claim result
-    == if @earned is some(it) and it.setup.plays_like(@design.setup) { @earned } else { none }
+    == if @earned is some(it) and it.setup.plays_like(@design.setup) { it.best.value } else { none }
 
   earned = try @earned
-  if earned.setup.plays_like(@design.setup) { earned } else { none }
+  if earned.setup.plays_like(@design.setup) { earned.best.value } else { none }
 }
 
 pub type Shelf { pub readonly depots: Map<Int, Kept>, next_id: Int }
@@ -60,7 +62,7 @@ pub fn Shelf.remove(edit self, id: Int) {
 }
 
 // A result counts only if the depot is still the one that was played, whatever its name.
-pub fn Shelf.enter(edit self, id: Int, latest: Earned) {
+pub fn Shelf.enter(edit self, id: Int, played: Setup, latest: Best) {
   spec before = old self
   claim @differs_only_at(before, id) and @depots.get(id)?.design == before.depots.get(id)?.design
 
@@ -73,23 +75,19 @@ pub fn Shelf.enter(edit self, id: Int, latest: Earned) {
   // if the depot has been changed since its best.
   claim if before.depots.get(id) is some(was) {
     @depots.get(id)?.earned == match was.best() {
-      _ if not latest.setup.plays_like(was.design.setup) => was.earned
+      _ if not played.plays_like(was.design.setup) => was.earned
       some(best) => Earned {
-        setup: latest.setup,
-        stars: max(best.stars, latest.stars),
-        points: max(best.points, latest.points),
+        setup: played,
+        best: Flat(Best {
+          stars: max(best.stars, latest.stars),
+          points: max(best.points, latest.points),
+        }),
       }
-      none => latest
+      none => Earned { setup: played, best: Flat(latest) }
     }
   }
 
-  if edit @depots.get(id) is some(kept) and latest.setup.plays_like(kept.design.setup) {
-    var best = copy latest
-    if kept.best() is some(was) {
-      best.stars = max(best.stars, was.stars)
-      best.points = max(best.points, was.points)
-    }
-
-    kept.earned = best
+  if edit @depots.get(id) is some(kept) and played.plays_like(kept.design.setup) {
+    kept.earned = Earned { setup: played, best: Flat(latest.merged(kept.best())) }
   }
 }

@@ -12,13 +12,13 @@ fn leaving_at(second: Int) -> Design {
 fn shelf_with_a_best() -> Shelf {
   var shelf = Shelf()
   id = shelf.add(leaving_at(100))
-  shelf.enter(id, Earned { setup: leaving_at(100).setup, stars: 3, points: 675 })
+  shelf.enter(id, leaving_at(100).setup, Best { stars: 3, points: 675 })
   shelf
 }
 
 test "a best shows only on the depot that earned it, until a result on another replaces it" {
   var shelf = shelf_with_a_best()
-  shelf.enter(1, Earned { setup: leaving_at(100).setup, stars: 1, points: 100 })
+  shelf.enter(1, leaving_at(100).setup, Best { stars: 1, points: 100 })
   shelf.revise(1, Design { ..leaving_at(100), name: "Renamed" })
   expect points_of(shelf, 1) == 675
   shelf.revise(1, leaving_at(90))
@@ -26,7 +26,7 @@ test "a best shows only on the depot that earned it, until a result on another r
   shelf.revise(1, leaving_at(100))
   expect points_of(shelf, 1) == 675
   shelf.revise(1, leaving_at(90))
-  shelf.enter(1, Earned { setup: leaving_at(90).setup, stars: 3, points: 625 })
+  shelf.enter(1, leaving_at(90).setup, Best { stars: 3, points: 625 })
   expect points_of(shelf, 1) == 625
   shelf.revise(1, leaving_at(100))
   expect points_of(shelf, 1) is none
@@ -36,7 +36,7 @@ test "a result on an outdated version changes no best, even that version's hidde
   var shelf = shelf_with_a_best()
   shelf.revise(1, leaving_at(90))
   before = copy shelf
-  shelf.enter(1, Earned { setup: leaving_at(each(100, 80)).setup, stars: 3, points: 900 })
+  shelf.enter(1, leaving_at(each(100, 80)).setup, Best { stars: 3, points: 900 })
   expect shelf == before
 }
 
@@ -60,7 +60,7 @@ test "a copy starts with no best, and a deleted depot's id isn't used again" {
   var shelf = shelf_with_a_best()
   expect shelf.add(leaving_at(100)) == 2 and points_of(shelf, 2) is none
   shelf.remove(2)
-  shelf.enter(2, Earned { setup: leaving_at(100).setup, stars: 3, points: 675 })
+  shelf.enter(2, leaving_at(100).setup, Best { stars: 3, points: 675 })
   expect shelf.add(leaving_at(100)) == 3 and shelf.depots.keys() == [1, 3]
   expect json.try_decode<Shelf>(json.encode(shelf)) == shelf
 }
