@@ -19,17 +19,17 @@ claim before collection.remove(_) { dialog.confirm returned true }
 
 view Page() {
   <main class="game dark" on.keydown={keys.press(event)} on.mount={arrival.follow_clicks()}>
-    match game.phase {
-      :menu => <Menu/>
+    match game.screen {
+      :menu(is_playable) => <Menu is_playable={is_playable}/>
       :building => <Builder/>
       :playing => <TopBar/>
-      :report => if game.finished is some(finished) and game.replay is some(replay) {
+      :report(finished, replay) => {
         <Cinema finished={finished} replay={replay}/>
-        <Report finished={finished}/>
+        <Report finished={finished} replay={replay}/>
       }
     }
-    if game.phase != :building { <Scenery/> }
-    if game.phase == :playing { <BottomBar/> }
+    if game.screen is not :building { <Scenery/> }
+    if game.screen is :playing { <BottomBar/> }
     <Help/>
     <dialog.ConfirmDialog/>
   </main>
@@ -37,7 +37,7 @@ view Page() {
 
 // The autopilot can't demonstrate a depot that's unfinished, so that shows its floor.
 view Scenery() {
-  if game.choice is :kept(_, design) and not game.is_playable {
+  if game.screen is :menu(false) and game.choice is :kept(_, design) {
     <FloorView floor={design.setup.floor} found={faults_in(design.setup)}/>
   } else {
     <Stage/>

@@ -3,11 +3,13 @@ import icons { Icon }
 
 import ./commentary
 import ./game
+import ./playback
 import ./rules/absurdity { most_absurd }
 import ./rules/depot { Depot }
 import ./rules/replay { Replay }
 import ./rules/timetable { ticks_per_second }
 import ./sounds { MuteButton }
+import ./ticker
 import ./words
 
 pub view Cinema(finished: Depot, replay: Replay) {
@@ -30,12 +32,12 @@ pub view Cinema(finished: Depot, replay: Replay) {
       <MuteButton/>
       <button
         class="icon"
-        aria-label={if game.is_paused { "Resume" } else { "Pause" }}
-        on.click={game.set_paused(not game.is_paused)}
+        aria-label={if ticker.is_paused { "Resume" } else { "Pause" }}
+        on.click={ticker.set_paused(not ticker.is_paused)}
       >
-        <Icon name={if game.is_paused { icons.play } else { icons.pause }}/>
+        <Icon name={if ticker.is_paused { icons.play } else { icons.pause }}/>
       </button>
-      <button on.click={game.replay_box(@number)}>"Watch again"</button>
+      <button on.click={playback.play_from_start(replay)}>"Watch again"</button>
     </div>
   </footer>
 }
@@ -50,10 +52,10 @@ view ProgressBar(replay: Replay) {
   fn press(event: KeyEvent) {
     if event.alt or event.ctrl or event.meta { return }
     match event.key {
-      "ArrowLeft" | "ArrowDown" => game.seek(game.depot.tick - ticks_per_arrow)
-      "ArrowRight" | "ArrowUp" => game.seek(game.depot.tick + ticks_per_arrow)
-      "Home" => game.seek(replay.opening.tick)
-      "End" => game.seek(replay.last_tick)
+      "ArrowLeft" | "ArrowDown" => playback.seek(replay, game.depot.tick - ticks_per_arrow)
+      "ArrowRight" | "ArrowUp" => playback.seek(replay, game.depot.tick + ticks_per_arrow)
+      "Home" => playback.seek(replay, replay.opening.tick)
+      "End" => playback.seek(replay, replay.last_tick)
       else => return
     }
 
@@ -67,8 +69,8 @@ view ProgressBar(replay: Replay) {
     min="0"
     max={@length}
     value={@elapsed}
-    on.input={game.seek(replay.opening.tick + value)}
-    on.pointerdown={if event.button == 0 { game.hold_replay() }}
+    on.input={playback.seek(replay, replay.opening.tick + value)}
+    on.pointerdown={if event.button == 0 { playback.hold() }}
     on.keydown={press(event)}
   />
 }

@@ -1,13 +1,15 @@
 // The bars above and below the depot during a shift.
 import icons { Icon }
 
-import ./game { Speed }
+import ./game
 import ./help
 import ./rules/score { score_of }
 import ./rules/shifts { Visit }
 import ./rules/timetable { presence, seconds_until }
 import ./rules/waiting { boxes_waiting }
 import ./sounds { MuteButton }
+import ./ticker { Speed }
+import ./watching
 import ./words
 
 pub view TopBar() {
@@ -30,18 +32,18 @@ pub view TopBar() {
       <MuteButton/>
       <div class="segmented" role="group" aria-label="Speed">
         for speed in Speed.all {
-          <button aria-pressed={game.speed == speed} on.click={game.set_speed(speed)}>
+          <button aria-pressed={ticker.speed == speed} on.click={ticker.set_speed(speed)}>
             {speed.label}
           </button>
         }
       </div>
       <button
         class="pause"
-        class.primary={game.is_paused}
+        class.primary={ticker.is_paused}
         autofocus
-        on.click={game.set_paused(not game.is_paused)}
+        on.click={ticker.set_paused(not ticker.is_paused)}
       >
-        if game.is_paused {
+        if ticker.is_paused {
           <Icon name={icons.play}/>"Resume"
         } else {
           <Icon name={icons.pause}/>"Pause"
@@ -49,7 +51,7 @@ pub view TopBar() {
       </button>
     </div>
   </header>
-  if game.is_paused {
+  if ticker.is_paused {
     <div class="paused">
       <p role="status"><b>"Paused."</b>" Diverters still flip."</p>
       <button class="small" on.click={game.start(game.choice)}>"Restart"</button>
@@ -69,7 +71,7 @@ pub view BottomBar() {
 
 view WatchedBox() {
   <div class="watched">
-    if game.watched is some(rider) and game.outlook is some(outlook) {
+    if watching.rider is some(rider) and watching.outlook is some(outlook) {
       <p><b>"Box {rider.parcel.number}."</b>" {words.about_box(rider)}"</p>
       <p class.good={outlook.prospect.is_good()} class.bad={outlook.prospect.is_dire()}>
         {words.about_prospect(rider, outlook.prospect)}

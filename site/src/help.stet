@@ -4,17 +4,18 @@ import widgets/shortcuts
 
 import ./game
 import ./keys
+import ./ticker
 
 var is_open = false
 
 pub fn open() {
-  if game.phase == :playing { game.set_paused(true) }
+  if game.screen is :playing { ticker.set_paused(true) }
   @is_open = true
 }
 
 pub view Help() {
   if not @is_open { return }
-  if game.phase == :building { <HowToBuild/> } else { <HowToPlay/> }
+  if game.screen is :building { <HowToBuild/> } else { <HowToPlay/> }
 }
 
 view HowToBuild() {

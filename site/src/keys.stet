@@ -5,6 +5,8 @@ import ./game
 import ./help
 import ./rules/tools { Tool }
 import ./sounds
+import ./ticker
+import ./watching
 import ./workshop
 
 pub type Action =
@@ -50,10 +52,10 @@ fn tool_command(tool: Tool) -> Command<Action> {
 }
 
 // Outside a shift, Space is left to press the button that has the focus.
-live commands = match game.phase {
+live commands = match game.screen {
   :playing => general + game.depot.plan.diverters().map(it => flip_command(it.number))
   :building => building
-  :menu | :report => general.filter(it => it.id is :mute | :help)
+  :menu(_) | :report(_, _) => general.filter(it => it.id is :mute | :help)
 }
 
 var listener = shortcuts.Listener()
@@ -69,8 +71,8 @@ pub fn press(event: KeyEvent) {
   if event.repeat { return }
   match chosen {
     :flip(number) => game.flip(number)
-    :pause => game.set_paused(not game.is_paused)
-    :next_box => game.watch_next()
+    :pause => ticker.set_paused(not ticker.is_paused)
+    :next_box => watching.pick_next()
     :mute => sounds.toggle()
     :help => help.open()
     :pick(tool) => {

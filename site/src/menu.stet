@@ -17,7 +17,7 @@ import ./stars { Stars }
 import ./words
 import ./workshop
 
-pub view Menu() {
+pub view Menu(is_playable: Bool) {
   <section class="side-panel" aria-label="Menu">
     if sharing.complaint is some(complaint) { <p class="alert danger" role="alert">{complaint}</p> }
     <hgroup>
@@ -44,13 +44,13 @@ pub view Menu() {
       <button
         class="primary"
         autofocus
-        disabled={not game.is_playable}
+        disabled={not is_playable}
         on.click={game.start(game.choice)}
       >
         "Start shift"
       </button>
       <button on.click={help.open()}>"How to play"</button>
-      <DepotActions/>
+      <DepotActions is_playable={is_playable}/>
     </div>
     <p class="muted">
       "Click a yellow diverter to flip it, or press its number. A white arrow sticks out of the side that a box's label is on."
@@ -104,12 +104,12 @@ view StartingPoints(on.close) {
   </dialog.Dialog>
 }
 
-view DepotActions() {
+view DepotActions(is_playable: Bool) {
   match game.choice {
     :shift(_) => {}
     :kept(id, design) => <div class="more">
       <button on.click={workshop.open(id, design)}>"Edit"</button>
-      <ShareButton design={design} disabled={not game.is_playable}/>
+      <ShareButton design={design} disabled={not is_playable}/>
       <button on.click={ask_to_delete(id, design.title())}>"Delete"</button>
     </div>
     :linked(design) => <div class="more">

@@ -19,7 +19,7 @@ task follow_links {
 }
 
 task forget_complaint {
-  run while game.phase != :menu
+  run while game.screen is not :menu(_)
 
   @complaint = none
 }

@@ -16,6 +16,8 @@ import ./picture/signs { Frame, font_size, key_frames, number_frame, reach_of }
 import ./rules/plan { Diverter, Plan }
 import ./rules/replay { Replay }
 import ./rules/traffic { Rider }
+import ./ticker
+import ./watching
 
 // A hidden tab gets no frames, so a longer gap than this counts as this many milliseconds.
 const longest_frame = 250.0
@@ -41,7 +43,7 @@ fn animate(canvas: HTMLCanvasElement) {
     now = await Window.next_frame()
     seconds = min(now - last_frame, longest_frame) / 1000.0
     last_frame = now
-    game.pass_time(seconds)
+    ticker.pass_time(seconds)
     arrows.swing(game.depot.plan, seconds)
     pixel_ratio = window.device_pixel_ratio
     @size = match_size(canvas, pixel_ratio)
@@ -52,9 +54,12 @@ fn animate(canvas: HTMLCanvasElement) {
 // A moment of a replay has to look the same however it was reached, so its picture depends on
 // nothing from earlier frames. That's why its arrows don't swing.
 fn paint(painter: Painter, arrows: Arrows) {
-  replay = game.replay else return draw_scene(painter, game.depot, arrows, game.outlook)
-  draw_scene(painter, game.depot, Arrows(), none)
-  draw_spotlight(painter, recent_place(replay, 1))
+  if game.screen is :report(_, replay) {
+    draw_scene(painter, game.depot, Arrows(), none)
+    draw_spotlight(painter, recent_place(replay, 1))
+  } else {
+    draw_scene(painter, game.depot, arrows, watching.outlook)
+  }
 }
 
 // The replayed box's average place over its last few ticks.
@@ -68,7 +73,7 @@ fn recent_place(replay: Replay, ticks: Int) -> Point {
 
 // In a replay, the camera moves in close and glides after the box.
 fn aim_camera() -> Camera {
-  replay = game.replay else return @overview
+  :report(_, replay) = game.screen else return @overview
   if Window.matches_media("(prefers-reduced-motion: reduce)") { return @overview }
   focus = recent_place(replay, (gliding_ticks * replay.speed_at(game.depot.tick)).to_int_clamped())
   looking_at(focus + upward(0.4), 26.0, min(@size.x / 7.5, @size.y / 5.0), @size / 2.0)
@@ -85,10 +90,10 @@ pub fn match_size(canvas: HTMLCanvasElement, pixel_ratio: F64) -> Pixel {
 }
 
 fn watch_box_at(event: PointerEvent) {
-  if game.phase != :playing { return }
+  if game.screen is not :playing { return }
   pointer = vec2(event.x, event.y)
   nearest = game.depot.traffic.riders.min_by(it => tiles_between(pointer, it)) else return
-  if tiles_between(pointer, nearest) < 0.8 { game.watch(nearest.parcel.number) }
+  if tiles_between(pointer, nearest) < 0.8 { watching.pick(nearest.parcel.number) }
 }
 
 fn tiles_between(pointer: Pixel, rider: Rider) -> F64 {
@@ -104,9 +109,9 @@ pub view Stage() {
       on.pointerdown={watch_box_at(event)}
       on.mount={await animate(element)}
     ></canvas>
-    match game.phase {
-      :report | :building => {}
-      :menu => <p class="corner-note">"The autopilot is showing how it's done."</p>
+    match game.screen {
+      :report(_, _) | :building => {}
+      :menu(_) => <p class="corner-note">"The autopilot is showing how it's done."</p>
       :playing => {
         for index, diverter in game.depot.plan.diverters() {
           <DiverterButton diverter={diverter} frame={@keys[index]}/>
@@ -151,7 +156,7 @@ view DiverterButton(diverter: Diverter, frame: Frame) {
 
 // Marks the box that the advice is about.
 view BoxNumber() {
-  rider = game.watched else return
+  rider = watching.rider else return
   frame = number_frame(rider, game.depot, @overview, @bounds, @keys)
 
   <p

@@ -62,7 +62,7 @@ pub fn open(kept_id: Int, kept: Design) {
 
 // Otherwise the next change here, or an Undo, would wipe out another tab's work.
 task follow_other_tabs {
-  run while game.phase == :building
+  run while game.screen is :building
   restart on collection.depots
 
   if collection.depots.get(@id) is some(kept) and kept.design != @design { open(@id, kept.design) }
