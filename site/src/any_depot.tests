@@ -6,7 +6,7 @@ import vectors { vec2 }
 import ./picture/building { landmarks }
 import ./picture/camera { Camera, Pixel, along, fitting, middle_of }
 import ./picture/helpers as picture { gap_between }
-import ./picture/signs { Frame, key_frames, reach_of }
+import ./picture/signs { Frame, badge_frames, reach_of }
 import ./rules/deal { deal, deal_count }
 import ./rules/depot { Depot, most_on_belts }
 import ./rules/design { Setup }
@@ -68,19 +68,19 @@ test "the autopilot plays a built depot to its end, and gets some boxes scanned"
   expect depot.journeys.any(it => it.parcel.is_scanned)
 }
 
-test "in a crowded depot, each key is in view, and covers no other key and no turntable's middle" {
+test "in a crowded depot, each badge is in view, and covers no other and no turntable's middle" {
   set_time_limit(5m)
   plan = Plan(grown(each(0..16), tries: 1500).floor.sketch())
   for size in [vec2(384.0, 259.0), vec2(483.0, 270.0), vec2(320.0, 329.0), vec2(375.0, 468.0)] {
     (camera, canvas) = (fitting(landmarks(plan), size), Frame { middle: size / 2.0, size })
-    keys = key_frames(plan, camera, canvas)
-    for index, key in keys {
-      expect gap_between(Frame { ..canvas, size: size - key.size }, key.middle) < 0.1
-      expect keys[..index].all(
-        it => gap_between(Frame { ..it, size: it.size * 2.0 }, key.middle) >= 0.0
+    badges = badge_frames(plan, camera, canvas)
+    for index, badge in badges {
+      expect gap_between(Frame { ..canvas, size: size - badge.size }, badge.middle) < 0.1
+      expect badges[..index].all(
+        it => gap_between(Frame { ..it, size: it.size * 2.0 }, badge.middle) >= 0.0
       )
       for diverter in plan.diverters() {
-        expect gap_between(key, camera.project(middle_of(diverter.cell))) > 0.15 * camera.scale
+        expect gap_between(badge, camera.project(middle_of(diverter.cell))) > 0.15 * camera.scale
       }
     }
   }

@@ -1,7 +1,6 @@
 // Label Side Up, a game of routing parcels so that their labels face the scanner.
 import widgets/dialog
 
-import ./arrival
 import ./builder { Builder }
 import ./cinema { Cinema }
 import ./collection
@@ -11,6 +10,7 @@ import ./game
 import ./help { Help }
 import ./keys
 import ./menu { Menu }
+import ./opening_press
 import ./report { Report }
 import ./rules/check { faults_in }
 import ./stage { Stage }
@@ -18,7 +18,7 @@ import ./stage { Stage }
 claim before collection.remove(_) { dialog.confirm returned true }
 
 view Page() {
-  <main class="game dark" on.keydown={keys.press(event)} on.mount={arrival.follow_clicks()}>
+  <main class="game dark" on.keydown={keys.press(event)} on.mount={opening_press.follow_clicks()}>
     match game.screen {
       :menu(is_playable) => <Menu is_playable={is_playable}/>
       :building => <Builder/>
@@ -38,7 +38,7 @@ view Page() {
 // The autopilot can't demonstrate a depot that's unfinished, so that shows its floor.
 view Scenery() {
   if game.screen is :menu(false) and game.choice is :kept(_, design) {
-    <FloorView floor={design.setup.floor} found={faults_in(design.setup)}/>
+    <FloorView floor={design.setup.floor} faults={faults_in(design.setup)}/>
   } else {
     <Stage/>
   }

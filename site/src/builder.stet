@@ -1,13 +1,13 @@
 // The screen where a depot is built.
 import icons { Icon }
 
-import ./arrival
-import ./faults
 import ./floor_view { FloorView, angle_of, cell_under, heading_of_key }
 import ./help
+import ./opening_press
 import ./rules/tools { Tool }
 import ./settings { Settings }
 import ./share_dialog { ShareButton }
+import ./words
 import ./workshop
 
 pub view Builder() {
@@ -15,7 +15,7 @@ pub view Builder() {
     class="builder"
     class.setting={workshop.shows_settings}
     aria-label="Builder"
-    on.mount={arrival.guard_builder()}
+    on.mount={opening_press.guard_builder()}
   >
     <Bar/>
     <Settings class="settings"/>
@@ -141,7 +141,7 @@ view EditableFloor() {
     cursor={workshop.cursor}
     on.keydown={press_key(event)}
     floor={workshop.floor}
-    found={workshop.faults}
+    faults={workshop.faults}
     on.pointerdown={press(event)}
     on.pointermove={if @pointer == event.id { workshop.extend_stroke(cell_under(event)) }}
     on.pointerup={let_go(event, true)}
@@ -158,7 +158,7 @@ view Verdict() {
       </p>
     } else {
       <ul>
-        for fault in workshop.faults { <li>{faults.about_problem(fault.problem)}</li> }
+        for fault in workshop.faults { <li>{words.about_problem(fault.problem)}</li> }
       </ul>
     }
   </div>

@@ -67,7 +67,7 @@ table last_words(fate: Fate) -> Str {
   :smashed     => "Smashed. It will now fit through a letterbox."
 }
 
-pub table verdict(stars: Int) -> Str {
+pub table headline(stars: Int) -> Str {
   3    => "Employee of the month"
   2    => "Mostly delivered"
   1    => "Some of it got there"

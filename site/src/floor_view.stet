@@ -2,7 +2,6 @@
 import browser
 import vectors { vec2 }
 
-import ./faults
 import ./picture/camera { Pixel, along }
 import ./picture/painter { Painter }
 import ./picture/worksite { draw_worksite, grid_corners, is_turned, worksite_camera }
@@ -11,6 +10,7 @@ import ./rules/floor { Floor, floor_columns, floor_rows }
 import ./rules/grid { Cell, Heading }
 import ./rules/piece { Piece }
 import ./stage { match_size }
+import ./words
 
 var size: Pixel = vec2(1280.0, 640.0)
 
@@ -52,7 +52,7 @@ pub fn angle_of(heading: Heading) -> F64 {
   way.y.atan2(way.x)
 }
 
-pub view FloorView(floor: Floor, found: List<Fault>, cursor: Cell? = none, ...div) {
+pub view FloorView(floor: Floor, faults: List<Fault>, cursor: Cell? = none, ...div) {
   live pieces = floor.pieces()
   live ends = grid_corners.map(it => @camera.project(it))
   live corner = @ends[0].min(@ends[1])
@@ -96,7 +96,7 @@ pub view FloorView(floor: Floor, found: List<Fault>, cursor: Cell? = none, ...di
               cell={cell}
               is_current={cursor == cell}
               piece={@pieces.get(cell)}
-              problem={found.first_where(it => it.cells.has(cell))?.problem}
+              problem={faults.first_where(it => it.cells.has(cell))?.problem}
             />
           }
         </div>
@@ -111,9 +111,9 @@ view TileView(cell: Cell, is_current: Bool, piece: Piece?, problem: Problem?) {
   <div
     role="gridcell"
     id={id_of(cell)}
-    aria-label="Column {cell.column + 1}, row {cell.row + 1}: {faults.about_piece(piece)}"
+    aria-label="Column {cell.column + 1}, row {cell.row + 1}: {words.about_piece(piece)}"
     aria-invalid={problem is not none}
-    title={problem.map(faults.about_problem)}
+    title={problem.map(words.about_problem)}
     class.current={is_current}
     class.unreached={problem is some(:unreachable)}
   ></div>

@@ -46,7 +46,7 @@ fn expect_one_flip(tab: BrowserTab, number: Int, count: Int, press: fn()) {
   }
 }
 
-test "in the largest depot on a phone, a tap on each diverter or its key flips that one alone" {
+test "in the largest depot on a phone, a tap on each diverter or its badge flips that one alone" {
   set_time_limit(5m)
   (width, height) = each((375, 667), (667, 331))
   tab = start_linked(largest_setup(), has_touch_screen: true)
@@ -72,8 +72,8 @@ test "a press on the foot of a diverter's number doesn't flip the diverter below
   set_time_limit(3m)
   tab = start_shift("Peak season")
   resize(tab, 667, 375)
-  (stage, key) = (tab.bounding_box(css(".stage")), tab.bounding_box(css("#diverter-3 span")))
-  tab.point_at(css(".stage"), key.x + key.width * 0.7, key.y + key.height * 0.85 - stage.y)
+  (stage, badge) = (tab.bounding_box(css(".stage")), tab.bounding_box(css("#diverter-3 span")))
+  tab.point_at(css(".stage"), badge.x + badge.width * 0.7, badge.y + badge.height * 0.85 - stage.y)
   tab.pointer_down()
   tab.pointer_up()
   expect tab.is_visible("Diverter 4, pointing south")
@@ -83,12 +83,12 @@ test "a press on the foot of a diverter's number doesn't flip the diverter below
 // `point_at` fails if anything else would get a press there. A number may hide part of another,
 // since the player can see that.
 fn expect_numbers_in_reach(tab: BrowserTab) {
-  keys = tab.bounding_boxes(css(".diverter span"))
-  for index, key in keys {
+  badges = tab.bounding_boxes(css(".diverter span"))
+  for index, badge in badges {
     for (across, down) in [(0.2, 0.2), (0.8, 0.2), (0.2, 0.85), (0.8, 0.85)] {
-      (x, y) = (key.width * across, key.height * down)
-      spot = BoundingBox { x: key.x + x - 1.0, y: key.y + y - 1.0, width: 2.0, height: 2.0 }
-      if keys.count(it => it.overlaps(spot)) == 1 {
+      (x, y) = (badge.width * across, badge.height * down)
+      spot = BoundingBox { x: badge.x + x - 1.0, y: badge.y + y - 1.0, width: 2.0, height: 2.0 }
+      if badges.count(it => it.overlaps(spot)) == 1 {
         tab.point_at(css("#diverter-{index + 1} span"), x, y)
       }
     }

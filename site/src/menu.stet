@@ -3,7 +3,6 @@ import icons { Icon }
 import widgets/dialog
 
 import ./collection
-import ./faults
 import ./game
 import ./help
 import ./rules/best { Best }
@@ -144,7 +143,7 @@ fn briefing() -> Text {
   match game.choice {
     :shift(shift) => shift.briefing
     :kept(_, design) => match faults_in(design.setup).first() {
-      some(fault) => "This depot isn't finished. {faults.about_problem(fault.problem)}"
+      some(fault) => "This depot isn't finished. {words.about_problem(fault.problem)}"
       none => words.about_setup(design.setup)
     }
     :linked(_) => "Someone built this depot and shared it. Nothing is saved until you press Keep."

@@ -33,7 +33,7 @@ pub view Report(finished: Depot, replay: Replay) {
   <section class="side-panel report" aria-label="Shift report">
     <hgroup>
       <p>"Shift report · {finished.shift.name}"</p>
-      <h1>{commentary.verdict(@score.stars)}<Stars count={@score.stars}/></h1>
+      <h1>{commentary.headline(@score.stars)}<Stars count={@score.stars}/></h1>
     </hgroup>
     <dl class="figures">
       <div><dt>"Loaded"</dt><dd>"{@score.loaded} of {@score.total}"</dd></div>

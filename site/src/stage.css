@@ -23,7 +23,7 @@ canvas { position: absolute; inset: 0; width: 100%; height: 100% }
   .diverter:hover { background: #ffcb2e30 }
 }
 
-/* The number is drawn as a key, since that key flips the diverter too. */
+/* The badge looks like the key on a keyboard that flips its diverter. */
 .diverter span {
   position: absolute;
   z-index: 1;

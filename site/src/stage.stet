@@ -12,7 +12,7 @@ import ./picture/camera {
 import ./picture/effects { draw_spotlight }
 import ./picture/painter { Painter }
 import ./picture/scene { draw_scene }
-import ./picture/signs { Frame, font_size, key_frames, number_frame, reach_of }
+import ./picture/signs { Frame, font_size, badge_frames, number_frame, reach_of }
 import ./rules/plan { Diverter, Plan }
 import ./rules/replay { Replay }
 import ./rules/traffic { Rider }
@@ -29,11 +29,11 @@ var size: Pixel = vec2(1280.0, 640.0)
 
 live overview = fitting(landmarks(game.depot.plan), @size)
 
-// Placing the keys is slow, so it reads only live values that stay the same from frame to frame.
+// Placing the badges is slow, so it reads only live values that stay the same from frame to frame.
 live sketch = game.depot.shift.sketch
 live opening_plan = Plan(@sketch)
 live bounds = Frame { middle: @size / 2.0, size: @size }
-live keys = key_frames(@opening_plan, @overview, @bounds)
+live badges = badge_frames(@opening_plan, @overview, @bounds)
 
 fn animate(canvas: HTMLCanvasElement) {
   pen = canvas.get_context("2d") else return
@@ -114,7 +114,7 @@ pub view Stage() {
       :menu(_) => <p class="corner-note">"The autopilot is showing how it's done."</p>
       :playing => {
         for index, diverter in game.depot.plan.diverters() {
-          <DiverterButton diverter={diverter} frame={@keys[index]}/>
+          <DiverterButton diverter={diverter} frame={@badges[index]}/>
         }
         <BoxNumber/>
       }
@@ -122,7 +122,7 @@ pub view Stage() {
   </div>
 }
 
-// The canvas draws the diverter, and this clear button lies over it. Its key repeats the arrow,
+// The canvas draws the diverter, and this clear button lies over it. Its badge repeats the arrow,
 // where no box can hide it.
 view DiverterButton(diverter: Diverter, frame: Frame) {
   live middle = @overview.project(middle_of(diverter.cell))
@@ -157,7 +157,7 @@ view DiverterButton(diverter: Diverter, frame: Frame) {
 // Marks the box that the advice is about.
 view BoxNumber() {
   rider = watching.rider else return
-  frame = number_frame(rider, game.depot, @overview, @bounds, @keys)
+  frame = number_frame(rider, game.depot, @overview, @bounds, @badges)
 
   <p
     class="box-number"

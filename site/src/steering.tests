@@ -37,7 +37,7 @@ test "on a phone that's on its side, the numbers 3, 4 and 5 don't cover the boxe
   set_time_limit(3m)
   tab = start_shift("Peak season")
   resize(tab, 667, 331)
-  (camera, keys) = (overview_of(tab, peak_season), areas_of(tab, ".diverter span"))
+  (camera, badges) = (overview_of(tab, peak_season), areas_of(tab, ".diverter span"))
 
   // With no flips, box 1 passes those diverters in these seconds.
   var depot = Depot(peak_season, 0)
@@ -46,7 +46,7 @@ test "on a phone that's on its side, the numbers 3, 4 and 5 don't cover the boxe
     run_for(edit depot, 1)
     for rider in depot.traffic.riders {
       for at in face_middles(camera, point_at(rider.at)) {
-        expect not keys[2..5].any(key => is_inside(at, key))
+        expect not badges[2..5].any(badge => is_inside(at, badge))
       }
     }
   }
@@ -66,7 +66,7 @@ fn places_on_belts(plan: Plan) -> List<Point> {
   places
 }
 
-test "each diverter's key is in view and nearest to it, and covers no other key and no box's face" {
+test "each diverter's badge is in view and nearest to it, and covers no other and no box's face" {
   set_time_limit(5m)
   shift = shifts[each(0..6)]
   (tab, plan) = (start_shift(shift.name), Plan(shift.sketch))
@@ -74,13 +74,13 @@ test "each diverter's key is in view and nearest to it, and covers no other key 
     resize(tab, width, height)
     (camera, stage) = (overview_of(tab, shift), tab.bounding_box(canvas))
     faces = places_on_belts(plan).flat_map(it => face_middles(camera, it))
-    keys = areas_of(tab, ".diverter span")
-    for index, key in keys {
-      expect not faces.any(at => is_inside(at, key))
-      expect not keys[..index].any(other => other.overlaps(key))
-      expect key.x >= 0.0 and key.x + key.width <= stage.width
-      expect key.y >= 0.0 and key.y + key.height <= stage.height
-      middle = middle_of_area(key)
+    badges = areas_of(tab, ".diverter span")
+    for index, badge in badges {
+      expect not faces.any(at => is_inside(at, badge))
+      expect not badges[..index].any(other => other.overlaps(badge))
+      expect badge.x >= 0.0 and badge.x + badge.width <= stage.width
+      expect badge.y >= 0.0 and badge.y + badge.height <= stage.height
+      middle = middle_of_area(badge)
       nearest =
         plan.diverters().min_by(it => (camera.project(middle_of(it.cell)) - middle).length())
       expect nearest?.number == index + 1

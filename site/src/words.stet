@@ -1,9 +1,13 @@
 // Puts the game's facts into words.
+import ./rules/check { Problem, shortest_loop }
 import ./rules/choice { Choice }
-import ./rules/design { Setup }
+import ./rules/deal { seconds_allowed }
+import ./rules/design { Setup, fewest_boxes, most_boxes }
 import ./rules/forecast { Prospect }
 import ./rules/grid { Heading }
 import ./rules/orientation { Side, side_toward }
+import ./rules/parcel { Device }
+import ./rules/piece { Piece }
 import ./rules/traffic { Rider }
 
 pub fn clock(seconds: Int) -> Text { "{seconds / 60}:{(seconds % 60).zero_pad(2)}" }
@@ -76,4 +80,59 @@ pub fn about_setup(setup: Setup) -> Text {
   "{setup.labels().size} boxes, {setup.fragile_count} of them fragile, "
     + "{setup.seconds_between_boxes} seconds apart. Labels: {labels.join(", ")}. "
     + "Trucks: {trucks.join(", ")}."
+}
+
+pub fn about_piece(piece: Piece?) -> Text {
+  match piece else return "empty" {
+    :intake => "intake"
+    :belt(heading) => "belt heading {heading.name}"
+    :ramp(heading) => "ramp heading {heading.name}"
+    :drop => "drop"
+    :post(hand) => "{hand.name} post"
+    :scanner => "scanner"
+    :diverter(number) => "diverter {number}"
+    :bay(truck) => "bay {truck.letter}"
+  }
+}
+
+fn subject(device: Device) -> Text {
+  match device {
+    :intake => "The intake"
+    :belt => "A belt"
+    :ramp | :drop => "A drop"
+    :post(_) => "A post"
+    :scanner => "A scanner"
+    :diverter(number) => "Diverter {number}"
+    :bay(truck) => "Bay {truck.letter}"
+  }
+}
+
+pub fn about_problem(problem: Problem) -> Text {
+  match problem {
+    :no_intake => "There's no intake. Put one in the west."
+    :intake_not_alone => "The intake has to be alone in the westmost column that's used."
+    :no_bay => "There's no bay. Put one in the east."
+    :bays_not_alone => "The bays have to be in the eastmost column that's used, with nothing else."
+    :bays_too_close => "Bays need a row or more between them."
+    :unreachable => "No box can reach the striped tiles."
+    :dead_end(:belt) => "A belt leads nowhere."
+    :dead_end(:intake) => "The intake leads nowhere. It sends boxes east."
+    :dead_end(device) => "{subject(device)} leads nowhere. It sends boxes straight on."
+    :merge_on(device) => "{subject(device)} has more than one way in. Only plain belts can merge."
+    :head_on => "Two belts meet head on."
+    :sent_back => "A box would be sent straight back the way that it came."
+    :drop_from_the_side => "A drop has to be entered straight, from the foot of its ramp."
+    :too_few_exits(number) => "Diverter {number} needs two ways out."
+    :short_loop(length) =>
+      "A loop of {length} tiles is too short. It needs {shortest_loop} or more."
+    :box_count(count) =>
+      "There have to be {fewest_boxes} to {most_boxes} boxes in all, and not {count}."
+    :too_many_fragile => "There are more fragile boxes than boxes."
+    :leaves_too_soon(truck) => "Truck {truck.letter} has to leave later than it arrives."
+    :no_truck_stays(until) => "No truck stays long enough. One has to stay until {until} seconds, "
+      + "{seconds_allowed} after the last box is due."
+    :no_way(label, truck, false) => "A label {entering(label)} can't get to truck {truck.letter}."
+    :no_way(label, truck, true) =>
+      "A fragile box with its label {entering(label)} can't get to truck {truck.letter} whole."
+  }
 }

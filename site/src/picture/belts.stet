@@ -83,7 +83,7 @@ const diverter_arrow = [
   (-0.28, -0.11), (0.5, -0.11), (0.5, -0.3), (0.95, 0.0), (0.5, 0.3), (0.5, 0.11), (-0.28, 0.11),
 ]
 
-// Boxes can hide these arrows, so during a shift each has a copy on its diverter's key.
+// Boxes can hide these arrows, so during a shift each has a copy on its diverter's badge.
 pub fn draw_diverters(painter: Painter, diverters: [Diverter], arrows: Arrows) {
   for diverter in diverters {
     angle = arrows.angle(diverter)

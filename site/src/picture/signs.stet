@@ -66,28 +66,29 @@ pub fn reach_of(diverter: Diverter, plan: Plan, camera: Camera) -> Pixel {
   vec2(0.75, 0.75) * camera.scale
 }
 
-const key_size = vec2(2.2, 1.4)
-const key_gaps = [0.3, 0.45, 0.6, 0.75, 0.9, 1.05]
+const badge_size = vec2(2.2, 1.4)
+const badge_gaps = [0.3, 0.45, 0.6, 0.75, 0.9, 1.05]
 
 // These are tried only if diverters are so close together that no nearer place is clear.
-const crowded_key_gaps = [1.2, 1.5, 1.8, 2.1, 2.4]
+const crowded_badge_gaps = [1.2, 1.5, 1.8, 2.1, 2.4]
 
-// Each diverter's key goes close to it, where it hides the least of the boxes that go by.
-pub fn key_frames(plan: Plan, camera: Camera, canvas: Frame) -> List<Frame> {
+// A badge has a diverter's number and arrow. It goes close to its diverter, where it hides the
+// least of the boxes that go by.
+pub fn badge_frames(plan: Plan, camera: Camera, canvas: Frame) -> List<Frame> {
   bodies = box_centers(plan).map(it => box_frame(camera, it))
   tags = box_centers(plan).map(it => tag_frame(camera, it))
   names = name_frames(plan, camera)
   turntables = plan.diverters().map(it => middle_of(it.cell))
 
-  // A key would take the taps that are meant for a turntable under it.
+  // A badge would take the taps that are meant for a turntable under it.
   var taken = turntables.map(it => frame_at(camera, it, 0.4, 0.4))
-  var keys = List<Frame>()
+  var badges = List<Frame>()
   for turntable in turntables {
-    size = key_size * font_size(camera)
+    size = badge_size * font_size(camera)
     var places =
-      places_around(camera, turntable, size, key_gaps).filter(it => it.is_clear(taken, canvas))
+      places_around(camera, turntable, size, badge_gaps).filter(it => it.is_clear(taken, canvas))
     if places.is_empty() {
-      places = places_around(camera, turntable, size, crowded_key_gaps)
+      places = places_around(camera, turntable, size, crowded_badge_gaps)
     }
 
     best = places.min_by(place => {
@@ -101,12 +102,12 @@ pub fn key_frames(plan: Plan, camera: Camera, canvas: Frame) -> List<Frame> {
         + 0.5 * distance
     })
 
-    key = best else panic("there are places all around")
-    keys.push(key)
-    taken.push(key)
+    badge = best else panic("there are places all around")
+    badges.push(badge)
+    taken.push(badge)
   }
 
-  keys
+  badges
 }
 
 // Where a box can be, at every quarter of a tile.
@@ -151,18 +152,18 @@ fn rider_frames(camera: Camera, plan: Plan, rider: Rider) -> List<Frame> {
 
 const number_gaps = [0.5, 0.8, 1.2, 1.6]
 
-// A box's number goes close to it, clear of the keys and of all that the box shows. Where there's a
-// choice, it also keeps away from the other boxes, and from the notices that float up from this
+// A box's number goes close to it, clear of the badges and of all that the box shows. Where there's
+// a choice, it also keeps away from the other boxes, and from the notices that float up from this
 // one.
 pub fn number_frame(
   rider: Rider,
   depot: Depot,
   camera: Camera,
   canvas: Frame,
-  keys: [Frame],
+  badges: [Frame],
 ) -> Frame {
   center = pose_of(rider, depot.plan).center
-  needed = rider_frames(camera, depot.plan, rider) + keys
+  needed = rider_frames(camera, depot.plan, rider) + badges
   others = depot.traffic.riders.filter(it => it.parcel.number != rider.parcel.number)
   neighbors = others.map(it => pose_of(it, depot.plan).center)
   wanted = others.flat_map(it => rider_frames(camera, depot.plan, it))

@@ -33,22 +33,23 @@ fn corners_of_hints(camera: Camera, plan: Plan, rider: Rider) -> List<Pixel> {
 }
 
 // The canvases are those of the two smallest phones, a common one and a laptop.
-test "a box's number is in view and close to it, and hides no key, nor the box or its hints" {
+test "a box's number is in view and close to it, and hides no badge, nor the box or its hints" {
   set_time_limit(3m)
   var depot = Depot(shifts[each(0..6)], 3), rng = random.new(5)
   size = each(vec2(384.0, 259.0), vec2(320.0, 329.0), vec2(375.0, 468.0), vec2(1280.0, 672.0))
   (camera, canvas) = (fitting(landmarks(depot.plan), size), Frame { middle: size / 2.0, size })
-  keys = key_frames(depot.plan, camera, canvas)
+  badges = badge_frames(depot.plan, camera, canvas)
   while depot.ended_at is none {
     for _ in 0..53 { depot.advance() }
     if rng.below(2) == 0 { _ = depot.flip(rng.between(1, 6)) }
     for rider in depot.traffic.riders {
-      number = number_frame(rider, depot, camera, canvas, keys)
+      number = number_frame(rider, depot, camera, canvas, badges)
       center = camera.project(pose_of(rider, depot.plan).center)
       expect 0.45 < gap_between(number, center) / camera.scale < 1.7
       expect corners_of_hints(camera, depot.plan, rider).all(it => gap_between(number, it) > 0.0)
-      expect keys.all(
-        key => gap_between(Frame { ..key, size: key.size + number.size }, number.middle) >= 0.0
+      expect badges.all(
+        badge => gap_between(Frame { ..badge, size: badge.size + number.size }, number.middle)
+          >= 0.0
       )
       expect gap_between(Frame { ..canvas, size: size - number.size }, number.middle) < 0.1
     }

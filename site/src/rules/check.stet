@@ -34,7 +34,7 @@ pub type Problem =
 pub data Fault { key problem: Problem, cells: List<Cell> = [] }
 
 // Six boxes can be on the belts at once, and they can't fill a loop of this many tiles.
-const shortest_loop = 8
+pub const shortest_loop = 8
 
 // Routes are only looked for once the belts are sound.
 pub fn faults_in(setup: Setup) -> List<Fault> {
