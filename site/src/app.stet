@@ -25,7 +25,7 @@ view Page() {
       :playing => <TopBar/>
       :report(finished, replay) => {
         <Cinema finished={finished} replay={replay}/>
-        <Report finished={finished} replay={replay}/>
+        <Report finished={finished}/>
       }
     }
     if game.screen is not :building { <Scenery/> }

@@ -38,10 +38,6 @@ pub fn start(chosen: Choice) { open(:playing, chosen) }
 
 pub fn show_builder() { @screen = :building }
 
-pub fn show_report(take finished: Depot, take replay: Replay) {
-  @screen = :report(finished, replay)
-}
-
 fn open(take wanted: Screen, chosen: Choice) {
   if chosen.playable() is some(shift) {
     @depot = Depot(shift, Random.below(deal_count))
@@ -69,8 +65,12 @@ pub fn flip(number: Int) {
   if @screen is :playing and @depot.flip(number) { sounds.play_flip() }
 }
 
-// This is for playback.stet, which moves the depot through a replay.
+// These two are for playback.stet, which chooses a replay and moves the depot through it.
 pub fn change_depot(change: fn(edit Depot)) { change(edit @depot) }
+
+pub fn change_replay(take chosen: Replay) {
+  if edit @screen is :report(_, replay) { replay = chosen }
+}
 
 fn have_trucks_left() -> Bool { @depot.ended_at == @depot.tick - farewell_ticks }
 
@@ -90,10 +90,16 @@ pub fn tick_shift() {
   }
 
   if @depot.ended_at == @depot.tick { save_result() }
-  if have_trucks_left() { playback.play_box(@depot, most_absurd(@depot.journeys) + 1) }
+  if have_trucks_left() { show_report() }
 }
 
 fn save_result() {
   score = score_of(@depot)
   collection.enter(@choice, Best { stars: score.stars, points: score.points })
+}
+
+fn show_report() {
+  finished = copy @depot
+  replay = playback.begin(finished, most_absurd(finished.journeys) + 1)
+  @screen = :report(finished, replay)
 }

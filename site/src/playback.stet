@@ -5,21 +5,38 @@ import ./rules/replay { Replay, replay_of }
 import ./sounds
 import ./ticker
 
-// Shows the report on a shift, with one of its journeys playing from the start.
-pub fn play_box(finished: Depot, number: Int) {
+// The report's rows read this, so that choosing a box doesn't build their whole table again.
+pub live box_number: Int? = if game.screen is :report(_, replay) {
+  replay.journey.parcel.number
+} else {
+  none
+}
+
+// Starts a box's journey playing, and returns its replay for the report to hold.
+pub fn begin(finished: Depot, number: Int) -> Replay {
   claim sounds.note never called
   claim never uses Storage.set
 
   replay = replay_of(finished, number) else panic("only a box that came in is replayed")
   play_from_start(replay)
-  game.show_report(finished, replay)
+  replay
+}
+
+// Plays a box's journey from the start, in place of the one that's showing.
+pub fn choose_box(number: Int) {
+  claim sounds.note never called
+  claim never uses Storage.set
+
+  :report(finished, showing) = game.screen else return
+  if number == showing.journey.parcel.number { return play_from_start(showing) }
+  game.change_replay(begin(finished, number))
 }
 
 pub fn play_from_start(replay: Replay) {
   claim sounds.note never called
   claim never uses Storage.set
 
-  seek(replay, replay.opening.tick)
+  game.change_depot(depot => depot = replay.opening)
   ticker.set_paused(false)
 }
 

@@ -8,27 +8,14 @@ import ./playback
 import ./rules/depot { Depot }
 import ./rules/journey { Journey }
 import ./rules/parcel { Truck }
-import ./rules/replay { Replay }
 import ./rules/score { score_of }
 import ./rules/shifts { shifts }
 import ./sharing
 import ./stars { Stars }
 import ./workshop
 
-pub view Report(finished: Depot, replay: Replay) {
+pub view Report(finished: Depot) {
   live score = score_of(finished)
-  live replayed = replay.journey.parcel.number
-
-  fn choose(number: Int) {
-    if number == @replayed {
-      playback.play_from_start(replay)
-    } else {
-      playback.play_box(finished, number)
-    }
-
-    // On a phone the replay is above the list, and may have been scrolled away.
-    Window.scroll_into_view("billing")
-  }
 
   <section class="side-panel report" aria-label="Shift report">
     <hgroup>
@@ -53,7 +40,7 @@ pub view Report(finished: Depot, replay: Replay) {
       <button on.click={game.start(game.choice)}>"Try again"</button>
       <button on.click={game.show_menu(game.choice)}>"Menu"</button>
     </div>
-    <Manifest journeys={finished.journeys} replayed={@replayed} on.choose={choose(value)}/>
+    <Manifest journeys={finished.journeys}/>
   </section>
 }
 
@@ -72,7 +59,13 @@ fn line_for(journey: Journey) -> Line {
   }
 }
 
-view Manifest(journeys: List<Journey>, replayed: Int, on.choose: Int) {
+// On a phone the replay is above the list, and may have been scrolled away.
+fn watch(number: Int) {
+  playback.choose_box(number)
+  Window.scroll_into_view("billing")
+}
+
+view Manifest(journeys: List<Journey>) {
   live columns = [
     data_table.column("number", "Box", sortable: false),
     data_table.column("contents", "Replay a box"),
@@ -87,8 +80,8 @@ view Manifest(journeys: List<Journey>, replayed: Int, on.choose: Int) {
       if field == "contents" and line.came_in {
         <button
           class="link"
-          aria-pressed={replayed == line.number}
-          on.click={on.choose(line.number)}
+          aria-pressed={playback.box_number == line.number}
+          on.click={watch(line.number)}
         >
           {line.contents}
         </button>
