@@ -10,9 +10,9 @@ import ./picture/signs { Frame, badge_frames, reach_of }
 import ./rules/deal { deal, deal_count }
 import ./rules/depot { Depot, most_on_belts }
 import ./rules/design { Setup }
-import ./rules/grown { grown }
+import ./rules/growing_helpers { grown }
 import ./rules/helpers { played_perfectly, shift_for }
-import ./rules/order { can_lock, expect_full_record, expect_order }
+import ./rules/order_helpers { can_lock, expect_full_record, expect_order }
 import ./rules/parcel { Parcel }
 import ./rules/plan { Diverter, Plan }
 import ./rules/traffic { Rider }

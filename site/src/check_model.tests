@@ -5,7 +5,7 @@ import random
 import ./rules/check { faults_in }
 import ./rules/design { Setup, Stay }
 import ./rules/grid { Cell }
-import ./rules/grown { grown, mutated }
+import ./rules/growing_helpers { grown, mutated }
 import ./rules/piece { Piece }
 
 type Pieces = Map<Cell, Piece>

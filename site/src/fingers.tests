@@ -4,7 +4,7 @@ import test_tabs { BrowserTab, css, wait }
 
 import ./helpers { canvas, resize, start_shift }
 import ./rules/plan { Plan }
-import ./rules/shifts { shifts }
+import ./rules/shifts { peak_season }
 
 with test_tabs
 
@@ -66,7 +66,7 @@ test "each tap flips its diverter once, and nothing else does, whatever three fi
   seed = each(0..4)
   tab = peak_season_on_a_phone()
   if seed % 2 == 1 { tab.tap("Pause") }
-  var plan = Plan(shifts[5].sketch), down = Map<Int, Finger>(), rng = random.new(seed)
+  var plan = Plan(peak_season.sketch), down = Map<Int, Finger>(), rng = random.new(seed)
   for _ in 0..80 {
     number = rng.between(1, if seed < 2 { 2 } else { 3 })
     match (down.swap_remove(number), rng.below(12)) {

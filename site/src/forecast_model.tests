@@ -5,7 +5,7 @@ import ./rules/depot { Depot }
 import ./rules/design { Setup }
 import ./rules/forecast { Forecast, Prospect, forecast }
 import ./rules/grid { Spot }
-import ./rules/grown { grown }
+import ./rules/growing_helpers { grown }
 import ./rules/helpers { guessing_setup, parcel_facing, run_for, shift_for, unhurried_setup }
 import ./rules/orientation { Side }
 import ./rules/parcel { Truck }

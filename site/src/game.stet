@@ -9,7 +9,7 @@ import ./rules/deal { deal_count }
 import ./rules/depot { Depot }
 import ./rules/replay { Replay }
 import ./rules/score { score_of }
-import ./rules/shifts { shifts }
+import ./rules/shifts { first_day }
 import ./rules/timetable { ticks_per_second }
 import ./sounds
 import ./ticker
@@ -27,10 +27,10 @@ pub type Screen =
 const farewell_ticks = 3 * ticks_per_second
 
 pub var screen = Screen.menu(true)
-pub var choice = Choice.shift(shifts[0])
+pub var choice = Choice.shift(first_day)
 
 // The autopilot runs this beside the menu, and a replay runs it beside the report.
-pub var depot = Depot(shifts[0], 0)
+pub var depot = Depot(first_day, 0)
 
 pub fn show_menu(chosen: Choice) { open(:menu(true), chosen) }
 
@@ -57,7 +57,7 @@ task follow_collection {
   restart on collection.depots
 
   :kept(id, design) = @choice else return
-  kept = collection.depots.get(id) else return show_menu(:shift(shifts[0]))
+  kept = collection.depots.get(id) else return show_menu(:shift(first_day))
   if kept.design != design { show_menu(:kept(id, kept.design)) }
 }
 

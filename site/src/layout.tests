@@ -10,13 +10,13 @@ import ./picture/building { landmarks }
 import ./picture/camera { fitting, point }
 import ./rules/helpers as rules { largest_setup }
 import ./rules/plan { Plan }
-import ./rules/shifts { shifts }
+import ./rules/shifts { peak_season, shifts }
 
 with test_tabs
 
 // From the southwest corner of the floor to the nose of truck A, both of which have to be painted.
 fn width_of_peak_season(tab: BrowserTab) -> F64 {
-  camera = overview_of(tab, shifts[5])
+  camera = overview_of(tab, peak_season)
   (west, east) = (camera.project(point(-0.5, 8.0, -0.3)), camera.project(point(18.45, 1.5, 0.3)))
   for end in [west, east] { expect tab.color_at(canvas, end.x, end.y).a > 128 }
   east.x - west.x

@@ -9,7 +9,7 @@ import ./helpers {
 import ./picture/camera { Pixel }
 import ./rules/design { design_of }
 import ./rules/helpers as rules { floor_from, small_setup }
-import ./rules/shifts { shifts }
+import ./rules/shifts { peak_season }
 
 with test_tabs
 
@@ -54,7 +54,7 @@ test "a double click on a copy of Peak season gives just that, and a later press
   tab = open_game()
   tab.click("Build a depot")
   press_twice(tab, :mouse, "A copy of Peak season")
-  expect saved_design(tab).setup == design_of(shifts[5]).setup and tab.is_disabled("Undo")
+  expect saved_design(tab).setup == design_of(peak_season).setup and tab.is_disabled("Undo")
   expect verdict(tab)[0].starts_with("Ready to play.")
   wait(500ms)
   tab.click(tile(2, 9))

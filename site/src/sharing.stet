@@ -6,7 +6,7 @@ import ./game
 import ./rules/check { faults_in }
 import ./rules/design { Design }
 import ./rules/link { design_in }
-import ./rules/shifts { shifts }
+import ./rules/shifts { first_day }
 
 // The depot in the page's address, or else what's wrong with the link.
 pub var linked: Design? = none
@@ -42,7 +42,7 @@ fn open_link(code: Str) {
 
 fn refuse(reason: Str) {
   @complaint = reason
-  game.show_menu(:shift(shifts[0]))
+  game.show_menu(:shift(first_day))
 }
 
 // The link leaves the address, so that a reload doesn't offer the same depot again.

@@ -4,7 +4,7 @@ import ./helpers { advice, canvas, overview_of, resize, start_shift }
 import ./picture/building { floor_level }
 import ./picture/camera { Pixel, point, point_at }
 import ./rules/depot { Depot }
-import ./rules/shifts { shifts }
+import ./rules/shifts { first_day, peak_season, shifts }
 import ./rules/timetable { ticks_per_second }
 
 with test_tabs
@@ -20,7 +20,7 @@ test "the depot is drawn in the middle of the canvas" {
 
 // Where the canvas shows a point of the first shift's depot.
 fn pixel_at(tab: BrowserTab, x: F64, y: F64, z: F64) -> Pixel {
-  overview_of(tab, shifts[0]).project(point(x, y, z))
+  overview_of(tab, first_day).project(point(x, y, z))
 }
 
 fn color_at(tab: BrowserTab, x: F64, y: F64, z: F64) -> TestColor {
@@ -77,7 +77,7 @@ test "a box can be pointed at all the way round the depot" {
   wait(9500ms)
 
   // With no flips, every deal's boxes go the same way.
-  var depot = Depot(shifts[0], 0)
+  var depot = Depot(first_day, 0)
   for _ in 0..10 * ticks_per_second { depot.advance() }
   for _ in 0..36 {
     wait(500ms)
@@ -120,7 +120,7 @@ test "on an upright phone, the DROP by Peak season's second drop is the right wa
   set_time_limit(3m)
   tab = start_shift("Peak season")
   resize(tab, 1125, 2001)
-  camera = overview_of(tab, shifts[5])
+  camera = overview_of(tab, peak_season)
 
   // The screen's rows run north, and each is further east than the one above.
   var right_ends = List<Int>()

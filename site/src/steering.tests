@@ -9,11 +9,9 @@ import ./rules/depot { Depot }
 import ./rules/grid { Cell }
 import ./rules/helpers as rules { brisk_setup, run_for }
 import ./rules/plan { Plan }
-import ./rules/shifts { shifts }
+import ./rules/shifts { first_day, peak_season, shifts }
 
 with test_tabs
-
-const peak_season = shifts[5]
 
 // Where these elements are on the canvas.
 fn areas_of(tab: BrowserTab, selector: Str) -> List<BoundingBox> {
@@ -154,7 +152,7 @@ test "the box that the advice is about shows its number, and N moves that on" {
   tab = start_shift("First day")
   wait(13500ms)
   tab.click("Pause")
-  camera = overview_of(tab, shifts[0])
+  camera = overview_of(tab, first_day)
 
   // Box 1 is 21 tiles along, on the belt that goes back, and box 2 is six.
   for (name, ground) in [("Box 1", point(4.0, 5.0, 0.0)), ("Box 2", point(6.0, 2.0, 0.0))] {

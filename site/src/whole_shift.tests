@@ -1,5 +1,6 @@
 // The page runs as JavaScript, and a test runs as native code. These play one shift in both, with
-// the same flips, and compare them after every frame.
+// the same flips, and compare them after every frame. Peak season has both kinds of post, five
+// fragile boxes, and three trucks, of which one is late.
 import random
 import test_tabs { BrowserTab, becomes_true, css, wait }
 
@@ -10,7 +11,7 @@ import ./rules/autopilot
 import ./rules/depot { Depot }
 import ./rules/forecast { forecast }
 import ./rules/score { score_of }
-import ./rules/shifts { shifts }
+import ./rules/shifts { peak_season }
 import ./rules/timetable { Fate, ticks_per_second }
 import ./rules/waiting { boxes_waiting }
 import ./words
@@ -18,9 +19,6 @@ import ./words
 // That's at four frames a second, and twice the usual speed.
 const frame = 250ms
 const ticks_per_frame = 60
-
-// It has both kinds of post, five fragile boxes, and three trucks, of which one is late.
-const peak_season = shifts[5]
 
 // A page's random numbers are the same in every test, and this is the deal that they give it. If
 // the page comes to draw more or fewer of them, try the other eleven.

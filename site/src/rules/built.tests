@@ -4,7 +4,7 @@ import ./design { Setup, design_of }
 import ./helpers { run_for, shift_for, small_setup }
 import ./orientation { Side }
 import ./score { Score, score_of }
-import ./shifts { shifts }
+import ./shifts { shifts, with_care }
 
 test "a copy of a shift has its plan, its boxes and its trucks" {
   original = shifts[each(0..6)]
@@ -38,7 +38,7 @@ fn deals_of(name: Str, setup: Setup) -> List<Text> {
 }
 
 test "a depot has twelve different deals, whatever it's called" {
-  setup = each(small_setup("ISA"), design_of(shifts[2]).setup)
+  setup = each(small_setup("ISA"), design_of(with_care).setup)
   expect deals_of("Mine", setup) == deals_of("Yours", setup)
   expect Set.of(deals_of("Mine", setup)).size == 12
 }

@@ -1,6 +1,6 @@
 import ./design { Stay, design_of }
 import ./helpers { floor_from, small_setup }
-import ./shifts { shifts }
+import ./shifts { first_day, peak_season, shifts }
 
 // Each fault, with the columns and rows that it marks.
 fn found_in(drawing: Str) -> List<(Problem, List<(Int, Int)>)> {
@@ -67,7 +67,7 @@ fn problems_in(setup: Setup) -> List<Problem> { faults_in(setup).map(it => it.pr
 expect shifts.all(shift => problems_in(design_of(shift).setup).is_empty())
 
 test "First day can't turn a label on the left, and takes three tumbles for one at the front" {
-  var setup = design_of(shifts[0]).setup
+  var setup = design_of(first_day).setup
   setup.label_counts[Int(Side.north)] = 1
   expect faults_in(setup)
     == [Fault { problem: :no_way(:north, :a, false), cells: [Cell { column: 13, row: 4 }] }]
@@ -86,7 +86,7 @@ test "a box has to be scanned on the way to each bay, and to stay whole after it
 }
 
 test "Peak season's last box is due at 90 seconds, so a truck has to stay until 160" {
-  var setup = design_of(shifts[5]).setup
+  var setup = design_of(peak_season).setup
   setup.stays[1].leaves = 159
   expect problems_in(setup) == [Problem.no_truck_stays(160)]
   setup.stays[1].leaves = 160

@@ -2,7 +2,7 @@ import crc
 
 import ./grid { Heading }
 import ./helpers { small_shift }
-import ./shifts { shifts }
+import ./shifts { peak_season, shifts }
 
 test "a deal has the shift's labels and fragile boxes, and gives no truck away" (seed: u8) {
   for shift in shifts {
@@ -18,8 +18,8 @@ test "a deal has the shift's labels and fragile boxes, and gives no truck away" 
   }
 }
 
-expect deal(shifts[5], 3) == deal(shifts[5], 3)
-expect deal(shifts[5], 3) != deal(shifts[5], 4)
+expect deal(peak_season, 3) == deal(peak_season, 3)
+expect deal(peak_season, 3) != deal(peak_season, 4)
 
 test "a dealt fragile box survives one tumble, or two with its label underneath" {
   labels: List<Side> = [:up, :down, :north, :east, :south, :west]

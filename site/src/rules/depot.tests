@@ -1,9 +1,9 @@
 import random
 
-import ./shifts { shifts }
 import ./helpers { run_for, shift_for, small_setup, small_shift }
-import ./order { can_lock, expect_full_record, expect_order, has_a_lock }
+import ./order_helpers { can_lock, expect_full_record, expect_order, has_a_lock }
 import ./orientation { Side }
+import ./shifts { shifts, tumble_dryer }
 
 test "a box is rolled, read and loaded, and its journey records each" {
   var depot = Depot(small_shift("IeDSA", [:west, :west]), 0)
@@ -109,7 +109,7 @@ test "however diverters are flipped, no box is lost or derailed and the belts ne
 }
 
 test "a little loop keeps turning when it's given every box" {
-  var depot = Depot(shifts[4], 0)
+  var depot = Depot(tumble_dryer, 0)
   expect depot.flip(each(1, 2))
   while depot.ended_at is none {
     depot.advance()

@@ -1,8 +1,8 @@
 import ./built { shift_of }
 import ./design { design_of }
-import ./grown { grown }
+import ./growing_helpers { grown }
 import ./helpers { small_setup }
-import ./shifts { shifts }
+import ./shifts { with_care }
 
 test "a code gives back the design, whatever it's called" (name: Text, seed: u8) {
   design = Design { name, setup: grown(seed, tries: 20) }
@@ -10,7 +10,7 @@ test "a code gives back the design, whatever it's called" (name: Text, seed: u8)
 }
 
 test "a code that's cut short anywhere, or has any one character changed, isn't read" {
-  code = code_of(Design { ..design_of(shifts[2]), name: `Zoë's <b>#1 & "only"` })
+  code = code_of(Design { ..design_of(with_care), name: `Zoë's <b>#1 & "only"` })
   for at in 0..code.size {
     expect design_in(code[..at]) is none
     other = if code[at] == 'A' { "B" } else { "A" }

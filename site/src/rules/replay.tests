@@ -1,7 +1,7 @@
 import random
 
 import ./helpers { run_for }
-import ./shifts { Shift, shifts }
+import ./shifts { Shift, peak_season, shifts }
 
 fn played_wildly(shift: Shift) -> Depot {
   var played = Depot(shift, 7), rng = random.new(1)
@@ -54,7 +54,7 @@ test "going straight to a moment of a replay finds the depot that watching it co
 }
 
 test "a box that never came in has no replay" {
-  var played = Depot(shifts[5], 0)
+  var played = Depot(peak_season, 0)
   run_for(edit played, 200)
   expect replay_of(played, 16) is none
 }

@@ -30,7 +30,7 @@ pub const shifts: List<Shift> = [
   peak_season,
 ]
 
-const first_day = Shift {
+pub const first_day = Shift {
   number: 1,
   name: "First day",
   briefing: "A drop rolls a box forward, so a label at the back comes up on top. Get each box "
@@ -69,7 +69,7 @@ const the_post = Shift {
   seconds_between_boxes: 9,
 }
 
-const with_care = Shift {
+pub const with_care = Shift {
   number: 3,
   name: "Handle with care",
   briefing: "Pink boxes are fragile, and the heart counts the tumbles that one can take. Here the "
@@ -116,7 +116,7 @@ const running_late = Shift {
   seconds_between_boxes: 7,
 }
 
-const tumble_dryer = Shift {
+pub const tumble_dryer = Shift {
   number: 5,
   name: "The tumble dryer",
   briefing: "One little loop turns a box, and the other rolls it. Send each around as many times "
@@ -138,7 +138,7 @@ const tumble_dryer = Shift {
   seconds_between_boxes: 8,
 }
 
-const peak_season = Shift {
+pub const peak_season = Shift {
   number: 6,
   name: "Peak season",
   briefing: "Sixteen boxes, three trucks and no time for tea. The detour after diverter 2 has "
