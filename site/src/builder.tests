@@ -1,7 +1,8 @@
-import test_tabs { BoundingBox, BrowserTab, becomes_true, css, wait }
+import test_tabs { BrowserTab, css, wait }
 
 import ./helpers {
-  my_depots, open_game, open_mine, resize, saved_design, screens, start_building, tile, verdict,
+  expect_apart_inside, my_depots, open_game, open_mine, resize, saved_design, screens,
+  start_building, tile, verdict, wait_for_report, window_of,
 }
 import ./rules/design { design_of }
 import ./rules/helpers as rules { brisk_setup, floor_from, largest_setup, small_setup }
@@ -40,7 +41,8 @@ test "a depot is built from an empty floor with the mouse, played, and edited fr
   expect saved_design(tab).setup.floor == floor_from("\nI>>v\n   >S>>A") and verdict(tab) == [ready]
   tab.click("Play")
   expect tab.texts(css("h1 > *")) == ["My depot", "My depot"]
-  expect becomes_true(20s, () => tab.is_visible("Edit")) and not tab.is_visible("Next shift")
+  wait_for_report(tab, 20s)
+  expect not tab.is_visible("Next shift")
   tab.click("Edit")
 
   // The whole drag was one change.
@@ -161,27 +163,20 @@ fn expect_to_build_by_touch(width: Int, height: Int) {
   expect saved_design(tab).setup.floor == floor_from("{"v".repeat(16)}\n".repeat(10))
 }
 
-fn expect_in_view(parts: [BoundingBox], width: Int, height: Int) {
-  for index, part in parts {
-    expect part.x >= 0.0 and part.x + part.width <= F64(width) + 0.1
-    expect part.y >= 0.0 and part.y + part.height <= F64(height) + 0.1
-    expect not parts[..index].any(it => it.overlaps(part))
-  }
-}
-
 test "the builder's buttons, floor, faults and settings fit every screen" {
   set_time_limit(5m)
   tab = open_mine(largest_setup(), has_touch_screen: each(false, true))
   tab.click("Edit")
   for (width, height) in screens {
     resize(tab, width, height)
-    expect_in_view(tab.bounding_boxes(css(".builder button, [role=grid], .verdict")), width, height)
+    window = window_of(width, height)
+    expect_apart_inside(tab.bounding_boxes(css(".builder button, [role=grid], .verdict")), window)
     expect not tab.overflows_horizontally(css("html, .builder button"))
     has_toggle = tab.is_visible("Settings")
     expect has_toggle == (width < 1280)
     if has_toggle { tab.click("Settings") }
     tab.type("Truck C leaves", "599")
-    expect_in_view(tab.bounding_boxes(css(".builder button, .settings, .verdict")), width, height)
+    expect_apart_inside(tab.bounding_boxes(css(".builder button, .settings, .verdict")), window)
     expect not tab.overflows_horizontally(css("html, .settings"))
     tab.click("Belt")
   }

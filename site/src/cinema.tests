@@ -1,7 +1,8 @@
-import test_tabs { BrowserTab, TestColor, becomes_true, css, wait }
+import test_tabs { BoundingBox, BrowserTab, TestColor, becomes_true, css, wait }
 
 import ./helpers {
-  canvas, figures, finish_lazily, resize, screens, sideways_phones, start_linked, start_shift,
+  canvas, expect_apart_inside, figures, finish_lazily, hurry_to_report, resize, screens,
+  sideways_phones, start_linked, start_shift, wait_for_report, window_of,
 }
 import ./rules/design { Setup, Stay }
 import ./rules/helpers as rules { brisk_setup, largest_setup, small_setup }
@@ -102,8 +103,7 @@ test "a smashed box is whole again after End and Home, and an arrow key moves fi
   set_time_limit(5m)
   tab = start_shift("Handle with care")
   resize(tab, 568, 320)
-  tab.click("2×")
-  wait(80s)
+  hurry_to_report(tab, 80s)
   rows = tab.texts(css("td:last-child"))
   row = rows.find("Smashed") else panic("the drop is on the main line")
   tab.click(css("tr:nth-child({row + 1}) td button"))
@@ -131,7 +131,8 @@ test "a smashed box is whole again after End and Home, and an arrow key moves fi
 test "the remark on a fifth tumble serves for the sixth too" {
   set_time_limit(3m)
   tab = start_linked(brisk_setup("I>SeDeDeDeDeDeDA"))
-  expect becomes_true(20s, () => tab.is_visible("Try again")) and figures(tab)[2] == "1,035"
+  wait_for_report(tab, 20s)
+  expect figures(tab)[2] == "1,035"
   expect tab.texts(css(".billing h2"))[0].starts_with("Box 1: ")
   expect tab.texts(css(".billing p"))[1] == "15 meters · 6 tumbles"
   tab.click("Pause")
@@ -213,10 +214,7 @@ test "a long subtitle and the replay's controls fit under its picture, on every 
     resize(tab, width, height)
     strip = tab.bounding_box(css(".subtitles"))
     parts = tab.bounding_boxes(css(".subtitles p, .subtitles button"))
-    for index, part in parts {
-      expect part.y >= strip.y and part.y + part.height <= strip.y + strip.height
-      expect part.x + part.width <= F64(width) and not parts[..index].any(it => it.overlaps(part))
-    }
+    expect_apart_inside(parts, BoundingBox { ..strip, x: 0.0, width: F64(width) })
 
     // This fails if the picture would get a press on the bar's upper half.
     tab.point_at(bar, 30.0, 2.0)
@@ -227,8 +225,7 @@ test "on a small sideways phone, each box's replay has 45% of the height, from s
   set_time_limit(5m)
   tab = start_shift("Peak season", has_touch_screen: true)
   resize(tab, 568, 260)
-  tab.click("2×")
-  wait(90s)
+  hurry_to_report(tab, 90s)
   for (width, height, least) in [(568, 260, 117.0), (568, 320, 144.0), (667, 331, 149.0)] {
     resize(tab, width, height)
     for contents in tab.texts(css("td button")) {
@@ -246,12 +243,7 @@ test "on a small sideways phone, each box's replay has 45% of the height, from s
 fn expect_replay_in_view(tab: BrowserTab, width: Int, height: Int) {
   parts = tab.bounding_boxes(css(".billing > *, canvas, .subtitles p, .subtitles button"))
   expect parts.size == 3 + 1 + 1 + 3
-  for index, part in parts {
-    expect part.x >= 0.0 and part.x + part.width <= F64(width) + 0.1
-    expect part.y >= 0.0 and part.y + part.height <= F64(height) + 0.1
-    expect not parts[..index].any(it => it.overlaps(part))
-  }
-
+  expect_apart_inside(parts, window_of(width, height))
   (picture, slider) = (tab.bounding_box(canvas), tab.bounding_box(bar))
   expect picture.height >= 0.45 * F64(height)
   expect slider.y >= picture.y + 0.85 * picture.height and slider.y + slider.height <= F64(height)
@@ -267,8 +259,7 @@ test "on every sideways phone, a replay is in view whatever its box holds" {
     has_touch_screen: true,
   )
   resize(tab, 568, 260)
-  tab.click("2×")
-  expect becomes_true(90s, () => tab.is_visible("Try again"))
+  hurry_to_report(tab, 90s)
   longest_first = tab.texts(css("td button")).sorted_by(it => -it.size)
   expect longest_first.size == 24
   for (width, height) in sideways_phones {
@@ -295,7 +286,7 @@ test "on every sideways phone, a replay is in view throughout, with the longest 
   tab.click("2×")
   wait(4m)
   tab.press("1")
-  expect becomes_true(70s, () => tab.is_visible("Try again"))
+  wait_for_report(tab, 70s)
   expect tab.texts(css(".billing p"))[1].split_text(" · ").list().size == 5
   tab.click("Pause")
   for (width, height) in sideways_phones {

@@ -1,7 +1,9 @@
 import json
-import test_tabs { becomes_true, css, wait }
+import test_tabs { css, wait }
 
-import ./helpers { figures, link_to, my_depots, open_game, open_mine, play_through }
+import ./helpers {
+  figures, link_to, my_depots, open_game, open_mine, play_through, wait_for_report,
+}
 import ./rules/design { Design }
 import ./rules/helpers as rules { brisk_setup, small_setup }
 import ./rules/shelf { Shelf }
@@ -67,9 +69,11 @@ test "playing a depot as it was before another tab changed it leaves that tab's 
   other.click("Edit")
   other.type("Labels on top", "6")
   other.click("Play")
-  expect becomes_true(30s, () => other.is_visible("Try again")) and figures(other)[2] == "1,420"
+  wait_for_report(other, 30s)
+  expect figures(other)[2] == "1,420"
   tab.click("Try again")
-  expect becomes_true(10s, () => tab.is_visible("Try again")) and figures(tab)[2] == "1,075"
+  wait_for_report(tab, 10s)
+  expect figures(tab)[2] == "1,075"
   for each_tab in [tab, other] {
     each_tab.click("Menu")
     expect my_depots(each_tab) == ["Mine 1,420"]
@@ -86,7 +90,7 @@ test "a result counts if another tab only renames the depot during the shift" {
   other.click("Edit")
   tab.click("Start shift")
   other.type("Name", "Renamed")
-  expect becomes_true(10s, () => tab.is_visible("Try again"))
+  wait_for_report(tab, 10s)
   tab.click("Menu")
   expect my_depots(tab) == ["Renamed 1,075"]
 }
@@ -98,7 +102,7 @@ test "a result doesn't count if the depot changes during the shift, even unheard
   var shelf = Shelf()
   _ = shelf.add(Design { name: "Mine", setup: small_setup("I>S>A") })
   tab.store(:local, "depots", json.encode(shelf), is_heard: each(true, false))
-  expect becomes_true(10s, () => tab.is_visible("Try again"))
+  wait_for_report(tab, 10s)
   expect json.try_decode<Shelf>(tab.stored(:local, "depots") else "") == shelf
 }
 

@@ -1,5 +1,5 @@
 import json
-import test_tabs { BrowserTab, becomes_true, css, open_blank_tab, wait }
+import test_tabs { BoundingBox, BrowserTab, becomes_true, css, open_blank_tab, wait }
 import vectors { vec2 }
 
 import ./picture/building { landmarks }
@@ -91,6 +91,19 @@ pub fn resize(tab: BrowserTab, width: Int, height: Int) {
   wait(500ms)
 }
 
+pub fn window_of(width: Int, height: Int) -> BoundingBox {
+  BoundingBox { x: 0.0, y: 0.0, width: F64(width), height: F64(height) }
+}
+
+// Each part is wholly inside the frame, and no two overlap.
+pub fn expect_apart_inside(parts: [BoundingBox], frame: BoundingBox) {
+  for index, part in parts {
+    expect part.x >= frame.x and part.x + part.width <= frame.x + frame.width
+    expect part.y >= frame.y and part.y + part.height <= frame.y + frame.height
+    expect not parts[..index].any(it => it.overlaps(part))
+  }
+}
+
 // The camera by which the canvas shows this shift.
 pub fn overview_of(tab: BrowserTab, shift: Shift) -> Camera {
   area = tab.bounding_box(canvas)
@@ -100,10 +113,19 @@ pub fn overview_of(tab: BrowserTab, shift: Shift) -> Camera {
 // Each of the player's depots, as its name and then any points.
 pub fn my_depots(tab: BrowserTab) -> List<Text> { tab.texts(css(".depots .choice")) }
 
+pub fn wait_for_report(tab: BrowserTab, limit: Duration) {
+  expect becomes_true(limit, () => tab.is_visible("Try again"))
+}
+
+pub fn hurry_to_report(tab: BrowserTab, limit: Duration) {
+  tab.click("2×")
+  wait_for_report(tab, limit)
+}
+
 // Plays a depot that needs no flips and is over in seconds.
 pub fn play_through(tab: BrowserTab) {
   tab.click("Start shift")
-  expect becomes_true(10s, () => tab.is_visible("Try again"))
+  wait_for_report(tab, 10s)
 }
 
 pub fn advice(tab: BrowserTab) -> List<Text> { tab.texts(css(".watched p")) }
@@ -120,7 +142,6 @@ pub fn column(tab: BrowserTab, heading: Str) -> List<Text> {
 // Opens the way to the truck and does nothing else, so just the two boxes that come label side up
 // are loaded.
 pub fn finish_lazily(tab: BrowserTab) {
-  tab.click("2×")
   tab.click("Diverter 2, pointing south")
-  expect becomes_true(40s, () => tab.is_visible("Try again"))
+  hurry_to_report(tab, 40s)
 }

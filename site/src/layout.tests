@@ -3,8 +3,8 @@ import test_tabs { BoundingBox, BrowserTab, css, wait }
 import vectors { vec2 }
 
 import ./helpers {
-  canvas, finish_lazily, open_game, overview_of, resize, screens, sideways_phones, start_linked,
-  start_shift,
+  canvas, expect_apart_inside, finish_lazily, open_game, overview_of, resize, screens,
+  sideways_phones, start_linked, start_shift, window_of,
 }
 import ./picture/building { landmarks }
 import ./picture/camera { fitting, point }
@@ -202,12 +202,7 @@ const dashboard_parts =
 fn expect_all_in_view(tab: BrowserTab, width: Int, height: Int) {
   parts = tab.bounding_boxes(css(dashboard_parts))
   expect parts.size >= 4 + 6 + 2 + 2 + 1
-  for index, part in parts {
-    expect part.x >= 0.0 and part.x + part.width <= F64(width)
-    expect part.y >= 0.0 and part.y + part.height <= F64(height) + 0.1
-    expect not parts[..index].any(it => it.overlaps(part))
-  }
-
+  expect_apart_inside(parts, window_of(width, height))
   expect not tab.overflows_horizontally(css("header, footer, .figures, .paused, .departures li"))
 }
 

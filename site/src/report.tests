@@ -1,7 +1,8 @@
 import test_tabs { BrowserTab, becomes_true, css, role, wait }
 
 import ./helpers {
-  advice, clocks, column, figures, finish_lazily, resize, screens, start_linked, start_shift,
+  advice, clocks, column, figures, finish_lazily, hurry_to_report, resize, screens, start_linked,
+  start_shift,
 }
 import ./rules/design { Stay }
 import ./rules/helpers as rules { brisk_setup, largest_setup }
@@ -36,8 +37,7 @@ test "the report lists every box, replays the most absurd, and can replay anothe
 test "a shift that's left alone ends with the last truck, with boxes that never came in" {
   set_time_limit(3m)
   tab = start_shift("The turning post")
-  tab.click("2×")
-  wait(75s)
+  hurry_to_report(tab, 75s)
   expect figures(tab) == ["0 of 8", "0", "0"]
   expect tab.count(css("td", text: "Left behind")) == 6 and tab.count(css("td button")) == 6
   expect tab.count(css("td", text: "Never came in")) == 2
@@ -50,8 +50,7 @@ test "each row starts with its box's number, and the marked one's is in the repl
   set_time_limit(5m)
   tab = start_shift("Peak season")
   resize(tab, 568, 320)
-  tab.click("2×")
-  wait(90s)
+  hurry_to_report(tab, 90s)
   expect tab.texts(css("td:first-child")) == List.filled_by(16, index => "{index + 1}")
   expect tab.count(css("td", text: "Never came in")) == 8
   expect tab.texts(css("tr:has([aria-pressed=true]) td:first-child")) == ["2"]
@@ -110,8 +109,7 @@ test "the largest depot's report has 24 rows, and each box can be replayed" {
   set_time_limit(5m)
   tab = start_linked(largest_setup())
   resize(tab, 667, 331)
-  tab.click("2×")
-  expect becomes_true(60s, () => tab.is_visible("Try again"))
+  hurry_to_report(tab, 60s)
   expect tab.texts(css("td:first-child")) == List.filled_by(24, index => "{index + 1}")
   expect not tab.overflows_horizontally(css(".side-panel, .manifest, .manifest div"))
   for index, contents in tab.texts(css("td button")) {
@@ -136,7 +134,6 @@ test "the headline goes by how many boxes a truck takes in its short stay" {
   setup.label_counts[0] = boxes
   setup.stays[0] = Stay { arrives, leaves: 90 }
   tab = start_linked(setup)
-  tab.click("2×")
-  expect becomes_true(50s, () => tab.is_visible("Try again"))
+  hurry_to_report(tab, 50s)
   expect tab.texts(css(".report h1")) == [headline] and figures(tab)[2] == points
 }

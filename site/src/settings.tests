@@ -1,7 +1,8 @@
-import test_tabs { BrowserTab, becomes_true, css, wait }
+import test_tabs { BrowserTab, css }
 
 import ./helpers {
-  clocks, figures, my_depots, open_game, open_mine, saved_design, start_building, verdict,
+  clocks, figures, hurry_to_report, my_depots, open_game, open_mine, saved_design, start_building,
+  verdict, wait_for_report,
 }
 import ./rules/helpers as rules { brisk_setup, small_setup }
 
@@ -14,7 +15,7 @@ fn set(tab: BrowserTab, field: Str, text: Str) {
 
 fn play(tab: BrowserTab) {
   tab.click("Play")
-  expect becomes_true(10s, () => tab.is_visible("Edit"))
+  wait_for_report(tab, 10s)
 }
 
 // Goes from the builder to the menu and back.
@@ -47,6 +48,7 @@ test "a best outlasts a new name, hides while the truck's time differs, and is t
   expect listed(tab) == ["Line 675"]
   set(tab, "Truck A leaves", "90")
   play(tab)
+  expect tab.is_visible("Edit")
   tab.click("Menu")
   expect my_depots(tab) == ["Line 625"]
 
@@ -71,8 +73,8 @@ test "a copy of Running late has its diverters and its numbers, and leaves it an
   }
 
   expect clocks(tab) == ["0:30", "2:20", "1:10"]
-  tab.click("2×")
-  expect becomes_true(90s, () => tab.is_visible("Edit"))
+  hurry_to_report(tab, 90s)
+  expect tab.is_visible("Edit")
   tab.click("Menu")
   tab.click("Running late")
   tab.click("Start shift")

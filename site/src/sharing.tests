@@ -1,8 +1,8 @@
-import test_tabs { BrowserTab, becomes_true, css, role, wait }
+import test_tabs { BrowserTab, css, role, wait }
 
 import ./helpers {
-  figures, link_to, my_depots, open_game, open_mine, play_through, resize, saved_design, screens,
-  start_building, start_linked,
+  figures, hurry_to_report, link_to, my_depots, open_game, open_mine, play_through, resize,
+  saved_design, screens, start_building, start_linked, wait_for_report,
 }
 import ./rules/helpers as rules { small_setup }
 
@@ -16,7 +16,7 @@ test "a link opens its depot, which plays to a report and saves nothing" {
     == ["2 boxes, 0 of them fragile, 5 seconds apart. Labels: 2 on top. Trucks: A 0:00 to 1:40."]
   tab.click("Start shift")
   expect tab.texts(css("h1 > *")) == ["Shared depot", "Gift"]
-  expect becomes_true(10s, () => tab.is_visible("Try again"))
+  wait_for_report(tab, 10s)
   expect figures(tab) == ["2 of 2", "475", "675"] and not tab.is_visible("Next shift")
   expect tab.stored_keys(:local).is_empty()
 }
@@ -80,8 +80,7 @@ test "a shared depot arrives exactly, and is saved only when it's kept" {
   ]
   resize(friend, 568, 320)
   friend.click("Start shift")
-  friend.click("2×")
-  expect becomes_true(90s, () => friend.is_visible("Try again"))
+  hurry_to_report(friend, 90s)
   friend.click("Menu")
   expect my_depots(friend).is_empty() and friend.stored_keys(:local).is_empty()
   friend.click("Keep")

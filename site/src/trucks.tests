@@ -1,8 +1,9 @@
 // What the clocks and the report say about each truck's boxes.
-import test_tabs { BoundingBox, BrowserTab, becomes_true, css, wait }
+import test_tabs { BrowserTab, css, wait }
 
 import ./helpers {
-  advice, clocks, column, counts, figures, open_game, open_mine, resize, screens, start_linked,
+  advice, clocks, column, counts, expect_apart_inside, figures, hurry_to_report, open_game,
+  open_mine, resize, screens, start_linked, window_of,
 }
 import ./rules/design { Setup, Stay }
 import ./rules/helpers as rules {
@@ -16,11 +17,6 @@ fn start_mine(setup: Setup) -> BrowserTab {
   tab = open_mine(setup)
   tab.click("Start shift")
   tab
-}
-
-fn hurry_to_report(tab: BrowserTab) {
-  tab.click("2×")
-  expect becomes_true(60s, () => tab.is_visible("Try again"))
 }
 
 test "a late truck counts the box in its bay and the one behind, until each is loaded" {
@@ -48,7 +44,7 @@ test "a box that lies smashed on a drop isn't counted" {
   expect counts(tab) == ["1 box"]
   wait(4s)
   expect advice(tab)[0] == "Box 1. Smashed." and counts(tab) == ["0 boxes"]
-  hurry_to_report(tab)
+  hurry_to_report(tab, 60s)
   expect column(tab, "Truck") == ["A", "A"] and column(tab, "Outcome") == ["Smashed", "Smashed"]
 }
 
@@ -63,7 +59,7 @@ test "a box counts for its own truck, whichever bay it's heading for" {
   tab.click("Diverter 1, pointing south")
   expect counts(tab) == ["1 box", "0 boxes"]
   tab.click("Resume")
-  hurry_to_report(tab)
+  hurry_to_report(tab, 60s)
   expect column(tab, "Truck") == ["A", "A"] and column(tab, "Outcome") == ["Wrong truck", "Loaded"]
 }
 
@@ -126,7 +122,7 @@ test "the report has each box's letter, sorts by it, and then replays the row th
   tab = pause_roundabout(has_touch_screen: each(false, true))
   letters = letters_carried(tab)
   tab.click("Resume")
-  hurry_to_report(tab)
+  hurry_to_report(tab, 60s)
   expect tab.count(css("td", text: "Left behind")) == 4 and column(tab, "Truck") == letters
   expect tab.texts(css("td .truck-a, td .truck-b")) == letters
   expect tab.texts(css("td .truck-a")) == letters.filter(it => it == "A")
@@ -152,25 +148,16 @@ test "the report has each box's letter, sorts by it, and then replays the row th
   }
 }
 
-fn is_inside(part: BoundingBox, whole: BoundingBox) -> Bool {
-  whole.x <= part.x
-    and part.x + part.width <= whole.x + whole.width + 0.1
-    and whole.y <= part.y
-    and part.y + part.height <= whole.y + whole.height + 0.1
-}
-
 // Each clock is on the screen, and has its letter, its time and its count inside it, and apart.
 fn expect_clear_clocks(tab: BrowserTab, width: Int, height: Int) {
-  window = BoundingBox { x: 0.0, y: 0.0, width: F64(width), height: F64(height) }
   is_small = width <= 896 or height <= 480
   count = if is_small { ".count-in-brief" } else { ".count-in-words" }
-  for index, clock in tab.bounding_boxes(css(".departures li")) {
+  areas = tab.bounding_boxes(css(".departures li"))
+  expect_apart_inside(areas, window_of(width, height))
+  for index, clock in areas {
     parts = tab.bounding_boxes(css(".departures li:nth-child({index + 1}) > :is(b, div, {count})"))
-    expect is_inside(clock, window) and parts.size == 3
-    for place, part in parts {
-      expect is_inside(part, clock) and part.height >= 12.0
-      expect not parts[..place].any(it => it.overlaps(part))
-    }
+    expect parts.size == 3 and parts.all(it => it.height >= 12.0)
+    expect_apart_inside(parts, clock)
   }
 
   expect not tab.overflows_horizontally(css("html, .departures li, {count}"))

@@ -1,7 +1,10 @@
 // Whether the page warns of a loss beyond the next scanner, while a flip can still prevent it.
-import test_tabs { BrowserTab, becomes_true, css, wait }
+import test_tabs { BrowserTab, css, wait }
 
-import ./helpers { advice, canvas, clocks, column, figures, overview_of, start_linked }
+import ./helpers {
+  advice, canvas, clocks, column, figures, hurry_to_report, overview_of, start_linked,
+  wait_for_report,
+}
 import ./picture/camera { point }
 import ./rules/design { Setup }
 import ./rules/helpers as rules { brisk_setup, guessing_setup, shift_for, unhurried_setup }
@@ -30,8 +33,8 @@ test "a route to a smash beyond the scanner is red from the start, and a flip sa
   expect has_red_dot(tab, setup, 7.0) and not has_red_dot(tab, setup, 8.0)
   flip(tab)
   expect assurances(tab) == [will_be_read]
-  tab.click("2×")
-  expect becomes_true(20s, () => tab.is_visible("Try again")) and figures(tab)[0] == "2 of 2"
+  hurry_to_report(tab, 20s)
+  expect figures(tab)[0] == "2 of 2"
 }
 
 fn labels_at_the_back(drawing: Str) -> Setup {
@@ -89,7 +92,7 @@ test "boxes that leave their loop too late are said to miss their truck, and are
   }
 
   tab.click("Resume")
-  expect becomes_true(10s, () => tab.is_visible("Try again"))
+  wait_for_report(tab, 10s)
   expect column(tab, "Outcome") == ["Left behind", "Left behind"]
   tab.press_in("Replay", "end")
   expect tab.is_visible("The last truck leaves. It lives here now.")
