@@ -59,15 +59,6 @@ test "in the largest depot on a phone, a tap on each diverter or its badge flips
   }
 }
 
-test "on a phone that's on its side, a diverter can be flipped during a pause" {
-  set_time_limit(3m)
-  tab = start_shift("Peak season")
-  resize(tab, 568, 320)
-  tab.click("Pause")
-  tab.tap("Diverter 2, pointing east")
-  expect tab.is_visible("Diverter 2, pointing south")
-}
-
 test "a press on the foot of a diverter's number doesn't flip the diverter below" {
   set_time_limit(3m)
   tab = start_shift("Peak season")
@@ -107,33 +98,9 @@ test "nothing covers a diverter or its number during a pause, in any shift on an
   }
 }
 
-test "the pause button and the third truck's clock fit a narrow phone" {
-  set_time_limit(3m)
-  tab = start_shift("Running late")
-  resize(tab, 320, 568)
-  expect not tab.overflows_horizontally(css("html"))
-}
-
-test "the report's outcomes fit a phone" {
-  set_time_limit(3m)
-  tab = start_shift("First day")
-  finish_lazily(tab)
-  resize(tab, 360, 640)
-  expect not tab.overflows_horizontally(css(".manifest, .manifest div"))
-}
-
-test "on a short screen, the instructions open at their top" {
-  set_time_limit(3m)
-  tab = start_shift("First day")
-  resize(tab, 667, 331)
-  tab.click("How to play")
-  wait(500ms)
-  expect tab.bounding_box(css("dialog h2")).y > tab.bounding_box(css("dialog")).y
-}
-
 // `parts` are looked into as well as the page, since one that scrolls hides what it cuts off.
 fn expect_to_fit_every_screen(tab: BrowserTab, parts: [Str]) {
-  for (width, height) in screens {
+  for (width, height) in screens[..] + [(360, 640)] {
     resize(tab, width, height)
     expect not tab.overflows_horizontally(css("html"))
     for part in parts { expect not tab.overflows_horizontally(css(part)) }
@@ -158,10 +125,11 @@ test "the menu, a shift and its report fit the width of every screen" {
 
 test "the instructions open at their top, and fit, on every screen" {
   set_time_limit(3m)
-  tab = open_game()
+  is_in_a_shift = each(false, true)
+  tab = if is_in_a_shift { start_shift("First day") } else { open_game() }
   for (width, height) in screens {
     resize(tab, width, height)
-    tab.press("?")
+    if is_in_a_shift { tab.click("How to play") } else { tab.press("?") }
     wait(500ms)
     expect tab.bounding_box(css("dialog h2")).y > tab.bounding_box(css("dialog")).y
     expect not tab.overflows_horizontally(css("dialog"))
