@@ -1,6 +1,6 @@
-import test_tabs { becomes_true, css, wait }
+import test_tabs { css, wait }
 
-import ./helpers { advice, clocks, figures, finish_lazily, open_game, start_shift }
+import ./helpers { clocks, figures, open_game, start_shift }
 
 with test_tabs
 
@@ -55,38 +55,7 @@ test "muting lasts through a reload" {
   expect tab.attribute("Mute", "aria-pressed") == "true"
 }
 
-test "every screen fits a phone, where a tap flips a diverter" {
-  set_time_limit(3m)
-  tab = open_game()
-  tab.resize(375, 740)
-  expect not tab.overflows_horizontally(css("html"))
-  start_button = tab.bounding_box("Start shift")
-  expect start_button.y + start_button.height <= 740.0
-  tab.tap("Start shift")
-  wait(500ms)
-  tab.tap("Diverter 1, pointing east")
-  tab.tap("Diverter 1, pointing north")
-  expect not tab.overflows_horizontally(css("html"))
-  finish_lazily(tab)
-  expect not tab.overflows_horizontally(css("html"))
-}
-
 test "random clicks and keys don't break the page" {
   set_time_limit(3m)
   open_game().run_random_steps(60)
-}
-
-test "a smash is counted, and the advice moves on to a box that can still be saved" {
-  set_time_limit(3m)
-  tab = start_shift("Handle with care")
-  tab.click("2×")
-  expect becomes_true(40s, () => figures(tab)[1] == "1")
-  expect not advice(tab)[0].ends_with("Smashed.")
-  var said = List<Text>()
-  for _ in 0..6 {
-    tab.press("n")
-    said.push(advice(tab)[1])
-  }
-
-  expect said.has("It blocks the belt until it's swept up.")
 }

@@ -1,14 +1,14 @@
 import json
-import test_tabs { BoundingBox, BrowserTab, becomes_true, css, open_blank_tab, wait }
+import test_tabs { BoundingBox, BrowserTab, TestColor, becomes_true, css, open_blank_tab, wait }
 import vectors { vec2 }
 
 import ./picture/building { landmarks }
-import ./picture/camera { Camera, fitting }
+import ./picture/camera { Camera, Pixel, fitting, point }
 import ./rules/design { Design, Setup }
 import ./rules/link { code_of }
 import ./rules/plan { Plan }
 import ./rules/shelf { Shelf }
-import ./rules/shifts { Shift }
+import ./rules/shifts { Shift, first_day }
 
 pub const canvas = css("canvas")
 
@@ -144,4 +144,25 @@ pub fn column(tab: BrowserTab, heading: Str) -> List<Text> {
 pub fn finish_lazily(tab: BrowserTab) {
   tab.click("Diverter 2, pointing south")
   hurry_to_report(tab, 40s)
+}
+
+// Where the canvas shows a point of the first shift's depot.
+pub fn pixel_in_first_day(tab: BrowserTab, x: F64, y: F64, z: F64) -> Pixel {
+  overview_of(tab, first_day).project(point(x, y, z))
+}
+
+pub fn color_in_first_day(tab: BrowserTab, x: F64, y: F64, z: F64) -> TestColor {
+  at = pixel_in_first_day(tab, x, y, z)
+  tab.color_at(canvas, at.x, at.y)
+}
+
+// Where these elements are on the canvas.
+pub fn areas_of(tab: BrowserTab, selector: Str) -> List<BoundingBox> {
+  stage = tab.bounding_box(canvas)
+  tab.bounding_boxes(css(selector))
+    .map(it => BoundingBox { ..it, x: it.x - stage.x, y: it.y - stage.y })
+}
+
+pub fn middle_of_area(area: BoundingBox) -> Pixel {
+  vec2(area.x + area.width / 2.0, area.y + area.height / 2.0)
 }

@@ -1,14 +1,13 @@
 // Whether the page can be used on screens of many sizes.
-import test_tabs { BoundingBox, BrowserTab, css, wait }
+import test_tabs { BrowserTab, css, wait }
 import vectors { vec2 }
 
 import ./helpers {
   canvas, expect_apart_inside, finish_lazily, open_game, overview_of, resize, screens,
-  sideways_phones, start_linked, start_shift, window_of,
+  sideways_phones, start_shift, window_of,
 }
 import ./picture/building { landmarks }
 import ./picture/camera { fitting, point }
-import ./rules/helpers as rules { largest_setup }
 import ./rules/plan { Plan }
 import ./rules/shifts { peak_season, shifts }
 
@@ -22,80 +21,12 @@ fn width_of_peak_season(tab: BrowserTab) -> F64 {
   east.x - west.x
 }
 
-test "on a phone that's on its side, the depot has the room, and a tap flips one diverter" {
+test "on a phone that's on its side, the depot has the room" {
   set_time_limit(3m)
   (width, height, least) = each((667, 331, 430.0), (568, 320, 360.0))
   tab = start_shift("Peak season")
   resize(tab, width, height)
   expect width_of_peak_season(tab) >= least
-  tab.tap("Pause")
-  for number in 1..=6 {
-    expect_one_flip(tab, number, 6, () => tab.tap(css("#diverter-{number}")))
-  }
-}
-
-fn diverter_names(tab: BrowserTab, count: Int) -> List<Text> {
-  List.filled_by(count, index => tab.name_of(css("#diverter-{index + 1}")))
-}
-
-fn expect_one_flip(tab: BrowserTab, number: Int, count: Int, press: fn()) {
-  before = diverter_names(tab, count)
-  press()
-  for index, name in diverter_names(tab, count) {
-    expect (name != before[index]) == (index + 1 == number)
-  }
-}
-
-test "in the largest depot on a phone, a tap on each diverter or its badge flips that one alone" {
-  set_time_limit(5m)
-  (width, height) = each((375, 667), (667, 331))
-  tab = start_linked(largest_setup(), has_touch_screen: true)
-  resize(tab, width, height)
-  tab.tap("Pause")
-  for number in 1..=9 {
-    for target in ["#diverter-{number}", "#diverter-{number} span"] {
-      expect_one_flip(tab, number, 9, () => tab.tap(css(target)))
-    }
-  }
-}
-
-test "a press on the foot of a diverter's number doesn't flip the diverter below" {
-  set_time_limit(3m)
-  tab = start_shift("Peak season")
-  resize(tab, 667, 375)
-  (stage, badge) = (tab.bounding_box(css(".stage")), tab.bounding_box(css("#diverter-3 span")))
-  tab.point_at(css(".stage"), badge.x + badge.width * 0.7, badge.y + badge.height * 0.85 - stage.y)
-  tab.pointer_down()
-  tab.pointer_up()
-  expect tab.is_visible("Diverter 4, pointing south")
-    and tab.is_visible("Diverter 3, pointing east")
-}
-
-// `point_at` fails if anything else would get a press there. A number may hide part of another,
-// since the player can see that.
-fn expect_numbers_in_reach(tab: BrowserTab) {
-  badges = tab.bounding_boxes(css(".diverter span"))
-  for index, badge in badges {
-    for (across, down) in [(0.2, 0.2), (0.8, 0.2), (0.2, 0.85), (0.8, 0.85)] {
-      (x, y) = (badge.width * across, badge.height * down)
-      spot = BoundingBox { x: badge.x + x - 1.0, y: badge.y + y - 1.0, width: 2.0, height: 2.0 }
-      if badges.count(it => it.overlaps(spot)) == 1 {
-        tab.point_at(css("#diverter-{index + 1} span"), x, y)
-      }
-    }
-  }
-}
-
-test "nothing covers a diverter or its number during a pause, in any shift on any screen" {
-  set_time_limit(10m)
-  tab = start_shift(shifts[each(0..6)].name)
-  tab.click("Pause")
-  for (width, height) in screens {
-    resize(tab, width, height)
-    notice = tab.bounding_box(css(".paused"))
-    expect not tab.bounding_boxes(css(".diverter, header button")).any(it => it.overlaps(notice))
-    expect_numbers_in_reach(tab)
-  }
 }
 
 // `parts` are looked into as well as the page, since one that scrolls hides what it cuts off.
@@ -193,4 +124,20 @@ test "a shift's name isn't cut short on a narrow phone" {
   tab = start_shift("The tumble dryer")
   resize(tab, 320, 568)
   expect not tab.overflows_horizontally(css("h1, h1 span"))
+}
+
+test "every screen fits a phone, where a tap flips a diverter" {
+  set_time_limit(3m)
+  tab = open_game()
+  tab.resize(375, 740)
+  expect not tab.overflows_horizontally(css("html"))
+  start_button = tab.bounding_box("Start shift")
+  expect start_button.y + start_button.height <= 740.0
+  tab.tap("Start shift")
+  wait(500ms)
+  tab.tap("Diverter 1, pointing east")
+  tab.tap("Diverter 1, pointing north")
+  expect not tab.overflows_horizontally(css("html"))
+  finish_lazily(tab)
+  expect not tab.overflows_horizontally(css("html"))
 }

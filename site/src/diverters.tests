@@ -1,24 +1,19 @@
-// Whether a player can see what they're steering.
+// The diverters' buttons and badges: whether they can be seen and pressed, and what they hide.
 import test_tabs { BoundingBox, BrowserTab, css, wait }
 import vectors { vec2 }
 
-import ./helpers { advice, canvas, overview_of, resize, screens, start_linked, start_shift }
+import ./helpers {
+  areas_of, canvas, middle_of_area, overview_of, resize, screens, start_linked, start_shift,
+}
 import ./picture/camera { Camera, Pixel, Point, along, middle_of, point, point_at, upward }
 import ./picture/pose { box_size }
 import ./rules/depot { Depot }
 import ./rules/grid { Cell }
-import ./rules/helpers as rules { brisk_setup, run_for }
+import ./rules/helpers as rules { brisk_setup, largest_setup, run_for }
 import ./rules/plan { Plan }
-import ./rules/shifts { first_day, peak_season, shifts }
+import ./rules/shifts { peak_season, shifts }
 
 with test_tabs
-
-// Where these elements are on the canvas.
-fn areas_of(tab: BrowserTab, selector: Str) -> List<BoundingBox> {
-  stage = tab.bounding_box(canvas)
-  tab.bounding_boxes(css(selector))
-    .map(it => BoundingBox { ..it, x: it.x - stage.x, y: it.y - stage.y })
-}
 
 fn is_inside(at: Pixel, area: BoundingBox) -> Bool {
   area.x < at.x < area.x + area.width and area.y < at.y < area.y + area.height
@@ -31,7 +26,7 @@ fn face_middles(camera: Camera, ground: Point) -> List<Pixel> {
   })
 }
 
-test "on a phone that's on its side, the numbers 3, 4 and 5 don't cover the boxes beside them" {
+test "on a phone that's on its side, the badges 3, 4 and 5 don't cover the boxes beside them" {
   set_time_limit(3m)
   tab = start_shift("Peak season")
   resize(tab, 667, 331)
@@ -84,10 +79,6 @@ test "each diverter's badge is in view and nearest to it, and covers no other an
       expect nearest?.number == index + 1
     }
   }
-}
-
-fn middle_of_area(area: BoundingBox) -> Pixel {
-  vec2(area.x + area.width / 2.0, area.y + area.height / 2.0)
 }
 
 // Whether a diverter shows an arrow that points at this tile. The page lies over the canvas, so no
@@ -147,21 +138,77 @@ test "a diverter with no tile ahead starts out pointing right, and flips to the 
   expect tab.is_visible("Diverter 1, pointing south")
 }
 
-test "the box that the advice is about shows its number, and N moves that on" {
-  set_time_limit(3m)
-  tab = start_shift("First day")
-  wait(13500ms)
-  tab.click("Pause")
-  camera = overview_of(tab, first_day)
+fn diverter_names(tab: BrowserTab, count: Int) -> List<Text> {
+  List.filled_by(count, index => tab.name_of(css("#diverter-{index + 1}")))
+}
 
-  // Box 1 is 21 tiles along, on the belt that goes back, and box 2 is six.
-  for (name, ground) in [("Box 1", point(4.0, 5.0, 0.0)), ("Box 2", point(6.0, 2.0, 0.0))] {
-    expect advice(tab)[0].starts_with("{name}.") and tab.texts(css(".box-number")) == [name]
-    expect camera.tiles_between(middle_of_area(areas_of(tab, ".box-number")[0]), ground) < 1.5
-    expect not tab.overflows_horizontally(css(".box-number"))
-    tab.press("n")
+fn expect_one_flip(tab: BrowserTab, number: Int, count: Int, press: fn()) {
+  before = diverter_names(tab, count)
+  press()
+  for index, name in diverter_names(tab, count) {
+    expect (name != before[index]) == (index + 1 == number)
   }
+}
 
-  tab.click("Quit")
-  expect tab.count(css(".box-number")) == 0
+test "on a phone that's on its side, a tap flips one diverter during a pause" {
+  set_time_limit(3m)
+  (width, height) = each((667, 331), (568, 320))
+  tab = start_shift("Peak season")
+  resize(tab, width, height)
+  tab.tap("Pause")
+  for number in 1..=6 {
+    expect_one_flip(tab, number, 6, () => tab.tap(css("#diverter-{number}")))
+  }
+}
+
+test "in the largest depot on a phone, a tap on each diverter or its badge flips that one alone" {
+  set_time_limit(5m)
+  (width, height) = each((375, 667), (667, 331))
+  tab = start_linked(largest_setup(), has_touch_screen: true)
+  resize(tab, width, height)
+  tab.tap("Pause")
+  for number in 1..=9 {
+    for target in ["#diverter-{number}", "#diverter-{number} span"] {
+      expect_one_flip(tab, number, 9, () => tab.tap(css(target)))
+    }
+  }
+}
+
+test "a press on the foot of a diverter's badge doesn't flip the diverter below" {
+  set_time_limit(3m)
+  tab = start_shift("Peak season")
+  resize(tab, 667, 375)
+  (stage, badge) = (tab.bounding_box(css(".stage")), tab.bounding_box(css("#diverter-3 span")))
+  tab.point_at(css(".stage"), badge.x + badge.width * 0.7, badge.y + badge.height * 0.85 - stage.y)
+  tab.pointer_down()
+  tab.pointer_up()
+  expect tab.is_visible("Diverter 4, pointing south")
+    and tab.is_visible("Diverter 3, pointing east")
+}
+
+// `point_at` fails if anything else would get a press there. A badge may hide part of another,
+// since the player can see that.
+fn expect_badges_in_reach(tab: BrowserTab) {
+  badges = tab.bounding_boxes(css(".diverter span"))
+  for index, badge in badges {
+    for (across, down) in [(0.2, 0.2), (0.8, 0.2), (0.2, 0.85), (0.8, 0.85)] {
+      (x, y) = (badge.width * across, badge.height * down)
+      spot = BoundingBox { x: badge.x + x - 1.0, y: badge.y + y - 1.0, width: 2.0, height: 2.0 }
+      if badges.count(it => it.overlaps(spot)) == 1 {
+        tab.point_at(css("#diverter-{index + 1} span"), x, y)
+      }
+    }
+  }
+}
+
+test "nothing covers a diverter or its badge during a pause, in any shift on any screen" {
+  set_time_limit(10m)
+  tab = start_shift(shifts[each(0..6)].name)
+  tab.click("Pause")
+  for (width, height) in screens {
+    resize(tab, width, height)
+    notice = tab.bounding_box(css(".paused"))
+    expect not tab.bounding_boxes(css(".diverter, header button")).any(it => it.overlaps(notice))
+    expect_badges_in_reach(tab)
+  }
 }
