@@ -1,4 +1,4 @@
-import test_tabs { css, wait }
+import test_tabs { wait }
 
 import ./helpers { clocks, figures, open_game, start_shift }
 
@@ -14,19 +14,6 @@ test "with the truck's diverter left open, a scanned box is loaded and an unread
   expect figures(tab) == ["1 of 6", "0", "4", "100"]
   wait(10s)
   expect figures(tab) == ["1 of 6", "1", "3", "100"]
-}
-
-test "the board counts down to each truck's arrival or departure, at the chosen speed" {
-  set_time_limit(3m)
-  tab = start_shift("Running late")
-  expect tab.texts(css(".departures small")) == ["Leaves in", "Leaves in", "Arrives in"]
-  expect clocks(tab) == ["2:00", "2:20", "1:10"]
-  tab.click("2×")
-  wait(3s)
-  expect clocks(tab) == ["1:54", "2:14", "1:04"]
-  tab.click("½×")
-  wait(4s)
-  expect clocks(tab) == ["1:52", "2:12", "1:02"]
 }
 
 test "a pause stops the clock but not the diverters, and a restart resets both" {

@@ -5,6 +5,7 @@ import vectors { vec2 }
 import ./picture/building { landmarks }
 import ./picture/camera { Camera, Pixel, fitting, point }
 import ./rules/design { Design, Setup }
+import ./rules/helpers as rules { roundabout_setup }
 import ./rules/link { code_of }
 import ./rules/plan { Plan }
 import ./rules/shelf { Shelf }
@@ -165,4 +166,36 @@ pub fn areas_of(tab: BrowserTab, selector: Str) -> List<BoundingBox> {
 
 pub fn middle_of_area(area: BoundingBox) -> Pixel {
   vec2(area.x + area.width / 2.0, area.y + area.height / 2.0)
+}
+
+// No time has passed in the shift when this returns.
+pub fn start_mine(setup: Setup) -> BrowserTab {
+  tab = open_mine(setup)
+  tab.click("Start shift")
+  tab
+}
+
+// Opens a link to the roundabout, and pauses it at 30 seconds with all four boxes going round.
+pub fn pause_roundabout(has_touch_screen: Bool = false) -> BrowserTab {
+  tab = start_linked(roundabout_setup(), has_touch_screen: has_touch_screen)
+
+  // The page's first deal has A's boxes before B's, which would leave nothing to sort.
+  tab.click("Pause")
+  tab.click("Restart")
+  tab.press("1")
+  wait(30s)
+  tab.click("Pause")
+  tab
+}
+
+// The letters of the roundabout's boxes, in order, as the advice gives them.
+pub fn letters_carried(tab: BrowserTab) -> List<Text> {
+  var letters = List<Text>()
+  for number in 1..=4 {
+    said = advice(tab)[0].strip_prefix("Box {number}. Needs truck ") else panic("it's scanned")
+    letters.push(said.replace(".", ""))
+    tab.press("n")
+  }
+
+  letters
 }

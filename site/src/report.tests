@@ -1,11 +1,13 @@
 import test_tabs { BrowserTab, becomes_true, css, role, wait }
 
 import ./helpers {
-  advice, clocks, column, figures, finish_lazily, hurry_to_report, resize, screens, start_linked,
-  start_shift,
+  advice, clocks, column, figures, finish_lazily, hurry_to_report, letters_carried,
+  pause_roundabout, resize, screens, start_linked, start_mine, start_shift, wait_for_report,
 }
 import ./rules/design { Stay }
-import ./rules/helpers as rules { brisk_setup, largest_setup }
+import ./rules/helpers as rules {
+  brisk_setup, largest_setup, late_truck_setup, smashing_setup, wrong_bay_setup,
+}
 
 with test_tabs
 
@@ -136,4 +138,65 @@ test "the headline goes by how many boxes a truck takes in its short stay" {
   tab = start_linked(setup)
   hurry_to_report(tab, 50s)
   expect tab.texts(css(".report h1")) == [headline] and figures(tab)[2] == points
+}
+
+test "the report has the truck and the points of boxes that waited for it" {
+  set_time_limit(3m)
+  tab = start_mine(late_truck_setup())
+  wait_for_report(tab, 35s)
+  expect figures(tab) == ["2 of 2", "350", "550"] and column(tab, "Truck") == ["A", "A"]
+}
+
+test "the report has the truck of a box that was smashed after its scan" {
+  set_time_limit(3m)
+  tab = start_mine(smashing_setup())
+  tab.press("1")
+  hurry_to_report(tab, 60s)
+  expect column(tab, "Truck") == ["A", "A"] and column(tab, "Outcome") == ["Smashed", "Smashed"]
+}
+
+test "the report has a box's own truck, and not the one whose bay it reached" {
+  set_time_limit(3m)
+  tab = start_mine(wrong_bay_setup())
+  tab.press("1")
+  wait(3s)
+  tab.click("Diverter 1, pointing south")
+  hurry_to_report(tab, 60s)
+  expect column(tab, "Truck") == ["A", "A"] and column(tab, "Outcome") == ["Wrong truck", "Loaded"]
+}
+
+// The roundabout's box numbers, with those of the first of these trucks first.
+fn numbers_by_truck(letters: [Text], trucks: [Str]) -> List<Text> {
+  trucks.flat_map(truck => [1, 2, 3, 4].filter(it => letters[it - 1] == truck).map(it => "{it}"))
+}
+
+test "the report has each box's letter, sorts by it, and then replays the row that's chosen" {
+  set_time_limit(3m)
+  tab = pause_roundabout(has_touch_screen: each(false, true))
+  letters = letters_carried(tab)
+  tab.click("Resume")
+  hurry_to_report(tab, 60s)
+  expect tab.count(css("td", text: "Left behind")) == 4 and column(tab, "Truck") == letters
+  expect tab.texts(css("td .truck-a, td .truck-b")) == letters
+  expect tab.texts(css("td .truck-a")) == letters.filter(it => it == "A")
+
+  contents = column(tab, "Replay a box")
+  tab.click("Truck")
+  expect column(tab, "Truck") == letters.sorted() and letters != letters.sorted()
+  numbers = column(tab, "Box")
+  expect numbers == numbers_by_truck(letters, ["A", "B"])
+  for row, number in numbers {
+    tab.click(css("tr:nth-child({row + 1}) td button"))
+    box = number.to_int() else panic("it's a number")
+    expect tab.texts(css(".billing h2")) == ["Box {box}: {contents[box - 1]}"]
+  }
+
+  tab.click("Truck")
+  expect column(tab, "Box") == numbers_by_truck(letters, ["B", "A"])
+
+  for (width, height) in [(320, 568), (568, 320), (667, 331)] {
+    resize(tab, width, height)
+    expect not tab.overflows_horizontally(css("html, .side-panel, .manifest, .manifest div"))
+    expect tab.is_visible("Truck") and column(tab, "Truck") == letters.sorted().reversed()
+  }
 }

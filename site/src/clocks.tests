@@ -1,22 +1,28 @@
-// What the clocks and the report say about each truck's boxes.
+// The trucks' clocks, and their counts of boxes.
 import test_tabs { BrowserTab, css, wait }
 
 import ./helpers {
-  advice, clocks, column, counts, expect_apart_inside, figures, hurry_to_report, open_game,
-  open_mine, resize, screens, start_linked, window_of,
+  advice, clocks, counts, expect_apart_inside, figures, letters_carried, open_game,
+  pause_roundabout, resize, screens, start_linked, start_mine, start_shift, window_of,
 }
 import ./rules/design { Setup, Stay }
 import ./rules/helpers as rules {
-  largest_setup, late_truck_setup, roundabout_setup, small_setup, smashing_setup, wrong_bay_setup,
+  largest_setup, late_truck_setup, small_setup, smashing_setup, wrong_bay_setup,
 }
 
 with test_tabs
 
-// No time has passed in the shift when this returns.
-fn start_mine(setup: Setup) -> BrowserTab {
-  tab = open_mine(setup)
-  tab.click("Start shift")
-  tab
+test "the board counts down to each truck's arrival or departure, at the chosen speed" {
+  set_time_limit(3m)
+  tab = start_shift("Running late")
+  expect tab.texts(css(".departures small")) == ["Leaves in", "Leaves in", "Arrives in"]
+  expect clocks(tab) == ["2:00", "2:20", "1:10"]
+  tab.click("2×")
+  wait(3s)
+  expect clocks(tab) == ["1:54", "2:14", "1:04"]
+  tab.click("½×")
+  wait(4s)
+  expect clocks(tab) == ["1:52", "2:12", "1:02"]
 }
 
 test "a late truck counts the box in its bay and the one behind, until each is loaded" {
@@ -32,8 +38,6 @@ test "a late truck counts the box in its bay and the one behind, until each is l
   expect counts(tab) == ["1 box"]
   wait(500ms)
   expect counts(tab) == ["0 boxes"] and figures(tab)[0] == "2 of 2"
-  wait(4s)
-  expect figures(tab) == ["2 of 2", "350", "550"] and column(tab, "Truck") == ["A", "A"]
 }
 
 test "a box that lies smashed on a drop isn't counted" {
@@ -44,8 +48,6 @@ test "a box that lies smashed on a drop isn't counted" {
   expect counts(tab) == ["1 box"]
   wait(4s)
   expect advice(tab)[0] == "Box 1. Smashed." and counts(tab) == ["0 boxes"]
-  hurry_to_report(tab, 60s)
-  expect column(tab, "Truck") == ["A", "A"] and column(tab, "Outcome") == ["Smashed", "Smashed"]
 }
 
 test "a box counts for its own truck, whichever bay it's heading for" {
@@ -58,9 +60,6 @@ test "a box counts for its own truck, whichever bay it's heading for" {
   expect counts(tab) == ["1 box", "0 boxes"]
   tab.click("Diverter 1, pointing south")
   expect counts(tab) == ["1 box", "0 boxes"]
-  tab.click("Resume")
-  hurry_to_report(tab, 60s)
-  expect column(tab, "Truck") == ["A", "A"] and column(tab, "Outcome") == ["Wrong truck", "Loaded"]
 }
 
 test "a box isn't counted until it's scanned" {
@@ -71,31 +70,6 @@ test "a box isn't counted until it's scanned" {
   wait(500ms)
   is_for_a = advice(tab)[0] == "Box 1. Needs truck A."
   expect counts(tab) == if is_for_a { ["1 box", "0 boxes"] } else { ["0 boxes", "1 box"] }
-}
-
-// Opens a link to the roundabout, and pauses it at 30 seconds with all four boxes going round.
-fn pause_roundabout(has_touch_screen: Bool = false) -> BrowserTab {
-  tab = start_linked(roundabout_setup(), has_touch_screen: has_touch_screen)
-
-  // The page's first deal has A's boxes before B's, which would leave nothing to sort.
-  tab.click("Pause")
-  tab.click("Restart")
-  tab.press("1")
-  wait(30s)
-  tab.click("Pause")
-  tab
-}
-
-// The letters of the roundabout's boxes, in order, as the advice gives them.
-fn letters_carried(tab: BrowserTab) -> List<Text> {
-  var letters = List<Text>()
-  for number in 1..=4 {
-    said = advice(tab)[0].strip_prefix("Box {number}. Needs truck ") else panic("it's scanned")
-    letters.push(said.replace(".", ""))
-    tab.press("n")
-  }
-
-  letters
 }
 
 test "each clock counts the boxes that carry its letter, until its truck is gone" {
@@ -110,42 +84,6 @@ test "each clock counts the boxes that carry its letter, until its truck is gone
   wait(30s)
   expect tab.texts(css(".departures li"))[0] == "A Gone"
   expect clocks(tab) == ["Gone", "0:30"] and counts(tab) == [for_b.with_noun("box", "boxes")]
-}
-
-// The roundabout's box numbers, with those of the first of these trucks first.
-fn numbers_by_truck(letters: [Text], trucks: [Str]) -> List<Text> {
-  trucks.flat_map(truck => [1, 2, 3, 4].filter(it => letters[it - 1] == truck).map(it => "{it}"))
-}
-
-test "the report has each box's letter, sorts by it, and then replays the row that's chosen" {
-  set_time_limit(3m)
-  tab = pause_roundabout(has_touch_screen: each(false, true))
-  letters = letters_carried(tab)
-  tab.click("Resume")
-  hurry_to_report(tab, 60s)
-  expect tab.count(css("td", text: "Left behind")) == 4 and column(tab, "Truck") == letters
-  expect tab.texts(css("td .truck-a, td .truck-b")) == letters
-  expect tab.texts(css("td .truck-a")) == letters.filter(it => it == "A")
-
-  contents = column(tab, "Replay a box")
-  tab.click("Truck")
-  expect column(tab, "Truck") == letters.sorted() and letters != letters.sorted()
-  numbers = column(tab, "Box")
-  expect numbers == numbers_by_truck(letters, ["A", "B"])
-  for row, number in numbers {
-    tab.click(css("tr:nth-child({row + 1}) td button"))
-    box = number.to_int() else panic("it's a number")
-    expect tab.texts(css(".billing h2")) == ["Box {box}: {contents[box - 1]}"]
-  }
-
-  tab.click("Truck")
-  expect column(tab, "Box") == numbers_by_truck(letters, ["B", "A"])
-
-  for (width, height) in [(320, 568), (568, 320), (667, 331)] {
-    resize(tab, width, height)
-    expect not tab.overflows_horizontally(css("html, .side-panel, .manifest, .manifest div"))
-    expect tab.is_visible("Truck") and column(tab, "Truck") == letters.sorted().reversed()
-  }
 }
 
 // Each clock is on the screen, and has its letter, its time and its count inside it, and apart.
