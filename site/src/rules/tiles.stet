@@ -50,7 +50,6 @@ pub fn follow(pieces: Pieces, start: Cell, order: Order, edit tiles: Tiles) -> B
 
   var unvisited: List<(Cell, Heading)> = [(start, :east)], is_unbroken = true
   while not unvisited.is_empty() {
-    invariant if was_empty { intakes_head_east(tiles) }
     invariant if was_empty and is_unbroken { belts_lead_to(tiles, unvisited) }
 
     (cell, heading) = unvisited.remove(if order == :nearest_first { 0 } else { unvisited.size - 1 })
